@@ -1,0 +1,77 @@
+// A directed graph whose nodes and edges have labels.
+
+// A key names the same node in every version of a graph. A keyless node's number only tells it
+// from the other keyless nodes of one version, so any will do, such as its position in a file.
+pub type Id = key(Text) | keyless(Int)
+
+pub data Node { id: Id, label: Text }
+pub data Edge { from: Id, to: Id, label: Text = "" }
+
+// Two graphs are equal if they have the same nodes and edges, in any order.
+pub type Graph { pub readonly nodes: Map<Id, Text>, pub readonly edges: Set<Edge> }
+  claim every edge in @edges { @nodes.has(edge.from) and @nodes.has(edge.to) }
+
+pub type GraphError = duplicate_node(Id) | duplicate_edge(Edge) | unknown_node(Id)
+
+pub Graph is Equal
+
+pub fn Graph.new() -> Graph {
+  claim result.nodes.is_empty() and result.edges.is_empty()
+
+  Graph { nodes: Map(), edges: Set() }
+}
+
+// Adds a node, and returns its id for use in `connect`.
+pub fn Graph.add(edit self, id: Id, label: Str) -> ignorable Id fails GraphError {
+  claim fails == (old @nodes).has(id)
+  claim if succeeds { result == id and @nodes.get(id) == label } else { identical(self, old self) }
+  claim every other: Id { other == id or @nodes.get(other) == (old @nodes).get(other) }
+  claim identical(@edges, old @edges)
+
+  if @nodes.has(id) { fail :duplicate_node(id) }
+  @nodes[id] = label
+  id
+}
+
+// Adds an edge. Parallel edges need different labels: an exact repeat is refused, since merging it
+// with the first would hide it from a comparison.
+pub fn Graph.connect(edit self, from: Id, to: Id, label: Str = "") fails GraphError {
+  spec added = Edge { from, to, label }
+
+  claim succeeds == (@nodes.has(from) and @nodes.has(to) and not (old @edges).has(added))
+  claim every edge: Edge {
+    @edges.has(edge) == ((old @edges).has(edge) or (succeeds and edge == added))
+  }
+
+  claim identical(@nodes, old @nodes)
+
+  if not @nodes.has(from) { fail :unknown_node(from) }
+  if not @nodes.has(to) { fail :unknown_node(to) }
+  edge = Edge { from, to, label }
+  if not @edges.add(edge) { fail :duplicate_edge(edge) }
+}
+
+pub Id is Shown {
+  fn text(self) -> Text {
+    match self {
+      :key(key) => key
+      :keyless(number) => "#{number}"
+    }
+  }
+}
+
+pub Edge is Shown {
+  fn text(self) -> Text {
+    if @label.is_empty() { "{@from} -> {@to}" } else { "{@from} -[{@label}]-> {@to}" }
+  }
+}
+
+pub GraphError is Shown {
+  fn text(self) -> Text {
+    match self {
+      :duplicate_node(id) => "there is already a node {id}"
+      :duplicate_edge(edge) => "there is already an edge {edge}"
+      :unknown_node(id) => "there is no node {id}"
+    }
+  }
+}
