@@ -21,6 +21,21 @@ pub fn Graph.new() -> Graph {
   Graph { nodes: Map(), edges: Set() }
 }
 
+// Makes a graph of the given nodes and edges, or fails if an edge names a node that isn't there.
+pub fn Graph.of(take nodes: Map<Id, Text>, take edges: Set<Edge>) -> Graph fails GraphError {
+  claim succeeds == every edge in edges { nodes.has(edge.from) and nodes.has(edge.to) }
+  claim if succeeds {
+    identical(result.nodes, nodes) and identical(result.edges, edges)
+  }
+
+  for edge in edges {
+    if not nodes.has(edge.from) { fail :unknown_node(edge.from) }
+    if not nodes.has(edge.to) { fail :unknown_node(edge.to) }
+  }
+
+  Graph { nodes, edges }
+}
+
 // Adds a node, and returns its id for use in `connect`.
 pub fn Graph.add(edit self, id: Id, label: Str) -> ignorable Id fails GraphError {
   claim fails == (old @nodes).has(id)
@@ -58,6 +73,10 @@ pub Id is Shown {
       :keyless(number) => "#{number}"
     }
   }
+}
+
+pub Node is Shown {
+  fn text(self) -> Text { "{@id} \"{@label}\"" }
 }
 
 pub Edge is Shown {

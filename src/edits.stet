@@ -1,0 +1,165 @@
+// The raw differences between two graphs whose nodes are identified by their ids alone.
+
+import ./network { Edge, Graph, GraphError, Id, Node }
+
+pub type Edit =
+  | add_node(Node)
+  | remove_node(Node)
+  | rename_node(Rename)
+  | add_edge(Edge)
+  | remove_edge(Edge)
+
+pub data Rename { id: Id, from: Text, to: Text }
+
+// Why a patch doesn't fit a graph.
+pub type Conflict =
+  | stale(Edit)         // The graph lacks what the edit changes, or has what it adds.
+  | broken(GraphError)  // The result wouldn't be a graph, as when a removed node still has edges.
+
+// Defines a raw difference.
+pub spec fn is_difference(step: Edit, before: Graph, after: Graph) -> Bool {
+  match step {
+    :add_node(node) => not before.nodes.has(node.id) and after.nodes.get(node.id) == node.label
+    :remove_node(node) => before.nodes.get(node.id) == node.label and not after.nodes.has(node.id)
+    :rename_node(rename) => rename.from != rename.to
+      and before.nodes.get(rename.id) == rename.from
+      and after.nodes.get(rename.id) == rename.to
+    :add_edge(edge) => not before.edges.has(edge) and after.edges.has(edge)
+    :remove_edge(edge) => before.edges.has(edge) and not after.edges.has(edge)
+  }
+}
+
+pub spec fn are_differences(steps: Set<Edit>, before: Graph, after: Graph) -> Bool {
+  every step: Edit { steps.has(step) == is_difference(step, before, after) }
+}
+
+pub fn differences(before: Graph, after: Graph) -> Set<Edit> {
+  claim are_differences(result, before, after)
+
+  var steps = Set<Edit>()
+  for id, label in before.nodes {
+    invariant every step: Edit {
+      steps.has(step)
+        == (is_difference(step, before, after) and match step {
+          :remove_node(node) => not _rest.has(node.id)
+          :rename_node(rename) => not _rest.has(rename.id)
+          else => false
+        })
+    }
+
+    if after.nodes.get(id) is some(new_label) {
+      if new_label != label {
+        steps.add(:rename_node(Rename { id, from: label, to: new_label }))
+      }
+    } else {
+      steps.add(:remove_node(Node { id, label }))
+    }
+  }
+
+  for id, label in after.nodes {
+    invariant every step: Edit {
+      steps.has(step)
+        == (is_difference(step, before, after) and match step {
+          :add_node(node) => not _rest.has(node.id)
+          :add_edge(_) | :remove_edge(_) => false
+          else => true
+        })
+    }
+
+    if not before.nodes.has(id) { steps.add(:add_node(Node { id, label })) }
+  }
+
+  for edge in before.edges {
+    invariant every step: Edit {
+      steps.has(step)
+        == (is_difference(step, before, after) and match step {
+          :remove_edge(removed) => not _rest.has(removed)
+          :add_edge(_) => false
+          else => true
+        })
+    }
+
+    if not after.edges.has(edge) { steps.add(:remove_edge(edge)) }
+  }
+
+  for edge in after.edges {
+    invariant every step: Edit {
+      steps.has(step)
+        == (is_difference(step, before, after)
+          and not (step is :add_edge(added) and _rest.has(added)))
+    }
+
+    if not before.edges.has(edge) { steps.add(:add_edge(edge)) }
+  }
+
+  steps
+}
+
+// Returns the graph with the edits made. Edges are only checked against nodes at the end, so the
+// order of the edits doesn't matter.
+pub fn edited(graph: Graph, steps: Set<Edit>) -> Graph fails Conflict {
+  claim every goal: Graph {
+    if are_differences(steps, graph, goal) { succeeds and result == goal }
+  }
+
+  var nodes = copy graph.nodes, edges = copy graph.edges
+  for step in steps {
+    invariant every goal: Graph {
+      if are_differences(steps, graph, goal) {
+        (every id: Id {
+          nodes.get(id)
+            == if _rest.has(node_edit(id, graph, goal)) {
+              graph.nodes.get(id)
+            } else {
+              goal.nodes.get(id)
+            }
+        })
+          and every edge: Edge {
+            edges.has(edge)
+              == (_rest.has(:remove_edge(edge))
+                or (goal.edges.has(edge) and not _rest.has(:add_edge(edge))))
+          }
+      }
+    }
+
+    fits = match step {
+      :add_node(node) => nodes.put(node.id, node.label) is none
+      :remove_node(node) => nodes.swap_remove(node.id) == node.label
+      :rename_node(rename) => nodes.put(rename.id, rename.to) == rename.from
+      :add_edge(edge) => edges.add(edge)
+      :remove_edge(edge) => edges.swap_remove(edge)
+    }
+
+    if not fits { fail :stale(step) }
+  }
+
+  Graph.of(nodes, edges) catch error { fail :broken(error) }
+}
+
+// The only edit of this node that could be a difference between the graphs.
+spec fn node_edit(id: Id, before: Graph, after: Graph) -> Edit {
+  from = before.nodes.get(id) else return :add_node(Node { id, label: after.nodes.get(id) else "" })
+  to = after.nodes.get(id) else return :remove_node(Node { id, label: from })
+  :rename_node(Rename { id, from, to })
+}
+
+pub Edit is Shown {
+  fn text(self) -> Text {
+    match self {
+      :add_node(node) => "+ {node}"
+      :remove_node(node) => "- {node}"
+      :rename_node(rename) => "~ {Node { id: rename.id, label: rename.from }} to \"{rename.to}\""
+      :add_edge(edge) => "+ {edge}"
+      :remove_edge(edge) => "- {edge}"
+    }
+  }
+}
+
+pub Conflict is Shown {
+  fn text(self) -> Text {
+    match self {
+      :stale(step) => "this edit doesn't fit the graph: {step}"
+      :broken(error) => "the patch would break the graph: {error}"
+    }
+  }
+}

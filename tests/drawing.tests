@@ -1,0 +1,69 @@
+// Ways for tests to make graphs.
+
+import ../src/network { Edge, Graph, Id }
+
+// Reads paths such as "a b c, b -no d=Stop #1=End". A word is a key or a keyless node's #number,
+// with a label after = if it isn't just the key. A word that starts with - labels the next edge.
+pub fn draw(paths: Str) -> Graph {
+  var nodes = Map<Id, Text>(), edges = Set<Edge>()
+  for path in paths.split(',') {
+    var previous: Id? = none, edge_label = ""
+    for word in path.words() {
+      if word.strip_prefix("-") is some(label) {
+        edge_label = label
+        continue
+      }
+
+      (name, label) = word.cut('=')
+      to = id(name)
+      if label is not none or not nodes.has(to) { nodes[to] = label else name }
+      if previous is some(from) { edges.add(Edge { from, to, label: edge_label }) }
+      previous = to
+      edge_label = ""
+    }
+  }
+
+  Graph.of(nodes, edges)
+}
+
+pub fn id(name: Str) -> Id {
+  number = name.strip_prefix("#") else return :key(name)
+  :keyless(number.to_int() else panic("a number follows #"))
+}
+
+// Generated graphs draw on a few ids and labels, so that two of them have much in common.
+pub type Slot = Int where 0 <= it < 10
+pub type Label = red | green | blue
+pub type Stroke = node(Slot, Label) | edge(Slot, Slot, Bool) | erase(Slot) | cut(Slot, Slot)
+
+pub fn slot_id(slot: Slot) -> Id {
+  if slot < 4 { :key("k{slot}") } else { :keyless(slot - 4) }
+}
+
+pub fn sketch(strokes: [Stroke]) -> Graph {
+  var nodes = Map<Id, Text>(), edges = Set<Edge>()
+  for stroke in strokes {
+    match stroke {
+      :node(slot, label) => nodes[slot_id(slot)] = label.name
+      :edge(from, to, has_label) => {
+        for slot in [from, to] { _ = nodes.get_or_insert(slot_id(slot), "red") }
+        label = if has_label { "yes" } else { "" }
+        edges.add(Edge { from: slot_id(from), to: slot_id(to), label })
+      }
+      :erase(slot) => {
+        nodes.swap_remove(slot_id(slot))
+        edges.retain(edge => edge.from != slot_id(slot) and edge.to != slot_id(slot))
+      }
+      :cut(from, to) => edges.retain(edge => edge.from != slot_id(from) or edge.to != slot_id(to))
+    }
+  }
+
+  Graph.of(nodes, edges)
+}
+
+// Two versions of a graph, which share a history and then diverge.
+pub data Versions { common: List<Stroke>, first: List<Stroke>, second: List<Stroke> }
+
+pub fn Versions.graphs(self) -> (Graph, Graph) {
+  (sketch(@common + @first), sketch(@common + @second))
+}
