@@ -1,0 +1,104 @@
+// Translates the numbers of keyless nodes between a patch and the second graph.
+//
+// A patch calls a keyless node by its number in the first graph, and gives a new one a number that
+// the first graph doesn't use. So each id in a patch means one node, in both versions.
+
+import ./network { Edge, Graph, GraphError, Id }
+
+// A one-to-one map of numbers.
+pub type Numbering { forward: Map<Int, Int>, backward: Map<Int, Int> }
+  claim every from, to in @forward { @backward.get(to) == from }
+  claim every to, from in @backward { @forward.get(from) == to }
+
+// Numbers the second graph's keyless nodes for a patch. `partners` maps the number of each that was
+// paired to its number in the first graph. The result leads from the patch to the second graph.
+pub fn Numbering.new(before: Graph, after: Graph, partners: Map<Int, Int>) -> Numbering {
+  var numbering = Numbering { forward: Map(), backward: Map() }, spare = 0
+  for number in keyless_numbers(after) {
+    if partners.get(number) is some(partner) {
+      numbering.link(partner, number)
+    } else if not before.nodes.has(:keyless(number)) {
+      numbering.link(number, number)
+    } else {
+      while before.nodes.has(:keyless(spare)) or after.nodes.has(:keyless(spare)) { spare += 1 }
+      numbering.link(spare, number)
+      spare += 1
+    }
+  }
+
+  numbering
+}
+
+fn keyless_numbers(graph: Graph) -> List<Int> {
+  graph.nodes.filter_map((id, _) => if id is :keyless(number) { number } else { none }).sorted()
+}
+
+fn Numbering.link(edit self, from: Int, to: Int) {
+  require not @forward.has(from), not @backward.has(to)
+
+  @forward[from] = to
+  @backward[to] = from
+}
+
+pub fn Numbering.reversed(self) -> Numbering {
+  Numbering { forward: @backward, backward: @forward }
+}
+
+// A key stays as it is. The result is none for a number that isn't in the map.
+pub fn Numbering.translate(self, id: Id) -> Id? {
+  if id is :keyless(number) { :keyless(try @forward.get(number)) } else { id }
+}
+
+pub spec fn Numbering.source(self, id: Id) -> Id? {
+  if id is :keyless(number) { :keyless(try @backward.get(number)) } else { id }
+}
+
+// Returns the same graph with its keyless nodes renumbered. It fails if one has no new number.
+pub fn Numbering.apply(self, graph: Graph) -> Graph fails GraphError {
+  claim succeeds == every id, _ in graph.nodes { @translate(id) is not none }
+  claim if succeeds {
+    every id: Id {
+      result.nodes.get(id)
+        == if @source(id) is some(source) { graph.nodes.get(source) } else { none }
+    }
+  }
+
+  claim if succeeds {
+    every edge: Edge {
+      result.edges.has(edge)
+        == (@source(edge.from) is some(from)
+          and @source(edge.to) is some(to)
+          and graph.edges.has(Edge { from, to, label: edge.label }))
+    }
+  }
+
+  var nodes = Map<Id, Text>(), edges = Set<Edge>()
+  for id, label in graph.nodes {
+    invariant every new_id: Id {
+      nodes.get(new_id)
+        == if @source(new_id) is some(source) and not _rest.has(source) {
+          graph.nodes.get(source)
+        } else {
+          none
+        }
+    }
+
+    nodes[@translate(id) else fail :unknown_node(id)] = label
+  }
+
+  for edge in graph.edges {
+    invariant every new_edge: Edge {
+      edges.has(new_edge)
+        == (@source(new_edge.from) is some(from)
+          and @source(new_edge.to) is some(to)
+          and graph.edges.has(Edge { from, to, label: new_edge.label })
+          and not _rest.has(Edge { from, to, label: new_edge.label }))
+    }
+
+    from = @translate(edge.from) else fail :unknown_node(edge.from)
+    to = @translate(edge.to) else fail :unknown_node(edge.to)
+    edges.add(Edge { from, to, label: edge.label })
+  }
+
+  Graph.of(nodes, edges)
+}
