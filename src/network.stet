@@ -66,6 +66,19 @@ pub fn Graph.connect(edit self, from: Id, to: Id, label: Str = "") fails GraphEr
   if not @edges.add(edge) { fail :duplicate_edge(edge) }
 }
 
+// A sort key: keys come first, and then numbers.
+pub fn Id.order(self) -> (Bool, Str, Int) {
+  match self {
+    :key(key) => (false, key, 0)
+    :keyless(number) => (true, "", number)
+  }
+}
+
+pub fn Edge.in_words(self, name: fn(Id) -> Text) -> Text {
+  arrow = if @label.is_empty() { "->" } else { "-[{@label}]->" }
+  "{name(@from)} {arrow} {name(@to)}"
+}
+
 pub Id is Shown {
   fn text(self) -> Text {
     match self {
@@ -80,9 +93,7 @@ pub Node is Shown {
 }
 
 pub Edge is Shown {
-  fn text(self) -> Text {
-    if @label.is_empty() { "{@from} -> {@to}" } else { "{@from} -[{@label}]-> {@to}" }
-  }
+  fn text(self) -> Text { @in_words(id => "{id}") }
 }
 
 pub GraphError is Shown {

@@ -1,0 +1,30 @@
+// The moves that a patch is told in.
+
+import ./edits { Edit, Rename }
+import ./network { Edge, Id }
+
+// A move, and the raw differences that it accounts for.
+pub data Change { move: Move, edits: List<Edit> }
+
+pub type Move =
+  | rename(Rename)   // A node has a new label.
+  | add_node(Id)     // The change includes any of the node's edges that no larger move explains.
+  | remove_node(Id)  // So does this one.
+  | connect(Edge)
+  | disconnect(Edge)
+
+// How many of the changes' edits are this one.
+pub spec fn times_told(step: Edit, changes: [Change]) -> Int {
+  changes.sum(change => change.edits.count(each => each == step))
+}
+
+// Puts a move in words, with `name` choosing what each node is called.
+pub fn Move.in_words(self, name: fn(Id) -> Text) -> Text {
+  match self {
+    :rename(rename) => "rename {name(rename.id)} to \"{rename.to}\""
+    :add_node(id) => "add {name(id)}"
+    :remove_node(id) => "remove {name(id)}"
+    :connect(edge) => "connect {edge.in_words(name)}"
+    :disconnect(edge) => "disconnect {edge.in_words(name)}"
+  }
+}

@@ -1,0 +1,34 @@
+// Gathers the raw differences between two graphs into moves.
+
+import ./changes { Change, times_told }
+import ./edits { differences, is_difference, Edit }
+import ./ledger { Ledger, Side }
+import ./network { Graph, Id }
+
+// The graphs have to use the same id for the same node. Larger moves get the first pick.
+pub fn describe(before: Graph, after: Graph) -> List<Change> {
+  claim every step: Edit {
+    times_told(step, result) == Int(is_difference(step, before, after))
+  }
+
+  var ledger = Ledger(differences(before, after))
+  for side in Side.all { record_whole_nodes(edit ledger, side) }
+  ledger.finish()
+}
+
+// Adds or removes each remaining node along with its remaining edges. An edge between two such
+// nodes goes with its source.
+fn record_whole_nodes(edit ledger: Ledger, side: Side) {
+  claim identical(ledger.all, old ledger.all)
+
+  var steps = Map<Id, List<Edit>>()
+  for node in ledger.nodes(side) { steps[node.id] = [side.node_edit(node)] }
+  for edge in ledger.edges(side) {
+    owner = if steps.has(edge.from) { edge.from } else { edge.to }
+    if edit steps.get(owner) is some(owned) { owned.push(side.edge_edit(edge)) }
+  }
+
+  for id, owned in steps {
+    ledger.record(if side is :added { :add_node(id) } else { :remove_node(id) }, owned)
+  }
+}

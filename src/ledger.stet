@@ -1,0 +1,96 @@
+// Keeps track of which raw differences have been explained, so that each goes to just one change.
+
+import ./changes { Change, Move, times_told }
+import ./edits { Edit }
+import ./network { Edge, Node }
+
+// What only the second graph has, or what only the first has.
+pub type Side = added | removed
+
+pub fn Side.opposite(self) -> Side {
+  if self is :added { :removed } else { :added }
+}
+
+pub fn Side.node_edit(self, node: Node) -> Edit {
+  if self is :added { :add_node(node) } else { :remove_node(node) }
+}
+
+pub fn Side.edge_edit(self, edge: Edge) -> Edit {
+  if self is :added { :add_edge(edge) } else { :remove_edge(edge) }
+}
+
+pub type Ledger { pub readonly all: List<Edit>, unexplained: Set<Edit>, changes: List<Change> }
+  claim every step: Edit {
+    times_told(step, @changes) + Int(@unexplained.has(step)) == Int(@all.has(step))
+  }
+
+pub fn Ledger.new(take steps: Set<Edit>) -> Ledger {
+  claim every step: Edit { result.all.has(step) == steps.has(step) }
+
+  // Sorting keeps the description from depending on the order in which the graphs were built.
+  Ledger { all: steps.keys().sorted_by(step => step.order()), unexplained: steps, changes: [] }
+}
+
+pub fn Ledger.is_unexplained(self, step: Edit) -> Bool { @unexplained.has(step) }
+
+// The unexplained nodes of one side.
+pub fn Ledger.nodes(self, side: Side) -> List<Node> {
+  @all.filter_map(step => match (side, step) {
+    (:added, :add_node(node)) | (:removed, :remove_node(node)) if @is_unexplained(step) => node
+    else => none
+  })
+}
+
+// The unexplained edges of one side.
+pub fn Ledger.edges(self, side: Side) -> List<Edge> {
+  @all.filter_map(step => match (side, step) {
+    (:added, :add_edge(edge)) | (:removed, :remove_edge(edge)) if @is_unexplained(step) => edge
+    else => none
+  })
+}
+
+// Records a change. Its edits have to be unexplained so far.
+pub fn Ledger.record(edit self, take move: Move, take steps: List<Edit>) {
+  claim identical(@all, old @all)
+  claim every step: Edit {
+    @unexplained.has(step) == ((old @unexplained).has(step) and not steps.has(step))
+  }
+
+  for at, step in steps {
+    invariant every other: Edit {
+      steps[..at].count(each => each == other) + Int(@unexplained.has(other))
+        == Int((old @unexplained).has(other))
+    }
+
+    if not @unexplained.swap_remove(step) { panic("a move only takes unexplained differences") }
+  }
+
+  @changes.push(Change { move, edits: steps })
+}
+
+// Returns the changes, with one more for each difference that's still unexplained.
+pub fn Ledger.finish(take self) -> List<Change> {
+  claim every step: Edit { times_told(step, result) == Int((old @all).has(step)) }
+
+  leftovers = @all.filter(step => @is_unexplained(step))
+  for at, step in leftovers {
+    invariant identical(@all, old @all)
+    invariant every other: Edit {
+      if @unexplained.has(other) { leftovers[at..].has(other) }
+    }
+
+    @record(plain_move(step), [step])
+  }
+
+  @changes
+}
+
+fn plain_move(step: Edit) -> Move {
+  match step {
+    :add_node(node) => :add_node(node.id)
+    :remove_node(node) => :remove_node(node.id)
+    :rename_node(rename) => :rename(rename)
+    :add_edge(edge) => :connect(edge)
+    :remove_edge(edge) => :disconnect(edge)
+  }
+}
