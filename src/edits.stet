@@ -14,6 +14,7 @@ pub data Rename { id: Id, from: Text, to: Text }
 // Why a patch doesn't fit a graph.
 pub type Conflict =
   | stale(Edit)         // The graph lacks what the edit changes, or has what it adds.
+  | wrong_node(Node)    // The graph gives this keyless node's number to one with another label.
   | broken(GraphError)  // The result wouldn't be a graph, as when a removed node still has edges.
 
 // The nodes at the ends of an edge's edit. A node's edit gives that node twice.
@@ -177,6 +178,7 @@ pub Conflict is Shown {
   fn text(self) -> Text {
     match self {
       :stale(step) => "this edit doesn't fit the graph: {step}"
+      :wrong_node(node) => "the graph has another node in place of {node}"
       :broken(error) => "the patch would break the graph: {error}"
     }
   }

@@ -1,0 +1,95 @@
+// Divides changes into connected areas.
+
+import graph { UnionFind }
+import ./changes { Change, times_told }
+import ./edits { Conflict, Edit, edited }
+import ./network { Graph, Id, Node }
+
+// Changes that are linked by the nodes that they touch. No node is in two areas of a patch.
+//
+// `nodes` has each touched node's label in the first graph, or for a new node, in the second.
+pub data Area { changes: List<Change>, nodes: Map<Id, Text> }
+
+// How many of the areas' edits are this one.
+pub spec fn times_listed(step: Edit, areas: [Area]) -> Int {
+  areas.sum(area => times_told(step, area.changes))
+}
+
+pub fn divide(changes: [Change], before: Graph, after: Graph) -> List<Area> {
+  claim every step: Edit { times_listed(step, result) == times_told(step, changes) }
+  claim every area in result { agree(area.nodes, before) }
+
+  area_numbers = number_areas(changes)
+  var areas = Map<Int, Area>()
+  for at, change in changes {
+    invariant every step: Edit {
+      times_listed(step, areas.values()) == times_told(step, changes[..at])
+    }
+
+    invariant every _, area in areas { agree(area.nodes, before) }
+
+    number = area_numbers[change.edits[0].ends().0]
+    edit area = areas.get_or_insert(number, Area { changes: [], nodes: Map() })
+    area.changes.push(change)
+    note_labels(edit area.nodes, change, before, after)
+  }
+
+  areas.values()
+}
+
+// Gives each touched node a number, which it shares with just the nodes of its area.
+fn number_areas(changes: [Change]) -> Map<Id, Int> {
+  var numbers = Map<Id, Int>(), linked = UnionFind()
+  for at, change in changes {
+    for step in change.edits {
+      (from, to) = step.ends()
+      _ = linked.union(at, numbers.get_or_insert(from, at))
+      _ = linked.union(at, numbers.get_or_insert(to, at))
+    }
+  }
+
+  Map.of_pairs(numbers.map((id, first_change) => (id, Int(linked.find(first_change)))))
+}
+
+fn note_labels(edit labels: Map<Id, Text>, change: Change, before: Graph, after: Graph) {
+  claim if agree(old labels, before) { agree(labels, before) }
+
+  for step in change.edits {
+    (from, to) = step.ends()
+    for id in [from, to] { labels[id] = before.nodes.get(id) else after.nodes[id] }
+  }
+}
+
+pub spec fn agree(labels: Map<Id, Text>, graph: Graph) -> Bool {
+  every id, label in labels { not graph.nodes.has(id) or graph.nodes.get(id) == label }
+}
+
+// Makes just this area's changes. Keyless nodes keep the patch's numbers, so any other areas can be
+// applied to the result, in any order.
+pub fn Area.apply(self, graph: Graph) -> Graph fails Conflict {
+  @check_keyless_nodes(graph)
+  edited(graph, Set.of(@changes.flat_map(change => change.edits)))
+}
+
+// A number is a weak name, so a label has to confirm it. Otherwise an edge could be attached to the
+// wrong node of a graph that was numbered differently.
+pub fn Area.check_keyless_nodes(self, graph: Graph) fails Conflict {
+  claim if agree(@nodes, graph) { succeeds }
+
+  for id, label in @nodes {
+    if id is :keyless(_) and graph.nodes.get(id) is some(found) and found != label {
+      fail :wrong_node(Node { id, label })
+    }
+  }
+}
+
+// Puts one of this area's changes in words, such as `connect build -> "Report"#2`.
+pub fn Area.describe(self, change: Change) -> Text {
+  change.move.in_words(id => {
+    if id is :keyless(_) and @nodes.get(id) is some(label) { "\"{label}\"{id}" } else { "{id}" }
+  })
+}
+
+pub Area is Shown {
+  fn text(self) -> Text { @changes.map(change => @describe(change)).join("\n") }
+}
