@@ -2,10 +2,33 @@
 
 pub module
 
+import ./src/areas
+import ./src/changes
+import ./src/edits
 import ./src/network
+import ./src/numbering { Numbering, reversal_undoes }
+import ./src/patch
 
 pub type Graph = network.Graph
 pub type GraphError = network.GraphError
 pub type Id = network.Id
 pub type Node = network.Node
 pub type Edge = network.Edge
+
+pub type Patch = patch.Patch
+pub type Area = areas.Area
+pub type Change = changes.Change
+pub type Move = changes.Move
+pub type Edit = edits.Edit
+pub type Rename = edits.Rename
+pub type Conflict = edits.Conflict
+
+// Returns the patch that turns `before` into `after`.
+pub fn compare(before: Graph, after: Graph) -> Patch {
+  claim result.is_between(before, after)
+
+  numbering = Numbering(before, after, Map())
+  aligned = numbering.reversed().apply(after) catch _ { panic("each keyless node has a number") }
+  proof reversal_undoes(numbering, after, aligned)
+  patch.assemble(before, aligned, numbering)
+}

@@ -68,7 +68,21 @@ pub spec fn agree(labels: Map<Id, Text>, graph: Graph) -> Bool {
 // applied to the result, in any order.
 pub fn Area.apply(self, graph: Graph) -> Graph fails Conflict {
   @check_keyless_nodes(graph)
-  edited(graph, Set.of(@changes.flat_map(change => change.edits)))
+  edited(graph, @edits())
+}
+
+// This area's raw differences.
+pub fn Area.edits(self) -> Set<Edit> {
+  claim every step: Edit { result.has(step) == (times_told(step, @changes) > 0) }
+
+  var steps = Set<Edit>()
+  for at, change in @changes {
+    invariant every step: Edit { steps.has(step) == (times_told(step, @changes[..at]) > 0) }
+
+    steps.extend(change.edits)
+  }
+
+  steps
 }
 
 // A number is a weak name, so a label has to confirm it. Otherwise an edge could be attached to the

@@ -118,7 +118,7 @@ pub fn differences(before: Graph, after: Graph) -> Set<Edit> {
 // order of the edits doesn't matter.
 pub fn edited(graph: Graph, steps: Set<Edit>) -> Graph fails Conflict {
   claim every goal: Graph {
-    if are_differences(steps, graph, goal) { succeeds and result == goal }
+    if are_differences(steps, graph, goal) { succeeds and result.matches(goal) }
   }
 
   var nodes = copy graph.nodes, edges = copy graph.edges

@@ -15,6 +15,12 @@ pub type GraphError = duplicate_node(Id) | duplicate_edge(Edge) | unknown_node(I
 
 pub Graph is Equal
 
+// What `==` means, in a form that proofs can use.
+pub spec fn Graph.matches(self, other: Graph) -> Bool {
+  (every id: Id { @nodes.get(id) == other.nodes.get(id) })
+    and every edge: Edge { @edges.has(edge) == other.edges.has(edge) }
+}
+
 pub fn Graph.new() -> Graph {
   claim result.nodes.is_empty() and result.edges.is_empty()
 

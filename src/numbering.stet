@@ -10,6 +10,8 @@ pub type Numbering { forward: Map<Int, Int>, backward: Map<Int, Int> }
   claim every from, to in @forward { @backward.get(to) == from }
   claim every to, from in @backward { @forward.get(from) == to }
 
+pub Numbering is Equal
+
 // Numbers the second graph's keyless nodes for a patch. `partners` maps the number of each that was
 // paired to its number in the first graph. The result leads from the patch to the second graph.
 pub fn Numbering.new(before: Graph, after: Graph, partners: Map<Int, Int>) -> Numbering {
@@ -49,28 +51,35 @@ pub fn Numbering.translate(self, id: Id) -> Id? {
   if id is :keyless(number) { :keyless(try @forward.get(number)) } else { id }
 }
 
-pub spec fn Numbering.source(self, id: Id) -> Id? {
+spec fn Numbering.source(self, id: Id) -> Id? {
   if id is :keyless(number) { :keyless(try @backward.get(number)) } else { id }
+}
+
+// Whether `renumbered` is `graph` with this numbering's new numbers.
+pub spec fn Numbering.turns(self, graph: Graph, renumbered: Graph) -> Bool {
+  (every id, _ in graph.nodes { @translate(id) is not none })
+    and (every id: Id {
+      renumbered.nodes.get(id)
+        == if @source(id) is some(source) { graph.nodes.get(source) } else { none }
+    })
+    and every edge: Edge {
+      renumbered.edges.has(edge)
+        == (@source(edge.from) is some(from)
+          and @source(edge.to) is some(to)
+          and graph.edges.has(Edge { from, to, label: edge.label }))
+    }
+}
+
+pub proof fn reversal_undoes(numbering: Numbering, graph: Graph, renumbered: Graph) {
+  require numbering.reversed().turns(graph, renumbered)
+
+  claim numbering.turns(renumbered, graph)
 }
 
 // Returns the same graph with its keyless nodes renumbered. It fails if one has no new number.
 pub fn Numbering.apply(self, graph: Graph) -> Graph fails GraphError {
   claim succeeds == every id, _ in graph.nodes { @translate(id) is not none }
-  claim if succeeds {
-    every id: Id {
-      result.nodes.get(id)
-        == if @source(id) is some(source) { graph.nodes.get(source) } else { none }
-    }
-  }
-
-  claim if succeeds {
-    every edge: Edge {
-      result.edges.has(edge)
-        == (@source(edge.from) is some(from)
-          and @source(edge.to) is some(to)
-          and graph.edges.has(Edge { from, to, label: edge.label }))
-    }
-  }
+  claim if succeeds { @turns(graph, result) }
 
   var nodes = Map<Id, Text>(), edges = Set<Edge>()
   for id, label in graph.nodes {

@@ -1,0 +1,32 @@
+import ./tests/drawing { draw, id }
+
+test "equal graphs give an empty patch" {
+  graph = draw("a b c a, b -no d")
+  expect compare(graph, graph).is_empty()
+  expect compare(Graph(), Graph()).apply(Graph()) == Graph()
+}
+
+test "a patch prints as its areas" {
+  expect "{compare(draw("a b, c"), draw("a=A, b, c #0=End"))}" == """
+    area 1
+      add "End"#0
+    area 2
+      rename a to "A"
+      disconnect a -> b
+    """
+}
+
+test "a new keyless node gets its own number back" {
+  (before, after) = (draw("a #0=Old, b"), draw("a, b #0=New"))
+  found = compare(before, after)
+  expect found.edits().has(:add_node(Node { id: id("#1"), label: "New" }))
+  expect found.id_after(id("#1")) == id("#0") and found.id_after(id("#0")) is none
+  expect found.apply(before) == after
+}
+
+test "a patch fits a graph that changed elsewhere, but not one that changed under it" {
+  found = compare(draw("a b, c"), draw("a, b, c"))
+  expect found.apply(draw("a b, c d")) == draw("a, b, c d")
+  expect found.apply(draw("a, b, c")) fails :stale(:remove_edge(_))
+  expect found.apply(draw("a b, c #0")) fails :broken(:unknown_node(:keyless(0)))
+}

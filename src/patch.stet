@@ -1,0 +1,76 @@
+// The result of a comparison.
+
+import ./areas { Area, agree, divide, times_listed }
+import ./describe { describe }
+import ./edits { Conflict, Edit, edited, is_difference }
+import ./network { Graph, Id }
+import ./numbering { Numbering }
+
+// A patch calls a keyless node by its number in the first graph. A new keyless node has a number
+// that the first graph doesn't use, and `id_after` finds any node in the second graph.
+pub type Patch { pub readonly areas: List<Area>, numbering: Numbering }
+
+pub Patch is Equal
+
+// `aligned` is the second graph in the patch's numbers, and `numbering` leads back from those.
+pub fn assemble(before: Graph, aligned: Graph, take numbering: Numbering) -> Patch {
+  claim result.leads(before, aligned) and identical(result.numbering, numbering)
+
+  Patch { areas: divide(describe(before, aligned), before, aligned), numbering }
+}
+
+// Whether this is a patch from `before` to `after`, once their keyless nodes are numbered alike.
+pub spec fn Patch.is_between(self, before: Graph, after: Graph) -> Bool {
+  any aligned: Graph { @leads(before, aligned) and @numbering.turns(aligned, after) }
+}
+
+// The patch lists each raw difference between the graphs once, and lists nothing else.
+pub spec fn Patch.leads(self, before: Graph, aligned: Graph) -> Bool {
+  (every step: Edit {
+    times_listed(step, @areas) == Int(is_difference(step, before, aligned))
+  }) and every area in @areas { agree(area.nodes, before) }
+}
+
+// Turns the first graph into exactly the second, down to the numbers of its keyless nodes. It also
+// accepts a graph that has since changed in other places, as long as it has no new keyless nodes.
+pub fn Patch.apply(self, graph: Graph) -> Graph fails Conflict {
+  claim every goal: Graph {
+    if @is_between(graph, goal) { succeeds and result.matches(goal) }
+  }
+
+  for area in @areas { area.check_keyless_nodes(graph) }
+  changed = edited(graph, @edits())
+  @numbering.apply(changed) catch error { fail :broken(error) }
+}
+
+// All of the raw differences.
+pub fn Patch.edits(self) -> Set<Edit> {
+  claim every step: Edit { result.has(step) == (times_listed(step, @areas) > 0) }
+
+  var steps = Set<Edit>()
+  for at, area in @areas {
+    invariant every step: Edit { steps.has(step) == (times_listed(step, @areas[..at]) > 0) }
+
+    steps.add_all(area.edits())
+  }
+
+  steps
+}
+
+pub fn Patch.is_empty(self) -> Bool { @areas.is_empty() }
+
+// The second graph's id for a node of the first graph or of the patch. A key is always itself, and
+// a keyless node that was removed gives none.
+pub fn Patch.id_after(self, id: Id) -> Id? { @numbering.translate(id) }
+
+pub Patch is Shown {
+  fn text(self) -> Text {
+    var lines = List<Text>()
+    for at, area in @areas {
+      lines.push("area {at + 1}")
+      for change in area.changes { lines.push("  {area.describe(change)}") }
+    }
+
+    lines.join("\n")
+  }
+}

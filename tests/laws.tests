@@ -1,0 +1,69 @@
+// The rules of NOTES.md, tried on generated graphs through the package's public calls.
+
+import graphdiff { Area, Edge, Edit, Graph, Id, Node, compare }
+import ./drawing { Versions }
+
+test "the patch turns the first graph into the second" (versions: Versions) {
+  (before, after) = versions.graphs()
+  expect compare(before, after).apply(before) == after
+}
+
+test "areas share no node, and each hangs together" (versions: Versions) {
+  (before, after) = versions.graphs()
+  var seen = Set<Id>()
+  for area in compare(before, after).areas {
+    nodes = Set.of(area.changes.flat_map(change => touched(change.edits)))
+    expect nodes == Set.of(area.nodes.keys()) and not seen.has_any(nodes)
+    expect is_connected(area)
+    seen.add_all(nodes)
+  }
+}
+
+test "each area applies alone, and all of them do in reverse" (versions: Versions) {
+  (before, after) = versions.graphs()
+  patch = compare(before, after)
+  var graph = before
+  for area in reverse patch.areas {
+    expect area.apply(before) != before
+    graph = area.apply(graph)
+  }
+
+  second_id = Map.of(graph.nodes.keys(), id => (id, patch.id_after(id) else panic("it's kept")))
+  expect renamed(graph, id => second_id[id]) == after
+}
+
+test "the order in which the graphs were built doesn't matter" (versions: Versions) {
+  (before, after) = versions.graphs()
+  expect compare(renamed(before, id => id), renamed(after, id => id)) == compare(before, after)
+}
+
+fn touched(steps: [Edit]) -> List<Id> {
+  steps.flat_map(step => match step {
+    :add_node(node) | :remove_node(node) => [node.id]
+    :rename_node(rename) => [rename.id]
+    :add_edge(edge) | :remove_edge(edge) => [edge.from, edge.to]
+  })
+}
+
+fn is_connected(area: Area) -> Bool {
+  var reached = Set.of(touched(area.changes[0].edits))
+  for _ in area.changes {
+    for change in area.changes {
+      nodes = Set.of(touched(change.edits))
+      if reached.has_any(nodes) { reached.add_all(nodes) }
+    }
+  }
+
+  reached.size == area.nodes.size
+}
+
+// Builds the graph again, backwards and with new ids.
+fn renamed(graph: Graph, new_id: fn(Id) -> Id) -> Graph {
+  var rebuilt = Graph()
+  for id in reverse graph.nodes.keys() { rebuilt.add(new_id(id), graph.nodes[id]) }
+  for edge in reverse graph.edges.keys() {
+    rebuilt.connect(new_id(edge.from), new_id(edge.to), edge.label)
+  }
+
+  rebuilt
+}
