@@ -7,6 +7,7 @@ import ./src/changes
 import ./src/edits
 import ./src/network
 import ./src/numbering { Numbering, reversal_undoes }
+import ./src/pairing { pair_keyless }
 import ./src/patch
 
 pub type Graph = network.Graph
@@ -27,7 +28,7 @@ pub type Conflict = edits.Conflict
 pub fn compare(before: Graph, after: Graph) -> Patch {
   claim result.is_between(before, after)
 
-  numbering = Numbering(before, after, Map())
+  numbering = Numbering(before, after, pair_keyless(before, after))
   aligned = numbering.reversed().apply(after) catch _ { panic("each keyless node has a number") }
   proof reversal_undoes(numbering, after, aligned)
   patch.assemble(before, aligned, numbering)

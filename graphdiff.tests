@@ -30,3 +30,9 @@ test "a patch fits a graph that changed elsewhere, but not one that changed unde
   expect found.apply(draw("a, b, c")) fails :stale(:remove_edge(_))
   expect found.apply(draw("a b, c #0")) fails :broken(:unknown_node(:keyless(0)))
 }
+
+test "keyless nodes that only changed their numbers aren't a change" {
+  (before, after) = (draw("a #0=Log #1=End"), draw("a #1=Log #0=End"))
+  expect compare(before, after).is_empty()
+  expect compare(before, after).apply(before) == after
+}
