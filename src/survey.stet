@@ -2,29 +2,34 @@
 
 import ./network { Graph, Id }
 
-// A node of either graph. Others refer to it by its position in the survey. Labels are replaced by
-// numbers, which are equal when the labels are.
+// A node of either graph. Others refer to it by its position in the survey. Labels and names are
+// replaced by numbers, which are equal when the texts are.
 pub data Entry {
   id: Id,
   is_before: Bool,
   label: Int,
+  name: Int,  // What it's known by before anything is paired, which is its key or else its label.
   links: List<Link> = [],  // Only a keyless node's are listed.
-  // Set if a key, or a label that's unique in each graph, decides it.
-  partner: Int? = none,
+  partner: Int? = none,  // Set if a key, or a label that's unique in each graph, decides it.
 }
+
+// Whether it takes the node's neighbors to decide on its partner.
+pub fn Entry.is_leftover(self) -> Bool { @id is :keyless(_) and @partner is none }
 
 // An edge, as one of its ends sees it.
 pub data Link { is_outgoing: Bool, other: Int, label: Int }
 
-pub fn survey(before: Graph, after: Graph) -> List<Entry> {
-  var entries = List<Entry>(), labels = Map<Text, Int>()
-  add_entries(edit entries, edit labels, before, is_before: true)
-  add_entries(edit entries, edit labels, after, is_before: false)
+type Word = key(Text) | label(Text)
 
-  // Keyed nodes are grouped by key and keyless ones by label, with the first graph's first.
-  var namesakes = Map<Name, List<Int>>()
-  for at, entry in entries { namesakes.get_or_insert(entry.name(), []).push(at) }
-  for _, group in namesakes {
+// The first graph's nodes come first.
+pub fn survey(before: Graph, after: Graph) -> List<Entry> {
+  var entries = List<Entry>(), words = Map<Word, Int>()
+  add_entries(edit entries, edit words, before, is_before: true)
+  add_entries(edit entries, edit words, after, is_before: false)
+
+  var namesakes = List.filled(words.size, List<Int>())
+  for at, entry in entries { namesakes[entry.name].push(at) }
+  for group in namesakes {
     if group is [first, second] and entries[first].is_before != entries[second].is_before {
       entries[first].partner = second
       entries[second].partner = first
@@ -34,29 +39,24 @@ pub fn survey(before: Graph, after: Graph) -> List<Entry> {
   entries
 }
 
-// What a node is known by before anything is paired.
-pub type Name = key(Text) | label(Int)
-
-pub fn Entry.name(self) -> Name {
-  if @id is :key(key) { :key(key) } else { :label(@label) }
-}
-
 fn add_entries(
   edit entries: List<Entry>,
-  edit labels: Map<Text, Int>,
+  edit words: Map<Word, Int>,
   graph: Graph,
   is_before: Bool,
 ) {
   start = entries.size
-  for id, label in graph.nodes {
-    entries.push(Entry { id, is_before, label: number_for(label, edit labels) })
+  for id, text in graph.nodes {
+    label = number_for(Word.label(text), edit words)
+    name = if id is :key(key) { number_for(Word.key(key), edit words) } else { label }
+    entries.push(Entry { id, is_before, label, name })
   }
 
   for edge in graph.edges {
     if edge.from is :key(_) and edge.to is :key(_) { continue }
     from = start + (graph.nodes.position(edge.from) else panic("an edge's nodes exist"))
     to = start + (graph.nodes.position(edge.to) else panic("an edge's nodes exist"))
-    label = number_for(edge.label, edit labels)
+    label = number_for(Word.label(edge.label), edit words)
     if edge.from is :keyless(_) {
       entries[from].links.push(Link { is_outgoing: true, other: to, label })
     }

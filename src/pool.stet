@@ -1,0 +1,188 @@
+// The keyless nodes that still need a partner, indexed so that a node's best partner can be found
+// without trying them all. Nodes are positions in a survey.
+
+import ./survey { Entry, number_for }
+
+// How alike two nodes are. An earlier field outweighs all later ones.
+pub data Likeness {
+  has_same_label: Bool,
+  neighbors: Int = 0,     // The paired nodes that both lead to, plus those that lead to both.
+  edges: Int = 0,         // The edges to or from those that have the same label too.
+  surroundings: Int = 0,  // 1 if all their edges agree, going by their neighbors' keys and labels.
+}
+
+pub Likeness is Ordered
+
+// The unpaired nodes that are most like a node. Of those that tie, any two are given.
+pub type Choice = nobody | only(Int, Likeness) | tie(Int, Int, Likeness)
+
+// Something that nodes of the two graphs can have in common. An anchor is a pair of nodes, and is
+// named by the one in the first graph.
+type Clue =
+  | exists
+  | neighbor(is_outgoing: Bool, anchor: Int)
+  | edge(is_outgoing: Bool, anchor: Int, label: Int)
+  | surroundings(Int)
+
+// Each unpaired node is filed under each of its clues twice, with its label and without.
+type Heading { is_before: Bool, label: Int?, clue: Clue }
+
+pub type Pool {
+  entries: [Entry],
+  partners: List<Int?>,
+  clues: List<Set<Clue>>,
+  index: Map<Heading, Set<Int>>,
+}
+
+pub fn Pool.new(entries: [Entry]) -> Pool {
+  var pool = Pool {
+    entries,
+    partners: entries.map(entry => entry.partner),
+    clues: List.filled(entries.size, Set<Clue>()),
+    index: Map(),
+  }
+
+  var seen_surroundings = Map<List<(Bool, Int, Int)>, Int>()
+  for node in pool.unpaired() {
+    pool.add_clue(node, :exists)
+    pool.add_clue(node, :surroundings(number_for(pool.surroundings(node), edit seen_surroundings)))
+    for link in entries[node].links {
+      if pool.anchor(link.other) is some(anchor) {
+        pool.add_edge_clues(node, link.is_outgoing, anchor, link.label)
+      }
+    }
+  }
+
+  pool
+}
+
+// A node's edges, each with the name of its other end, or -1 for the node itself.
+fn Pool.surroundings(self, node: Int) -> List<(Bool, Int, Int)> {
+  @entries[node].links
+    .map(link => {
+      (
+        link.is_outgoing,
+        link.label,
+        if link.other == node { -1 } else { @entries[link.other].name },
+      )
+    })
+    .sorted()
+}
+
+pub fn Pool.partner(self, node: Int) -> Int? { @partners[node] }
+
+pub fn Pool.is_unpaired(self, node: Int) -> Bool {
+  @entries[node].is_leftover() and @partners[node] is none
+}
+
+pub fn Pool.unpaired(self) -> List<Int> {
+  List.filled_by(@entries.size, node => node).filter(node => @is_unpaired(node))
+}
+
+fn Pool.anchor(self, node: Int) -> Int? { min(node, try @partners[node]) }
+
+// Pairs two unpaired nodes, and returns the neighbors that gain a clue from it.
+pub fn Pool.pair(edit self, first: Int, second: Int) -> List<Int> {
+  var informed = List<Int>()
+  for (node, partner) in [(first, second), (second, first)] {
+    @partners[node] = partner
+    for clue in @clues[node] {
+      for heading in headings(@entries[node], clue) { @index[heading].swap_remove(node) }
+    }
+
+    for link in @entries[node].links {
+      if link.other == node or not @entries[link.other].is_leftover() { continue }
+      @add_edge_clues(link.other, not link.is_outgoing, min(first, second), link.label)
+      informed.push(link.other)
+    }
+  }
+
+  informed
+}
+
+fn Pool.add_edge_clues(edit self, node: Int, is_outgoing: Bool, anchor: Int, label: Int) {
+  @add_clue(node, :neighbor(is_outgoing, anchor))
+  @add_clue(node, :edge(is_outgoing, anchor, label))
+}
+
+fn Pool.add_clue(edit self, node: Int, clue: Clue) {
+  if not @clues[node].add(clue) or @partners[node] is not none { return }
+  for heading in headings(@entries[node], clue) { @index.get_or_insert(heading, Set()).add(node) }
+}
+
+fn headings(entry: Entry, clue: Clue) -> [Heading; 2] {
+  is_before = entry.is_before
+  [Heading { is_before, label: entry.label, clue }, Heading { is_before, label: none, clue }]
+}
+
+pub fn Pool.likeness(self, first: Int, second: Int) -> Likeness {
+  (few, many) = if @clues[first].size < @clues[second].size {
+    (first, second)
+  } else {
+    (second, first)
+  }
+
+  var likeness = Likeness { has_same_label: @entries[first].label == @entries[second].label }
+  for clue in @clues[few] {
+    if @clues[many].has(clue) { likeness.count(clue, 1) }
+  }
+
+  likeness
+}
+
+fn Likeness.count(edit self, clue: Clue, times: Int) {
+  match clue {
+    :exists => {}
+    :neighbor(_, _) => @neighbors += times
+    :edge(_, _, _) => @edges += times
+    :surroundings(_) => @surroundings += times
+  }
+}
+
+// Tries the nodes that share a clue with this one, rarest clue first. It stops when no node that's
+// left could change the answer, so the common clues, such as a hub, are seldom read through.
+pub fn Pool.choose(self, node: Int) -> Choice {
+  is_before = not @entries[node].is_before
+  namesakes = Heading { is_before, label: @entries[node].label, clue: :exists }
+  label = if @count(namesakes) > 0 { namesakes.label } else { none }
+  leads = @clues[node]
+    .map(clue => Heading { is_before, label, clue })
+    .filter(heading => @count(heading) > 0)
+    .sorted_by(heading => @count(heading))
+
+  // No node that has yet to be tried is more alike than this.
+  var ceiling = Likeness { has_same_label: label is not none }
+  for lead in leads { ceiling.count(lead.clue, 1) }
+
+  var choice = Choice.nobody, tried = Set<Int>()
+  for lead in leads {
+    for candidate in @index[lead] {
+      if choice.is_final(ceiling) { return choice }
+      if tried.add(candidate) {
+        choice = choice.considering(candidate, @likeness(node, candidate))
+      }
+    }
+
+    ceiling.count(lead.clue, -1)
+  }
+
+  choice
+}
+
+fn Pool.count(self, heading: Heading) -> Int { @index.get(heading)?.size else 0 }
+
+fn Choice.considering(self, candidate: Int, likeness: Likeness) -> Choice {
+  match self {
+    :only(_, best) | :tie(_, _, best) if likeness < best => self
+    :only(first, best) | :tie(first, _, best) if likeness == best => :tie(first, candidate, best)
+    else => :only(candidate, likeness)
+  }
+}
+
+fn Choice.is_final(self, ceiling: Likeness) -> Bool {
+  match self {
+    :nobody => false
+    :only(_, best) => best > ceiling
+    :tie(_, _, best) => best >= ceiling
+  }
+}
