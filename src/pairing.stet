@@ -1,20 +1,90 @@
 // Pairs the keyless nodes of two graphs.
+//
+// Two nodes pair when each is the other's one best choice. That's decided in rounds, each of which
+// judges all of its nodes before it pairs any, so that no tie is broken by the order of the nodes.
 
 import ./network { Graph }
+import ./pool { Choice, Likeness, Pool }
 import ./survey { survey }
+
+// Positions in the survey, of a node of the first graph and then one of the second.
+type Pair = (Int, Int)
 
 // Maps the number of each paired keyless node in the second graph to its partner's in the first.
 pub fn pair_keyless(before: Graph, after: Graph) -> Map<Int, Int> {
   entries = survey(before, after)
+  var pool = Pool(entries)
+  pair_in_rounds(edit pool)
+
   var numbers = Map<Int, Int>()
-  for entry in entries {
-    if not entry.is_before
-        and entry.id is :keyless(number)
-        and entry.partner is some(partner)
-        and entries[partner].id is :keyless(old_number) {
-      numbers[number] = old_number
+  for node, entry in entries {
+    partner = pool.partner(node) else continue
+    if entry.is_before and (entry.id, entries[partner].id) is (:keyless(first), :keyless(second)) {
+      numbers[second] = first
     }
   }
 
   numbers
+}
+
+// Works outward from the latest pairs. When that leads nowhere, it sweeps over all the nodes whose
+// choice may have changed. Only if that finds no pair with a neighbor in common does it settle for
+// those with none.
+fn pair_in_rounds(edit pool: Pool) {
+  var pending = Set.of(pool.unpaired()), frontier = Set<Int>()
+  var chosen_by = Map<Int, List<Int>>()  // Who has to choose again if this node is taken.
+  while not pending.is_empty() {
+    is_sweep = frontier.is_empty()
+    asked = (if is_sweep { pending } else { frontier }).keys()
+    for node in asked { pending.swap_remove(node) }
+    frontier.clear()
+
+    found = mutual_choices(pool, asked, edit chosen_by)
+    needs_neighbor = not is_sweep or found.any((_, likeness) => likeness.neighbors > 0)
+    for (first, second), likeness in found {
+      if needs_neighbor and likeness.neighbors == 0 {
+        pending.add(first)
+        continue
+      }
+
+      frontier.extend(pool.pair(first, second))
+      for node in [first, second] { pending.extend(chosen_by.swap_remove(node) else []) }
+    }
+
+    frontier.retain(node => pool.is_unpaired(node))
+    pending.add_all(frontier)
+  }
+}
+
+// The convincing pairs in which one of the asked nodes and its choice choose each other.
+fn mutual_choices(
+  pool: Pool,
+  asked: [Int],
+  edit chosen_by: Map<Int, List<Int>>,
+) -> Map<Pair, Likeness> {
+  var choices = Map<Int, Choice>(), found = Map<Pair, Likeness>()
+  for node in asked {
+    if not pool.is_unpaired(node) { continue }
+    match choices.get_or_insert_by(node, () => pool.choose(node)) {
+      :nobody => {}
+      :tie(one, other, _) => for rival in [one, other] {
+        chosen_by.get_or_insert(rival, []).push(node)
+      }
+      :only(other, likeness) => {
+        chosen_by.get_or_insert(other, []).push(node)
+        if choices.get_or_insert_by(other, () => pool.choose(other)) == :only(node, likeness)
+            and is_convincing(pool, node, other, likeness) {
+          found[(min(node, other), max(node, other))] = likeness
+        }
+      }
+    }
+  }
+
+  found
+}
+
+// Nodes whose labels differ have to share most of their neighbors.
+fn is_convincing(pool: Pool, first: Int, second: Int, likeness: Likeness) -> Bool {
+  likeness.has_same_label
+    or 2 * likeness.neighbors > max(pool.neighbor_count(first), pool.neighbor_count(second))
 }

@@ -1,4 +1,4 @@
-import ../tests/drawing { draw }
+import ../tests/drawing { Versions, draw }
 
 // The pairs, as (first graph's number, second graph's number).
 fn pairs(before: Str, after: Str) -> List<(Int, Int)> {
@@ -18,4 +18,45 @@ test "a node with two equally good partners is left unpaired" {
   expect pairs("a #0=Log b", "a #0=Log b, a #1=Log b") == []
   expect pairs("a #0=Log b, a #1=Log b", "a #0=Log b") == []
   expect pairs("#0=Log, #1=Log", "#0=Log, #1=Log") == []
+}
+
+test "nodes with the same label are told apart by their neighbors" {
+  expect pairs("a #0=End, b #1=End", "b #0=End, a #1=End") == [(0, 1), (1, 0)]
+  expect pairs("a #0=Log b", "a #0=Log c, a #1=Log b") == [(0, 1)]
+  expect pairs("a #0=Log, #1=Log a", "#0=Log a, a #1=Log") == [(0, 1), (1, 0)]
+}
+
+test "or by the labels of their edges" {
+  expect pairs("a -yes #0=End, a -no #1=End", "a -no #0=End, a -yes #1=End b") == [(0, 1), (1, 0)]
+}
+
+test "one neighbor each is a tie" { expect pairs("a #0=Log b", "a #0=Log, #1=Log b") == [] }
+
+test "each pair helps with the next, along a chain" {
+  expect pairs("a #0=S #1=S #2=S", "a #3=S #2=S #1=S #0=S") == [(0, 3), (1, 2), (2, 1)]
+}
+
+test "a chain with no keys is paired from its ends, and a ring not at all" {
+  expect pairs("#0=S #1=S #2=S #3=S", "#3=S #2=S #1=S #0=S") == [(0, 3), (1, 2), (2, 1), (3, 0)]
+  expect pairs("#0=S #1=S #2=S #0", "#0=S #1=S #2=S #0") == []
+}
+
+test "a candidate that has a better partner is no longer a rival" {
+  expect pairs("a #0=S, a #1=S b", "a #0=S c, a #1=S b") == [(0, 0), (1, 1)]
+}
+
+test "a node with a new label pairs if most of its neighbors are the same" {
+  expect pairs("a #0=Check b", "a #5=Verify b") == [(0, 5)]
+  expect pairs("a #0=Check b", "a #5=Verify b, #5 c") == [(0, 5)]
+  expect pairs("a #0=Check b", "a #5=Verify c, b") == []
+  expect pairs("#0=Check", "#5=Verify") == []
+  expect pairs("a #0=Check b", "a #5=Verify b, a #6=Test b") == []
+}
+
+test "the rounds leave no two nodes that choose each other" (versions: Versions) {
+  (before, after) = versions.graphs()
+  entries = survey(before, after)
+  var pool = Pool(entries), chosen_by = Map<Int, List<Int>>()
+  pair_in_rounds(edit pool)
+  expect mutual_choices(pool, pool.unpaired(), edit chosen_by).is_empty()
 }

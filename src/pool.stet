@@ -79,6 +79,12 @@ pub fn Pool.unpaired(self) -> List<Int> {
   List.filled_by(@entries.size, node => node).filter(node => @is_unpaired(node))
 }
 
+// The other nodes that this one leads to, plus those that lead to it.
+pub fn Pool.neighbor_count(self, node: Int) -> Int {
+  links = @entries[node].links.filter(link => link.other != node)
+  Set.of(links.map(link => (link.is_outgoing, link.other))).size
+}
+
 fn Pool.anchor(self, node: Int) -> Int? { min(node, try @partners[node]) }
 
 // Pairs two unpaired nodes, and returns the neighbors that gain a clue from it.
