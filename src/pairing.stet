@@ -4,18 +4,13 @@
 // judges all of its nodes before it pairs any, so that no tie is broken by the order of the nodes.
 
 import ./network { Graph }
-import ./pool { Choice, Likeness, Pool }
-import ./survey { survey }
-
-// Positions in the survey, of a node of the first graph and then one of the second.
-type Pair = (Int, Int)
+import ./pool { Choice, Likeness, Pair, Pool }
+import ./survey { Entry, survey }
 
 // Maps the number of each paired keyless node in the second graph to its partner's in the first.
 pub fn pair_keyless(before: Graph, after: Graph) -> Map<Int, Int> {
   entries = survey(before, after)
-  var pool = Pool(entries)
-  pair_in_rounds(edit pool)
-
+  pool = settle(entries)
   var numbers = Map<Int, Int>()
   for node, entry in entries {
     partner = pool.partner(node) else continue
@@ -27,10 +22,35 @@ pub fn pair_keyless(before: Graph, after: Graph) -> Map<Int, Int> {
   numbers
 }
 
+// A pair can look best in its round, and then be equaled when later rounds pair its neighbors. So
+// each is judged again at the end, and one that's in doubt is withdrawn and never made again.
+fn settle(entries: [Entry]) -> Pool {
+  var pool = Pool(entries), withdrawn = Set<Pair>()
+  loop {
+    pair_in_rounds(edit pool, withdrawn)
+    doubtful = pool.pairs().filter(pair => is_doubtful(pool, pair))
+    if doubtful.is_empty() { return pool }
+
+    withdrawn.extend(doubtful)
+    kept = pool.pairs().filter(pair => not withdrawn.has(pair))
+    pool = Pool(entries)
+    for (first, second) in kept { _ = pool.pair(first, second) }
+  }
+}
+
+fn is_doubtful(pool: Pool, pair: Pair) -> Bool {
+  likeness = pool.likeness(pair.0, pair.1)
+  not is_convincing(pool, pair.0, pair.1, likeness)
+    or [pair.0, pair.1].any(node => match pool.choose(node) {
+      :nobody => false
+      :only(_, rival) | :tie(_, _, rival) => rival >= likeness
+    })
+}
+
 // Works outward from the latest pairs. When that leads nowhere, it sweeps over all the nodes whose
 // choice may have changed. Only if that finds no pair with a neighbor in common does it settle for
 // those with none.
-fn pair_in_rounds(edit pool: Pool) {
+fn pair_in_rounds(edit pool: Pool, withdrawn: Set<Pair>) {
   var pending = Set.of(pool.unpaired()), frontier = Set<Int>()
   var chosen_by = Map<Int, List<Int>>()  // Who has to choose again if this node is taken.
   while not pending.is_empty() {
@@ -39,7 +59,7 @@ fn pair_in_rounds(edit pool: Pool) {
     for node in asked { pending.swap_remove(node) }
     frontier.clear()
 
-    found = mutual_choices(pool, asked, edit chosen_by)
+    found = mutual_choices(pool, asked, edit chosen_by).filter((pair, _) => not withdrawn.has(pair))
     needs_neighbor = not is_sweep or found.any((_, likeness) => likeness.neighbors > 0)
     for (first, second), likeness in found {
       if needs_neighbor and likeness.neighbors == 0 {

@@ -53,10 +53,15 @@ test "a node with a new label pairs if most of its neighbors are the same" {
   expect pairs("a #0=Check b", "a #5=Verify b, a #6=Test b") == []
 }
 
+test "a tie counts even if it only shows once other nodes are paired" {
+  before = "a #0=Log, b #1=Step #0, c #2=Step"
+  expect pairs(before, "a #0=Log, b #1=Step #3=Log, c #2=Step") == [(1, 1), (2, 2)]
+}
+
 test "the rounds leave no two nodes that choose each other" (versions: Versions) {
   (before, after) = versions.graphs()
   entries = survey(before, after)
   var pool = Pool(entries), chosen_by = Map<Int, List<Int>>()
-  pair_in_rounds(edit pool)
+  pair_in_rounds(edit pool, Set())
   expect mutual_choices(pool, pool.unpaired(), edit chosen_by).is_empty()
 }

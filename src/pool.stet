@@ -13,6 +13,9 @@ pub data Likeness {
 
 pub Likeness is Ordered
 
+// A node of the first graph, and one of the second.
+pub type Pair = (Int, Int)
+
 // The unpaired nodes that are most like a node. Of those that tie, any two are given.
 pub type Choice = nobody | only(Int, Likeness) | tie(Int, Int, Likeness)
 
@@ -77,6 +80,18 @@ pub fn Pool.is_unpaired(self, node: Int) -> Bool {
 
 pub fn Pool.unpaired(self) -> List<Int> {
   List.filled_by(@entries.size, node => node).filter(node => @is_unpaired(node))
+}
+
+// The pairs that `pair` has made.
+pub fn Pool.pairs(self) -> List<Pair> {
+  var pairs = List<Pair>()
+  for node, entry in @entries {
+    if entry.is_before and entry.is_leftover() and @partners[node] is some(partner) {
+      pairs.push((node, partner))
+    }
+  }
+
+  pairs
 }
 
 // The other nodes that this one leads to, plus those that lead to it.

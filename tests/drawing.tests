@@ -1,5 +1,6 @@
 // Ways for tests to make graphs.
 
+import random
 import ../src/network { Edge, Graph, Id }
 
 // Reads paths such as "a b c, b -no d=Stop #1=End". A word is a key or a keyless node's #number,
@@ -31,13 +32,26 @@ pub fn id(name: Str) -> Id {
   :keyless(number.to_int() else panic("a number follows #"))
 }
 
+// Builds the graph again, backwards and with new ids.
+pub fn renamed(graph: Graph, new_id: fn(Id) -> Id) -> Graph {
+  var rebuilt = Graph()
+  for old_id in reverse graph.nodes.keys() { rebuilt.add(new_id(old_id), graph.nodes[old_id]) }
+  for edge in reverse graph.edges.keys() {
+    rebuilt.connect(new_id(edge.from), new_id(edge.to), edge.label)
+  }
+
+  rebuilt
+}
+
 // Generated graphs draw on a few ids and labels, so that two of them have much in common.
-pub type Slot = Int where 0 <= it < 10
+const slot_count = 24
+
+pub type Slot = Int where 0 <= it < slot_count
 pub type Label = red | green | blue
 pub type Stroke = node(Slot, Label) | edge(Slot, Slot, Bool) | erase(Slot) | cut(Slot, Slot)
 
 pub fn slot_id(slot: Slot) -> Id {
-  if slot < 4 { :key("k{slot}") } else { :keyless(slot - 4) }
+  if slot % 3 == 0 { :key("k{slot}") } else { :keyless(slot) }
 }
 
 pub fn sketch(strokes: [Stroke]) -> Graph {
@@ -61,9 +75,30 @@ pub fn sketch(strokes: [Stroke]) -> Graph {
   Graph.of(nodes, edges)
 }
 
-// Two versions of a graph, which share a history and then diverge.
-pub data Versions { common: List<Stroke>, first: List<Stroke>, second: List<Stroke> }
+// Two versions of a graph, which share a history and then diverge. Generated lists tend to be
+// short, so a seed can stand for longer ones.
+pub type Versions =
+  | drawn(common: List<Stroke>, first: List<Stroke>, second: List<Stroke>)
+  | seeded(u32)
 
 pub fn Versions.graphs(self) -> (Graph, Graph) {
-  (sketch(@common + @first), sketch(@common + @second))
+  match self {
+    :drawn(common, first, second) => (sketch(common + first), sketch(common + second))
+    :seeded(seed) => {
+      var rng = random.new(seed)
+      slots = 3 + rng.below(slot_count - 2)
+      common = scribble(edit rng, slots, 3 * slots)
+      first = scribble(edit rng, slots, slots)
+      (sketch(common + first), sketch(common + scribble(edit rng, slots, slots)))
+    }
+  }
+}
+
+fn scribble(edit rng: random.Rng, slots: Int, most: Int) -> List<Stroke> {
+  List.filled_by(rng.below(most), _ => match rng.below(10) {
+    0 | 1 => :node(rng.below(slots), Label.all[rng.below(3)])
+    2 => :erase(rng.below(slots))
+    3 => :cut(rng.below(slots), rng.below(slots))
+    else => :edge(rng.below(slots), rng.below(slots), rng.below(4) == 0)
+  })
 }

@@ -1,7 +1,7 @@
 // The rules of NOTES.md, tried on generated graphs through the package's public calls.
 
-import graphdiff { Area, Edge, Edit, Graph, Id, Node, compare }
-import ./drawing { Versions }
+import graphdiff { Area, Edit, Id, compare }
+import ./drawing { Versions, renamed }
 
 test "the patch turns the first graph into the second" (versions: Versions) {
   (before, after) = versions.graphs()
@@ -55,15 +55,4 @@ fn is_connected(area: Area) -> Bool {
   }
 
   reached.size == area.nodes.size
-}
-
-// Builds the graph again, backwards and with new ids.
-fn renamed(graph: Graph, new_id: fn(Id) -> Id) -> Graph {
-  var rebuilt = Graph()
-  for id in reverse graph.nodes.keys() { rebuilt.add(new_id(id), graph.nodes[id]) }
-  for edge in reverse graph.edges.keys() {
-    rebuilt.connect(new_id(edge.from), new_id(edge.to), edge.label)
-  }
-
-  rebuilt
 }
