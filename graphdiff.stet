@@ -20,6 +20,7 @@ pub type Patch = patch.Patch
 pub type Area = areas.Area
 pub type Change = changes.Change
 pub type Move = changes.Move
+pub type Replacement = changes.Replacement
 pub type Edit = edits.Edit
 pub type Rename = edits.Rename
 pub type Conflict = edits.Conflict

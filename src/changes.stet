@@ -7,11 +7,17 @@ import ./network { Edge, Id }
 pub data Change { move: Move, edits: List<Edit> }
 
 pub type Move =
-  | rename(Rename)   // A node has a new label.
-  | add_node(Id)     // The change includes any of the node's edges that no larger move explains.
+  | rename(Rename)  // A node has a new label.
+  | rename_edge(Replacement)  // An edge has a new label.
+  | redirect(Replacement)  // An edge has a new source or a new target.
+  | add_node(Id)  // The change includes any of the node's edges that no larger move explains.
   | remove_node(Id)  // So does this one.
   | connect(Edge)
   | disconnect(Edge)
+
+pub data Replacement { before: Edge, after: Edge }
+
+pub fn Replacement.edits(self) -> List<Edit> { [:remove_edge(@before), :add_edge(@after)] }
 
 // How many of the changes' edits are this one.
 pub spec fn times_told(step: Edit, changes: [Change]) -> Int {
@@ -22,6 +28,10 @@ pub spec fn times_told(step: Edit, changes: [Change]) -> Int {
 pub fn Move.in_words(self, name: fn(Id) -> Text) -> Text {
   match self {
     :rename(rename) => "rename {name(rename.id)} to \"{rename.to}\""
+    :rename_edge(edge) => "rename {edge.before.in_words(name)} to \"{edge.after.label}\""
+    :redirect(edge) if edge.before.from == edge.after.from =>
+      "redirect {edge.before.in_words(name)} to {name(edge.after.to)}"
+    :redirect(edge) => "redirect {edge.before.in_words(name)} to come from {name(edge.after.from)}"
     :add_node(id) => "add {name(id)}"
     :remove_node(id) => "remove {name(id)}"
     :connect(edge) => "connect {edge.in_words(name)}"

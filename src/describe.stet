@@ -4,6 +4,7 @@ import ./changes { Change, times_told }
 import ./edits { differences, is_difference, Edit }
 import ./ledger { Ledger, Side }
 import ./network { Graph, Id }
+import ./redirects { record_redirects, record_renamed_edges }
 
 // The graphs have to use the same id for the same node. Larger moves get the first pick.
 pub fn describe(before: Graph, after: Graph) -> List<Change> {
@@ -12,6 +13,8 @@ pub fn describe(before: Graph, after: Graph) -> List<Change> {
   }
 
   var ledger = Ledger(differences(before, after))
+  record_redirects(edit ledger, before, after)
+  record_renamed_edges(edit ledger)
   for side in Side.all { record_whole_nodes(edit ledger, side) }
   ledger.finish()
 }

@@ -15,3 +15,28 @@ test "a node comes and goes with its edges" {
 
   expect story("a x, b", "a, b n m b") == ["add m", "add n", "remove x"]
 }
+
+test "an edge with a new label, target or source is one change" {
+  expect story("a -yes b", "a -no b") == [`rename a -[yes]-> b to "no"`]
+  expect story("a b, c", "a c, b") == ["redirect a -> b to c"]
+  expect story("a b, c", "a, c b") == ["redirect a -> b to come from c"]
+}
+
+test "swapped branches are two redirects" {
+  expect story("a -yes b, a -no c", "a -yes c, a -no b")
+    == ["redirect a -[yes]-> b to c", "redirect a -[no]-> c to b"]
+}
+
+test "an edge can be redirected to a new node, or away from a removed one" {
+  expect story("a b", "a n, b") == ["redirect a -> b to n", "add n"]
+  expect story("a x, b", "a b") == ["redirect a -> x to b", "remove x"]
+}
+
+test "a node whose key changed is replaced, edges and all" {
+  expect story("a x=Step b", "a y=Step b") == ["add y", "remove x"]
+}
+
+test "it isn't guessed which of several edges went where" {
+  expect story("a b, c, d", "a c, a d, b")
+    == ["disconnect a -> b", "connect a -> c", "connect a -> d"]
+}
