@@ -10,6 +10,8 @@ pub type Move =
   | rename(Rename)  // A node has a new label.
   | rename_edge(Replacement)  // An edge has a new label.
   | redirect(Replacement)  // An edge has a new source or a new target.
+  | splice(Detour)  // Edges gave way to a route through the nodes.
+  | bypass(Detour)  // A route through the nodes gave way to edges.
   | add_node(Id)  // The change includes any of the node's edges that no larger move explains.
   | remove_node(Id)  // So does this one.
   | connect(Edge)
@@ -18,6 +20,10 @@ pub type Move =
 pub data Replacement { before: Edge, after: Edge }
 
 pub fn Replacement.edits(self) -> List<Edit> { [:remove_edge(@before), :add_edge(@after)] }
+
+// The nodes of a route, starting with its entrance, and the direct edges that it stands for. The
+// nodes come or go with the route, unless it's a single node that both graphs have.
+pub data Detour { nodes: List<Id>, edges: List<Edge> }
 
 // How many of the changes' edits are this one.
 pub spec fn times_told(step: Edit, changes: [Change]) -> Int {
@@ -32,9 +38,21 @@ pub fn Move.in_words(self, name: fn(Id) -> Text) -> Text {
     :redirect(edge) if edge.before.from == edge.after.from =>
       "redirect {edge.before.in_words(name)} to {name(edge.after.to)}"
     :redirect(edge) => "redirect {edge.before.in_words(name)} to come from {name(edge.after.from)}"
+    :splice(detour) => "splice {listed(detour.nodes.map(name))} into {detour.edges_in_words(name)}"
+    :bypass(detour) => "bypass {listed(detour.nodes.map(name))} with {detour.edges_in_words(name)}"
     :add_node(id) => "add {name(id)}"
     :remove_node(id) => "remove {name(id)}"
     :connect(edge) => "connect {edge.in_words(name)}"
     :disconnect(edge) => "disconnect {edge.in_words(name)}"
   }
+}
+
+fn Detour.edges_in_words(self, name: fn(Id) -> Text) -> Text {
+  listed(@edges.map(edge => edge.in_words(name)))
+}
+
+// Joins items as in "a, b and c".
+fn listed(items: [Text]) -> Text {
+  if items.size < 2 { return items.join("") }
+  "{items[..items.size - 1].join(", ")} and {items[items.size - 1]}"
 }

@@ -5,6 +5,7 @@ import ./edits { differences, is_difference, Edit }
 import ./ledger { Ledger, Side }
 import ./network { Graph, Id }
 import ./redirects { record_redirects, record_renamed_edges }
+import ./splices { record_detours, record_moved_steps }
 
 // The graphs have to use the same id for the same node. Larger moves get the first pick.
 pub fn describe(before: Graph, after: Graph) -> List<Change> {
@@ -13,6 +14,8 @@ pub fn describe(before: Graph, after: Graph) -> List<Change> {
   }
 
   var ledger = Ledger(differences(before, after))
+  for side in Side.all { record_detours(edit ledger, side) }
+  for side in Side.all { record_moved_steps(edit ledger, side, before, after) }
   record_redirects(edit ledger, before, after)
   record_renamed_edges(edit ledger)
   for side in Side.all { record_whole_nodes(edit ledger, side) }

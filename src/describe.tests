@@ -40,3 +40,46 @@ test "it isn't guessed which of several edges went where" {
   expect story("a b, c, d", "a c, a d, b")
     == ["disconnect a -> b", "connect a -> c", "connect a -> d"]
 }
+
+test "a node put on an edge is a splice, and taking it out is a bypass" {
+  expect story("a b", "a n b") == ["splice n into a -> b"]
+  expect story("a n b", "a b") == ["bypass n with a -> b"]
+  expect story("a -yes b", "a -yes n b") == ["splice n into a -[yes]-> b"]
+  expect story("a a", "a n a") == ["splice n into a -> a"]
+}
+
+test "a chain or a diamond is spliced in as one" {
+  expect story("a b", "a z y x b") == ["splice z, y and x into a -> b"]
+  expect story("a s p t b, s q t", "a b") == ["bypass s, p, q and t with a -> b"]
+}
+
+test "one node can be spliced into several edges" {
+  expect story("a c, b c", "a n c, b n") == ["splice n into a -> c and b -> c"]
+  expect story("a b, a c", "a n b, n c") == ["splice n into a -> b and a -> c"]
+}
+
+test "a splice leaves its side branches to other changes" {
+  expect story("a b", "a n -yes b, n -no e") == ["splice n into a -> b", "add e"]
+  expect story("a b, c", "a n b, n c") == ["splice n into a -> b", "connect n -> c"]
+}
+
+test "an edge is replaced only once" {
+  expect story("a b", "a m b, a n b") == ["splice m into a -> b", "add n"]
+}
+
+test "of parallel edges, the one whose label is kept was spliced" {
+  expect story("a -yes b, a -no b", "a -yes n b")
+    == ["splice n into a -[yes]-> b", "disconnect a -[no]-> b"]
+}
+
+test "a route beside an edge that stays isn't a splice" {
+  expect story("a b", "a b, a n b") == ["add n"]
+}
+
+test "a step that moved is spliced in one place and bypassed in another" {
+  expect story("a x b c d", "a b c x d") == ["splice x into c -> d", "bypass x with a -> b"]
+}
+
+test "when neighbors swap places, the first by id is said to have moved" {
+  expect story("a x b c", "a b x c") == ["splice b into a -> x", "bypass b with x -> c"]
+}

@@ -31,7 +31,7 @@ pub fn Ledger.new(take steps: Set<Edit>) -> Ledger {
   Ledger { all: steps.keys().sorted_by(step => step.order()), unexplained: steps, changes: [] }
 }
 
-pub fn Ledger.is_unexplained(self, step: Edit) -> Bool { @unexplained.has(step) }
+fn Ledger.is_unexplained(self, step: Edit) -> Bool { @unexplained.has(step) }
 
 // The unexplained nodes of one side.
 pub fn Ledger.nodes(self, side: Side) -> List<Node> {
@@ -47,6 +47,10 @@ pub fn Ledger.edges(self, side: Side) -> List<Edge> {
     (:added, :add_edge(edge)) | (:removed, :remove_edge(edge)) if @is_unexplained(step) => edge
     else => none
   })
+}
+
+pub fn Ledger.unexplained_edges(self, side: Side, edges: [Edge]) -> List<Edge> {
+  edges.filter(edge => @is_unexplained(side.edge_edit(edge)))
 }
 
 // Records a change. Its edits have to be unexplained so far.

@@ -1,0 +1,114 @@
+// Finds splices, where an edge gave way to a route through other nodes, and bypasses, where a route
+// gave way to an edge. One is the other read backwards, so `side` says which graph has the route.
+
+import graph { reachable }
+import ./changes { Detour }
+import ./ledger { Ledger, Side }
+import ./network { Edge, Graph, Id, Node }
+
+// The edges that were unexplained when the search began.
+type Roads {
+  side: Side,
+  leaving: Map<Id, List<Edge>>,          // Those on the route's side, by source.
+  entering: Map<Id, List<Edge>>,         // The same, by target.
+  direct: Map<Id, Map<Id, List<Edge>>>,  // Those on the other side, by source and then by target.
+}
+
+fn Roads.new(ledger: Ledger, side: Side) -> Roads {
+  edges = ledger.edges(side)
+  entering = edges.group_by(edge => edge.to)
+  var direct = Map<Id, Map<Id, List<Edge>>>()
+  for edge in ledger.edges(side.opposite()) {
+    if entering.has(edge.to) {
+      direct.get_or_insert(edge.from, Map()).get_or_insert(edge.to, []).push(edge)
+    }
+  }
+
+  Roads { side, leaving: edges.group_by(edge => edge.from), entering, direct }
+}
+
+fn at(edges: Map<Id, List<Edge>>, id: Id) -> [Edge] { edges.get(id) else [] }
+
+// Records the routes through nodes that only one graph has. Such a route has one entrance, and may
+// then branch.
+pub fn record_detours(edit ledger: Ledger, side: Side) {
+  claim identical(ledger.all, old ledger.all)
+
+  roads = Roads(ledger, side)
+  labels = Map.of(ledger.nodes(side), node => (node.id, node.label))
+  entrances =
+    labels.keys().filter(id => at(roads.entering, id).any(edge => roads.direct.has(edge.from)))
+  var unvisited = Set.of(labels.keys()).difference(Set.of(entrances))
+  for entrance in entrances {
+    block = reachable([entrance], id => {
+      at(roads.leaving, id).map(edge => edge.to).filter(next => unvisited.swap_remove(next))
+    })
+
+    record_route(edit ledger, roads, block, labels)
+  }
+}
+
+// Records the routes through one node that both graphs have, as when a step is moved.
+pub fn record_moved_steps(edit ledger: Ledger, side: Side, before: Graph, after: Graph) {
+  claim identical(ledger.all, old ledger.all)
+
+  roads = Roads(ledger, side)
+  for id, _ in roads.entering {
+    if before.nodes.has(id) and after.nodes.has(id) {
+      record_route(edit ledger, roads, Set.of([id]), Map())
+    }
+  }
+}
+
+// Records a change if direct edges were swapped for ways through `block`, entered by its first
+// node. `labels` has the nodes that come or go with the route.
+fn record_route(edit ledger: Ledger, roads: Roads, block: Set<Id>, labels: Map<Id, Text>) {
+  claim identical(ledger.all, old ledger.all)
+
+  side = roads.side
+  ways_in = ledger.unexplained_edges(side, at(roads.entering, block.key_at(0)))
+    .filter(edge => not block.has(edge.from))
+  onward = ledger.unexplained_edges(side, block.keys().flat_map(id => copy at(roads.leaving, id)))
+  ways_out = onward.filter(edge => not block.has(edge.to))
+  replaced = ledger.unexplained_edges(side.opposite(), direct_edges(roads, ways_in, ways_out))
+  if replaced.is_empty() { return }
+
+  sources = Set.of(replaced.map(edge => edge.from))
+  targets = Set.of(replaced.map(edge => edge.to))
+  exits = ways_out.filter(edge => targets.has(edge.to))
+
+  // A node that doesn't lead to an exit is a side branch, and no part of the route.
+  route = reachable(exits.map(edge => edge.from), id => {
+    at(roads.entering, id).map(edge => edge.from).filter(previous => block.has(previous))
+  })
+
+  nodes = block.keys().filter(id => route.has(id))
+  edges = ways_in.filter(edge => sources.has(edge.from))
+    + onward.filter(edge => route.has(edge.to) and labels.has(edge.to))
+    + exits
+  steps = replaced.map(edge => side.opposite().edge_edit(edge))
+    + nodes.filter_map(id => side.node_edit(Node { id, label: try labels.get(id) }))
+    + edges.map(edge => side.edge_edit(edge))
+  detour = Detour { nodes, edges: replaced }
+  ledger.record(if side is :added { :splice(detour) } else { :bypass(detour) }, steps)
+}
+
+// The direct edges from where a way in starts to where a way out ends. Of parallel ones, only those
+// whose label is on one of those ways count.
+fn direct_edges(roads: Roads, ways_in: [Edge], ways_out: [Edge]) -> List<Edge> {
+  by_target = ways_out.group_by(edge => edge.to)
+  var found = List<Edge>()
+  for source, entries in ways_in.group_by(edge => edge.from) {
+    direct = roads.direct.get(source) else continue
+
+    // Either map may be a hub's, so only the smaller is read through.
+    for target in if direct.size < by_target.size { direct.keys() } else { by_target.keys() } {
+      exits = by_target.get(target) else continue
+      parallel = at(direct, target)
+      carried = Set.of((entries + exits).map(edge => edge.label))
+      found.append(parallel.filter(edge => parallel.size == 1 or carried.has(edge.label)))
+    }
+  }
+
+  found
+}
