@@ -22,6 +22,7 @@ pub type Change = changes.Change
 pub type Move = changes.Move
 pub type Replacement = changes.Replacement
 pub type Detour = changes.Detour
+pub type Division = changes.Division
 pub type Edit = edits.Edit
 pub type Rename = edits.Rename
 pub type Conflict = edits.Conflict

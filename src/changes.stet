@@ -12,6 +12,8 @@ pub type Move =
   | redirect(Replacement)  // An edge has a new source or a new target.
   | splice(Detour)  // Edges gave way to a route through the nodes.
   | bypass(Detour)  // A route through the nodes gave way to edges.
+  | split(Division)  // The whole's edges were shared out among the parts.
+  | merge(Division)  // The parts' edges were gathered on the whole.
   | add_node(Id)  // The change includes any of the node's edges that no larger move explains.
   | remove_node(Id)  // So does this one.
   | connect(Edge)
@@ -24,6 +26,9 @@ pub fn Replacement.edits(self) -> List<Edit> { [:remove_edge(@before), :add_edge
 // The nodes of a route, starting with its entrance, and the direct edges that it stands for. The
 // nodes come or go with the route, unless it's a single node that both graphs have.
 pub data Detour { nodes: List<Id>, edges: List<Edge> }
+
+// If both graphs have the whole, it's also the first of the parts.
+pub data Division { whole: Id, parts: List<Id> }
 
 // How many of the changes' edits are this one.
 pub spec fn times_told(step: Edit, changes: [Change]) -> Int {
@@ -40,6 +45,8 @@ pub fn Move.in_words(self, name: fn(Id) -> Text) -> Text {
     :redirect(edge) => "redirect {edge.before.in_words(name)} to come from {name(edge.after.from)}"
     :splice(detour) => "splice {listed(detour.nodes.map(name))} into {detour.edges_in_words(name)}"
     :bypass(detour) => "bypass {listed(detour.nodes.map(name))} with {detour.edges_in_words(name)}"
+    :split(division) => "split {name(division.whole)} into {listed(division.parts.map(name))}"
+    :merge(division) => "merge {listed(division.parts.map(name))} into {name(division.whole)}"
     :add_node(id) => "add {name(id)}"
     :remove_node(id) => "remove {name(id)}"
     :connect(edge) => "connect {edge.in_words(name)}"

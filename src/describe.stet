@@ -6,6 +6,7 @@ import ./ledger { Ledger, Side }
 import ./network { Graph, Id }
 import ./redirects { record_redirects, record_renamed_edges }
 import ./splices { record_detours, record_moved_steps }
+import ./splits { record_divisions }
 
 // The graphs have to use the same id for the same node. Larger moves get the first pick.
 pub fn describe(before: Graph, after: Graph) -> List<Change> {
@@ -14,6 +15,7 @@ pub fn describe(before: Graph, after: Graph) -> List<Change> {
   }
 
   var ledger = Ledger(differences(before, after))
+  for side in Side.all { record_divisions(edit ledger, side, before, after) }
   for side in Side.all { record_detours(edit ledger, side) }
   for side in Side.all { record_moved_steps(edit ledger, side, before, after) }
   record_redirects(edit ledger, before, after)

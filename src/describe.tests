@@ -83,3 +83,36 @@ test "a step that moved is spliced in one place and bypassed in another" {
 test "when neighbors swap places, the first by id is said to have moved" {
   expect story("a x b c", "a b x c") == ["splice b into a -> x", "bypass b with x -> c"]
 }
+
+test "a node can be split into a sequence or side by side, and merged again" {
+  divided = each("a p q b", "a p b, a q b", "a p, q b")
+  expect story("a x b", divided) == ["split x into p and q"]
+  expect story(divided, "a x b") == ["merge p and q into x"]
+}
+
+test "the node that's split can be one of the parts" {
+  whole = "a x c, b x d"
+  divided = each("a x c, b p d", "a x c, b p d, x p", "a x c, x d, b p d")
+  expect story(whole, divided) == ["split x into x and p"]
+  expect story(divided, whole) == ["merge x and p into x"]
+}
+
+test "a leaf is only a part of a node that stays if their labels agree" {
+  expect story("a x=End, b y=End", "a x=End, b x") == ["merge x and y into x"]
+  expect story("a x=End, b y=Error", "a x=End, b x") == ["redirect b -> y to x", "remove y"]
+}
+
+test "edges that a split dropped or added are told separately" {
+  expect story("a x b, x c, d", "a p b, a q b, q d, c")
+    == ["split x into p and q", "connect q -> d", "disconnect x -> c"]
+}
+
+test "it's no split if most of the edges were dropped, or the node kept none" {
+  expect story("a x b, x c", "a p, a q, b, c") == ["add p", "add q", "remove x"]
+  expect story("a x b", "a p b, x")
+    == ["redirect a -> x to p", "redirect x -> b to come from p", "add p"]
+}
+
+test "it isn't guessed which of two nodes was split" {
+  expect story("a x b, a y b", "a p q b") == ["add p", "add q", "remove x", "remove y"]
+}

@@ -1,0 +1,147 @@
+// Finds splits, where a node's edges were shared out among parts, and mergers. One is the other
+// read backwards, so `side` says which graph has the parts. The comments here speak of a split.
+
+import ./changes { Division }
+import ./ledger { Ledger, Side }
+import ./network { Edge, Graph, Id, Node }
+
+// What a node's edge connects it to, whatever the edge's label.
+data Link { is_outgoing: Bool, other: Id }
+
+// The edges that were unexplained when the search began.
+type Scene {
+  side: Side,
+  undivided: read Graph,
+  divided: read Graph,
+  gained: Map<Id, Map<Link, List<Edge>>>,
+  lost: Map<Id, Map<Link, List<Edge>>>,
+  losers: Map<Link, Set<Id>>,  // The nodes that lost each link.
+}
+
+pub fn record_divisions(edit ledger: Ledger, side: Side, before: Graph, after: Graph) {
+  claim identical(ledger.all, old ledger.all)
+
+  scene = Scene(ledger, side, before, after)
+  var heirs = Map<Id, List<Id>>()
+  for node in ledger.nodes(side) {
+    if scene.origin(node.id) is some(whole) { heirs.get_or_insert(whole, []).push(node.id) }
+  }
+
+  former = links_by_node(
+    scene.undivided.edges.filter(edge => heirs.has(edge.from) or heirs.has(edge.to)).keys()
+  )
+  for whole, candidates in heirs {
+    had = Set.of(former[whole].keys())
+    parts = candidates.filter(part => scene.is_part(part, whole, had))
+    if scene.is_division(whole, parts, had) { scene.record(edit ledger, whole, parts, had) }
+  }
+}
+
+fn Scene.new(ledger: Ledger, side: Side, before: Graph, after: Graph) -> Scene {
+  from before, after
+
+  lost = links_by_node(ledger.edges(side.opposite()))
+  var losers = Map<Link, Set<Id>>()
+  for id, links in lost {
+    for link, _ in links { losers.get_or_insert(link, Set()).add(id) }
+  }
+
+  Scene {
+    side,
+    undivided: if side is :added { before } else { after },
+    divided: if side is :added { after } else { before },
+    gained: links_by_node(ledger.edges(side)),
+    lost,
+    losers,
+  }
+}
+
+fn links_by_node(edges: [Edge]) -> Map<Id, Map<Link, List<Edge>>> {
+  var links = Map<Id, Map<Link, List<Edge>>>()
+  for edge in edges {
+    for (id, link) in [
+      (edge.from, Link { is_outgoing: true, other: edge.to }),
+      (edge.to, Link { is_outgoing: false, other: edge.from }),
+    ] {
+      links.get_or_insert(id, Map()).get_or_insert(link, []).push(edge)
+    }
+  }
+
+  links
+}
+
+fn Scene.is_in_both(self, id: Id) -> Bool { @undivided.nodes.has(id) and @divided.nodes.has(id) }
+
+// Some of a new node's links may be ones that other nodes lost. Returns the node that lost all of
+// those, apart from any to itself, if just one did.
+fn Scene.origin(self, part: Id) -> Id? {
+  taken = (try @gained.get(part)).keys().filter(link => @losers.has(link))
+  rarest = try taken.min_by(link => @losers[link].size)
+  var found: Id? = none
+  if @accounts_for(rarest.other, taken) { found = rarest.other }
+  for loser in @losers[rarest] {
+    if loser == rarest.other or not @accounts_for(loser, taken) { continue }
+    if found is not none { return none }
+    found = loser
+  }
+
+  found
+}
+
+fn Scene.accounts_for(self, whole: Id, taken: [Link]) -> Bool {
+  taken.any(link => link.other != whole)
+    and taken.all(link => link.other == whole or @losers[link].has(whole))
+}
+
+// Most of a part's links to the rest of the graph have to be ones that the whole had.
+fn Scene.is_part(self, part: Id, whole: Id, had: Set<Link>) -> Bool {
+  outside = @gained[part].keys().filter(link => link.other != whole and @is_in_both(link.other))
+  inherited = outside.filter(link => had.has(link))
+  if 2 * inherited.size <= outside.size { return false }
+  if not @is_in_both(whole) { return true }
+
+  // Beside a node that stays, it takes more to tell a part from a splice or a redirected edge.
+  taken = inherited.filter(link => @lost[whole].has(link))
+  took_both_ways = taken.any(link => link.is_outgoing) and taken.any(link => not link.is_outgoing)
+  stands_apart = outside.size == @gained[part].size
+  took_both_ways
+    or (stands_apart and (inherited.size >= 2 or @divided.nodes[part] == @undivided.nodes[whole]))
+}
+
+// A node that stays has to keep a link. One that goes has to leave most of its links to its parts.
+fn Scene.is_division(self, whole: Id, parts: [Id], had: Set<Link>) -> Bool {
+  if @is_in_both(whole) { return not parts.is_empty() and @lost[whole].size < had.size }
+  inherited = Set.of(parts.flat_map(part => @gained[part].keys())).intersection(had)
+  parts.size >= 2 and 2 * inherited.size > had.count(link => @is_in_both(link.other))
+}
+
+// The change takes the edges that were handed on, and those among the parts. Edges that were
+// dropped, or are altogether new, are left for other changes.
+fn Scene.record(self, edit ledger: Ledger, whole: Id, new_parts: [Id], had: Set<Link>) {
+  claim identical(ledger.all, old ledger.all)
+
+  stays = @is_in_both(whole)
+  var parts = Set<Id>(), gained = Set<Edge>(), lost = Set<Edge>()
+  if stays { parts.add(whole) }
+  parts.extend(new_parts)
+  for part in new_parts {
+    for link, edges in @gained[part] {
+      if had.has(link) or parts.has(link.other) { gained.extend(edges) }
+      if link.other != whole and @lost[whole].get(link) is some(former) { lost.extend(former) }
+    }
+  }
+
+  var steps = ledger.unexplained_edges(@side.opposite(), lost.keys())
+    .map(edge => @side.opposite().edge_edit(edge))
+  if not stays {
+    steps.push(@side.opposite().node_edit(Node { id: whole, label: @undivided.nodes[whole] }))
+  }
+
+  for id in new_parts {
+    steps.push(@side.node_edit(Node { id, label: @divided.nodes[id] }))
+  }
+
+  for edge in gained { steps.push(@side.edge_edit(edge)) }
+  division = Division { whole, parts: parts.keys() }
+  ledger.record(if @side is :added { :split(division) } else { :merge(division) }, steps)
+}
