@@ -4,6 +4,7 @@ pub module
 
 import ./src/areas
 import ./src/changes
+import ./src/connections
 import ./src/edits
 import ./src/network
 import ./src/numbering { Numbering, reversal_undoes }
@@ -25,14 +26,44 @@ pub type Detour = changes.Detour
 pub type Division = changes.Division
 pub type Edit = edits.Edit
 pub type Rename = edits.Rename
+pub type Connections = connections.Connections
+pub type Connection = connections.Connection
 pub type Conflict = edits.Conflict
 
 // Returns the patch that turns `before` into `after`.
-pub fn compare(before: Graph, after: Graph) -> Patch {
-  claim result.is_between(before, after)
+//
+// The patch also has the connections that were gained or lost among the watched nodes. `watching`
+// takes keys from either graph, and numbers from the first. `watching_after` takes numbers from the
+// second, for keyless nodes that may be new. An id that names no node fails with `:unknown_node`,
+// since a misspelled one would otherwise look like a node whose connections never change.
+pub fn compare(before: Graph, after: Graph, watching: [Id] = [], watching_after: [Id] = []) -> Patch
+    fails GraphError {
+  claim succeeds
+    == (watching.all(id => is_known(id, before, after))
+      and watching_after.all(id => is_known(id, after, before)))
+  claim if succeeds { result.is_between(before, after) }
+
+  if watching.first_where(id => not is_known(id, before, after)) is some(id) {
+    fail :unknown_node(id)
+  }
+
+  if watching_after.first_where(id => not is_known(id, after, before)) is some(id) {
+    fail :unknown_node(id)
+  }
 
   numbering = Numbering(before, after, pair_keyless(before, after))
-  aligned = numbering.reversed().apply(after) catch _ { panic("each keyless node has a number") }
+  into_patch = numbering.reversed()
+  aligned = into_patch.apply(after) catch _ { panic("each keyless node has a number") }
   proof reversal_undoes(numbering, after, aligned)
-  patch.assemble(before, aligned, numbering)
+
+  var watched = Set.of(watching)
+  for id in watching_after {
+    watched.add(into_patch.translate(id) else panic("it has a number"))
+  }
+
+  patch.assemble(before, aligned, numbering, watched.keys())
+}
+
+fn is_known(id: Id, graph: Graph, other: Graph) -> Bool {
+  graph.nodes.has(id) or (id is :key(_) and other.nodes.has(id))
 }

@@ -10,6 +10,14 @@ pub fn patch_gives_the_second_graph(before: Graph, after: Graph) -> Graph {
   compare(before, after).apply(before)
 }
 
+// So does one that watches nodes.
+pub fn watching_changes_nothing(before: Graph, after: Graph, first: [Id], second: [Id]) -> Graph? {
+  claim succeeds and (result is none or result == after)
+
+  patch = compare(before, after, first, second) catch _ { return none }
+  patch.apply(before)
+}
+
 // `compare` claims to list every raw difference. This adds that nothing is ever listed twice.
 pub proof fn nothing_is_told_twice(before: Graph, after: Graph, step: Edit) {
   claim if compare(before, after) returns patch { times_listed(step, patch.areas) <= 1 }

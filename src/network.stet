@@ -72,6 +72,11 @@ pub fn Graph.connect(edit self, from: Id, to: Id, label: Str = "") fails GraphEr
   if not @edges.add(edge) { fail :duplicate_edge(edge) }
 }
 
+// A node's position in `nodes`.
+internal fn Graph.position(self, id: Id) -> Int {
+  @nodes.position(id) else panic("the node is in the graph")
+}
+
 // A sort key: keys come first, and then numbers.
 pub fn Id.order(self) -> (Bool, Str, Int) {
   match self {

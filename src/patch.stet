@@ -1,6 +1,7 @@
 // The result of a comparison.
 
 import ./areas { Area, agree, divide, times_listed }
+import ./connections { Connections, changed_connections }
 import ./describe { describe }
 import ./edits { Conflict, Edit, edited, is_difference }
 import ./network { Graph, Id }
@@ -8,15 +9,24 @@ import ./numbering { Numbering }
 
 // A patch calls a keyless node by its number in the first graph. A new keyless node has a number
 // that the first graph doesn't use, and `id_after` finds any node in the second graph.
-pub type Patch { pub readonly areas: List<Area>, numbering: Numbering }
+pub type Patch {
+  pub readonly areas: List<Area>,
+  // Those between watched nodes that the whole patch changes.
+  pub readonly connections: Connections,
+  numbering: Numbering,
+}
 
 pub Patch is Equal
 
 // `aligned` is the second graph in the patch's numbers, and `numbering` leads back from those.
-pub fn assemble(before: Graph, aligned: Graph, take numbering: Numbering) -> Patch {
+pub fn assemble(before: Graph, aligned: Graph, take numbering: Numbering, watched: [Id]) -> Patch {
   claim result.leads(before, aligned) and identical(result.numbering, numbering)
 
-  Patch { areas: divide(describe(before, aligned), before, aligned), numbering }
+  Patch {
+    areas: divide(describe(before, aligned), before, aligned),
+    connections: changed_connections(before, aligned, watched),
+    numbering,
+  }
 }
 
 // Whether this is a patch from `before` to `after`, once their keyless nodes are numbered alike.
@@ -71,6 +81,8 @@ pub Patch is Shown {
       for change in area.changes { lines.push("  {area.describe(change)}") }
     }
 
+    for connection in @connections.gained { lines.push("gained a path from {connection}") }
+    for connection in @connections.lost { lines.push("lost every path from {connection}") }
     lines.join("\n")
   }
 }

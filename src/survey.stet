@@ -54,8 +54,8 @@ fn add_entries(
 
   for edge in graph.edges {
     if edge.from is :key(_) and edge.to is :key(_) { continue }
-    from = start + (graph.nodes.position(edge.from) else panic("an edge's nodes exist"))
-    to = start + (graph.nodes.position(edge.to) else panic("an edge's nodes exist"))
+    from = start + graph.position(edge.from)
+    to = start + graph.position(edge.to)
     label = number_for(Word.label(edge.label), edit words)
     if edge.from is :keyless(_) {
       entries[from].links.push(Link { is_outgoing: true, other: to, label })
