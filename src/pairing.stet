@@ -4,8 +4,12 @@
 // judges all of its nodes before it pairs any, so that no tie is broken by the order of the nodes.
 
 import ./network { Graph }
-import ./pool { Choice, Likeness, Pair, Pool }
+import ./pool { Choices, Likeness, Pair, Pool }
 import ./survey { Entry, survey }
+
+// A node with this many edges waits for a sweep, and isn't asked again each time that one of its
+// neighbors is paired.
+const hub_edges = 64
 
 // Maps the number of each paired keyless node in the second graph to its partner's in the first.
 pub fn pair_keyless(before: Graph, after: Graph) -> Map<Int, Int> {
@@ -73,6 +77,7 @@ fn pair_in_rounds(edit pool: Pool, withdrawn: Set<Pair>) {
 
     frontier.retain(node => pool.is_unpaired(node))
     pending.add_all(frontier)
+    frontier.retain(node => pool.edge_count(node) < hub_edges)
   }
 }
 
@@ -82,17 +87,17 @@ fn mutual_choices(
   asked: [Int],
   edit chosen_by: Map<Int, List<Int>>,
 ) -> Map<Pair, Likeness> {
-  var choices = Map<Int, Choice>(), found = Map<Pair, Likeness>()
+  var choices = Choices(), found = Map<Pair, Likeness>()
   for node in asked {
     if not pool.is_unpaired(node) { continue }
-    match choices.get_or_insert_by(node, () => pool.choose(node)) {
+    match choices.of(pool, node) {
       :nobody => {}
       :tie(one, other, _) => for rival in [one, other] {
         chosen_by.get_or_insert(rival, []).push(node)
       }
       :only(other, likeness) => {
         chosen_by.get_or_insert(other, []).push(node)
-        if choices.get_or_insert_by(other, () => pool.choose(other)) == :only(node, likeness)
+        if choices.of(pool, other) == :only(node, likeness)
             and is_convincing(pool, node, other, likeness) {
           found[(min(node, other), max(node, other))] = likeness
         }

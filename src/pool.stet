@@ -94,6 +94,8 @@ pub fn Pool.pairs(self) -> List<Pair> {
   pairs
 }
 
+pub fn Pool.edge_count(self, node: Int) -> Int { @entries[node].links.size }
+
 // The other nodes that this one leads to, plus those that lead to it.
 pub fn Pool.neighbor_count(self, node: Int) -> Int {
   links = @entries[node].links.filter(link => link.other != node)
@@ -160,19 +162,38 @@ fn Likeness.count(edit self, clue: Clue, times: Int) {
   }
 }
 
-// Tries the nodes that share a clue with this one, rarest clue first. It stops when no node that's
-// left could change the answer, so the common clues, such as a hub, are seldom read through.
-pub fn Pool.choose(self, node: Int) -> Choice {
+pub fn Pool.choose(self, node: Int) -> Choice { @search(node, @leads(node)) }
+
+// Remembers choices, for as long as no pair is made. Nodes that have the same leads make the same
+// choice, so a crowd of twins needs only one search.
+pub type Choices { by_node: Map<Int, Choice>, by_leads: Map<List<Heading>, Choice> }
+
+pub fn Choices.new() -> Choices { Choices { by_node: Map(), by_leads: Map() } }
+
+pub fn Choices.of(edit self, pool: Pool, node: Int) -> Choice {
+  @by_node.get_or_insert_by(node, () => {
+    leads = pool.leads(node)
+    @by_leads.get_or_insert_by(leads, () => pool.search(node, leads))
+  })
+}
+
+// Where the node's candidates are filed, rarest clue first. Those with another label are only
+// candidates if none has its own.
+fn Pool.leads(self, node: Int) -> List<Heading> {
   is_before = not @entries[node].is_before
   namesakes = Heading { is_before, label: @entries[node].label, clue: :exists }
   label = if @count(namesakes) > 0 { namesakes.label } else { none }
-  leads = @clues[node]
+  @clues[node]
     .map(clue => Heading { is_before, label, clue })
     .filter(heading => @count(heading) > 0)
     .sorted_by(heading => @count(heading))
+}
 
+// Stops when no candidate that's left could change the answer, so the common clues, such as a hub,
+// are seldom read through.
+fn Pool.search(self, node: Int, leads: [Heading]) -> Choice {
   // No node that has yet to be tried is more alike than this.
-  var ceiling = Likeness { has_same_label: label is not none }
+  var ceiling = Likeness { has_same_label: leads.any(lead => lead.label is not none) }
   for lead in leads { ceiling.count(lead.clue, 1) }
 
   var choice = Choice.nobody, tried = Set<Int>()

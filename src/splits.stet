@@ -23,8 +23,13 @@ pub fn record_divisions(edit ledger: Ledger, side: Side, before: Graph, after: G
 
   scene = Scene(ledger, side, before, after)
   var heirs = Map<Id, List<Id>>()
+  var origins = Map<List<Link>, Id?>()  // This saves a crowd of twins from repeating one search.
   for node in ledger.nodes(side) {
-    if scene.origin(node.id) is some(whole) { heirs.get_or_insert(whole, []).push(node.id) }
+    links = scene.gained.get(node.id) else continue
+    taken = links.keys().filter(link => scene.losers.has(link))
+    if origins.get_or_insert_by(taken, () => scene.origin(taken)) is some(whole) {
+      heirs.get_or_insert(whole, []).push(node.id)
+    }
   }
 
   former = links_by_node(
@@ -72,10 +77,9 @@ fn links_by_node(edges: [Edge]) -> Map<Id, Map<Link, List<Edge>>> {
 
 fn Scene.is_in_both(self, id: Id) -> Bool { @undivided.nodes.has(id) and @divided.nodes.has(id) }
 
-// Some of a new node's links may be ones that other nodes lost. Returns the node that lost all of
-// those, apart from any to itself, if just one did.
-fn Scene.origin(self, part: Id) -> Id? {
-  taken = (try @gained.get(part)).keys().filter(link => @losers.has(link))
+// `taken` are the links of a new node that other nodes lost. Returns the node that lost all of
+// them, apart from any to itself, if just one did.
+fn Scene.origin(self, taken: [Link]) -> Id? {
   rarest = try taken.min_by(link => @losers[link].size)
   var found: Id? = none
   if @accounts_for(rarest.other, taken) { found = rarest.other }

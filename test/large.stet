@@ -1,0 +1,103 @@
+// Compares large graphs of awkward shapes, and prints how long each took. An argument sets their
+// size, which has to be a multiple of 1,000.
+
+import graphdiff { Edge, Graph, Id, compare }
+import random
+
+type Edges = List<(Id, Id)>
+
+fn key(prefix: Str, number: Int) -> Id { :key("{prefix}{number}") }
+
+fn labeled(edges: Edges, label: fn(Id) -> Text) -> Graph {
+  var nodes = Map<Id, Text>()
+  for (from, to) in edges {
+    for id in [from, to] { nodes[id] = label(id) }
+  }
+
+  Graph.of(nodes, Set.of(edges.map(((from, to)) => Edge { from, to })))
+}
+
+// Giving every node the same label makes pairing as hard as it can be.
+fn steps(edges: Edges) -> Graph { labeled(edges, _ => "Step") }
+
+// Each node follows one of the 25 before it, and one of the 25 before those.
+fn pipeline(size: Int, seed: Int, id: fn(Int) -> Id) -> Edges {
+  var rng = random.new(seed)
+  List.filled_by(2 * size, at => (id(at / 2 - 1 - 25 * (at % 2) - rng.below(25)), id(at / 2)))
+}
+
+// Splices a new node into one edge in a thousand.
+fn spliced(edges: Edges) -> Edges {
+  var changed: Edges = []
+  for at, (from, to) in edges {
+    if at % 1000 == 500 {
+      changed.extend([(from, key("new", at)), (key("new", at), to)])
+    } else {
+      changed.push((from, to))
+    }
+  }
+
+  changed
+}
+
+fn run(name: Str, before: Graph, after: Graph, expected: Int? = none, watching: [Id] = []) {
+  start = Clock.monotonic()
+  patch = compare(before, after, watching)
+  took = Clock.monotonic() - start
+  changes = patch.areas.sum(area => area.changes.size)
+  Console.print("{name}: {changes} changes in {took.ms()} ms")
+  if patch.apply(before) != after { panic("the patch doesn't give the second graph") }
+  if expected is some(count) and changes != count { panic("there should be {count} changes") }
+}
+
+fn pipelines(size: Int) {
+  splices = size / 500
+  keyed = pipeline(size, 1, at => key("n", at))
+  watching = List.filled_by(1000, at => key("n", at * (size / 1000)))
+  run("keyed, with 1,000 watched", steps(keyed), steps(spliced(keyed)), splices, watching)
+  run("rewired throughout", steps(keyed), steps(pipeline(size, 2, at => key("n", at))))
+
+  replaced = pipeline(size, 2, at => key(if at % 2 == 0 { "n" } else { "m" }, at))
+  run("half replaced", steps(keyed), steps(replaced))
+
+  mixed = pipeline(size, 1, at => if at % 5 == 0 { :keyless(at) } else { key("n", at) })
+  run("a fifth keyless", steps(mixed), steps(spliced(mixed)), splices)
+
+  keyless = pipeline(size, 1, at => :keyless(at))
+  run("all keyless", steps(keyless), steps(spliced(keyless)))
+  run("all keyless and unrelated", steps(keyless), steps(pipeline(size, 2, at => :keyless(at))))
+}
+
+fn chains(size: Int) {
+  chain = List.filled_by(size, at => (Id.keyless(at), Id.keyless(at + 1)))
+  run("a keyless chain", steps(chain), steps(chain), 0)
+
+  to_hub = chain.map(edge => (edge.0, Id.keyless(-1)))
+  run("a keyless chain that loses its hub", steps(chain + to_hub), steps(chain), 1)
+
+  (start, end) = (key("start", 0), key("end", 0))
+  route = chain + [(start, Id.keyless(0)), (Id.keyless(size), end)]
+  run("a chain spliced into one edge", steps([(start, end)]), steps(route), 1)
+}
+
+fn hubs(size: Int) {
+  hub = key("hub", 0)
+  twins = List.filled_by(size, at => (hub, Id.keyless(at)))
+  run("twins", steps(twins), steps(twins), 2 * size)
+
+  on_both = twins + twins.map(edge => (key("hub", 1), edge.1))
+  on_either = List.filled_by(size, at => (key("hub", at % 2), Id.keyless(at)))
+  run("twins that each lose one of two hubs", steps(on_both), steps(on_either), 2 * size)
+
+  spokes = List.filled_by(size, at => (hub, key("n", at)))
+  inner = List.filled_by(size, at => (hub, key("m", at)))
+  outer = List.filled_by(size, at => (key("m", at), key("n", at)))
+  run("a splice in every spoke", steps(spokes), steps(inner + outer), size)
+}
+
+fn main() {
+  size = if Env.args() is [arg] { arg.to_int() else panic("the size is a number") } else { 20_000 }
+  pipelines(size)
+  chains(size)
+  hubs(size)
+}
