@@ -1,6 +1,7 @@
 // Divides changes into connected areas.
 
 import graph { UnionFind }
+import json { Json }
 import ./changes { Change, times_told }
 import ./edits { Conflict, Edit, edited }
 import ./network { Graph, Id, Node }
@@ -9,6 +10,8 @@ import ./network { Graph, Id, Node }
 //
 // `nodes` has each touched node's label in the first graph, or for a new node, in the second.
 pub data Area { changes: List<Change>, nodes: Map<Id, Text> }
+
+pub Area is Json
 
 // How many of the areas' edits are this one.
 pub spec fn times_listed(step: Edit, areas: [Area]) -> Int {

@@ -1,10 +1,13 @@
 // Finds the paths between watched nodes that one graph has and the other lacks.
 
 import graph
+import json { Json }
 import ./network { Graph, Id }
 
 // There's a path of one or more edges between the nodes. If they're the same node, it's on a cycle.
 pub data Connection { from: Id, to: Id }
+
+pub Connection is Json
 
 // Both lists are in the order of the watched nodes, by source and then by target.
 pub data Connections { gained: List<Connection> = [], lost: List<Connection> = [] }

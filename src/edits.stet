@@ -1,5 +1,6 @@
 // The raw differences between two graphs whose nodes are identified by their ids alone.
 
+import json { Json }
 import ./network { Edge, Graph, GraphError, Id, Node }
 
 pub type Edit =
@@ -8,6 +9,8 @@ pub type Edit =
   | rename_node(Rename)
   | add_edge(Edge)
   | remove_edge(Edge)
+
+pub Edit is Json
 
 pub data Rename { id: Id, from: Text, to: Text }
 

@@ -1,5 +1,7 @@
 // A directed graph whose nodes and edges have labels.
 
+import json { Json }
+
 // A key names the same node in every version of a graph. A keyless node's number only tells it
 // from the other keyless nodes of one version, so any will do, such as its position in a file.
 pub type Id = key(Text) | keyless(Int)
@@ -14,6 +16,9 @@ pub type Graph { pub readonly nodes: Map<Id, Text>, pub readonly edges: Set<Edge
 pub type GraphError = duplicate_node(Id) | duplicate_edge(Edge) | unknown_node(Id)
 
 pub Graph is Equal
+pub Id is Json
+pub Node is Json
+pub Edge is Json
 
 // What `==` means, in a form that proofs can use.
 pub spec fn Graph.matches(self, other: Graph) -> Bool {

@@ -12,6 +12,23 @@ pub type Numbering { forward: Map<Int, Int>, backward: Map<Int, Int> }
 
 pub Numbering is Equal
 
+// Only one direction is written.
+pub Numbering is StandIn {
+  fn stand_in(self) -> Map<Int, Int> { @forward }
+
+  rejection = "must not give two nodes the same number"
+
+  fn from_stand_in(take numbers: Map<Int, Int>) -> Numbering? {
+    var numbering = Numbering { forward: Map(), backward: Map() }
+    for from, to in numbers {
+      if numbering.backward.has(to) { return none }
+      numbering.link(from, to)
+    }
+
+    numbering
+  }
+}
+
 // Numbers the second graph's keyless nodes for a patch. `partners` maps the number of each that was
 // paired to its number in the first graph. The result leads from the patch to the second graph.
 pub fn Numbering.new(before: Graph, after: Graph, partners: Map<Int, Int>) -> Numbering {

@@ -1,5 +1,6 @@
 // The result of a comparison.
 
+import json { Json }
 import ./areas { Area, agree, divide, times_listed }
 import ./connections { Connections, changed_connections }
 import ./describe { describe }
@@ -16,7 +17,7 @@ pub type Patch {
   numbering: Numbering,
 }
 
-pub Patch is Equal
+pub Patch is Equal, Json
 
 // `aligned` is the second graph in the patch's numbers, and `numbering` leads back from those.
 pub fn assemble(before: Graph, aligned: Graph, take numbering: Numbering, watched: [Id]) -> Patch {

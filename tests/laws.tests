@@ -1,7 +1,8 @@
 // The rules of NOTES.md, tried on generated graphs through the package's public calls.
 
-import graphdiff { Area, Edit, Id, compare }
-import ./drawing { Versions, renamed }
+import graphdiff { Area, Edit, Id, Patch, compare }
+import json
+import ./drawing { Versions, draw, renamed }
 
 test "the patch turns the first graph into the second" (versions: Versions) {
   (before, after) = versions.graphs()
@@ -35,6 +36,19 @@ test "each area applies alone, and all of them do in reverse" (versions: Version
 test "the order in which the graphs were built doesn't matter" (versions: Versions) {
   (before, after) = versions.graphs()
   expect compare(renamed(before, id => id), renamed(after, id => id)) == compare(before, after)
+}
+
+test "a patch reads back from JSON" (versions: Versions) {
+  (before, after) = versions.graphs()
+  patch = compare(before, after, before.nodes.keys())
+  expect json.decode<Patch>(json.encode(patch)) == patch
+}
+
+test "a stored patch can't give two nodes one number" {
+  graph = draw("#0=A #1=B")
+  stored = json.encode(compare(graph, graph))
+  expect stored.contains("[[0,0],[1,1]]")
+  expect json.decode<Patch>(stored.replace("[1,1]", "[1,0]")) fails json.Error { .. }
 }
 
 fn touched(steps: [Edit]) -> List<Id> {
