@@ -90,7 +90,7 @@ pub fn Area.edits(self) -> Set<Edit> {
 
 // A number is a weak name, so a label has to confirm it. Otherwise an edge could be attached to the
 // wrong node of a graph that was numbered differently.
-pub fn Area.check_keyless_nodes(self, graph: Graph) fails Conflict {
+internal fn Area.check_keyless_nodes(self, graph: Graph) fails Conflict {
   claim if agree(@nodes, graph) { succeeds }
 
   for id, label in @nodes {

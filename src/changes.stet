@@ -21,7 +21,7 @@ pub type Move =
 
 pub data Replacement { before: Edge, after: Edge }
 
-pub fn Replacement.edits(self) -> List<Edit> { [:remove_edge(@before), :add_edge(@after)] }
+internal fn Replacement.edits(self) -> List<Edit> { [:remove_edge(@before), :add_edge(@after)] }
 
 // The nodes of a route, starting with its entrance, and the direct edges that it stands for. The
 // nodes come or go with the route, unless it's a single node that both graphs have.

@@ -21,7 +21,7 @@ pub type Conflict =
   | broken(GraphError)  // The result wouldn't be a graph, as when a removed node still has edges.
 
 // The nodes at the ends of an edge's edit. A node's edit gives that node twice.
-pub fn Edit.ends(self) -> (read Id, read Id) {
+internal fn Edit.ends(self) -> (read Id, read Id) {
   match self {
     :add_node(node) | :remove_node(node) => (node.id, node.id)
     :rename_node(rename) => (rename.id, rename.id)
@@ -30,7 +30,7 @@ pub fn Edit.ends(self) -> (read Id, read Id) {
 }
 
 // A sort key, on which no two differences between the same graphs tie.
-pub fn Edit.order(self) -> (Bool, (Bool, Str, Int), (Bool, Str, Int), Str) {
+internal fn Edit.order(self) -> (Bool, (Bool, Str, Int), (Bool, Str, Int), Str) {
   (from, to) = @ends()
   match self {
     :add_edge(edge) | :remove_edge(edge) => (true, from.order(), to.order(), edge.label)

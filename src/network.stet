@@ -83,14 +83,14 @@ internal fn Graph.position(self, id: Id) -> Int {
 }
 
 // A sort key: keys come first, and then numbers.
-pub fn Id.order(self) -> (Bool, Str, Int) {
+internal fn Id.order(self) -> (Bool, Str, Int) {
   match self {
     :key(key) => (false, key, 0)
     :keyless(number) => (true, "", number)
   }
 }
 
-pub fn Edge.in_words(self, name: fn(Id) -> Text) -> Text {
+internal fn Edge.in_words(self, name: fn(Id) -> Text) -> Text {
   arrow = if @label.is_empty() { "->" } else { "-[{@label}]->" }
   "{name(@from)} {arrow} {name(@to)}"
 }
