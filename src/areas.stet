@@ -79,11 +79,7 @@ pub fn Area.edits(self) -> Set<Edit> {
   claim every step: Edit { result.has(step) == (times_told(step, @changes) > 0) }
 
   var steps = Set<Edit>()
-  for at, change in @changes {
-    invariant every step: Edit { steps.has(step) == (times_told(step, @changes[..at]) > 0) }
-
-    steps.extend(change.edits)
-  }
+  for change in @changes { steps.extend(change.edits) }
 
   steps
 }

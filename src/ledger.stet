@@ -78,7 +78,6 @@ pub fn Ledger.finish(take self) -> List<Change> {
 
   leftovers = @all.filter(step => @is_unexplained(step))
   for at, step in leftovers {
-    invariant identical(@all, old @all)
     invariant every other: Edit {
       if @unexplained.has(other) { leftovers[at..].has(other) }
     }

@@ -59,11 +59,7 @@ pub fn Patch.edits(self) -> Set<Edit> {
   claim every step: Edit { result.has(step) == (times_listed(step, @areas) > 0) }
 
   var steps = Set<Edit>()
-  for at, area in @areas {
-    invariant every step: Edit { steps.has(step) == (times_listed(step, @areas[..at]) > 0) }
-
-    steps.add_all(area.edits())
-  }
+  for area in @areas { steps.add_all(area.edits()) }
 
   steps
 }
