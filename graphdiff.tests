@@ -36,3 +36,14 @@ test "keyless nodes that only changed their numbers aren't a change" {
   expect compare(before, after).is_empty()
   expect compare(before, after).apply(before) == after
 }
+
+test "a keyless node can be renamed" {
+  expect "{compare(draw("a #0=Check b"), draw("a #4=Verify b")).areas[0]}"
+    == `rename "Check"#0 to "Verify"`
+}
+
+test "a keyless node with two equally good partners is split, and isn't paired with either" {
+  found = compare(draw("a #0=End, b #0"), draw("a #1=End, b #2=End"))
+  expect "{found.areas[0]}" == `split "End"#0 into "End"#1 and "End"#2`
+  expect found.id_after(id("#0")) is none
+}

@@ -58,6 +58,13 @@ test "a tie counts even if it only shows once other nodes are paired" {
   expect pairs(before, "a #0=Log, b #1=Step #3=Log, c #2=Step") == [(1, 1), (2, 2)]
 }
 
+test "hubs are paired once their neighbors are" {
+  spokes = List.filled_by(2 * hub_edges, at => "#{at + 2}=S #{at % 2}=Hub").join(", ")
+  chain = List.filled_by(2 * hub_edges, at => "#{at + 2}=S").join(" ")
+  graph = "a {chain}, {spokes}"
+  expect pairs(graph, graph) == List.filled_by(2 * hub_edges + 2, at => (at, at))
+}
+
 test "the rounds leave no two nodes that choose each other" (versions: Versions) {
   (before, after) = versions.graphs()
   entries = survey(before, after)
