@@ -19,10 +19,11 @@
 - A graph refuses a repeated id, an exact repeat of an edge, and an edge to a node that it lacks.
 - The order in which a graph was built doesn't affect the patch.
 - A label that only one keyless node has in each graph pairs them, wherever they are.
-- Pairs are made in rounds, and judged again at the end. One that's then in doubt is withdrawn, and those two nodes don't pair again.
+- Pairs are made in rounds, and judged again at the end. One that's then in doubt is withdrawn, and those two nodes don't pair with each other again. At that point all paired neighbors count, even those that were paired through it.
 - Moves get their pick of the differences in this order: splits and mergers, splices and bypasses, redirects, renamed edges, added and removed nodes, and then single edits.
 - A splice or a bypass needs the direct edge to be in only one graph. A shortcut beside a route that stays is a `:connect`.
 - A step that moved is a splice and a bypass of the same node.
+- A new node is only a split's part if it took over an edge that the whole lost. A mere copy is an added node.
 - Most of the outside edges of a split's part must be ones that the whole had. A whole that goes needs two parts, which inherit most of its edges. One that stays must keep an edge. Mergers mirror this.
 - If a node lost or gained several edges with one label, or two nodes could equally be the one that was split, no guess is made, and plainer moves are used.
 - An edge that didn't change doesn't join two areas.

@@ -71,7 +71,7 @@ Nodes with different labels also have to share more than half of each one's neig
 ## What's proved
 These hold for all graphs, whenever the call returns. That it never panics or runs forever is only tested.
 - A patch from `compare` fits the first graph, and turns it into exactly the second.
-- Each raw difference is in exactly one change, and the changes hold nothing else. The proof rests on a check made on every call, which panics if a move takes a difference that isn't there to take.
+- Given the pairing of keyless nodes, each raw difference is in exactly one change, and the changes hold nothing else. The proof rests on a check made on every call, which panics if a move takes a difference that isn't there to take.
 - A keyed node is added or removed exactly when the other graph lacks its key, and it's never turned into another node.
 - No graph has an edge without its nodes, even after a patch.
 - `compare` fails exactly when a watched id names no node.

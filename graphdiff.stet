@@ -38,9 +38,15 @@ pub type Conflict = edits.Conflict
 // since a misspelled one would otherwise look like a node whose connections never change.
 pub fn compare(before: Graph, after: Graph, watching: [Id] = [], watching_after: [Id] = []) -> Patch
     fails GraphError {
-  claim succeeds
-    == (watching.all(id => is_known(id, before, after))
-      and watching_after.all(id => is_known(id, after, before)))
+  claim succeeds == every id in watching + watching_after {
+    if id is :key(_) {
+      before.nodes.has(id) or after.nodes.has(id)
+    } else {
+      (not watching.has(id) or before.nodes.has(id))
+        and (not watching_after.has(id) or after.nodes.has(id))
+    }
+  }
+
   claim if succeeds { result.is_between(before, after) }
 
   if watching.first_where(id => not is_known(id, before, after)) is some(id) {
