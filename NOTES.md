@@ -3,6 +3,7 @@
 ## Open questions about the spec
 - **Can a node whose key changed be paired?** "Keyed nodes always pair by key" is read strictly, so the leftovers that pair by label and neighbors are the keyless nodes alone. A node whose key changed, appeared or vanished is one node removed and another added.
 - **Should a graph with keyless twins differ from itself?** Each twin has two equally good partners, so the spec leaves it unpaired, and the patch removes and adds it.
+- **Does a candidate that's paired elsewhere still count as an equally good partner?** It does, unless its own partner suits it strictly better.
 - **Is a connection an edge or a path?** It's read as a directed path of one or more edges, since the patch already lists the edges.
 
 ## Rules that must always hold

@@ -5,6 +5,7 @@
 
 import ./network { Graph }
 import ./pool { Choices, Likeness, Pair, Pool }
+import ./rivals { Rivals }
 import ./survey { Entry, survey }
 
 // A node with this many edges waits for a sweep, and isn't asked again each time that one of its
@@ -32,7 +33,7 @@ fn settle(entries: [Entry]) -> Pool {
   var pool = Pool(entries), withdrawn = Set<Pair>()
   loop {
     pair_in_rounds(edit pool, withdrawn)
-    doubtful = pool.pairs().filter(pair => is_doubtful(pool, pair))
+    doubtful = doubtful_pairs(pool)
     if doubtful.is_empty() { return pool }
 
     withdrawn.extend(doubtful)
@@ -42,13 +43,15 @@ fn settle(entries: [Entry]) -> Pool {
   }
 }
 
-fn is_doubtful(pool: Pool, pair: Pair) -> Bool {
-  likeness = pool.likeness(pair.0, pair.1)
-  not is_convincing(pool, pair.0, pair.1, likeness)
-    or [pair.0, pair.1].any(node => match pool.choose(node) {
-      :nobody => false
-      :only(_, rival) | :tie(_, _, rival) => rival >= likeness
-    })
+fn doubtful_pairs(pool: Pool) -> List<Pair> {
+  pairs = pool.pairs()
+  if pairs.is_empty() { return [] }
+  rivals = Rivals(pool)
+  pairs.filter(((first, second)) => {
+    not is_convincing(pool, first, second, pool.likeness(first, second))
+      or rivals.exist_for(first)
+      or rivals.exist_for(second)
+  })
 }
 
 // Works outward from the latest pairs. When that leads nowhere, it sweeps over all the nodes whose

@@ -45,6 +45,17 @@ test "a candidate that has a better partner is no longer a rival" {
   expect pairs("a #0=S, a #1=S b", "a #0=S c, a #1=S b") == [(0, 0), (1, 1)]
 }
 
+test "one that could only find a worse partner is still a rival" {
+  before = "a #0=S #1=S b, #1 #9={each("Note", "S")}"
+  after = "a #10=S #11=S #12=S b"
+  expect pairs(before, after) == [(0, 10)] and pairs(after, before) == [(10, 0)]
+}
+
+test "and so is one whose own partner is just as good" {
+  common = "a #0=S, b #1=S, c #2=Step, d #3=Step"
+  expect pairs("{common}, #2 #0, #3 #1", "{common}, #2 #1 z, #3 #0 z") == [(2, 2), (3, 3)]
+}
+
 test "a node with a new label pairs if most of its neighbors are the same" {
   expect pairs("a #0=Check b", "a #5=Verify b") == [(0, 5)]
   expect pairs("a #0=Check b", "a #5=Verify b, #5 c") == [(0, 5)]

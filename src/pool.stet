@@ -21,19 +21,19 @@ pub type Choice = nobody | only(Int, Likeness) | tie(Int, Int, Likeness)
 
 // Something that nodes of the two graphs can have in common. An anchor is a pair of nodes, and is
 // named by the one in the first graph.
-type Clue =
+pub type Clue =
   | exists
   | neighbor(is_outgoing: Bool, anchor: Int)
   | edge(is_outgoing: Bool, anchor: Int, label: Int)
   | surroundings(Int)
 
 // Each unpaired node is filed under each of its clues twice, with its label and without.
-type Heading { is_before: Bool, label: Int?, clue: Clue }
+pub data Heading { is_before: Bool, label: Int?, clue: Clue }
 
 pub type Pool {
-  entries: [Entry],
+  pub readonly entries: [Entry],
   partners: List<Int?>,
-  clues: List<Set<Clue>>,
+  pub readonly clues: List<Set<Clue>>,
   index: Map<Heading, Set<Int>>,
 }
 
@@ -133,7 +133,7 @@ fn Pool.add_clue(edit self, node: Int, clue: Clue) {
   for heading in headings(@entries[node], clue) { @index.get_or_insert(heading, Set()).add(node) }
 }
 
-fn headings(entry: Entry, clue: Clue) -> [Heading; 2] {
+pub fn headings(entry: Entry, clue: Clue) -> [Heading; 2] {
   is_before = entry.is_before
   [Heading { is_before, label: entry.label, clue }, Heading { is_before, label: none, clue }]
 }
@@ -153,7 +153,7 @@ pub fn Pool.likeness(self, first: Int, second: Int) -> Likeness {
   likeness
 }
 
-fn Likeness.count(edit self, clue: Clue, times: Int) {
+pub fn Likeness.count(edit self, clue: Clue, times: Int) {
   match clue {
     :exists => {}
     :neighbor(_, _) => @neighbors += times
@@ -161,8 +161,6 @@ fn Likeness.count(edit self, clue: Clue, times: Int) {
     :surroundings(_) => @surroundings += times
   }
 }
-
-pub fn Pool.choose(self, node: Int) -> Choice { @search(node, @leads(node)) }
 
 // Remembers choices, for as long as no pair is made. Nodes that have the same leads make the same
 // choice, so a crowd of twins needs only one search.
@@ -185,8 +183,9 @@ fn Pool.leads(self, node: Int) -> List<Heading> {
   label = if @count(namesakes) > 0 { namesakes.label } else { none }
   @clues[node]
     .map(clue => Heading { is_before, label, clue })
-    .filter(heading => @count(heading) > 0)
-    .sorted_by(heading => @count(heading))
+    .map(heading => (heading, @count(heading)))
+    .sorted_by(((_, count)) => count)
+    .filter_map(((heading, count)) => if count > 0 { heading } else { none })
 }
 
 // Stops when no candidate that's left could change the answer, so the common clues, such as a hub,

@@ -30,12 +30,13 @@ test "the search finds what trying every node would" (versions: Versions, picks:
 }
 
 fn expect_best_choices(pool: Pool) {
+  var choices = Choices()
   for node in pool.unpaired() {
     others =
       pool.unpaired().filter(other => pool.entries[other].is_before != pool.entries[node].is_before)
     top = others.map(other => pool.likeness(node, other)).max()
     best = others.filter(other => pool.likeness(node, other) == top)
-    match pool.choose(node) {
+    match choices.of(pool, node) {
       :nobody => expect best.is_empty()
       :only(other, likeness) => expect best == [other] and likeness == top
       :tie(one, other, likeness) => {

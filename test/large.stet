@@ -66,6 +66,15 @@ fn pipelines(size: Int) {
   keyless = pipeline(size, 1, at => :keyless(at))
   run("all keyless", steps(keyless), steps(spliced(keyless)))
   run("all keyless and unrelated", steps(keyless), steps(pipeline(size, 2, at => :keyless(at))))
+
+  // Pairs spread from the keys at the start, and some are in doubt at the end.
+  (first, second) = (pipeline(size, 1, keyed_at_start), pipeline(size, 2, keyed_at_start))
+  shaken = List.filled_by(first.size, at => if at % 51 == 0 { second[at] } else { first[at] })
+  run("keyless and partly rewired", steps(first), steps(shaken))
+}
+
+fn keyed_at_start(at: Int) -> Id {
+  if at < 0 { key("n", at) } else { :keyless(at) }
 }
 
 fn chains(size: Int) {

@@ -3,7 +3,7 @@
 import graphdiff { Graph, Id, compare }
 import ./drawing { Versions, renamed }
 
-test "no paired keyless node has an unpaired rival that's as good" (versions: Versions) {
+test "no paired keyless node has a rival" (versions: Versions) {
   (before, after) = versions.graphs()
   expect_no_rivals(before, after)
 }
@@ -49,16 +49,22 @@ fn expect_no_rivals(before: Graph, after: Graph) {
     expect second is :keyless(_)
     expect score.0
       or 2 * score.1 > max(neighbors(before, first).size, neighbors(after, second).size)
-    for rival, _ in before.nodes {
-      if rival is :keyless(_) and not found.has(rival) {
-        expect goodness(before, rival, after, second, found) < score
-      }
+
+    // Any other candidate is worse, or has a partner of its own that suits it better.
+    for other, _ in before.nodes {
+      if other is :key(_) or other == first { continue }
+      offer = goodness(before, other, after, second, found)
+      expect offer < score
+        or (found.get(other) is some(own) and offer < goodness(before, other, after, own, found))
     }
 
-    for rival, _ in after.nodes {
-      if rival is :keyless(_) and not found.values().has(rival) {
-        expect goodness(before, first, after, rival, found) < score
-      }
+    for other, _ in after.nodes {
+      if other is :key(_) or other == second { continue }
+      offer = goodness(before, first, after, other, found)
+      expect offer < score
+        or found.any(
+          (own, its) => its == other and offer < goodness(before, own, after, its, found)
+        )
     }
   }
 }
