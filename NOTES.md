@@ -20,7 +20,8 @@
 - A graph refuses a repeated id, an exact repeat of an edge, and an edge to a node that it lacks.
 - The order in which a graph was built doesn't affect the patch.
 - A label that only one keyless node has in each graph pairs them, wherever they are.
-- Pairs are made in rounds, and judged again at the end. One that's then in doubt is withdrawn, and those two nodes don't pair with each other again. At that point all paired neighbors count, even those that were paired through it.
+- Each round of pairing takes the pairs that share a paired neighbor and lie next to the last round's. Failing that it takes all that share one, and failing that, the rest.
+- When a pair is judged again at the end, all paired neighbors count, even those that were paired through it. After a withdrawal, the rounds go on.
 - Moves get their pick of the differences in this order: splits and mergers, splices and bypasses, redirects, renamed edges, added and removed nodes, and then single edits.
 - A splice or a bypass needs the direct edge to be in only one graph. A shortcut beside a route that stays is a `:connect`.
 - A step that moved is a splice and a bypass of the same node.

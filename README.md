@@ -60,13 +60,15 @@ A node's id is a `:key("…")`, which names it in every version, or a `:keyless(
 | `:add_node`, `:remove_node`, `:connect`, `:disconnect` | | Whatever no larger move explains |
 
 ## How keyless nodes pair
-A keyed node pairs only with the same key. Two keyless nodes pair when each is the other's one best candidate among those still unpaired. Each of these outweighs all below it:
+A keyed node pairs only with the same key. Keyless nodes pair in rounds. Two pair when each is the other's one best candidate among those still unpaired. Each of these outweighs all below it:
 1. Having the same label.
 2. Having more paired neighbors in common, in the same direction.
 3. Having more of the same labels on the edges to those.
 4. Having exactly the same edges, going by their neighbors' keys and labels.
 
 Nodes with different labels also have to share more than half of each one's neighbors. A node with two equally good candidates stays unpaired, so it's removed or added, perhaps as part of a larger move.
+
+Later pairs can reveal a tie, so each pair is judged again at the end. It's withdrawn if either node has a *rival*: another candidate that's at least as good, and has no better partner of its own. A withdrawn pair is never made again, even if its nodes end up as each other's one best candidate.
 
 ## What's proved
 These hold for all graphs, whenever the call returns. That it never panics or runs forever is only tested.

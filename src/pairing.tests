@@ -69,6 +69,15 @@ test "a tie counts even if it only shows once other nodes are paired" {
   expect pairs(before, "a #0=Log, b #1=Step #3=Log, c #2=Step") == [(1, 1), (2, 2)]
 }
 
+test "that goes for a node with a new label too, whatever its rival's label is" {
+  steps = "b #1=Step, c #2=Step"
+  (before, after) = each(
+    ("a #0=Check z, #1 #0", "a #0=Verify z, #1 #3=Test z"),
+    ("a #0=Log, #1 #3=Log, p #3 q", "a #0=Log, #1 #0, p #3=Note q"),
+  )
+  expect pairs("{steps}, {before}", "{steps}, {after}") == [(1, 1), (2, 2)]
+}
+
 test "hubs are paired once their neighbors are" {
   spokes = List.filled_by(2 * hub_edges, at => "#{at + 2}=S #{at % 2}=Hub").join(", ")
   chain = List.filled_by(2 * hub_edges, at => "#{at + 2}=S").join(" ")

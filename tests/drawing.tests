@@ -80,6 +80,7 @@ pub fn sketch(strokes: [Stroke]) -> Graph {
 pub type Versions =
   | drawn(common: List<Stroke>, first: List<Stroke>, second: List<Stroke>)
   | seeded(u32)
+  | alike(u32)  // A few nodes with the same label, so that only their edges tell them apart.
 
 pub fn Versions.graphs(self) -> (Graph, Graph) {
   match self {
@@ -91,6 +92,13 @@ pub fn Versions.graphs(self) -> (Graph, Graph) {
       first = scribble(edit rng, slots, slots)
       (sketch(common + first), sketch(common + scribble(edit rng, slots, slots)))
     }
+    :alike(seed) => {
+      var rng = random.new(seed)
+      slots = 5 + rng.below(6)
+      common = wires(edit rng, slots, slots)
+      first = wires(edit rng, slots, 1 + rng.below(slots))
+      (sketch(common + first), sketch(common + wires(edit rng, slots, 1 + rng.below(slots))))
+    }
   }
 }
 
@@ -101,4 +109,8 @@ fn scribble(edit rng: random.Rng, slots: Int, most: Int) -> List<Stroke> {
     3 => :cut(rng.below(slots), rng.below(slots))
     else => :edge(rng.below(slots), rng.below(slots), rng.below(4) == 0)
   })
+}
+
+fn wires(edit rng: random.Rng, slots: Int, count: Int) -> List<Stroke> {
+  List.filled_by(count, _ => :edge(rng.below(slots), rng.below(slots), false))
 }
