@@ -44,7 +44,7 @@ pub fn renamed(graph: Graph, new_id: fn(Id) -> Id) -> Graph {
 }
 
 // Generated graphs draw on a few ids and labels, so that two of them have much in common.
-const slot_count = 24
+pub const slot_count = 24
 
 pub type Slot = Int where 0 <= it < slot_count
 pub type Label = red | green | blue

@@ -1,0 +1,125 @@
+// Applies patches to graphs that have changed since the comparison, and checks the outcome against
+// a three-way merge that never reads the patch's edits.
+
+import graphdiff { Conflict, Edge, Graph, Id, Patch, compare }
+import random
+import ./drawing { Versions, draw, renamed, slot_count, slot_id }
+
+test "a graph that has drifted is patched or refused, as a plain merge says" (
+  versions: Versions,
+  seed: u32,
+) {
+  _ = checked_outcome(versions, seed)
+}
+
+test "that holds over a long run of graphs, which has every outcome" {
+  var outcomes = Set<Text>()
+  for seed in 0..1000 {
+    outcomes.add(checked_outcome(:seeded(u32(seed)), u32(seed + 1)))
+  }
+
+  expect outcomes.keys().sorted() == ["accepted", "broken", "stale", "undrifted", "wrong node"]
+}
+
+test "a refusal says what's wrong" {
+  patch = compare(draw("a b, #0=Log"), draw("a #0=Log"))
+  (graph, message) = each(
+    ("a, b, #0=Log", "this edit doesn't fit the graph: - a -> b"),
+    ("a b, #0=End", `the graph has another node in place of #0 "Log"`),
+    ("a b a, #0=Log", "the patch would break the graph: there is no node b"),
+  )
+  expect ("{patch.apply(draw(graph)).nodes}" catch conflict { "{conflict}" }) == message
+}
+
+// Checks each area and then the whole patch, and says what became of the whole patch.
+fn checked_outcome(versions: Versions, seed: u32) -> Text {
+  (before, after) = versions.graphs()
+  patch = compare(before, after)
+  graph = drifted(before, seed)
+  known = before.nodes.keys() + patch.areas.flat_map(area => area.nodes.keys())
+  goal = renamed(
+    after,
+    id => known.first_where(own => patch.id_after(own) == id) else panic("it's known"),
+  )
+
+  for area in patch.areas {
+    expected = merged(before, goal, graph, Set.of(area.nodes.keys()))
+    if expected is none {
+      expect area.apply(graph) fails _
+    } else {
+      expect area.apply(graph) == expected
+    }
+  }
+
+  expected = renumbered(merged(before, goal, graph, Set.of(known)), patch)
+  patched = patch.apply(graph) catch conflict {
+    expect expected is none
+    return kind(conflict)
+  }
+
+  expect patched == expected
+  if graph == before { "undrifted" } else { "accepted" }
+}
+
+table kind(conflict: Conflict) -> Str {
+  :stale(_)      => "stale"
+  :wrong_node(_) => "wrong node"
+  :broken(_)     => "broken"
+}
+
+// Makes `graph` like `goal` wherever that differs from `base` among the nodes in `scope`. The
+// result is none if `graph` differs from `base` there too, or if an edge would lack a node.
+fn merged(base: Graph, goal: Graph, graph: Graph, scope: Set<Id>) -> Graph? {
+  var nodes = copy graph.nodes, edges = copy graph.edges
+  for id in scope {
+    if base.nodes.get(id) == goal.nodes.get(id) { continue }
+    if graph.nodes.get(id) != base.nodes.get(id) { return none }
+    if goal.nodes.get(id) is some(label) { nodes[id] = label } else { nodes.swap_remove(id) }
+  }
+
+  for edge in base.edges.union(goal.edges).difference(base.edges.intersection(goal.edges)) {
+    if not scope.has(edge.from) { continue }
+    if graph.edges.has(edge) != base.edges.has(edge) { return none }
+    for end in [edge.from, edge.to] {
+      if end is :keyless(_)
+          and graph.nodes.has(end)
+          and graph.nodes.get(end) != base.nodes.get(end) {
+        return none
+      }
+    }
+
+    if goal.edges.has(edge) { edges.add(edge) } else { edges.swap_remove(edge) }
+  }
+
+  if edges.any(edge => not nodes.has(edge.from) or not nodes.has(edge.to)) { return none }
+  Graph.of(nodes, edges)
+}
+
+fn renumbered(merge: Graph?, patch: Patch) -> Graph? {
+  graph = try merge
+  var ids = Map<Id, Id>()
+  for id, _ in graph.nodes { ids[id] = try patch.id_after(id) }
+
+  renamed(graph, id => ids[id])
+}
+
+// The graph after one or two random edits.
+fn drifted(graph: Graph, seed: u32) -> Graph {
+  var rng = random.new(seed), nodes = copy graph.nodes, edges = copy graph.edges
+  for _ in 0..=rng.below(2) {
+    ids = nodes.keys()
+    id = rng.choice(ids) else break
+    match rng.below(5) {
+      0 => nodes[slot_id(rng.below(slot_count))] = "red"
+      1 => nodes[id] = "green"
+      2 => edges.add(Edge { from: id, to: ids[rng.below(ids.size)] })
+      3 => edges.retain(edge => edge.from != id)
+      else => {
+        nodes.swap_remove(id)
+        edges.retain(edge => edge.from != id and edge.to != id)
+      }
+    }
+  }
+
+  Graph.of(nodes, edges)
+}
