@@ -1,7 +1,11 @@
 // The package's laws. This file is only here for its proofs, and users can't import it.
 
-import ./graphdiff { Edit, Graph, Id, Node, compare }
+import ./graphdiff { Edge, Edit, Graph, Id, Node, Patch, compare }
 import ./src/areas { times_listed }
+import ./src/changes { times_told }
+import ./src/edits {
+  all_fit, are_differences, are_independent, is_difference, is_outcome, node_edit,
+}
 
 // The patch fits the first graph, and turns it into exactly the second.
 pub fn patch_gives_the_second_graph(before: Graph, after: Graph) -> Graph {
@@ -37,4 +41,78 @@ pub proof fn keyed_nodes_pair_by_key(before: Graph, after: Graph, node: Node) {
 
 spec fn has_alone(graph: Graph, node: Node, other: Graph) -> Bool {
   graph.nodes.get(node.id) == node.label and not other.nodes.has(node.id)
+}
+
+// Some claims of `Patch.apply` and `Area.apply` need independent edits. Like the laws below, this
+// covers every patch from `compare`, which claims `is_between`.
+pub proof fn edits_are_independent(patch: Patch, before: Graph, after: Graph) {
+  require patch.is_between(before, after)
+
+  claim are_independent(patch.edits())
+  claim every area in patch.areas {
+    if area.edits() returns steps { are_independent(steps) }
+  } by {
+    prove every step: Edit {
+      times_told(step, area.changes) <= times_listed(step, patch.areas)
+    }
+  }
+}
+
+// Applied to a graph that has drifted, a patch never overwrites what was done there to a keyed node
+// or to an edge between two, and never drops its own change to one.
+pub proof fn no_work_is_lost(patch: Patch, before: Graph, after: Graph, drifted: Graph) {
+  require patch.is_between(before, after)
+
+  claim if patch.apply(drifted) returns patched {
+    keeps_work(before, drifted, patched) and keeps_work(before, after, patched)
+  }
+
+  if patch.apply(drifted) returns patched {
+    prove every aligned: Graph {
+      every changed: Graph {
+        if patch.leads(before, aligned)
+            and patch.renumbers(aligned, after)
+            and is_outcome(patch.edits(), drifted, changed)
+            and patch.renumbers(changed, patched) {
+          keeps_work(before, drifted, patched) and keeps_work(before, after, patched)
+        }
+      }
+    } by {
+      edits_are_independent(patch, before, after)
+      edits_keep_work(patch.edits(), before, aligned, drifted, changed)
+    }
+  }
+}
+
+spec fn keeps_work(base: Graph, version: Graph, merged: Graph) -> Bool {
+  (every id: Id {
+    if id is :key(_) and version.nodes.get(id) != base.nodes.get(id) {
+      merged.nodes.get(id) == version.nodes.get(id)
+    }
+  })
+    and every edge: Edge {
+      if edge.from is :key(_)
+          and edge.to is :key(_)
+          and version.edges.has(edge) != base.edges.has(edge) {
+        merged.edges.has(edge) == version.edges.has(edge)
+      }
+    }
+}
+
+proof fn edits_keep_work(
+  steps: Set<Edit>,
+  before: Graph,
+  after: Graph,
+  drifted: Graph,
+  changed: Graph,
+) {
+  require are_differences(steps, before, after)
+  require all_fit(steps, drifted), is_outcome(steps, drifted, changed)
+
+  claim keeps_work(before, drifted, changed) and keeps_work(before, after, changed)
+
+  prove are_independent(steps)
+  prove every id: Id {
+    before.nodes.get(id) == after.nodes.get(id) or steps.has(node_edit(id, before, after))
+  }
 }

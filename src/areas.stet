@@ -3,7 +3,7 @@
 import graph { UnionFind }
 import json { Json }
 import ./changes { Change, times_told }
-import ./edits { Conflict, Edit, edited }
+import ./edits { Conflict, Edit, all_fit, are_independent, edited, is_outcome }
 import ./network { Graph, Id, Node }
 
 // Changes that are linked by the nodes that they touch. No node is in two areas of a patch.
@@ -70,6 +70,12 @@ pub spec fn agree(labels: Map<Id, Text>, graph: Graph) -> Bool {
 // Makes just this area's changes. Keyless nodes keep the patch's numbers, so any other areas can be
 // applied to the result, in any order.
 pub fn Area.apply(self, graph: Graph) -> Graph fails Conflict {
+  claim if are_independent(@edits()) {
+    succeeds == (@recognizes(graph) and all_fit(@edits(), graph))
+  }
+
+  claim if succeeds { is_outcome(@edits(), graph, result) }
+
   @check_keyless_nodes(graph)
   edited(graph, @edits())
 }
@@ -84,9 +90,17 @@ pub fn Area.edits(self) -> Set<Edit> {
   steps
 }
 
+// No keyless node that the area touches has another label in this graph.
+pub spec fn Area.recognizes(self, graph: Graph) -> Bool {
+  every id, label in @nodes {
+    id is :key(_) or not graph.nodes.has(id) or graph.nodes.get(id) == label
+  }
+}
+
 // A number is a weak name, so a label has to confirm it. Otherwise an edge could be attached to the
 // wrong node of a graph that was numbered differently.
 internal fn Area.check_keyless_nodes(self, graph: Graph) fails Conflict {
+  claim succeeds == @recognizes(graph)
   claim if agree(@nodes, graph) { succeeds }
 
   for id, label in @nodes {

@@ -117,6 +117,86 @@ pub fn differences(before: Graph, after: Graph) -> Set<Edit> {
   steps
 }
 
+// Whether the edit adds, removes or renames this node.
+pub spec fn Edit.is_about(self, id: Id) -> Bool {
+  match self {
+    :add_node(node) | :remove_node(node) => node.id == id
+    :rename_node(rename) => rename.id == id
+    :add_edge(_) | :remove_edge(_) => false
+  }
+}
+
+// The graph has what the edit changes, or lacks what it adds.
+pub spec fn Edit.fits(self, nodes: Map<Id, Text>, edges: Set<Edge>) -> Bool {
+  match self {
+    :add_node(node) => not nodes.has(node.id)
+    :remove_node(node) => nodes.get(node.id) == node.label
+    :rename_node(rename) => nodes.get(rename.id) == rename.from
+    :add_edge(edge) => not edges.has(edge)
+    :remove_edge(edge) => edges.has(edge)
+  }
+}
+
+pub spec fn Edit.is_made(self, nodes: Map<Id, Text>, edges: Set<Edge>) -> Bool {
+  match self {
+    :add_node(node) => nodes.get(node.id) == node.label
+    :remove_node(node) => not nodes.has(node.id)
+    :rename_node(rename) => nodes.get(rename.id) == rename.to
+    :add_edge(edge) => edges.has(edge)
+    :remove_edge(edge) => not edges.has(edge)
+  }
+}
+
+// No node or edge has two edits. That's so in a patch from `compare`, and in each of its areas.
+pub spec fn are_independent(steps: Set<Edit>) -> Bool {
+  (every id: Id {
+    every one in steps {
+      every other in steps {
+        if one.is_about(id) and other.is_about(id) { one == other }
+      }
+    }
+  })
+    and every edge: Edge {
+      not (steps.has(:add_edge(edge)) and steps.has(:remove_edge(edge)))
+    }
+}
+
+pub spec fn would_have_node(steps: Set<Edit>, graph: Graph, id: Id) -> Bool {
+  if graph.nodes.get(id) is some(label) {
+    not steps.has(:remove_node(Node { id, label }))
+  } else {
+    any step in steps { step is :add_node(node) and node.id == id }
+  }
+}
+
+pub spec fn would_have_edge(steps: Set<Edit>, graph: Graph, edge: Edge) -> Bool {
+  if graph.edges.has(edge) { not steps.has(:remove_edge(edge)) } else { steps.has(:add_edge(edge)) }
+}
+
+// Each edit fits, and together they'd leave no edge without its nodes.
+pub spec fn all_fit(steps: Set<Edit>, graph: Graph) -> Bool {
+  (every step in steps { step.fits(graph.nodes, graph.edges) }) and every edge: Edge {
+    if would_have_edge(steps, graph, edge) {
+      would_have_node(steps, graph, edge.from) and would_have_node(steps, graph, edge.to)
+    }
+  }
+}
+
+// Whatever has no edit is the same in `changed` as in `graph`, and independent edits are all made.
+pub spec fn is_outcome(steps: Set<Edit>, graph: Graph, changed: Graph) -> Bool {
+  (every id: Id {
+    changed.nodes.get(id) == graph.nodes.get(id) or any step in steps { step.is_about(id) }
+  })
+    and (every edge: Edge {
+      changed.edges.has(edge) == graph.edges.has(edge)
+        or steps.has(:add_edge(edge))
+        or steps.has(:remove_edge(edge))
+    })
+    and if are_independent(steps) {
+      every step in steps { step.is_made(changed.nodes, changed.edges) }
+    }
+}
+
 // Returns the graph with the edits made. Edges are only checked against nodes at the end, so the
 // order of the edits doesn't matter.
 pub fn edited(graph: Graph, steps: Set<Edit>) -> Graph fails Conflict {
@@ -124,8 +204,28 @@ pub fn edited(graph: Graph, steps: Set<Edit>) -> Graph fails Conflict {
     if are_differences(steps, graph, goal) { succeeds and result.matches(goal) }
   }
 
+  claim if are_independent(steps) { succeeds == all_fit(steps, graph) }
+  claim if succeeds { is_outcome(steps, graph, result) }
+
   var nodes = copy graph.nodes, edges = copy graph.edges
   for step in steps {
+    invariant every id: Id {
+      nodes.get(id) == graph.nodes.get(id)
+        or any done in steps { not _rest.has(done) and done.is_about(id) }
+    }
+
+    invariant every edge: Edge {
+      edges.has(edge) == graph.edges.has(edge)
+        or (steps.has(:add_edge(edge)) and not _rest.has(:add_edge(edge)))
+        or (steps.has(:remove_edge(edge)) and not _rest.has(:remove_edge(edge)))
+    }
+
+    invariant if are_independent(steps) {
+      every done in steps {
+        _rest.has(done) or (done.fits(graph.nodes, graph.edges) and done.is_made(nodes, edges))
+      }
+    }
+
     invariant every goal: Graph {
       if are_differences(steps, graph, goal) {
         (every id: Id {
@@ -155,11 +255,19 @@ pub fn edited(graph: Graph, steps: Set<Edit>) -> Graph fails Conflict {
     if not fits { fail :stale(step) }
   }
 
+  prove if are_independent(steps) {
+    every id: Id { nodes.has(id) == would_have_node(steps, graph, id) }
+  }
+
+  prove if are_independent(steps) {
+    every edge: Edge { edges.has(edge) == would_have_edge(steps, graph, edge) }
+  }
+
   Graph.of(nodes, edges) catch error { fail :broken(error) }
 }
 
 // The only edit of this node that could be a difference between the graphs.
-spec fn node_edit(id: Id, before: Graph, after: Graph) -> Edit {
+pub spec fn node_edit(id: Id, before: Graph, after: Graph) -> Edit {
   from = before.nodes.get(id) else return :add_node(Node { id, label: after.nodes.get(id) else "" })
   to = after.nodes.get(id) else return :remove_node(Node { id, label: from })
   :rename_node(Rename { id, from, to })

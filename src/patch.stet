@@ -4,7 +4,9 @@ import json { Json }
 import ./areas { Area, agree, divide, times_listed }
 import ./connections { Connections, changed_connections }
 import ./describe { describe }
-import ./edits { Conflict, Edit, edited, is_difference }
+import ./edits {
+  Conflict, Edit, all_fit, are_independent, edited, is_difference, is_outcome, would_have_node,
+}
 import ./network { Graph, Id }
 import ./numbering { Numbering }
 
@@ -32,7 +34,12 @@ pub fn assemble(before: Graph, aligned: Graph, take numbering: Numbering, watche
 
 // Whether this is a patch from `before` to `after`, once their keyless nodes are numbered alike.
 pub spec fn Patch.is_between(self, before: Graph, after: Graph) -> Bool {
-  any aligned: Graph { @leads(before, aligned) and @numbering.turns(aligned, after) }
+  any aligned: Graph { @leads(before, aligned) and @renumbers(aligned, after) }
+}
+
+// Whether `renumbered` is `graph`, with the patch's numbers changed to the second graph's.
+pub spec fn Patch.renumbers(self, graph: Graph, renumbered: Graph) -> Bool {
+  @numbering.turns(graph, renumbered)
 }
 
 // The patch lists each raw difference between the graphs once, and lists nothing else.
@@ -47,6 +54,23 @@ pub spec fn Patch.leads(self, before: Graph, aligned: Graph) -> Bool {
 pub fn Patch.apply(self, graph: Graph) -> Graph fails Conflict {
   claim every goal: Graph {
     if @is_between(graph, goal) { succeeds and result.matches(goal) }
+  }
+
+  // It's refused exactly when it doesn't fit, or would leave a keyless node that it doesn't know.
+  claim if are_independent(@edits()) {
+    succeeds
+      == (all_fit(@edits(), graph)
+        and (every area in @areas { area.recognizes(graph) })
+        and every id: Id {
+          if would_have_node(@edits(), graph, id) { @id_after(id) is not none }
+        })
+  }
+
+  // It makes its edits and renumbers the keyless nodes, and does nothing else.
+  claim if succeeds {
+    @edits() returns _ and any changed: Graph {
+      is_outcome(@edits(), graph, changed) and @renumbers(changed, result)
+    }
   }
 
   for area in @areas { area.check_keyless_nodes(graph) }
