@@ -30,13 +30,39 @@ fn record_whole_nodes(edit ledger: Ledger, side: Side) {
   claim identical(ledger.all, old ledger.all)
 
   var steps = Map<Id, List<Edit>>()
-  for node in ledger.nodes(side) { steps[node.id] = [side.node_edit(node)] }
+  for node in ledger.nodes(side) {
+    invariant are_with_owners(steps, ledger)
+    invariant every _, owned in steps {
+      every step in owned { step.ends().0 == step.ends().1 }
+    }
+
+    steps[node.id] = [side.node_edit(node)]
+  }
+
   for edge in ledger.edges(side) {
+    invariant are_with_owners(steps, ledger)
+
     owner = if steps.has(edge.from) { edge.from } else { edge.to }
     if edit steps.get(owner) is some(owned) { owned.push(side.edge_edit(edge)) }
   }
 
   for id, owned in steps {
+    invariant every other, its in steps {
+      if _rest.has(other) {
+        every step in its { ledger.is_unexplained(step) }
+      }
+    }
+
     ledger.record(if side is :added { :add_node(id) } else { :remove_node(id) }, owned)
+  }
+}
+
+// Each edit is unexplained, and is listed under the one node that it goes with.
+spec fn are_with_owners(steps: Map<Id, List<Edit>>, ledger: Ledger) -> Bool {
+  every id, owned in steps {
+    every step in owned {
+      (from, to) = step.ends()
+      ledger.is_unexplained(step) and id == if steps.has(from) { from } else { to }
+    }
   }
 }

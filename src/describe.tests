@@ -116,3 +116,8 @@ test "it's no split if most of the edges were dropped, or the node kept none" {
 test "it isn't guessed which of two nodes was split" {
   expect story("a x b, a y b", "a p q b") == ["add p", "add q", "remove x", "remove y"]
 }
+
+test "two splits that hand on the same edge are both told" {
+  expect story("a x=X y=Y b", "a x=X q=Y, p=X y=Y b")
+    == ["split x into x and p", "split y into y and q"]
+}

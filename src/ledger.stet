@@ -31,10 +31,12 @@ pub fn Ledger.new(take steps: Set<Edit>) -> Ledger {
   Ledger { all: steps.keys().sorted_by(step => step.order()), unexplained: steps, changes: [] }
 }
 
-fn Ledger.is_unexplained(self, step: Edit) -> Bool { @unexplained.has(step) }
+pub fn Ledger.is_unexplained(self, step: Edit) -> Bool { @unexplained.has(step) }
 
 // The unexplained nodes of one side.
 pub fn Ledger.nodes(self, side: Side) -> List<Node> {
+  claim every node in result { @is_unexplained(side.node_edit(node)) }
+
   @all.filter_map(step => match (side, step) {
     (:added, :add_node(node)) | (:removed, :remove_node(node)) if @is_unexplained(step) => node
     else => none
@@ -43,6 +45,8 @@ pub fn Ledger.nodes(self, side: Side) -> List<Node> {
 
 // The unexplained edges of one side.
 pub fn Ledger.edges(self, side: Side) -> List<Edge> {
+  claim every edge in result { @is_unexplained(side.edge_edit(edge)) }
+
   @all.filter_map(step => match (side, step) {
     (:added, :add_edge(edge)) | (:removed, :remove_edge(edge)) if @is_unexplained(step) => edge
     else => none
@@ -50,39 +54,46 @@ pub fn Ledger.edges(self, side: Side) -> List<Edge> {
 }
 
 pub fn Ledger.unexplained_edges(self, side: Side, edges: [Edge]) -> List<Edge> {
+  claim every edge in result { @is_unexplained(side.edge_edit(edge)) }
+
   edges.filter(edge => @is_unexplained(side.edge_edit(edge)))
 }
 
-// Records a change. Its edits have to be unexplained so far.
-pub fn Ledger.record(edit self, take move: Move, take steps: List<Edit>) {
+// Records a change. Its caller has to prove that no other change has taken its edits. One that's
+// listed twice is told once.
+pub fn Ledger.record(edit self, take move: Move, steps: [Edit]) {
+  proved require every step in steps { @is_unexplained(step) }
+
+  claim never panics
   claim identical(@all, old @all)
   claim every step: Edit {
-    @unexplained.has(step) == ((old @unexplained).has(step) and not steps.has(step))
+    @is_unexplained(step) == ((old self).is_unexplained(step) and not steps.has(step))
   }
 
-  for at, step in steps {
+  var taken = List<Edit>()
+  for step in steps {
     invariant every other: Edit {
-      steps[..at].count(each => each == other) + Int(@unexplained.has(other))
+      taken.count(each => each == other) + Int(@unexplained.has(other))
         == Int((old @unexplained).has(other))
     }
 
-    if not @unexplained.swap_remove(step) { panic("a move only takes unexplained differences") }
+    if @unexplained.swap_remove(step) { taken.push(step) }
   }
 
-  @changes.push(Change { move, edits: steps })
+  @changes.push(Change { move, edits: taken })
 }
 
 // Returns the changes, with one more for each difference that's still unexplained.
 pub fn Ledger.finish(take self) -> List<Change> {
   claim every step: Edit { times_told(step, result) == Int((old @all).has(step)) }
 
-  leftovers = @all.filter(step => @is_unexplained(step))
-  for at, step in leftovers {
+  steps = copy @all
+  for at, step in steps {
     invariant every other: Edit {
-      if @unexplained.has(other) { leftovers[at..].has(other) }
+      if @unexplained.has(other) { steps[at..].has(other) }
     }
 
-    @record(plain_move(step), [step])
+    if @is_unexplained(step) { @record(plain_move(step), [step]) }
   }
 
   @changes

@@ -1,15 +1,13 @@
 // Finds edges that kept two of their source, target and label, and changed the third.
 
-import ./changes { Replacement }
+import ./changes { Move, Replacement }
 import ./ledger { Ledger }
 import ./network { Edge, Graph, Id }
 
 pub fn record_renamed_edges(edit ledger: Ledger) {
   claim identical(ledger.all, old ledger.all)
 
-  for found in replacements(ledger, edge => (edge.from, edge.to)) {
-    ledger.record(:rename_edge(found), found.edits())
-  }
+  record_replacements(edit ledger, edge => (edge.from, edge.to), found => :rename_edge(found))
 }
 
 // An edge that left a removed node for a new one isn't counted, since it reads better as part of
@@ -17,29 +15,54 @@ pub fn record_renamed_edges(edit ledger: Ledger) {
 pub fn record_redirects(edit ledger: Ledger, before: Graph, after: Graph) {
   claim identical(ledger.all, old ledger.all)
 
-  for found in replacements(ledger, edge => (edge.from, edge.label)) {
-    if after.nodes.has(found.before.to) or before.nodes.has(found.after.to) {
-      ledger.record(:redirect(found), found.edits())
-    }
-  }
+  record_replacements(
+    edit ledger,
+    edge => (edge.from, edge.label),
+    found => {
+      if after.nodes.has(found.before.to) or before.nodes.has(found.after.to) {
+        :redirect(found)
+      } else {
+        none
+      }
+    },
+  )
 
-  for found in replacements(ledger, edge => (edge.to, edge.label)) {
-    if after.nodes.has(found.before.from) or before.nodes.has(found.after.from) {
-      ledger.record(:redirect(found), found.edits())
-    }
-  }
+  record_replacements(
+    edit ledger,
+    edge => (edge.to, edge.label),
+    found => {
+      if after.nodes.has(found.before.from) or before.nodes.has(found.after.from) {
+        :redirect(found)
+      } else {
+        none
+      }
+    },
+  )
 }
 
 // Matches a removed edge with an added one where they're the only two that agree on the kept parts.
 // With more, it would be a guess which became which.
-fn replacements<K: Key + Copy + Owned>(
-  ledger: Ledger,
+fn record_replacements<K: Key + Copy + Owned>(
+  edit ledger: Ledger,
   kept_parts: fn(Edge) -> K,
-) -> List<Replacement> {
+  move_for: fn(Replacement) -> Move?,
+) {
+  claim identical(ledger.all, old ledger.all)
+
   added = ledger.edges(:added).group_by(kept_parts)
-  ledger.edges(:removed).group_by(kept_parts).filter_map((parts, removed) => {
-    [before] = removed else return none
-    [after] = try added.get(parts) else return none
-    Replacement { before, after }
-  })
+  removed = ledger.edges(:removed).group_by(kept_parts)
+  for parts, edges in removed {
+    invariant every edge: Edge {
+      if _rest.has(kept_parts(edge)) {
+        ledger.is_unexplained(:add_edge(edge)) == (old ledger).is_unexplained(:add_edge(edge))
+          and ledger.is_unexplained(:remove_edge(edge))
+            == (old ledger).is_unexplained(:remove_edge(edge))
+      }
+    }
+
+    [before] = edges else continue
+    some([after]) = added.get(parts) else continue
+    found = Replacement { before, after }
+    if move_for(found) is some(move) { ledger.record(move, found.edits()) }
+  }
 }

@@ -15,6 +15,8 @@ type Roads {
 }
 
 fn Roads.new(ledger: Ledger, side: Side) -> Roads {
+  claim result.side == side
+
   edges = ledger.edges(side)
   entering = edges.group_by(edge => edge.to)
   var direct = Map<Id, Map<Id, List<Edge>>>()
@@ -27,7 +29,11 @@ fn Roads.new(ledger: Ledger, side: Side) -> Roads {
   Roads { side, leaving: edges.group_by(edge => edge.from), entering, direct }
 }
 
-fn at(edges: Map<Id, List<Edge>>, id: Id) -> [Edge] { edges.get(id) else [] }
+fn at(edges: Map<Id, List<Edge>>, id: Id) -> [Edge] {
+  from edges
+
+  edges.get(id) else []
+}
 
 // Records the routes through nodes that only one graph has. Such a route has one entrance, and may
 // then branch.
@@ -36,16 +42,38 @@ pub fn record_detours(edit ledger: Ledger, side: Side) {
 
   roads = Roads(ledger, side)
   labels = Map.of(ledger.nodes(side), node => (node.id, node.label))
-  entrances =
-    labels.keys().filter(id => at(roads.entering, id).any(edge => roads.direct.has(edge.from)))
-  var unvisited = Set.of(labels.keys()).difference(Set.of(entrances))
+  nodes = Set.of(labels.keys())
+  entrances = nodes.filter(id => at(roads.entering, id).any(edge => roads.direct.has(edge.from)))
+  var unvisited = nodes.difference(entrances)
   for entrance in entrances {
-    block = reachable([entrance], id => {
-      at(roads.leaving, id).map(edge => edge.to).filter(next => unvisited.swap_remove(next))
-    })
+    invariant every id in unvisited { not entrances.has(id) }
+    invariant every id, label in labels {
+      if unvisited.has(id) or _rest.has(id) {
+        ledger.is_unexplained(side.node_edit(Node { id, label }))
+      }
+    }
 
-    record_route(edit ledger, roads, block, labels)
+    record_route(edit ledger, roads, roads.block_from(entrance, edit unvisited), labels)
   }
+}
+
+// Visits an entrance and the unvisited nodes that it leads to, nearest first.
+fn Roads.block_from(self, entrance: Id, edit unvisited: Set<Id>) -> Set<Id> {
+  claim every id in unvisited { (old unvisited).has(id) }
+  claim every id in result {
+    id == entrance or ((old unvisited).has(id) and not unvisited.has(id))
+  }
+
+  var block = Set.of([entrance]), done = 0
+  while done < block.size {
+    for edge in at(@leaving, block.key_at(done)) {
+      if unvisited.swap_remove(edge.to) { block.add(edge.to) }
+    }
+
+    done += 1
+  }
+
+  block
 }
 
 // Records the routes through one node that both graphs have, as when a step is moved.
@@ -63,19 +91,33 @@ pub fn record_moved_steps(edit ledger: Ledger, side: Side, before: Graph, after:
 // Records a change if direct edges were swapped for ways through `block`, entered by its first
 // node. `labels` has the nodes that come or go with the route.
 fn record_route(edit ledger: Ledger, roads: Roads, block: Set<Id>, labels: Map<Id, Text>) {
+  proved require every id, label in labels {
+    if block.has(id) {
+      ledger.is_unexplained(roads.side.node_edit(Node { id, label }))
+    }
+  }
+
   claim identical(ledger.all, old ledger.all)
+  claim every node: Node {
+    block.has(node.id)
+      or ledger.is_unexplained(roads.side.node_edit(node))
+        == (old ledger).is_unexplained(roads.side.node_edit(node))
+  }
 
   side = roads.side
   ways_in = ledger.unexplained_edges(side, at(roads.entering, block.key_at(0)))
     .filter(edge => not block.has(edge.from))
+  prove every edge in ways_in { ledger.is_unexplained(side.edge_edit(edge)) }
   onward = ledger.unexplained_edges(side, block.keys().flat_map(id => copy at(roads.leaving, id)))
   ways_out = onward.filter(edge => not block.has(edge.to))
+  prove every edge in ways_out { ledger.is_unexplained(side.edge_edit(edge)) }
   replaced = ledger.unexplained_edges(side.opposite(), direct_edges(roads, ways_in, ways_out))
   if replaced.is_empty() { return }
 
   sources = Set.of(replaced.map(edge => edge.from))
   targets = Set.of(replaced.map(edge => edge.to))
   exits = ways_out.filter(edge => targets.has(edge.to))
+  prove every edge in exits { ledger.is_unexplained(side.edge_edit(edge)) }
 
   // A node that doesn't lead to an exit is a side branch, and no part of the route.
   route = reachable(exits.map(edge => edge.from), id => {
@@ -86,9 +128,18 @@ fn record_route(edit ledger: Ledger, roads: Roads, block: Set<Id>, labels: Map<I
   edges = ways_in.filter(edge => sources.has(edge.from))
     + onward.filter(edge => route.has(edge.to) and labels.has(edge.to))
     + exits
+  prove every id in nodes { block.has(id) }
+  prove every edge in edges { ledger.is_unexplained(side.edge_edit(edge)) }
   steps = replaced.map(edge => side.opposite().edge_edit(edge))
     + nodes.filter_map(id => side.node_edit(Node { id, label: try labels.get(id) }))
     + edges.map(edge => side.edge_edit(edge))
+  prove every step in steps {
+    match step {
+      :add_node(node) | :remove_node(node) => block.has(node.id)
+      else => true
+    }
+  }
+
   detour = Detour { nodes, edges: replaced }
   ledger.record(if side is :added { :splice(detour) } else { :bypass(detour) }, steps)
 }

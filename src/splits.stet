@@ -146,6 +146,10 @@ fn Scene.record(self, edit ledger: Ledger, whole: Id, new_parts: [Id], had: Set<
   }
 
   for edge in gained { steps.push(@side.edge_edit(edge)) }
+
+  // A division is told whole or not at all, so it gives way if an earlier one took any of its
+  // edits.
+  if not steps.all(step => ledger.is_unexplained(step)) { return }
   division = Division { whole, parts: parts.keys() }
   ledger.record(if @side is :added { :split(division) } else { :merge(division) }, steps)
 }
