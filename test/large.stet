@@ -55,6 +55,8 @@ fn pipelines(size: Int) {
   keyed = pipeline(size, 1, at => key("n", at))
   watching = List.filled_by(1000, at => key("n", at * (size / 1000)))
   run("keyed, with 1,000 watched", steps(keyed), steps(spliced(keyed)), splices, watching)
+  two_way = keyed + keyed.map(((from, to)) => (to, from))
+  run("two-way, with 1,000 watched", steps(two_way), steps(spliced(two_way)), 2 * splices, watching)
   run("rewired throughout", steps(keyed), steps(pipeline(size, 2, at => key("n", at))))
 
   replaced = pipeline(size, 2, at => key(if at % 2 == 0 { "n" } else { "m" }, at))

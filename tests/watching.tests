@@ -1,5 +1,6 @@
-import graphdiff { Connection, Graph, Id, compare }
-import ./drawing { Versions, draw, id }
+import graphdiff { Connection, Edge, Graph, Id, compare }
+import random
+import ./drawing { Versions, draw, id, renamed }
 
 fn report(before: Str, after: Str, watching: Str) -> (List<Text>, List<Text>) {
   found = compare(draw(before), draw(after), watching.words().map(id)).connections
@@ -10,6 +11,15 @@ test "a connection is a path of any length" {
   expect report("a x b, c", "a x c, b", "a b c") == (["a to c"], ["a to b"])
   expect report("a b", "a x y b", "a b") == ([], [])
   expect report("a x b, a y b", "a x b", "a b") == ([], [])
+}
+
+test "a patch prints its connections last" {
+  expect "{compare(draw("a b, c"), draw("a c, b"), "a b c".words().map(id))}" == """
+    area 1
+      redirect a -> b to c
+    gained a path from a to c
+    lost every path from a to b
+    """
 }
 
 test "a watched node can be new or removed, or be listed twice" {
@@ -45,17 +55,53 @@ test "more nodes can be watched than one pass covers" {
     == watched[..70].flat_map(from => watched[70..].map(to => Connection { from, to }))
 }
 
-test "the connections are those that a plain search finds" (versions: Versions, skip: u8) {
+test "the connections are those that a plain search finds" (versions: Versions, seed: u32) {
   (before, after) = versions.graphs()
-  watched = before.nodes.keys().last_items(max(before.nodes.size - Int(skip % 4), 0))
-  patch = compare(before, after, watched)
+  expect_plain_connections(before, after, seed)
+}
+
+test "so are those of a long run of graphs" {
+  seed = u32(each(0..300))
+  (before, after) = Versions.seeded(seed).graphs()
+  expect_plain_connections(before, after, seed)
+}
+
+test "so are those of graphs that have cycles, and take several passes" {
+  seed = u32(each(0..6))
+  var rng = random.new(seed)
+  edges = List.filled_by(230, _ => {
+    Edge { from: :key("n{rng.below(160)}"), to: :key("n{rng.below(160)}") }
+  })
+
+  expect_plain_connections(of_edges(edges[..215]), of_edges(edges[15..]), seed)
+}
+
+fn of_edges(edges: [Edge]) -> Graph { draw(edges.map(edge => "{edge.from} {edge.to}").join(",")) }
+
+// Watches some of each graph's nodes. The second is renumbered, so that its numbers can't be mixed
+// up with the first's unnoticed.
+fn expect_plain_connections(before: Graph, second: Graph, seed: u32) {
+  after =
+    renamed(second, node => if node is :keyless(number) { :keyless(number + 1) } else { node })
+  var rng = random.new(seed)
+  watching = some_nodes(edit rng, before, after)
+  watching_after = some_nodes(edit rng, after, before)
+  patch = compare(before, after, watching, watching_after)
+
+  known = before.nodes.keys() + patch.areas.flat_map(area => area.nodes.keys())
+  watched = Set.of(
+    watching + watching_after.map(node => {
+      known.first_where(own => patch.id_after(own) == node) else panic("the patch knows every node")
+    })
+  )
+
   var gained = List<Connection>(), lost = List<Connection>()
   for from in watched {
+    old_ends = ends_of_paths(before, from)
+    new_ends = ends_of_paths(after, patch.id_after(from))
     for to in watched {
-      had = leads_to(before, from, to)
-      has = patch.id_after(from) is some(start)
-        and patch.id_after(to) is some(end)
-        and leads_to(after, start, end)
+      had = old_ends.has(to)
+      has = patch.id_after(to) is some(end) and new_ends.has(end)
       if has and not had { gained.push(Connection { from, to }) }
       if had and not has { lost.push(Connection { from, to }) }
     }
@@ -64,7 +110,15 @@ test "the connections are those that a plain search finds" (versions: Versions, 
   expect patch.connections.gained == gained and patch.connections.lost == lost
 }
 
-fn leads_to(graph: Graph, from: Id, to: Id) -> Bool {
+// Some or all of the graph's nodes and the other's keys, in any order, and perhaps with repeats.
+fn some_nodes(edit rng: random.Rng, graph: Graph, other: Graph) -> List<Id> {
+  var nodes = graph.nodes.keys() + other.nodes.keys().filter(node => node is :key(_))
+  rng.shuffle(edit nodes)
+  nodes.truncate(rng.below(2 * nodes.size + 1))
+  nodes
+}
+
+fn ends_of_paths(graph: Graph, from: Id?) -> Set<Id> {
   var reached = Set<Id>()
   loop {
     size = reached.size
@@ -72,6 +126,6 @@ fn leads_to(graph: Graph, from: Id, to: Id) -> Bool {
       if edge.from == from or reached.has(edge.from) { reached.add(edge.to) }
     }
 
-    if reached.size == size { return reached.has(to) }
+    if reached.size == size { return reached }
   }
 }
