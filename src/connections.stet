@@ -1,8 +1,9 @@
 // Finds the paths between watched nodes that one graph has and the other lacks.
 
-import graph
 import json { Json }
+import ./bits { has_bit, is_set, word_size }
 import ./network { Graph, Id }
+import ./paths { Paths, has_path }
 
 // There's a path of one or more edges between the nodes. If they're the same node, it's on a cycle.
 pub data Connection { from: Id, to: Id }
@@ -12,69 +13,126 @@ pub Connection is Json
 // Both lists are in the order of the watched nodes, by source and then by target.
 pub data Connections { gained: List<Connection> = [], lost: List<Connection> = [] }
 
-// One pass over a graph finds the paths to as many nodes as a word has bits.
-const batch_size = 64
+// `found` has just the paths between watched nodes that `one` has and `other` lacks.
+pub spec fn are_only_in(found: [Connection], one: Graph, other: Graph, watched: [Id]) -> Bool {
+  every path: Connection {
+    found.has(path)
+      == (watched.has(path.from)
+        and watched.has(path.to)
+        and has_path(one, path.from, path.to)
+        and not has_path(other, path.from, path.to))
+  }
+}
+
+pub spec fn Connections.are_between(self, before: Graph, after: Graph, watched: [Id]) -> Bool {
+  are_only_in(@gained, after, before, watched) and are_only_in(@lost, before, after, watched)
+}
 
 // The graphs have to use the same id for the same node. A node has no paths in a graph that lacks
 // it.
 pub fn changed_connections(before: Graph, after: Graph, watched: [Id]) -> Connections {
+  claim result.are_between(before, after, watched)
+
   if watched.is_empty() { return Connections {} }
-  old_paths = Paths(before, watched)
-  new_paths = Paths(after, watched)
-  var gained = List<(Int, Int)>(), lost = List<(Int, Int)>()
-  for start in 0..watched.size by batch_size {
-    had = old_paths.to_batch(start)
-    has = new_paths.to_batch(start)
-    for from in 0..watched.size {
-      add_pairs(edit gained, from, start, has[from] & ~had[from])
-      add_pairs(edit lost, from, start, had[from] & ~has[from])
-    }
+  old_paths = Paths(before)
+  new_paths = Paths(after)
+  var gained = List<(Int, Int)>(), lost = List<(Int, Int)>(), start = 0
+  while start < watched.size {
+    invariant 0 <= start <= watched.size
+    invariant are_found_below(start, gained, after, before, watched)
+    invariant are_found_below(start, lost, before, after, watched)
+
+    targets = watched[start..].first_items(word_size)
+    had = old_paths.between(watched, targets)
+    has = new_paths.between(watched, targets)
+    prove every to in start..start + targets.size { targets[to - start] == watched[to] }
+    add_pairs(edit gained, start, targets.size, has, had)
+    add_pairs(edit lost, start, targets.size, had, has)
+    start += targets.size
   }
 
   Connections { gained: named(gained, watched), lost: named(lost, watched) }
 }
 
-fn add_pairs(edit pairs: List<(Int, Int)>, from: Int, start: Int, bits: u64) {
-  if bits == 0 { return }
-  for bit in 0..batch_size {
-    if ((bits >> bit) & 1) == 1 { pairs.push((from, start + bit)) }
+// Like `are_only_in`, by positions in `watched`, and for the targets before `end`.
+spec fn are_found_below(
+  end: Int,
+  pairs: [(Int, Int)],
+  one: Graph,
+  other: Graph,
+  watched: [Id],
+) -> Bool {
+  every from: Int {
+    every to: Int {
+      pairs.has((from, to))
+        == (0 <= from < watched.size
+          and 0 <= to < min(end, watched.size)
+          and has_path(one, watched[from], watched[to])
+          and not has_path(other, watched[from], watched[to]))
+    }
+  }
+}
+
+// Adds a pair for each of the first `count` bits that's set in `ones` and not in `others`.
+fn add_pairs(edit pairs: List<(Int, Int)>, start: Size, count: Size, ones: [u64], others: [u64]) {
+  require count <= word_size, ones.size == others.size
+
+  claim every from: Int {
+    every to: Int {
+      pairs.has((from, to))
+        == ((old pairs).has((from, to))
+          or (0 <= from < ones.size
+            and start <= to < start + count
+            and has_bit(ones[from], to - start)
+            and not has_bit(others[from], to - start)))
+    }
+  }
+
+  for at, word in ones {
+    invariant every from: Int {
+      every to: Int {
+        pairs.has((from, to))
+          == ((old pairs).has((from, to))
+            or (0 <= from < at
+              and start <= to < start + count
+              and has_bit(ones[from], to - start)
+              and not has_bit(others[from], to - start)))
+      }
+    }
+
+    if word == others[at] { continue }
+    spec earlier = pairs
+    for bit in 0..count {
+      invariant every from: Int {
+        every to: Int {
+          pairs.has((from, to))
+            == (earlier.has((from, to))
+              or (from == at
+                and start <= to < start + bit
+                and has_bit(word, to - start)
+                and not has_bit(others[at], to - start)))
+        }
+      }
+
+      if is_set(word, bit) and not is_set(others[at], bit) { pairs.push((at, start + bit)) }
+    }
   }
 }
 
 fn named(pairs: [(Int, Int)], watched: [Id]) -> List<Connection> {
-  pairs.sorted().map(((from, to)) => Connection { from: watched[from], to: watched[to] })
-}
-
-// A graph whose nodes are numbered by their positions, and the positions of the watched ones.
-type Paths { digraph: graph.Graph, components: graph.Components, watched: List<Int?> }
-
-fn Paths.new(source: Graph, watched: [Id]) -> Paths {
-  edges = source.edges.map(edge => (source.position(edge.from), source.position(edge.to)))
-  digraph = graph.Graph.from_edges(source.nodes.size, edges) else {
-    panic("connections can be watched in up to 2^30 nodes and edges")
+  claim every pair in pairs {
+    watched.get(pair.0) is some(from)
+      and watched.get(pair.1) is some(to)
+      and result.has(Connection { from, to })
   }
 
-  components = digraph.strongly_connected_components()
-  Paths { digraph, components, watched: watched.map(id => source.nodes.position(id)) }
-}
-
-// For each watched node, a bit for each watched node from `start` on that it has a path to.
-fn Paths.to_batch(self, start: Int) -> List<u64> {
-  var marks = List.filled(@digraph.node_count, u64(0))
-  for bit, target in @watched[start..].first_items(batch_size) {
-    if target is some(node) { marks[node] = u64(1) << bit }
-  }
-
-  // These bits include a node's own, so a path of at least one edge starts from its successors.
-  reached = @digraph.gather_bits(@components, marks)
-  @watched.map(source => {
-    var bits: u64 = 0
-    if source is some(node) {
-      for next in @digraph.successors(node) { bits |= reached[next] }
+  claim every path in result {
+    any pair in pairs {
+      watched.get(pair.0) == path.from and watched.get(pair.1) == path.to
     }
+  }
 
-    bits
-  })
+  pairs.sorted().map(((from, to)) => Connection { from: watched[from], to: watched[to] })
 }
 
 pub Connection is Shown {

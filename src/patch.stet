@@ -24,6 +24,7 @@ pub Patch is Equal, Json
 // `aligned` is the second graph in the patch's numbers, and `numbering` leads back from those.
 pub fn assemble(before: Graph, aligned: Graph, take numbering: Numbering, watched: [Id]) -> Patch {
   claim result.leads(before, aligned) and identical(result.numbering, numbering)
+  claim result.connections.are_between(before, aligned, watched)
 
   Patch {
     areas: divide(describe(before, aligned), before, aligned),
