@@ -48,6 +48,9 @@ pub fn compare(before: Graph, after: Graph, watching: [Id] = [], watching_after:
   }
 
   claim if succeeds { result.is_between(before, after) }
+  claim if succeeds {
+    result.reports_paths(before, after, watching, watching_after)
+  }
 
   if watching.first_where(id => not is_known(id, before, after)) is some(id) {
     fail :unknown_node(id)
@@ -63,11 +66,27 @@ pub fn compare(before: Graph, after: Graph, watching: [Id] = [], watching_after:
   proof reversal_undoes(numbering, after, aligned)
 
   var watched = Set.of(watching)
-  for id in watching_after {
+  for at, id in watching_after {
+    invariant every own: Id {
+      watched.has(own)
+        == (watching.has(own)
+          or (numbering.translate(own) is some(second) and watching_after[..at].has(second)))
+    }
+
     watched.add(into_patch.translate(id) else panic("it has a number"))
   }
 
-  patch.assemble(before, aligned, numbering, watched.keys())
+  found = patch.assemble(before, aligned, numbering, watched.keys())
+  proof patch.paths_carry_over(
+    found,
+    before,
+    aligned,
+    after,
+    watched.keys(),
+    watching,
+    watching_after,
+  )
+  found
 }
 
 fn is_known(id: Id, graph: Graph, other: Graph) -> Bool {

@@ -4,6 +4,7 @@
 // the first graph doesn't use. So each id in a patch means one node, in both versions.
 
 import ./network { Edge, Graph, GraphError, Id }
+import ./paths { Length, has_path, has_path_within }
 
 // A one-to-one map of numbers.
 pub type Numbering { forward: Map<Int, Int>, backward: Map<Int, Int> }
@@ -91,6 +92,64 @@ pub proof fn reversal_undoes(numbering: Numbering, graph: Graph, renumbered: Gra
   require numbering.reversed().turns(graph, renumbered)
 
   claim numbering.turns(renumbered, graph)
+}
+
+pub proof fn renumbering_keeps_paths(
+  numbering: Numbering,
+  graph: Graph,
+  renumbered: Graph,
+  from: Id,
+  to: Id,
+) {
+  require numbering.turns(graph, renumbered)
+
+  claim has_path(graph, from, to)
+    == (numbering.translate(from) is some(start)
+      and numbering.translate(to) is some(end)
+      and has_path(renumbered, start, end))
+
+  prove every length: Length {
+    has_path_within(graph, from, to, length.edges)
+      == (numbering.translate(from) is some(start)
+        and numbering.translate(to) is some(end)
+        and has_path_within(renumbered, start, end, length.edges))
+  } by {
+    renumbering_keeps_lengths(numbering, graph, renumbered, from, to, length.edges)
+  }
+}
+
+proof fn renumbering_keeps_lengths(
+  numbering: Numbering,
+  graph: Graph,
+  renumbered: Graph,
+  from: Id,
+  to: Id,
+  edges: Int,
+) {
+  require numbering.turns(graph, renumbered)
+  decreases max(edges, 0)
+
+  claim has_path_within(graph, from, to, edges)
+    == (numbering.translate(from) is some(start)
+      and numbering.translate(to) is some(end)
+      and has_path_within(renumbered, start, end, edges))
+
+  if edges > 0 {
+    prove every next: Id {
+      has_path_within(graph, next, to, edges - 1)
+        == (numbering.translate(next) is some(start)
+          and numbering.translate(to) is some(end)
+          and has_path_within(renumbered, start, end, edges - 1))
+    } by {
+      renumbering_keeps_lengths(numbering, graph, renumbered, next, to, edges - 1)
+    }
+
+    prove every edge in graph.edges {
+      numbering.translate(edge.from) is some(start)
+        and numbering.translate(edge.to) is some(end)
+        and renumbered.edges.has(Edge { from: start, to: end, label: edge.label })
+    }
+  }
 }
 
 // Returns the same graph with its keyless nodes renumbered. It fails if one has no new number.

@@ -2,13 +2,14 @@
 
 import json { Json }
 import ./areas { Area, agree, divide, times_listed }
-import ./connections { Connections, changed_connections }
+import ./connections { Connection, Connections, changed_connections }
 import ./describe { describe }
 import ./edits {
   Conflict, Edit, all_fit, are_independent, edited, is_difference, is_outcome, would_have_node,
 }
 import ./network { Graph, Id }
-import ./numbering { Numbering }
+import ./numbering { Numbering, renumbering_keeps_paths }
+import ./paths { has_path }
 
 // A patch calls a keyless node by its number in the first graph. A new keyless node has a number
 // that the first graph doesn't use, and `id_after` finds any node in the second graph.
@@ -36,6 +37,56 @@ pub fn assemble(before: Graph, aligned: Graph, take numbering: Numbering, watche
 // Whether this is a patch from `before` to `after`, once their keyless nodes are numbered alike.
 pub spec fn Patch.is_between(self, before: Graph, after: Graph) -> Bool {
   any aligned: Graph { @leads(before, aligned) and @renumbers(aligned, after) }
+}
+
+// The connections are just the paths between watched nodes that only one of the graphs has.
+pub spec fn Patch.reports_paths(
+  self,
+  before: Graph,
+  after: Graph,
+  watching: [Id],
+  watching_after: [Id],
+) -> Bool {
+  every path: Connection {
+    is_watched =
+      @watches(path.from, watching, watching_after) and @watches(path.to, watching, watching_after)
+    had = has_path(before, path.from, path.to)
+    has = @id_after(path.from) is some(from)
+      and @id_after(path.to) is some(to)
+      and has_path(after, from, to)
+    @connections.gained.has(path) == (is_watched and has and not had)
+      and @connections.lost.has(path) == (is_watched and had and not has)
+  }
+}
+
+pub spec fn Patch.watches(self, id: Id, watching: [Id], watching_after: [Id]) -> Bool {
+  watching.has(id) or (@id_after(id) is some(second) and watching_after.has(second))
+}
+
+pub proof fn paths_carry_over(
+  patch: Patch,
+  before: Graph,
+  aligned: Graph,
+  after: Graph,
+  watched: [Id],
+  watching: [Id],
+  watching_after: [Id],
+) {
+  require patch.renumbers(aligned, after), patch.connections.are_between(before, aligned, watched)
+  require every id: Id {
+    watched.has(id) == patch.watches(id, watching, watching_after)
+  }
+
+  claim patch.reports_paths(before, after, watching, watching_after)
+
+  prove every path: Connection {
+    has_path(aligned, path.from, path.to)
+      == (patch.id_after(path.from) is some(from)
+        and patch.id_after(path.to) is some(to)
+        and has_path(after, from, to))
+  } by {
+    renumbering_keeps_paths(patch.numbering, aligned, after, path.from, path.to)
+  }
 }
 
 // Whether `renumbered` is `graph`, with the patch's numbers changed to the second graph's.
