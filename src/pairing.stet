@@ -3,9 +3,10 @@
 // Two nodes pair when each is the other's one best choice. That's decided in rounds, each of which
 // judges all of its nodes before it pairs any, so that no tie is broken by the order of the nodes.
 
+import ./clues { Likeness }
 import ./network { Graph }
-import ./pool { Choices, Likeness, Pair, Pool }
-import ./rivals { Rivals }
+import ./pool { Choices, Pair, Pool }
+import ./rivals { Rivals, has_rival }
 import ./survey { Entry, survey }
 
 // A node with this many edges waits for a sweep, and isn't asked again each time that one of its
@@ -30,6 +31,12 @@ pub fn pair_keyless(before: Graph, after: Graph) -> Map<Int, Int> {
 // A pair can look best in its round, and then be equaled when later rounds pair its neighbors. So
 // each is judged again at the end, and one that's in doubt is withdrawn and never made again.
 fn settle(entries: [Entry]) -> Pool {
+  claim every pair: Pair {
+    if result.has_pair(pair) {
+      not has_rival(result, pair.0) and not has_rival(result, pair.1)
+    }
+  }
+
   var pool = Pool(entries), withdrawn = Set<Pair>()
   loop {
     pair_in_rounds(edit pool, withdrawn)
@@ -44,6 +51,19 @@ fn settle(entries: [Entry]) -> Pool {
 }
 
 fn doubtful_pairs(pool: Pool) -> List<Pair> {
+  claim every pair: Pair {
+    if pool.has_pair(pair) and (has_rival(pool, pair.0) or has_rival(pool, pair.1)) {
+      result.has(pair)
+    }
+  }
+
+  // Nodes that have the same label are only parted by a rival.
+  claim every pair in result {
+    has_rival(pool, pair.0)
+      or has_rival(pool, pair.1)
+      or not pool.score(pair.0, pair.1).has_same_label
+  }
+
   pairs = pool.pairs()
   if pairs.is_empty() { return [] }
   rivals = Rivals(pool)

@@ -1,17 +1,8 @@
 // The keyless nodes that still need a partner, indexed so that a node's best partner can be found
 // without trying them all. Nodes are positions in a survey.
 
+import ./clues { Clue, Likeness, likeness_of }
 import ./survey { Entry, number_for }
-
-// How alike two nodes are. An earlier field outweighs all later ones.
-pub data Likeness {
-  has_same_label: Bool,
-  neighbors: Int = 0,     // The paired nodes that both lead to, plus those that lead to both.
-  edges: Int = 0,         // The edges to or from those that have the same label too.
-  surroundings: Int = 0,  // 1 if all their edges agree, going by their neighbors' keys and labels.
-}
-
-pub Likeness is Ordered
 
 // A node of the first graph, and one of the second.
 pub type Pair = (Int, Int)
@@ -19,35 +10,31 @@ pub type Pair = (Int, Int)
 // The unpaired nodes that are most like a node. Of those that tie, any two are given.
 pub type Choice = nobody | only(Int, Likeness) | tie(Int, Int, Likeness)
 
-// Something that nodes of the two graphs can have in common. An anchor is a pair of nodes, and is
-// named by the one in the first graph.
-pub type Clue =
-  | exists
-  | neighbor(is_outgoing: Bool, anchor: Int)
-  | edge(is_outgoing: Bool, anchor: Int, label: Int)
-  | surroundings(Int)
-
 // Each unpaired node is filed under each of its clues twice, with its label and without.
 pub data Heading { is_before: Bool, label: Int?, clue: Clue }
 
 pub type Pool {
   pub readonly entries: [Entry],
-  partners: List<Int?>,
+  pub readonly partners: List<Int?>,
   pub readonly clues: List<Set<Clue>>,
   index: Map<Heading, Set<Int>>,
 }
+  claim @partners.size == @entries.size and @clues.size == @entries.size
+  claim every node, entry in @entries {
+    if entry.is_leftover() { @clues.get(node) is some(clues) and clues.has(:exists) }
+  }
 
 pub fn Pool.new(entries: [Entry]) -> Pool {
   var pool = Pool {
     entries,
     partners: entries.map(entry => entry.partner),
-    clues: List.filled(entries.size, Set<Clue>()),
+    clues: entries.map(entry => if entry.is_leftover() { Set.of([Clue.exists]) } else { Set() }),
     index: Map(),
   }
 
   var seen_surroundings = Map<List<(Bool, Int, Int)>, Int>()
   for node in pool.unpaired() {
-    pool.add_clue(node, :exists)
+    pool.file(node, :exists)
     pool.add_clue(node, :surroundings(number_for(pool.surroundings(node), edit seen_surroundings)))
     for link in entries[node].links {
       if pool.anchor(link.other) is some(anchor) {
@@ -82,10 +69,21 @@ pub fn Pool.unpaired(self) -> List<Int> {
   List.filled_by(@entries.size, node => node).filter(node => @is_unpaired(node))
 }
 
-// The pairs that `pair` has made.
+// Whether `pair` has made this pair.
+pub spec fn Pool.has_pair(self, pair: Pair) -> Bool {
+  @entries.get(pair.0) is some(entry)
+    and entry.is_before
+    and entry.is_leftover()
+    and @partners[pair.0] == pair.1
+}
+
 pub fn Pool.pairs(self) -> List<Pair> {
+  claim every pair: Pair { result.has(pair) == @has_pair(pair) }
+
   var pairs = List<Pair>()
   for node, entry in @entries {
+    invariant every pair: Pair { pairs.has(pair) == (@has_pair(pair) and pair.0 < node) }
+
     if entry.is_before and entry.is_leftover() and @partners[node] is some(partner) {
       pairs.push((node, partner))
     }
@@ -129,7 +127,10 @@ fn Pool.add_edge_clues(edit self, node: Int, is_outgoing: Bool, anchor: Int, lab
 }
 
 fn Pool.add_clue(edit self, node: Int, clue: Clue) {
-  if not @clues[node].add(clue) or @partners[node] is not none { return }
+  if @clues[node].add(clue) and @partners[node] is none { @file(node, clue) }
+}
+
+fn Pool.file(edit self, node: Int, clue: Clue) {
   for heading in headings(@entries[node], clue) { @index.get_or_insert(heading, Set()).add(node) }
 }
 
@@ -138,28 +139,18 @@ pub fn headings(entry: Entry, clue: Clue) -> [Heading; 2] {
   [Heading { is_before, label: entry.label, clue }, Heading { is_before, label: none, clue }]
 }
 
-pub fn Pool.likeness(self, first: Int, second: Int) -> Likeness {
-  (few, many) = if @clues[first].size < @clues[second].size {
-    (first, second)
-  } else {
-    (second, first)
+pub spec fn Pool.score(self, first: Int, second: Int) -> Likeness {
+  if not (0 <= first < @entries.size and 0 <= second < @entries.size) {
+    return Likeness { has_same_label: false }
   }
 
-  var likeness = Likeness { has_same_label: @entries[first].label == @entries[second].label }
-  for clue in @clues[few] {
-    if @clues[many].has(clue) { likeness.count(clue, 1) }
-  }
-
-  likeness
+  likeness_of(@entries[first].label == @entries[second].label, @clues[first], @clues[second])
 }
 
-pub fn Likeness.count(edit self, clue: Clue, times: Int) {
-  match clue {
-    :exists => {}
-    :neighbor(_, _) => @neighbors += times
-    :edge(_, _, _) => @edges += times
-    :surroundings(_) => @surroundings += times
-  }
+pub fn Pool.likeness(self, first: Int, second: Int) -> Likeness {
+  claim result == @score(first, second)
+
+  Likeness(@entries[first].label == @entries[second].label, @clues[first], @clues[second])
 }
 
 // Remembers choices, for as long as no pair is made. Nodes that have the same leads make the same

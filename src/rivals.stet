@@ -1,72 +1,264 @@
 // Judges pairs once the rounds are over.
-//
-// A node's rival is a node of the other graph, paired or not, that's at least as like it as its
-// partner is, and has no better partner of its own.
 
-import ./pool { Heading, Likeness, Pool }
+import ./clues { Clue, Field, Likeness, in_common, in_common_is_at_most }
+import ./pool { Heading, Pool }
 
-pub type Rivals {
-  pool: read Pool,
-  own: List<Likeness?>,  // How like its partner each node is.
-  index: Map<Heading, List<Int>>,
+// A paired node's rival is another node of the other graph, paired or not, that's at least as like
+// it as its partner is, and has no better partner of its own.
+spec fn is_rival(pool: Pool, node: Int, other: Int) -> Bool {
+  some(some(partner)) = pool.partners.get(node) else return false
+  entry = pool.entries.get(other) else return false
+  offer = pool.score(node, other)
+  entry.is_leftover()
+    and entry.is_before != pool.entries[node].is_before
+    and other != partner
+    and offer >= pool.score(node, partner)
+    and not (pool.partners[other] is some(its) and pool.score(other, its) > offer)
 }
 
-pub fn Rivals.new(pool: Pool) -> Rivals {
-  own = List.filled_by(pool.entries.size, node => {
-    if pool.entries[node].is_leftover() {
-      pool.likeness(node, try pool.partner(node))
-    } else {
-      none
-    }
-  })
+pub spec fn has_rival(pool: Pool, node: Int) -> Bool {
+  any other in 0..pool.entries.size { is_rival(pool, node, other) }
+}
 
-  // Only a pair whose labels differ can have a rival with any label.
-  has_renames = own.any(likeness => likeness?.has_same_label == false)
-  var index = Map<Heading, List<Int>>()
-  for node, entry in pool.entries {
-    is_before = entry.is_before
-    for clue in pool.clues[node] {
-      index.get_or_insert(Heading { is_before, label: entry.label, clue }, []).push(node)
-      if has_renames {
-        index.get_or_insert(Heading { is_before, label: none, clue }, []).push(node)
-      }
+type Index = Map<Heading, List<Int>>
+
+pub type Rivals {
+  pub readonly pool: read Pool,
+  own: List<Likeness?>,  // How like its partner each node is, if the rounds paired it.
+  index: Index,
+}
+  claim @own.size == @pool.entries.size
+  claim every node, own in @own { own == own_score(@pool, node) }
+  claim every heading: Heading {
+    every node: Int {
+      filed(@index, heading).has(node)
+        == (belongs_under(@pool, node, heading)
+          and (heading.label is not none or has_renames(@own)))
     }
   }
 
-  Rivals { pool, own, index }
+spec fn own_score(pool: Pool, node: Int) -> Likeness? {
+  if not (try pool.entries.get(node)).is_leftover() { return none }
+  pool.score(node, try pool.partners[node])
+}
+
+spec fn belongs_under(pool: Pool, node: Int, heading: Heading) -> Bool {
+  pool.entries.get(node) is some(entry)
+    and entry.is_leftover()
+    and heading.is_before == entry.is_before
+    and (heading.label is none or heading.label == entry.label)
+    and pool.clues[node].has(heading.clue)
+}
+
+// Only a pair whose labels differ can have a rival with any label.
+fn has_renames(own: [Likeness?]) -> Bool { own.any(likeness => likeness?.has_same_label == false) }
+
+fn filed(index: Index, heading: Heading) -> [Int] { index.get(heading) else [] }
+
+pub fn Rivals.new(pool: Pool) -> Rivals {
+  claim identical(result.pool, pool)
+
+  own = List.filled_by(pool.entries.size, node => {
+    if not pool.entries[node].is_leftover() { return none }
+    pool.likeness(node, try pool.partner(node))
+  })
+
+  Rivals { pool, index: index_of(pool, has_renames(own)), own }
+}
+
+// Files each node under each of its clues with its label, and if `is_open`, without it too.
+fn index_of(pool: Pool, is_open: Bool) -> Index {
+  claim every heading: Heading {
+    every node: Int {
+      filed(result, heading).has(node)
+        == (belongs_under(pool, node, heading) and (heading.label is not none or is_open))
+    }
+  }
+
+  var index = Index()
+  for at, entry in pool.entries {
+    invariant every heading: Heading {
+      every node: Int {
+        filed(index, heading).has(node)
+          == (belongs_under(pool, node, heading)
+            and (heading.label is not none or is_open)
+            and node < at)
+      }
+    }
+
+    if not entry.is_leftover() { continue }
+    file(edit index, at, entry.is_before, entry.label, pool.clues[at])
+    if is_open { file(edit index, at, entry.is_before, none, pool.clues[at]) }
+  }
+
+  index
+}
+
+fn file(edit index: Index, added: Int, is_before: Bool, label: Int?, clues: Set<Clue>) {
+  claim every heading: Heading {
+    every node: Int {
+      filed(index, heading).has(node)
+        == (filed(old index, heading).has(node)
+          or (node == added
+            and heading.is_before == is_before
+            and heading.label == label
+            and clues.has(heading.clue)))
+    }
+  }
+
+  for clue in clues {
+    invariant every heading: Heading {
+      every node: Int {
+        filed(index, heading).has(node)
+          == (filed(old index, heading).has(node)
+            or (node == added
+              and heading.is_before == is_before
+              and heading.label == label
+              and clues.has(heading.clue)
+              and not _rest.has(heading.clue)))
+      }
+    }
+
+    index.get_or_insert(Heading { is_before, label, clue }, []).push(added)
+  }
 }
 
 // Whether a node that the rounds paired has a rival.
 pub fn Rivals.exist_for(self, node: Int) -> Bool {
+  claim result == has_rival(@pool, node)
+
   own = @own[node] else panic("the node is paired")
   @search(node, own, @pool.entries[node].label)
     or (not own.has_same_label and @search(node, own, none))
 }
 
-// Looks among the nodes that have the label, or among all. It reads the rarest clues first, and
-// stops when those that are left can't add up to `own`.
+// Looks for a rival that has the node's label, or with no `label`, for one that has another. It
+// reads the rarest clues first, and stops when those that are left can't add up to `own`.
 fn Rivals.search(self, node: Int, own: Likeness, label: Int?) -> Bool {
+  proved require own_score(@pool, node) == own
+  proved require if label is none {
+    has_renames(@own)
+  } else {
+    @pool.entries.get(node)?.label == label
+  }
+
+  claim if result { has_rival(@pool, node) }
+  claim result or every other: Int {
+    if is_rival(@pool, node, other) { @pool.score(node, other).has_same_label == (label is none) }
+  }
+
   is_before = not @pool.entries[node].is_before
-  var leads = @pool.clues[node].map(clue => (clue, @filed(Heading { is_before, label, clue })))
-  leads.sort_by(((_, others)) => others.size)
+  leads = @pool.clues[node].keys()
+    .sorted_by(clue => filed(@index, Heading { is_before, label, clue }).size)
 
   // No node that has yet to be tried is more alike than this.
   var ceiling = Likeness { has_same_label: label is not none }
-  for (clue, _) in leads { ceiling.count(clue, 1) }
-
-  var tried = Set<Int>()
-  for (clue, others) in leads {
-    if ceiling < own { break }
-    for other in others {
-      if other == @pool.partner(node) or not tried.add(other) { continue }
-      offer = @pool.likeness(node, other)
-      if offer >= own and not (@own[other] is some(its) and its > offer) { return true }
+  for at, lead in leads {
+    invariant ceiling.has_same_label == (label is not none)
+    invariant every field: Field {
+      ceiling.get(field) == leads[..at].count(clue => clue.field() == field)
     }
 
-    ceiling.count(clue, -1)
+    ceiling.count(lead, 1)
+  }
+
+  var tried = Set<Int>()
+  for at, lead in leads {
+    invariant ceiling.has_same_label == (label is not none)
+    invariant every field: Field {
+      ceiling.get(field) == leads[at..].count(clue => clue.field() == field)
+    }
+
+    invariant every other in tried { not is_rival(@pool, node, other) }
+    invariant rivals_share_only(leads[at..], @pool, node, label is not none)
+
+    if ceiling < own {
+      prove every other: Int {
+        if is_rival(@pool, node, other) {
+          @pool.score(node, other).has_same_label == (label is none)
+        }
+      } by {
+        ceiling_holds(ceiling, leads[at..], @pool, node, other)
+      }
+
+      return false
+    }
+
+    if @is_among(node, own, filed(@index, Heading { is_before, label, clue: lead }), edit tried) {
+      return true
+    }
+
+    ceiling.count(lead, -1)
+  }
+
+  prove @pool.clues[node].has(:exists)
+  false
+}
+
+// Whether one of the candidates is the node's rival. Those in `tried` are known not to be.
+fn Rivals.is_among(
+  self,
+  node: Int,
+  own: Likeness,
+  candidates: [Int],
+  edit tried: Set<Int>,
+) -> Bool {
+  proved require own_score(@pool, node) == own
+  proved require every other in candidates {
+    @pool.entries.get(other) is some(entry)
+      and entry.is_leftover()
+      and @pool.entries.get(node)?.is_before != entry.is_before
+  }
+
+  proved require every other in tried { not is_rival(@pool, node, other) }
+
+  claim if result { has_rival(@pool, node) }
+  claim result or every other in candidates { not is_rival(@pool, node, other) }
+  claim result or every other in tried { not is_rival(@pool, node, other) }
+
+  for at, other in candidates {
+    invariant every done in candidates[..at] { not is_rival(@pool, node, done) }
+    invariant every done in tried { not is_rival(@pool, node, done) }
+
+    if other == @pool.partner(node) or not tried.add(other) { continue }
+    offer = @pool.likeness(node, other)
+    if offer >= own and not (@own[other] is some(its) and its > offer) {
+      prove is_rival(@pool, node, other)
+      return true
+    }
   }
 
   false
 }
 
-fn Rivals.filed(self, heading: Heading) -> [Int] { @index.get(heading) else [] }
+// The node's rivals that have its label, or those that don't, share only these clues with it.
+spec fn rivals_share_only(clues: [Clue], pool: Pool, node: Int, has_same_label: Bool) -> Bool {
+  every other: Int {
+    every clue: Clue {
+      if is_rival(pool, node, other)
+          and pool.score(node, other).has_same_label == has_same_label
+          and pool.clues[node].has(clue)
+          and pool.clues[other].has(clue) {
+        clues.has(clue)
+      }
+    }
+  }
+}
+
+proof fn ceiling_holds(ceiling: Likeness, clues: [Clue], pool: Pool, node: Int, other: Int) {
+  require is_rival(pool, node, other), rivals_share_only(clues, pool, node, ceiling.has_same_label)
+  require every field: Field {
+    ceiling.get(field) == clues.count(clue => clue.field() == field)
+  }
+
+  claim pool.score(node, other).has_same_label != ceiling.has_same_label
+    or pool.score(node, other) <= ceiling
+
+  if pool.score(node, other).has_same_label == ceiling.has_same_label {
+    prove every field: Field {
+      in_common(pool.clues[node], pool.clues[other], field) <= ceiling.get(field)
+    } by {
+      in_common_is_at_most(pool.clues[node], pool.clues[other], clues, field)
+    }
+  }
+}
