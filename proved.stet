@@ -1,7 +1,7 @@
 // The package's laws. This file is only here for its proofs, and users can't import it.
 
 import ./graphdiff { Edge, Edit, Graph, Id, Node, Patch, compare }
-import ./src/areas { times_listed }
+import ./src/areas { area_fits, times_listed }
 import ./src/changes { times_told }
 import ./src/edits {
   all_fit, are_differences, are_independent, is_difference, is_outcome, node_edit,
@@ -54,6 +54,22 @@ pub proof fn edits_are_independent(patch: Patch, before: Graph, after: Graph) {
   } by {
     prove every step: Edit {
       times_told(step, area.changes) <= times_listed(step, patch.areas)
+    }
+  }
+}
+
+// Any one area fits the first graph, without the others.
+pub proof fn each_area_applies_alone(patch: Patch, before: Graph, after: Graph, at: Int) {
+  require patch.is_between(before, after), 0 <= at < patch.areas.size
+
+  claim patch.areas[at].apply(before) succeeds
+
+  if patch.areas[at].edits() returns steps {
+    edits_are_independent(patch, before, after)
+    prove every aligned: Graph {
+      if patch.leads(before, aligned) { all_fit(steps, before) }
+    } by {
+      area_fits(patch.areas, at, steps, before, aligned)
     }
   }
 }

@@ -3,7 +3,9 @@
 import graph { UnionFind }
 import json { Json }
 import ./changes { Change, times_told }
-import ./edits { Conflict, Edit, all_fit, are_independent, edited, is_outcome }
+import ./edits {
+  Conflict, Edit, all_fit, are_independent, edited, is_difference, is_outcome, closed_part_fits,
+}
 import ./network { Graph, Id, Node }
 
 // Changes that are linked by the nodes that they touch. No node is in two areas of a patch.
@@ -18,9 +20,31 @@ pub spec fn times_listed(step: Edit, areas: [Area]) -> Int {
   areas.sum(area => times_told(step, area.changes))
 }
 
+// Each area lists all the nodes that its edits touch, and no two areas list the same node.
+pub spec fn are_apart(areas: [Area]) -> Bool {
+  (every area in areas { area.lists_its_nodes() }) and every j in 0..areas.size {
+    every i in 0..j {
+      every id: Id { not (areas[i].nodes.has(id) and areas[j].nodes.has(id)) }
+    }
+  }
+}
+
+spec fn Area.lists_its_nodes(self) -> Bool {
+  every change in @changes {
+    every id: Id {
+      if touches(change.edits, id) { @nodes.has(id) }
+    }
+  }
+}
+
+spec fn touches(steps: [Edit], id: Id) -> Bool {
+  any step in steps { step.ends().0 == id or step.ends().1 == id }
+}
+
 pub fn divide(changes: [Change], before: Graph, after: Graph) -> List<Area> {
   claim every step: Edit { times_listed(step, result) == times_told(step, changes) }
   claim every area in result { agree(area.nodes, before) }
+  claim are_apart(result)
 
   area_numbers = number_areas(changes)
   var areas = Map<Int, Area>()
@@ -30,6 +54,12 @@ pub fn divide(changes: [Change], before: Graph, after: Graph) -> List<Area> {
     }
 
     invariant every _, area in areas { agree(area.nodes, before) }
+    invariant every _, area in areas { area.lists_its_nodes() }
+    invariant every own, area in areas {
+      every id: Id {
+        if area.nodes.has(id) { area_numbers.get(id) == own }
+      }
+    }
 
     number = area_numbers[change.edits[0].ends().0]
     edit area = areas.get_or_insert(number, Area { changes: [], nodes: Map() })
@@ -42,22 +72,70 @@ pub fn divide(changes: [Change], before: Graph, after: Graph) -> List<Area> {
 
 // Gives each touched node a number, which it shares with just the nodes of its area.
 fn number_areas(changes: [Change]) -> Map<Id, Int> {
-  var numbers = Map<Id, Int>(), linked = UnionFind()
-  for at, change in changes {
-    for step in change.edits {
-      (from, to) = step.ends()
-      _ = linked.union(at, numbers.get_or_insert(from, at))
-      _ = linked.union(at, numbers.get_or_insert(to, at))
+  claim every change in changes {
+    every one: Id {
+      every other: Id {
+        if touches(change.edits, one) and touches(change.edits, other) {
+          result.get(one) == result.get(other)
+        }
+      }
     }
   }
 
-  Map.of_pairs(numbers.map((id, first_change) => (id, Int(linked.find(first_change)))))
+  var first_changes = Map<Id, Int>(), linked = UnionFind()
+  for at, change in changes {
+    invariant every done in 0..at { are_linked(changes[done].edits, done, first_changes, linked) }
+
+    for count, step in change.edits {
+      invariant every done in 0..at { are_linked(changes[done].edits, done, first_changes, linked) }
+      invariant are_linked(change.edits[..count], at, first_changes, linked)
+
+      (from, to) = step.ends()
+      _ = linked.union(at, first_changes.get_or_insert(from, at))
+      _ = linked.union(at, first_changes.get_or_insert(to, at))
+    }
+  }
+
+  spec sets = linked
+  var numbers = Map<Id, Int>()
+  for id, first_change in first_changes {
+    invariant linked.has_same_roots(sets)
+    invariant every done: Id {
+      numbers.get(done)
+        == if first_changes.get(done) is some(first) and not _rest.has(done) {
+          sets.smallest_in_set(first)
+        } else {
+          none
+        }
+    }
+
+    numbers[id] = linked.find(first_change)
+  }
+
+  numbers
+}
+
+// The change at `at` is linked with the first change to touch each node of these edits.
+spec fn are_linked(steps: [Edit], at: Int, first_changes: Map<Id, Int>, linked: UnionFind) -> Bool {
+  every id: Id {
+    if touches(steps, id) {
+      first_changes.get(id) is some(first)
+        and linked.smallest_in_set(first) == linked.smallest_in_set(at)
+    }
+  }
 }
 
 fn note_labels(edit labels: Map<Id, Text>, change: Change, before: Graph, after: Graph) {
   claim if agree(old labels, before) { agree(labels, before) }
+  claim every id: Id {
+    labels.has(id) == ((old labels).has(id) or touches(change.edits, id))
+  }
 
-  for step in change.edits {
+  for at, step in change.edits {
+    invariant every id: Id {
+      labels.has(id) == ((old labels).has(id) or touches(change.edits[..at], id))
+    }
+
     (from, to) = step.ends()
     for id in [from, to] { labels[id] = before.nodes.get(id) else after.nodes[id] }
   }
@@ -78,6 +156,31 @@ pub fn Area.apply(self, graph: Graph) -> Graph fails Conflict {
 
   @check_keyless_nodes(graph)
   edited(graph, @edits())
+}
+
+pub proof fn area_fits(areas: [Area], at: Int, steps: Set<Edit>, before: Graph, after: Graph) {
+  require 0 <= at < areas.size, are_apart(areas)
+  require every step: Edit {
+    times_listed(step, areas) == Int(is_difference(step, before, after))
+  }
+
+  require every step: Edit { steps.has(step) == (times_told(step, areas[at].changes) > 0) }
+
+  claim all_fit(steps, before)
+
+  prove every area in areas {
+    every step: Edit {
+      if times_told(step, area.changes) > 0 {
+        area.nodes.has(step.ends().0) and area.nodes.has(step.ends().1)
+      }
+    }
+  }
+
+  prove every step: Edit {
+    is_difference(step, before, after) == any area in areas { times_told(step, area.changes) > 0 }
+  }
+
+  closed_part_fits(steps, areas[at].nodes, before, after)
 }
 
 // This area's raw differences.

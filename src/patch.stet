@@ -1,7 +1,7 @@
 // The result of a comparison.
 
 import json { Json }
-import ./areas { Area, agree, divide, times_listed }
+import ./areas { Area, agree, are_apart, divide, times_listed }
 import ./connections { Connection, Connections, changed_connections }
 import ./describe { describe }
 import ./edits {
@@ -94,11 +94,14 @@ pub spec fn Patch.renumbers(self, graph: Graph, renumbered: Graph) -> Bool {
   @numbering.turns(graph, renumbered)
 }
 
-// The patch lists each raw difference between the graphs once, and lists nothing else.
+// The patch lists each raw difference between the graphs once, and lists nothing else, in areas
+// that share no node.
 pub spec fn Patch.leads(self, before: Graph, aligned: Graph) -> Bool {
   (every step: Edit {
     times_listed(step, @areas) == Int(is_difference(step, before, aligned))
-  }) and every area in @areas { agree(area.nodes, before) }
+  })
+    and are_apart(@areas)
+    and every area in @areas { agree(area.nodes, before) }
 }
 
 // Turns the first graph into exactly the second, down to the numbers of its keyless nodes. It also
