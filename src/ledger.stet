@@ -61,36 +61,39 @@ pub fn Ledger.unexplained_edges(self, side: Side, edges: [Edge]) -> List<Edge> {
 
 // Records a change. Its caller has to prove that no other change has taken its edits. One that's
 // listed twice is told once.
-pub fn Ledger.record(edit self, take move: Move, steps: [Edit]) {
+pub fn Ledger.record(edit self, take move: Move, take steps: List<Edit>) {
   proved require every step in steps { @is_unexplained(step) }
 
   claim never panics
   claim identical(@all, old @all)
   claim every step: Edit {
-    @is_unexplained(step) == ((old self).is_unexplained(step) and not steps.has(step))
+    @is_unexplained(step) == ((old self).is_unexplained(step) and not (old steps).has(step))
   }
 
-  var taken = List<Edit>()
-  for step in steps {
+  var at = 0
+  while at < steps.size {
+    invariant 0 <= at <= steps.size
     invariant every other: Edit {
-      taken.count(each => each == other) + Int(@unexplained.has(other))
+      steps[..at].count(each => each == other) + Int(@unexplained.has(other))
         == Int((old @unexplained).has(other))
     }
 
-    if @unexplained.swap_remove(step) { taken.push(step) }
+    invariant every other: Edit { steps.has(other) == (old steps).has(other) }
+
+    if @unexplained.swap_remove(steps[at]) { at += 1 } else { steps.remove(at) }
   }
 
-  @changes.push(Change { move, edits: taken })
+  @changes.push(Change { move, edits: steps })
 }
 
 // Returns the changes, with one more for each difference that's still unexplained.
 pub fn Ledger.finish(take self) -> List<Change> {
   claim every step: Edit { times_told(step, result) == Int((old @all).has(step)) }
 
-  steps = copy @all
-  for at, step in steps {
+  leftovers = @all.filter(step => @is_unexplained(step))
+  for at, step in leftovers {
     invariant every other: Edit {
-      if @unexplained.has(other) { steps[at..].has(other) }
+      if @unexplained.has(other) { leftovers[at..].has(other) }
     }
 
     if @is_unexplained(step) { @record(plain_move(step), [step]) }

@@ -45,8 +45,7 @@ fn settle(entries: [Entry]) -> Pool {
 
     withdrawn.extend(doubtful)
     kept = pool.pairs().filter(pair => not withdrawn.has(pair))
-    pool = Pool(entries)
-    for (first, second) in kept { _ = pool.pair(first, second) }
+    pool = Pool(entries, kept)
   }
 }
 

@@ -24,7 +24,8 @@ pub type Pool {
     if entry.is_leftover() { @clues.get(node) is some(clues) and clues.has(:exists) }
   }
 
-pub fn Pool.new(entries: [Entry]) -> Pool {
+// `kept` are pairs to start with, beside those that the survey made.
+pub fn Pool.new(entries: [Entry], kept: [Pair] = []) -> Pool {
   var pool = Pool {
     entries,
     partners: entries.map(entry => entry.partner),
@@ -32,12 +33,18 @@ pub fn Pool.new(entries: [Entry]) -> Pool {
     index: Map(),
   }
 
+  for (first, second) in kept {
+    pool.partners[first] = second
+    pool.partners[second] = first
+  }
+
   var seen_surroundings = Map<List<(Bool, Int, Int)>, Int>()
-  for node in pool.unpaired() {
-    pool.file(node, :exists)
+  for node, entry in entries {
+    if not entry.is_leftover() { continue }
+    if pool.is_unpaired(node) { pool.file(node, :exists) }
     pool.add_clue(node, :surroundings(number_for(pool.surroundings(node), edit seen_surroundings)))
-    for link in entries[node].links {
-      if pool.anchor(link.other) is some(anchor) {
+    for link in entry.links {
+      if link.other != node and pool.anchor(link.other) is some(anchor) {
         pool.add_edge_clues(node, link.is_outgoing, anchor, link.label)
       }
     }

@@ -15,6 +15,14 @@ test "pairing two nodes tells their neighbors" {
   expect pool.likeness(1, 3).neighbors == 1
 }
 
+test "a pool that starts with a pair has the same clues, and a loop isn't one" {
+  graph = draw("#0=Step #0 #1=Step")
+  entries = survey(graph, graph)
+  var pool = Pool(entries)
+  _ = pool.pair(0, 2)
+  expect Pool(entries, [(0, 2)]).clues == pool.clues
+}
+
 test "the search finds what trying every node would" (versions: Versions, picks: [(u8, u8)]) {
   (before, after) = versions.graphs()
   entries = survey(before, after)

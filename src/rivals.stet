@@ -20,7 +20,9 @@ pub spec fn has_rival(pool: Pool, node: Int) -> Bool {
   any other in 0..pool.entries.size { is_rival(pool, node, other) }
 }
 
-type Index = Map<Heading, List<Int>>
+// Partners have mostly the same headings, so one entry serves both graphs.
+type Index = Map<(Int?, Clue), Holders>
+type Holders { before: List<Int> = [], after: List<Int> = [] }
 
 pub type Rivals {
   pub readonly pool: read Pool,
@@ -53,7 +55,10 @@ spec fn belongs_under(pool: Pool, node: Int, heading: Heading) -> Bool {
 // Only a pair whose labels differ can have a rival with any label.
 fn has_renames(own: [Likeness?]) -> Bool { own.any(likeness => likeness?.has_same_label == false) }
 
-fn filed(index: Index, heading: Heading) -> [Int] { index.get(heading) else [] }
+fn filed(index: Index, heading: Heading) -> [Int] {
+  holders = index.get((heading.label, heading.clue)) else return []
+  if heading.is_before { holders.before } else { holders.after }
+}
 
 pub fn Rivals.new(pool: Pool) -> Rivals {
   claim identical(result.pool, pool)
@@ -119,7 +124,8 @@ fn file(edit index: Index, added: Int, is_before: Bool, label: Int?, clues: Set<
       }
     }
 
-    index.get_or_insert(Heading { is_before, label, clue }, []).push(added)
+    edit holders = index.get_or_insert((label, clue), Holders {})
+    if is_before { holders.before.push(added) } else { holders.after.push(added) }
   }
 }
 
