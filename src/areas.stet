@@ -131,11 +131,7 @@ fn note_labels(edit labels: Map<Id, Text>, change: Change, before: Graph, after:
     labels.has(id) == ((old labels).has(id) or touches(change.edits, id))
   }
 
-  for at, step in change.edits {
-    invariant every id: Id {
-      labels.has(id) == ((old labels).has(id) or touches(change.edits[..at], id))
-    }
-
+  for step in change.edits {
     (from, to) = step.ends()
     for id in [from, to] { labels[id] = before.nodes.get(id) else after.nodes[id] }
   }
@@ -174,10 +170,6 @@ pub proof fn area_fits(areas: [Area], at: Int, steps: Set<Edit>, before: Graph, 
         area.nodes.has(step.ends().0) and area.nodes.has(step.ends().1)
       }
     }
-  }
-
-  prove every step: Edit {
-    is_difference(step, before, after) == any area in areas { times_told(step, area.changes) > 0 }
   }
 
   closed_part_fits(steps, areas[at].nodes, before, after)

@@ -60,7 +60,6 @@ pub fn Likeness.new(has_same_label: Bool, ones: Set<Clue>, others: Set<Clue>) ->
     in_common(ones, others, field) == in_common(others, ones, field)
   } by {
     in_common_is_mutual(ones, others, field)
-    in_common_is_mutual(others, ones, field)
   }
 
   if ones.size < others.size {
@@ -75,12 +74,6 @@ fn tally(has_same_label: Bool, few: Set<Clue>, many: Set<Clue>) -> Likeness {
 
   var likeness = Likeness { has_same_label }
   for at in 0..few.size {
-    invariant likeness.has_same_label == has_same_label
-    invariant every field: Field {
-      likeness.get(field)
-        == few.keys()[..at].count(clue => clue.field() == field and many.has(clue))
-    }
-
     if many.has(few.key_at(at)) { likeness.count(few.key_at(at), 1) }
   }
 

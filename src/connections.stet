@@ -45,7 +45,6 @@ pub fn changed_connections(before: Graph, after: Graph, watched: [Id]) -> Connec
     targets = watched[start..].first_items(word_size)
     had = old_paths.between(watched, targets)
     has = new_paths.between(watched, targets)
-    prove every to in start..start + targets.size { targets[to - start] == watched[to] }
     add_pairs(edit gained, start, targets.size, has, had)
     add_pairs(edit lost, start, targets.size, had, has)
     start += targets.size
@@ -89,17 +88,6 @@ fn add_pairs(edit pairs: List<(Int, Int)>, start: Size, count: Size, ones: [u64]
   }
 
   for at, word in ones {
-    invariant every from: Int {
-      every to: Int {
-        pairs.has((from, to))
-          == ((old pairs).has((from, to))
-            or (0 <= from < at
-              and start <= to < start + count
-              and has_bit(ones[from], to - start)
-              and not has_bit(others[from], to - start)))
-      }
-    }
-
     if word == others[at] { continue }
     spec earlier = pairs
     for bit in 0..count {

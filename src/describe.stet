@@ -31,7 +31,6 @@ fn record_whole_nodes(edit ledger: Ledger, side: Side) {
 
   var steps = Map<Id, List<Edit>>()
   for node in ledger.nodes(side) {
-    invariant are_with_owners(steps, ledger)
     invariant every _, owned in steps {
       every step in owned { step.ends().0 == step.ends().1 }
     }

@@ -82,17 +82,12 @@ pub fn Paths.between(self, starts: [Id], targets: [Id]) -> List<u64> {
   loop {
     invariant words.size == marks.size and are_true(words, @source, targets)
 
-    for at in due {
-      invariant words.size == marks.size and are_true(words, @source, targets)
-
-      @follow(at, edit words, marks, proof_only(targets))
-    }
+    for at in due { @follow(at, edit words, marks, proof_only(targets)) }
 
     due = @unsettled(words, marks)
     if due.is_empty() { break }
   }
 
-  prove every bit in 0..targets.size { is_closed(words, @source, targets[bit], bit) }
   prove every id: Id {
     every bit in 0..targets.size {
       if has_path(@source, id, targets[bit]) { is_flagged(words, @source, id, bit) }
@@ -112,7 +107,6 @@ fn marked(source: Graph, targets: [Id]) -> List<u64> {
 
   var marks = List.filled(source.nodes.size, u64(0))
   for at, target in targets {
-    invariant marks.size == source.nodes.size
     invariant every id: Id {
       every bit in 0..targets.size {
         is_flagged(marks, source, id, bit)

@@ -89,8 +89,6 @@ pub fn Pool.pairs(self) -> List<Pair> {
 
   var pairs = List<Pair>()
   for node, entry in @entries {
-    invariant every pair: Pair { pairs.has(pair) == (@has_pair(pair) and pair.0 < node) }
-
     if entry.is_before and entry.is_leftover() and @partners[node] is some(partner) {
       pairs.push((node, partner))
     }

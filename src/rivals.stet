@@ -228,10 +228,7 @@ fn Rivals.is_among(
 
     if other == @pool.partner(node) or not tried.add(other) { continue }
     offer = @pool.likeness(node, other)
-    if offer >= own and not (@own[other] is some(its) and its > offer) {
-      prove is_rival(@pool, node, other)
-      return true
-    }
+    if offer >= own and not (@own[other] is some(its) and its > offer) { return true }
   }
 
   false
