@@ -73,8 +73,8 @@ fn tally(has_same_label: Bool, few: Set<Clue>, many: Set<Clue>) -> Likeness {
   claim result == likeness_of(has_same_label, few, many)
 
   var likeness = Likeness { has_same_label }
-  for at in 0..few.size {
-    if many.has(few.key_at(at)) { likeness.count(few.key_at(at), 1) }
+  for clue in few {
+    if many.has(clue) { likeness.count(clue, 1) }
   }
 
   likeness

@@ -2,7 +2,7 @@
 
 import ./changes { Move, Replacement }
 import ./ledger { Ledger }
-import ./network { Edge, Graph, Id }
+import ./network { Edge, Graph }
 
 pub fn record_renamed_edges(edit ledger: Ledger) {
   claim identical(ledger.all, old ledger.all)
@@ -10,34 +10,33 @@ pub fn record_renamed_edges(edit ledger: Ledger) {
   record_replacements(edit ledger, edge => (edge.from, edge.to), found => :rename_edge(found))
 }
 
-// An edge that left a removed node for a new one isn't counted, since it reads better as part of
-// those nodes' going and coming.
 pub fn record_redirects(edit ledger: Ledger, before: Graph, after: Graph) {
   claim identical(ledger.all, old ledger.all)
 
   record_replacements(
     edit ledger,
     edge => (edge.from, edge.label),
-    found => {
-      if after.nodes.has(found.before.to) or before.nodes.has(found.after.to) {
-        :redirect(found)
-      } else {
-        none
-      }
-    },
+    found => redirect(found, before, after),
   )
-
   record_replacements(
     edit ledger,
     edge => (edge.to, edge.label),
-    found => {
-      if after.nodes.has(found.before.from) or before.nodes.has(found.after.from) {
-        :redirect(found)
-      } else {
-        none
-      }
-    },
+    found => redirect(found, before, after),
   )
+}
+
+// An edge that left a removed node for a new one isn't counted, since it reads better as part of
+// those nodes' going and coming.
+fn redirect(found: Replacement, before: Graph, after: Graph) -> Move? {
+  if has_ends(after, found.before) or has_ends(before, found.after) {
+    :redirect(found)
+  } else {
+    none
+  }
+}
+
+fn has_ends(graph: Graph, edge: Edge) -> Bool {
+  graph.nodes.has(edge.from) and graph.nodes.has(edge.to)
 }
 
 // Matches a removed edge with an added one where they're the only two that agree on the kept parts.
