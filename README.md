@@ -73,17 +73,24 @@ Later pairs can reveal a tie, so each pair is judged again at the end. It's with
 ## What's proved
 These hold for all graphs, whenever the call returns. That it never panics or runs forever is only tested.
 - A patch from `compare` fits the first graph, and turns it into exactly the second.
-- Given the pairing of keyless nodes, each raw difference is in exactly one change, and the changes hold nothing else. The proof rests on a check made on every call, which panics if a move takes a difference that isn't there to take.
+- Given the pairing of keyless nodes, each raw difference is in exactly one change, and the changes hold nothing else. No move takes a difference that another has taken. For a split or a merger, that's checked on every call, and it would give way to plainer moves.
 - A keyed node is added or removed exactly when the other graph lacks its key, and it's never turned into another node.
+- The last check of keyless pairs, which runs on every call, leaves no pair that has a rival, and parts two nodes with the same label only if one has a rival. The proof starts from the facts gathered about each node, such as its paired neighbors, and stops before the pairs go into the patch.
+- Areas share no node, and any one of them applies to the first graph alone.
+- Given the pairing, `gained` and `lost` hold exactly the pairs of watched nodes that have a path in only the second graph, or in only the first. That covers both `watching` and `watching_after`.
+- On any graph, a patch from `compare` or one of its areas is refused exactly when an edit doesn't fit, a keyless node that it touches has another label, or an edge would be left without a node. A whole patch is also refused if a keyless node that it doesn't know would remain. Otherwise every edit is made.
+- Any patch or area that's accepted, even one written by hand, leaves alone each node and edge that it has no edit for, except that a whole patch renumbers the keyless nodes.
+- On a graph that has changed since the comparison, a patch from `compare` never overwrites what was done to a keyed node, or to an edge between two.
 - No graph has an edge without its nodes, even after a patch.
 - `compare` fails exactly when a watched id names no node.
 
 ## What's only tested
-- No paired keyless node has an unpaired rival that's as good, and no tie is broken by a node's number. This is compared with a plain model on generated graphs.
+- The facts gathered about keyless nodes are true of the graphs, the nodes that should pair do, the patch has just those pairs, and no tie is broken by a node's number. The pairs are compared with a plain model's on generated graphs.
 - Each move is true of its edits, and the expected moves are found.
-- Areas are connected, share no node, and can be applied alone or in another order.
-- The watched connections are those that a plain search finds.
-- A patch is refused by a graph that it doesn't fit, and it reads back from JSON.
+- Each area is connected, and all of them can be applied one after another, in another order too.
+- Connections are listed once each, in the order of the watched nodes.
+- A refusal gives the right `Conflict`.
+- A patch reads back from JSON. Reading doesn't check that `compare` made it, and one that was altered to edit a node or an edge twice makes those edits in turn.
 
 ## Speed
-test/large.stet times a dozen shapes. With 100,000 nodes and 200,000 edges, a comparison took 0.2 s for 200 splices and 1,000 watched nodes, 2.5 s when every node was keyless with the same label, and 7 s when nearly everything had changed. Many look-alike nodes that each share just some of several hubs can still take quadratic time.
+test/large.stet times 14 shapes. With 100,000 nodes and 200,000 edges, a comparison took 0.1 s for 200 splices and 1,000 watched nodes, 1 to 2 s when every node was keyless with the same label, and 4 s when nearly everything had changed. Many look-alike nodes that each share just some of several hubs can still take quadratic time: 40,000 of them on eight hubs, with a fifth of the edges rewired, took 27 s.

@@ -216,7 +216,7 @@ pub spec fn is_outcome(steps: Set<Edit>, graph: Graph, changed: Graph) -> Bool {
 }
 
 // Returns the graph with the edits made. Edges are only checked against nodes at the end, so the
-// order of the edits doesn't matter.
+// order of independent edits doesn't matter.
 pub fn edited(graph: Graph, steps: Set<Edit>) -> Graph fails Conflict {
   claim every goal: Graph {
     if are_differences(steps, graph, goal) { succeeds and result.matches(goal) }
