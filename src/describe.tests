@@ -97,6 +97,22 @@ test "the node that's split can be one of the parts" {
   expect story(divided, whole) == ["merge x and p into x"]
 }
 
+test "the edges that it keeps may run beside those that it hands on" {
+  whole = "a -text x -text b, a -image x -image b"
+  divided = "a -text x -text b, a -image p -image b"
+  expect story(whole, divided) == ["split x into x and p"]
+  expect story(divided, whole) == ["merge x and p into x"]
+}
+
+test "a node that keeps no edge isn't merged into, even next to a split" {
+  expect story("a q b, x y c", "a x b, x p c, x r c") == [
+    "split y into p and r",
+    "redirect a -> q to x",
+    "redirect q -> b to come from x",
+    "remove q",
+  ]
+}
+
 test "a leaf is only a part of a node that stays if their labels agree" {
   expect story("a x=End, b y=End", "a x=End, b x") == ["merge x and y into x"]
   expect story("a x=End, b y=Error", "a x=End, b x") == ["redirect b -> y to x", "remove y"]
