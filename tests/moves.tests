@@ -2,7 +2,7 @@
 
 import graphdiff { Change, Detour, Division, Edge, Graph, Id, Move, compare }
 import random
-import ./drawing { Versions }
+import ./drawing { Versions, draw }
 
 test "each move says what its edits do" (versions: Versions) {
   (before, after) = versions.graphs()
@@ -151,6 +151,33 @@ test "so is a split of a node's inputs from its outputs" (seed: u32) {
 
   division = Division { whole, parts }
   expect moves(before, after) == [:split(division)] and moves(after, before) == [:merge(division)]
+}
+
+test "a node that hands any of its edges to a namesake is split, exactly if it keeps one" (
+  seed: u32,
+) {
+  // A neighbor may be split or merged at the same time.
+  (first, second) = each(("", ""), ("x y c", "x q c, x r c"), ("x q c, x r c", "x y c"))
+  var rng = random.new(seed)
+  var before = draw("a, b, x, {first}"), after = draw("a, b, x, p=x, {second}")
+  (whole, part) = (Id.key("x"), Id.key("p"))
+  var owners = Set<Id>()
+  for number in 0..=rng.below(6) {
+    other = Id.key(["a", "b"][rng.below(2)])
+    owner = [whole, part][rng.below(2)]
+    owners.add(owner)
+    if rng.below(2) == 0 {
+      before.connect(whole, other, "{number}")
+      after.connect(owner, other, "{number}")
+    } else {
+      before.connect(other, whole, "{number}")
+      after.connect(other, owner, "{number}")
+    }
+  }
+
+  division = Division { whole, parts: [whole, part] }
+  expect moves(before, after).has(:split(division)) == (owners.size == 2)
+  expect moves(after, before).has(:merge(division)) == (owners.size == 2)
 }
 
 fn moves(before: Graph, after: Graph) -> List<Move> {
