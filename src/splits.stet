@@ -38,7 +38,9 @@ pub fn record_divisions(edit ledger: Ledger, side: Side, before: Graph, after: G
   for whole, candidates in heirs {
     had = Set.of(former[whole].keys())
     parts = candidates.filter(part => scene.is_part(part, whole, had))
-    if scene.is_division(whole, parts, had) { scene.record(edit ledger, whole, parts, had) }
+    if scene.is_division(whole, parts, former[whole]) {
+      scene.record(edit ledger, whole, parts, had)
+    }
   }
 }
 
@@ -112,11 +114,15 @@ fn Scene.is_part(self, part: Id, whole: Id, had: Set<Link>) -> Bool {
     or (stands_apart and (inherited.size >= 2 or @divided.nodes[part] == @undivided.nodes[whole]))
 }
 
-// A node that stays has to keep a link. One that goes has to leave most of its links to its parts.
-fn Scene.is_division(self, whole: Id, parts: [Id], had: Set<Link>) -> Bool {
-  if @is_in_both(whole) { return not parts.is_empty() and @lost[whole].size < had.size }
-  inherited = Set.of(parts.flat_map(part => @gained[part].keys())).intersection(had)
-  parts.size >= 2 and 2 * inherited.size > had.count(link => @is_in_both(link.other))
+// A node that stays has to keep an edge. One that goes has to leave most of its links to its parts.
+fn Scene.is_division(self, whole: Id, parts: [Id], had: Map<Link, List<Edge>>) -> Bool {
+  if @is_in_both(whole) {
+    return not parts.is_empty()
+      and had.any((_, edges) => edges.any(edge => @divided.edges.has(edge)))
+  }
+
+  inherited = Set.of(parts.flat_map(part => @gained[part].keys())).count(link => had.has(link))
+  parts.size >= 2 and 2 * inherited > had.count((link, _) => @is_in_both(link.other))
 }
 
 // The change takes the edges that were handed on, and those among the parts. Edges that were
