@@ -63,6 +63,14 @@ test "a splice leaves its side branches to other changes" {
   expect story("a b, c", "a n b, n c") == ["splice n into a -> b", "connect n -> c"]
 }
 
+test "a spliced chain is found though another change has an edge into it" {
+  expect story("a b c", "a m n b p c, b -retry n")
+    == ["splice p into b -> c", "splice m and n into a -> b", "connect b -[retry]-> n"]
+
+  expect story("a m b, c p q d, m -no q", "a b, c d")
+    == ["bypass m with a -> b", "bypass p and q with c -> d", "disconnect m -[no]-> q"]
+}
+
 test "an edge is replaced only once" {
   expect story("a b", "a m b, a n b") == ["splice m into a -> b", "add n"]
 }
