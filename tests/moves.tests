@@ -180,6 +180,56 @@ test "a node that hands any of its edges to a namesake is split, exactly if it k
   expect moves(after, before).has(:merge(division)) == (owners.size == 2)
 }
 
+test "no splice or bypass is left among the plainer moves" {
+  for seed in 0..2000 {
+    var rng = random.new(seed)
+    (before, after) = (wired(edit rng, "a b c d e f"), wired(edit rng, "a b c d p q r s t u"))
+    var added = Set<Id>(), removed = Set<Id>(), plain = Set<Edge>()
+    for move in moves(before, after) {
+      match move {
+        :add_node(id) => added.add(id)
+        :remove_node(id) => removed.add(id)
+        :connect(edge) | :disconnect(edge) => plain.add(edge)
+        :redirect(edge) => plain.extend([edge.before, edge.after])
+        else => {}
+      }
+    }
+
+    expect plain
+        .filter(edge => if before.edges.has(edge) {
+          has_route(after, edge, added)
+        } else {
+          has_route(before, edge, removed)
+        })
+        .keys()
+      == []
+  }
+}
+
+// A graph of these keys, with random edges.
+fn wired(edit rng: random.Rng, keys: Str) -> Graph {
+  names = keys.words().list()
+  edges = List.filled_by(rng.below(3 * names.size), _ => {
+    "{names[rng.below(names.size)]} {names[rng.below(names.size)]}"
+  })
+
+  draw("{names.join(",")},{edges.join(",")}")
+}
+
+// Whether a path through one or more of the nodes joins the ends of `direct`.
+fn has_route(graph: Graph, direct: Edge, nodes: Set<Id>) -> Bool {
+  var reached = Set<Id>()
+  for _ in nodes {
+    for edge in graph.edges {
+      if (edge.from == direct.from or reached.has(edge.from)) and nodes.has(edge.to) {
+        reached.add(edge.to)
+      }
+    }
+  }
+
+  graph.edges.any(edge => reached.has(edge.from) and edge.to == direct.to)
+}
+
 fn moves(before: Graph, after: Graph) -> List<Move> {
   compare(before, after).areas.flat_map(area => area.changes.map(change => change.move))
 }
