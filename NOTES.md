@@ -24,6 +24,7 @@
 - When a pair is judged again at the end, all paired neighbors count, even those that were paired through it. After a withdrawal, the rounds go on.
 - Moves get their pick of the differences in this order: splits and mergers, splices and bypasses, redirects, renamed edges, added and removed nodes, and then single edits.
 - A splice or a bypass needs the direct edge to be in only one graph. A shortcut beside a route that stays is a `:connect`.
+- A route can be missed, and told in plainer moves, if one of its nodes can also be reached from 16 other places where a route might start.
 - A step that moved is a splice and a bypass of the same node.
 - A new node is only a split's part if it took over an edge that the whole lost. A mere copy is an added node.
 - Most of the outside edges of a split's part must be ones that the whole had. A whole that goes needs two parts, which inherit most of its edges. One that stays must keep an edge. Mergers mirror this.

@@ -35,45 +35,55 @@ fn at(edges: Map<Id, List<Edge>>, id: Id) -> [Edge] {
   edges.get(id) else []
 }
 
+// A node is searched from at most this many entrances, so that a large side branch which many
+// routes share doesn't take quadratic time.
+const most_searches = 16
+
 // Records the routes through nodes that only one graph has. Such a route has one entrance, and may
 // then branch.
 pub fn record_detours(edit ledger: Ledger, side: Side) {
   claim identical(ledger.all, old ledger.all)
 
-  roads = Roads(ledger, side)
+  // At first each node goes to just one entrance, so that no route swallows the one beside it. That
+  // can cut a route in two, so what's left is then open to the other entrances.
+  search_from_entrances(edit ledger, side, 1)
+  search_from_entrances(edit ledger, side, most_searches)
+}
+
+// No node is in more than `limit` searches, counting its own if it's an entrance.
+fn search_from_entrances(edit ledger: Ledger, side: Side, limit: Int) {
+  claim identical(ledger.all, old ledger.all)
+
   labels = Map.of(ledger.nodes(side), node => (node.id, node.label))
-  nodes = Set.of(labels.keys())
-  entrances = nodes.filter(id => at(roads.entering, id).any(edge => roads.direct.has(edge.from)))
-  var unvisited = nodes.difference(entrances)
+  if labels.is_empty() { return }
+  roads = Roads(ledger, side)
+  entrances =
+    labels.keys().filter(id => at(roads.entering, id).any(edge => roads.direct.has(edge.from)))
+  var searches = Map.of(entrances, id => (id, 1))
   for entrance in entrances {
-    invariant every id in unvisited { not entrances.has(id) }
-    invariant every id, label in labels {
-      if unvisited.has(id) or _rest.has(id) {
-        ledger.is_unexplained(side.node_edit(Node { id, label }))
+    if not is_free(entrance, ledger, side, labels) { continue }
+    var block = Set.of([entrance]), done = 0
+    while done < block.size {
+      invariant every id in block { is_free(id, ledger, side, labels) }
+
+      for edge in at(roads.leaving, block.key_at(done)) {
+        if (searches.get(edge.to) else 0) < limit
+            and is_free(edge.to, ledger, side, labels)
+            and block.add(edge.to) {
+          searches.increment(edge.to)
+        }
       }
+
+      done += 1
     }
 
-    record_route(edit ledger, roads, roads.block_from(entrance, edit unvisited), labels)
+    record_route(edit ledger, roads, block, labels)
   }
 }
 
-// Visits an entrance and the unvisited nodes that it leads to, nearest first.
-fn Roads.block_from(self, entrance: Id, edit unvisited: Set<Id>) -> Set<Id> {
-  claim every id in unvisited { (old unvisited).has(id) }
-  claim every id in result {
-    id == entrance or ((old unvisited).has(id) and not unvisited.has(id))
-  }
-
-  var block = Set.of([entrance]), done = 0
-  while done < block.size {
-    for edge in at(@leaving, block.key_at(done)) {
-      if unvisited.swap_remove(edge.to) { block.add(edge.to) }
-    }
-
-    done += 1
-  }
-
-  block
+// Whether this is one of the labeled nodes, and no change has taken it.
+fn is_free(id: Id, ledger: Ledger, side: Side, labels: Map<Id, Text>) -> Bool {
+  labels.get(id) is some(label) and ledger.is_unexplained(side.node_edit(Node { id, label }))
 }
 
 // Records the routes through one node that both graphs have, as when a step is moved.
