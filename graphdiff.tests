@@ -16,6 +16,20 @@ test "a patch prints as its areas" {
     """
 }
 
+test "a label or a key can't be mistaken for another part of the report" {
+  var after = draw("#0=Log")
+  after.add(:key("a"), "Ship\"\nlost every path from a to b")
+  after.add(:key("#0"), "Issue")
+  after.connect(:key("#0"), id("#0"), "two\nlines")
+  expect "{compare(draw("a, #0=Log"), after, [:key("#0"), id("#0")])}".lines() == [
+    "area 1",
+    `  add "#0"`,
+    "area 2",
+    `  rename a to "Ship\"\nlost every path from a to b"`,
+    `gained a path from "#0" to #0`,
+  ]
+}
+
 test "a new keyless node gets its own number back" {
   (before, after) = (draw("a #0=Old, b"), draw("a, b #0=New"))
   found = compare(before, after)
