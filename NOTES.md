@@ -17,6 +17,7 @@
 
 ## Other rules
 - Labels are compared exactly, byte for byte.
+- Each change prints as one line. Quotes, backslashes and characters that are unsafe to print are escaped. A key, or the label on an arrow, is put in quotes if it has any of those or starts with #, and so is an empty key.
 - A graph refuses a repeated id, an exact repeat of an edge, and an edge to a node that it lacks.
 - The order in which a graph was built doesn't affect the patch.
 - A label that only one keyless node has in each graph pairs them, wherever they are.

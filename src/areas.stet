@@ -7,6 +7,7 @@ import ./edits {
   Conflict, Edit, all_fit, are_independent, edited, is_difference, is_outcome, closed_part_fits,
 }
 import ./network { Graph, Id, Node }
+import ./quoting { quoted }
 
 // Changes that are linked by the nodes that they touch. No node is in two areas of a patch.
 //
@@ -208,7 +209,7 @@ internal fn Area.check_keyless_nodes(self, graph: Graph) fails Conflict {
 // Puts one of this area's changes in words, such as `connect build -> "Report"#2`.
 pub fn Area.describe(self, change: Change) -> Text {
   change.move.in_words(id => {
-    if id is :keyless(_) and @nodes.get(id) is some(label) { "\"{label}\"{id}" } else { "{id}" }
+    if id is :keyless(_) and @nodes.get(id) is some(label) { "{quoted(label)}{id}" } else { "{id}" }
   })
 }
 

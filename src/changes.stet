@@ -2,6 +2,7 @@
 
 import ./edits { Edit, Rename }
 import ./network { Edge, Id }
+import ./quoting { quoted }
 
 // A move, and the raw differences that it accounts for.
 pub data Change { move: Move, edits: List<Edit> }
@@ -38,8 +39,8 @@ pub spec fn times_told(step: Edit, changes: [Change]) -> Int {
 // Puts a move in words, with `name` choosing what each node is called.
 pub fn Move.in_words(self, name: fn(Id) -> Text) -> Text {
   match self {
-    :rename(rename) => "rename {name(rename.id)} to \"{rename.to}\""
-    :rename_edge(edge) => "rename {edge.before.in_words(name)} to \"{edge.after.label}\""
+    :rename(rename) => "rename {name(rename.id)} to {quoted(rename.to)}"
+    :rename_edge(edge) => "rename {edge.before.in_words(name)} to {quoted(edge.after.label)}"
     :redirect(edge) if edge.before.from == edge.after.from =>
       "redirect {edge.before.in_words(name)} to {name(edge.after.to)}"
     :redirect(edge) => "redirect {edge.before.in_words(name)} to come from {name(edge.after.from)}"

@@ -2,6 +2,7 @@
 
 import json { Json }
 import ./network { Edge, Graph, GraphError, Id, Node }
+import ./quoting { quoted }
 
 pub type Edit =
   | add_node(Node)
@@ -296,7 +297,8 @@ pub Edit is Shown {
     match self {
       :add_node(node) => "+ {node}"
       :remove_node(node) => "- {node}"
-      :rename_node(rename) => "~ {Node { id: rename.id, label: rename.from }} to \"{rename.to}\""
+      :rename_node(rename) =>
+        "~ {Node { id: rename.id, label: rename.from }} to {quoted(rename.to)}"
       :add_edge(edge) => "+ {edge}"
       :remove_edge(edge) => "- {edge}"
     }

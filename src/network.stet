@@ -1,6 +1,7 @@
 // A directed graph whose nodes and edges have labels.
 
 import json { Json }
+import ./quoting { quoted, quoted_if_odd }
 
 // A key names the same node in every version of a graph. A keyless node's number only tells it
 // from the other keyless nodes of one version, so any will do, such as its position in a file.
@@ -91,21 +92,21 @@ internal fn Id.order(self) -> (Bool, Str, Int) {
 }
 
 internal fn Edge.in_words(self, name: fn(Id) -> Text) -> Text {
-  arrow = if @label.is_empty() { "->" } else { "-[{@label}]->" }
+  arrow = if @label.is_empty() { "->" } else { "-[{quoted_if_odd(@label)}]->" }
   "{name(@from)} {arrow} {name(@to)}"
 }
 
 pub Id is Shown {
   fn text(self) -> Text {
     match self {
-      :key(key) => key
+      :key(key) => quoted_if_odd(key)
       :keyless(number) => "#{number}"
     }
   }
 }
 
 pub Node is Shown {
-  fn text(self) -> Text { "{@id} \"{@label}\"" }
+  fn text(self) -> Text { "{@id} {quoted(@label)}" }
 }
 
 pub Edge is Shown {
