@@ -1,24 +1,9 @@
 // Compares large graphs of awkward shapes, and prints how long each took. An argument sets their
 // size, which has to be a multiple of 1,000.
 
-import graphdiff { Edge, Graph, Id, compare }
+import graphdiff { Graph, Id, compare }
 import random
-
-type Edges = List<(Id, Id)>
-
-fn key(prefix: Str, number: Int) -> Id { :key("{prefix}{number}") }
-
-fn labeled(edges: Edges, label: fn(Id) -> Text) -> Graph {
-  var nodes = Map<Id, Text>()
-  for (from, to) in edges {
-    for id in [from, to] { nodes[id] = label(id) }
-  }
-
-  Graph.of(nodes, Set.of(edges.map(((from, to)) => Edge { from, to })))
-}
-
-// Giving every node the same label makes pairing as hard as it can be.
-fn steps(edges: Edges) -> Graph { labeled(edges, _ => "Step") }
+import ./shapes { Edges, key, steps }
 
 // Each node follows one of the 25 before it, and one of the 25 before those.
 fn pipeline(size: Int, seed: Int, id: fn(Int) -> Id) -> Edges {

@@ -1,0 +1,75 @@
+// Checks that the time to compare these shapes grows about as fast as their size.
+
+import graphdiff { Graph, Id }
+import ./shapes { Edges, End, key, labeled, repeated, scales, steps }
+
+// A router is spliced into all of a node's edges, and gets a parallel edge for each topic.
+fn routed(size: Int) -> (Graph, Graph) {
+  var before = Graph(), after = Graph()
+  source = before.add(:key("source"), "Source")
+  after.add(source, "Source")
+  router = after.add(:key("router"), "Router")
+  for at in 0..size {
+    before.connect(source, before.add(key("n", at), "Reader"), "topic {at}")
+    after.connect(source, router, "topic {at}")
+    after.connect(router, after.add(key("n", at), "Reader"), "topic {at}")
+  }
+
+  (before, after)
+}
+
+// Each step of a chain has its own error exit, the first has two, and they're all merged.
+fn exits_merged(size: Int) -> (Graph, Graph) {
+  var chain: Edges = [(key("start", 0), :keyless(0))]
+  chain.append(List.filled_by(size, at => (Id.keyless(at), Id.keyless(at + 1))))
+  own = List.filled_by(size + 1, at => (Id.keyless(at % size), Id.keyless(-1 - at)))
+  merged = List.filled_by(size, at => (Id.keyless(at), Id.keyless(-1)))
+  (labeled(chain + own, step_or_error), labeled(chain + merged, step_or_error))
+}
+
+fn step_or_error(id: Id) -> Text {
+  if id is :keyless(number) and number < 0 { "Error" } else { "Step" }
+}
+
+// Each job has a keyless step that reports to a hub, and half of those move to another.
+fn half_moved(size: Int) -> (Graph, Graph) {
+  jobs = List.filled_by(size, at => (key("job", at), Id.keyless(at)))
+  to_one = List.filled_by(size, at => (Id.keyless(at), key("hub", 0)))
+  to_two = List.filled_by(size, at => (Id.keyless(at), key("hub", at % 2)))
+  (steps(jobs + to_one), steps(jobs + to_two))
+}
+
+// Each stage can only be paired once a pair in the one before it has been withdrawn.
+fn withdrawn_in_turn(size: Int) -> (Graph, Graph) {
+  common: List<(End, End)> = [
+    (:step(0), :next(2)),
+    (:step(1), :next(1)),
+    (:step(1), :next(2)),
+    (:step(2), :step(0)),
+    (:step(2), :next(1)),
+  ]
+  (repeated(common + [(:step(2), :step(1))], size), repeated(common + [(:step(0), :step(2))], size))
+}
+
+// A crowd of nodes has the same tie, and the tied candidates are paired one at a time.
+fn tied_in_turn(size: Int) -> (Graph, Graph) {
+  common: List<(End, End)> = [(:step(1), :step(1)), (:step(1), :next(0)), (:step(0), :next(1))]
+  (repeated(common + [(:step(0), :next(0))], size), repeated(common + [(:step(1), :next(1))], size))
+}
+
+fn check<E>(name: Str, size: Int, versions: fn(Int) -> (Graph, Graph) fails E) -> Bool {
+  is_quick = scales(size, versions)
+  Console.print("{name}: {if is_quick { "ok" } else { "too slow" }}")
+  is_quick
+}
+
+fn main() -> u8 {
+  results = [
+    check("a router", 500, routed),
+    check("merged exits", 400, exits_merged),
+    check("half moved to another hub", 2000, half_moved),
+    check("withdrawn in turn", 60, withdrawn_in_turn),
+    check("tied in turn", 400, tied_in_turn),
+  ]
+  if results.has(false) { 1 } else { 0 }
+}

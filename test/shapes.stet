@@ -1,0 +1,61 @@
+// Builds and times large graphs, for the scripts.
+
+import graphdiff { Edge, Graph, Id, compare }
+
+pub type Edges = List<(Id, Id)>
+
+pub fn key(prefix: Str, number: Int) -> Id { :key("{prefix}{number}") }
+
+pub fn labeled(edges: Edges, label: fn(Id) -> Text) -> Graph {
+  var nodes = Map<Id, Text>()
+  for (from, to) in edges {
+    for id in [from, to] { nodes[id] = label(id) }
+  }
+
+  Graph.of(nodes, Set.of(edges.map(((from, to)) => Edge { from, to })))
+}
+
+// Giving every node the same label makes pairing as hard as it can be.
+pub fn steps(edges: Edges) -> Graph { labeled(edges, _ => "Step") }
+
+// An end of an edge, as one stage of a pipeline sees it. The steps are keyless.
+pub type End = step(Int) | next(Int) | hub(Int)
+
+// A pipeline whose stages all have the same edges. Only the first stage's steps have keys.
+pub fn repeated(stage: [(End, End)], count: Int) -> Graph {
+  var edges: Edges = []
+  for at in 0..count {
+    for (from, to) in stage { edges.push((from.in_stage(at), to.in_stage(at))) }
+  }
+
+  steps(edges)
+}
+
+pub const most_steps = 4
+
+fn End.in_stage(self, at: Int) -> Id {
+  match self {
+    :step(number) => if at == 0 { key("start", number) } else { :keyless(at * most_steps + number) }
+    :next(number) => :keyless((at + 1) * most_steps + number)
+    :hub(number) => key("hub", number)
+  }
+}
+
+// Whether 16 times the size takes less than 80 times as long, where quadratic time would take 256.
+// There are three tries, since a busy machine can spoil one.
+pub fn scales<E>(size: Int, versions: fn(Int) -> (Graph, Graph) fails E) -> Bool {
+  (small, large) = (versions(size), versions(16 * size))
+  for _ in 0..3 {
+    if timed(large.0, large.1) < timed(small.0, small.1) * 80 { return true }
+  }
+
+  false
+}
+
+fn timed(before: Graph, after: Graph) -> Duration {
+  start = Clock.monotonic()
+  patch = compare(before, after)
+  took = Clock.monotonic() - start
+  if patch.apply(before) != after { panic("the patch doesn't give the second graph") }
+  took
+}
