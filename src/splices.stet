@@ -157,19 +157,27 @@ fn record_route(edit ledger: Ledger, roads: Roads, block: Set<Id>, labels: Map<I
 // The direct edges from where a way in starts to where a way out ends. Of parallel ones, only those
 // whose label is on one of those ways count.
 fn direct_edges(roads: Roads, ways_in: [Edge], ways_out: [Edge]) -> List<Edge> {
-  by_target = ways_out.group_by(edge => edge.to)
+  by_target = labels_by(ways_out, edge => edge.to)
   var found = List<Edge>()
-  for source, entries in ways_in.group_by(edge => edge.from) {
+  for source, labels_in in labels_by(ways_in, edge => edge.from) {
     direct = roads.direct.get(source) else continue
 
     // Either map may be a hub's, so only the smaller is read through.
     for target in if direct.size < by_target.size { direct.keys() } else { by_target.keys() } {
-      exits = by_target.get(target) else continue
+      labels_out = by_target.get(target) else continue
       parallel = at(direct, target)
-      carried = Set.of((entries + exits).map(edge => edge.label))
-      found.append(parallel.filter(edge => parallel.size == 1 or carried.has(edge.label)))
+      found.append(parallel.filter(edge => {
+        parallel.size == 1 or labels_in.has(edge.label) or labels_out.has(edge.label)
+      }))
     }
   }
 
   found
+}
+
+fn labels_by(edges: [Edge], end: fn(Edge) -> Id) -> Map<Id, Set<Text>> {
+  var labels = Map<Id, Set<Text>>()
+  for edge in edges { labels.get_or_insert(end(edge), Set()).add(edge.label) }
+
+  labels
 }
