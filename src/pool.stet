@@ -193,8 +193,12 @@ fn Pool.search(self, node: Int, leads: [Heading]) -> Choice {
 
   var choice = Choice.nobody, tried = Set<Int>()
   for lead in leads {
-    for candidate in @index[lead] {
+    // A crowd with the same tie has to choose again when one of the two that it names is taken.
+    // Nodes tend to be taken from one end of the list, so the search starts in the middle.
+    candidates = @index[lead]
+    for step in 0..candidates.size {
       if choice.is_final(ceiling) { return choice }
+      candidate = candidates.key_at((candidates.size / 2 + step) % candidates.size)
       if tried.add(candidate) {
         choice = choice.considering(candidate, @likeness(node, candidate))
       }
