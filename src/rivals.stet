@@ -39,6 +39,8 @@ pub type Rivals {
     }
   }
 
+  claim is_worst_first(@index, @pool)
+
 spec fn own_score(pool: Pool, node: Int) -> Likeness? {
   if not (try pool.entries.get(node)).is_leftover() { return none }
   pool.score(node, try pool.partners[node])
@@ -51,6 +53,21 @@ spec fn belongs_under(pool: Pool, node: Int, heading: Heading) -> Bool {
     and (heading.label is none or heading.label == entry.label)
     and pool.clues[node].has(heading.clue)
 }
+
+// Under each heading, the nodes with no partner come first, and those with the best come last.
+spec fn is_worst_first(index: Index, pool: Pool) -> Bool {
+  every heading: Heading { are_worst_first(filed(index, heading), pool) }
+}
+
+spec fn are_worst_first(nodes: [Int], pool: Pool) -> Bool {
+  every j in 0..nodes.size {
+    every i in 0..j { standing(pool, nodes[i]) <= standing(pool, nodes[j]) }
+  }
+}
+
+spec fn standing(pool: Pool, node: Int) -> Likeness { own_score(pool, node) else unlike }
+
+const unlike = Likeness { has_same_label: false }
 
 // Only a pair whose labels differ can have a rival with any label.
 fn has_renames(own: [Likeness?]) -> Bool { own.any(likeness => likeness?.has_same_label == false) }
@@ -68,11 +85,16 @@ pub fn Rivals.new(pool: Pool) -> Rivals {
     pool.likeness(node, try pool.partner(node))
   })
 
-  Rivals { pool, index: index_of(pool, has_renames(own)), own }
+  order = List.filled_by(own.size, node => node).sorted_by(node => own[node] else unlike)
+  Rivals { pool, index: index_of(pool, order, has_renames(own)), own }
 }
 
 // Files each node under each of its clues with its label, and if `is_open`, without it too.
-fn index_of(pool: Pool, is_open: Bool) -> Index {
+fn index_of(pool: Pool, order: [Int], is_open: Bool) -> Index {
+  proved require every node: Int { order.has(node) == (0 <= node < pool.entries.size) }
+  proved require are_worst_first(order, pool)
+
+  claim is_worst_first(result, pool)
   claim every heading: Heading {
     every node: Int {
       filed(result, heading).has(node)
@@ -81,19 +103,24 @@ fn index_of(pool: Pool, is_open: Bool) -> Index {
   }
 
   var index = Index()
-  for at, entry in pool.entries {
+  for at, added in order {
     invariant every heading: Heading {
       every node: Int {
         filed(index, heading).has(node)
           == (belongs_under(pool, node, heading)
             and (heading.label is not none or is_open)
-            and node < at)
+            and order[..at].has(node))
       }
     }
 
+    invariant is_worst_first(index, pool)
+
+    entry = pool.entries[added]
     if not entry.is_leftover() { continue }
-    file(edit index, at, entry.is_before, entry.label, pool.clues[at])
-    if is_open { file(edit index, at, entry.is_before, none, pool.clues[at]) }
+    file(edit index, added, entry.is_before, entry.label, pool.clues[added])
+    if is_open {
+      file(edit index, added, entry.is_before, none, pool.clues[added])
+    }
   }
 
   index
@@ -101,26 +128,22 @@ fn index_of(pool: Pool, is_open: Bool) -> Index {
 
 fn file(edit index: Index, added: Int, is_before: Bool, label: Int?, clues: Set<Clue>) {
   claim every heading: Heading {
-    every node: Int {
-      filed(index, heading).has(node)
-        == (filed(old index, heading).has(node)
-          or (node == added
-            and heading.is_before == is_before
-            and heading.label == label
-            and clues.has(heading.clue)))
+    if heading.is_before == is_before and heading.label == label and clues.has(heading.clue) {
+      filed(index, heading) == filed(old index, heading) + [added]
+    } else {
+      filed(index, heading) == filed(old index, heading)
     }
   }
 
   for clue in clues {
     invariant every heading: Heading {
-      every node: Int {
-        filed(index, heading).has(node)
-          == (filed(old index, heading).has(node)
-            or (node == added
-              and heading.is_before == is_before
-              and heading.label == label
-              and clues.has(heading.clue)
-              and not _rest.has(heading.clue)))
+      if heading.is_before == is_before
+          and heading.label == label
+          and clues.has(heading.clue)
+          and not _rest.has(heading.clue) {
+        filed(index, heading) == filed(old index, heading) + [added]
+      } else {
+        filed(index, heading) == filed(old index, heading)
       }
     }
 
@@ -190,8 +213,16 @@ fn Rivals.search(self, node: Int, own: Likeness, label: Int?) -> Bool {
       return false
     }
 
-    if @is_among(node, own, filed(@index, Heading { is_before, label, clue: lead }), edit tried) {
-      return true
+    // Those whose own partners are above the ceiling can't be rivals, however many share a hub.
+    holders = filed(@index, Heading { is_before, label, clue: lead })
+    end = holders.partition_point(other => (@own[other] else unlike) <= ceiling)
+    if @is_among(node, own, holders[..end], edit tried) { return true }
+    prove are_worst_first(holders, @pool)
+    prove every other in holders[end..] { standing(@pool, other) > ceiling }
+    prove every other in holders[end..] {
+      if is_rival(@pool, node, other) { @pool.score(node, other).has_same_label == (label is none) }
+    } by {
+      ceiling_holds(ceiling, leads[at..], @pool, node, other)
     }
 
     ceiling.count(lead, -1)
