@@ -21,7 +21,7 @@
 - A graph refuses a repeated id, an exact repeat of an edge, and an edge to a node that it lacks.
 - The order in which a graph was built doesn't affect the patch.
 - A label that only one keyless node has in each graph pairs them, wherever they are.
-- Each round of pairing takes the pairs that share a paired neighbor and lie next to the last round's. Failing that it takes all that share one, and failing that, the rest. A node with 64 edges or more doesn't count as lying next to a pair.
+- Each round of pairing takes the pairs that share a paired neighbor and lie next to the last round's. Failing that it takes all that share one, and failing that, the rest. A pair doesn't count as lying next to another if either of its nodes has 64 edges or more.
 - When a pair is judged again at the end, all paired neighbors count, even those that were paired through it. After a withdrawal, the rounds go on.
 - Moves get their pick of the differences in this order: splits and mergers, splices and bypasses, redirects, renamed edges, added and removed nodes, and then single edits.
 - A splice or a bypass needs the direct edge to be in only one graph. A shortcut beside a route that stays is a `:connect`.

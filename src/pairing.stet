@@ -13,6 +13,8 @@ import ./survey { Entry, survey }
 // neighbors is paired.
 const hub_edges = 64
 
+fn is_hub(pool: Pool, node: Int) -> Bool { pool.edge_count(node) >= hub_edges }
+
 // Maps the number of each paired keyless node in the second graph to its partner's in the first.
 pub fn pair_keyless(before: Graph, after: Graph) -> Map<Int, Int> {
   entries = survey(before, after)
@@ -81,11 +83,9 @@ fn pair_in_rounds(edit pool: Pool, withdrawn: Set<Pair>) {
   var chosen_by = Map<Int, List<Int>>()  // Who has to choose again if this node is taken.
   while not pending.is_empty() {
     is_sweep = frontier.is_empty()
-    asked = (if is_sweep { pending } else { frontier }).keys()
-    for node in asked { pending.swap_remove(node) }
-    frontier.clear()
-
-    found = mutual_choices(pool, asked, edit chosen_by).filter((pair, _) => not withdrawn.has(pair))
+    asked = if is_sweep { replace(edit pending, Set()) } else { replace(edit frontier, Set()) }
+    found = mutual_choices(pool, asked.keys(), is_sweep, edit chosen_by)
+      .filter((pair, _) => not withdrawn.has(pair))
     needs_neighbor = not is_sweep or found.any((_, likeness) => likeness.neighbors > 0)
     for (first, second), likeness in found {
       if needs_neighbor and likeness.neighbors == 0 {
@@ -99,7 +99,7 @@ fn pair_in_rounds(edit pool: Pool, withdrawn: Set<Pair>) {
 
     frontier.retain(node => pool.is_unpaired(node))
     pending.add_all(frontier)
-    frontier.retain(node => pool.edge_count(node) < hub_edges)
+    frontier.retain(node => not is_hub(pool, node))
   }
 }
 
@@ -107,6 +107,7 @@ fn pair_in_rounds(edit pool: Pool, withdrawn: Set<Pair>) {
 fn mutual_choices(
   pool: Pool,
   asked: [Int],
+  is_sweep: Bool,
   edit chosen_by: Map<Int, List<Int>>,
 ) -> Map<Pair, Likeness> {
   var choices = Choices(), found = Map<Pair, Likeness>()
@@ -119,6 +120,7 @@ fn mutual_choices(
       }
       :only(other, likeness) => {
         chosen_by.get_or_insert(other, []).push(node)
+        if is_hub(pool, other) and not is_sweep { continue }
         if choices.of(pool, other) == :only(node, likeness)
             and is_convincing(pool, node, other, likeness) {
           found[(min(node, other), max(node, other))] = likeness

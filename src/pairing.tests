@@ -90,5 +90,5 @@ test "the rounds leave no two nodes that choose each other" (versions: Versions)
   entries = survey(before, after)
   var pool = Pool(entries), chosen_by = Map<Int, List<Int>>()
   pair_in_rounds(edit pool, Set())
-  expect mutual_choices(pool, pool.unpaired(), edit chosen_by).is_empty()
+  expect mutual_choices(pool, pool.unpaired(), true, edit chosen_by).is_empty()
 }

@@ -28,6 +28,22 @@ test "so are those among look-alike nodes, where many pairs are withdrawn" {
   expect_no_rivals(before, after)
 }
 
+test "so are those where some nodes are hubs" {
+  seed = each(0..150)
+  var rng = random.new(seed)
+  (first, second) = Versions.alike(u32(seed)).graphs()
+  (before, after) = (with_hubs(edit rng, first), with_hubs(edit rng, second))
+  expect partners(before, after) == plain_pairs(before, after)
+}
+
+// Repeats one edge with other labels, until its ends have about as many edges as a hub needs.
+fn with_hubs(edit rng: random.Rng, take graph: Graph) -> Graph {
+  edge = copy graph.edges.key_at(rng.below(graph.edges.size))
+  for number in 0..61 { graph.connect(edge.from, edge.to, "{number}") }
+
+  graph
+}
+
 test "every step of a flowchart is found again, if its branch has its own label" (
   seed: u32,
   is_logged: Bool,

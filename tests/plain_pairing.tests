@@ -27,13 +27,14 @@ pub fn plain_pairs(before: Graph, after: Graph) -> Map<Id, Id> {
   }
 }
 
-// This leaves out the rule for nodes with 64 edges, which no generated graph has.
 fn Model.pair_in_rounds(edit self, withdrawn: Set<Pair>) {
   var latest = List<Pair>()
   loop {
     mutual = @mutual_choices().filter(pair => not withdrawn.has(pair))
     anchored = mutual.filter(pair => @goodness(pair).1 > 0)
-    nearby = anchored.filter(pair => latest.any(last => {
+    small =
+      anchored.filter(pair => links(@before, pair.0).size < 64 and links(@after, pair.1).size < 64)
+    nearby = small.filter(pair => latest.any(last => {
       are_adjacent(@before, pair.0, last.0) or are_adjacent(@after, pair.1, last.1)
     }))
 
