@@ -4,9 +4,10 @@
 // judges all of its nodes before it pairs any, so that no tie is broken by the order of the nodes.
 
 import ./clues { Likeness }
+import ./doubts { Doubts }
 import ./network { Graph }
-import ./pool { Choices, Pair, Pool }
-import ./rivals { Rivals, has_rival }
+import ./pool { Choice, Choices, Pair, Pool }
+import ./rivals { Rivals, has_rival, may_part }
 import ./survey { Entry, survey }
 
 // A node with this many edges waits for a sweep, and isn't asked again each time that one of its
@@ -39,15 +40,22 @@ fn settle(entries: [Entry]) -> Pool {
     }
   }
 
-  var pool = Pool(entries), withdrawn = Set<Pair>()
+  var pool = Pool(entries), rounds = Rounds(pool)
+  _ = rounds.run(edit pool)
   loop {
-    pair_in_rounds(edit pool, withdrawn)
-    doubtful = doubtful_pairs(pool)
+    var doubtful = doubtful_pairs(pool)
     if doubtful.is_empty() { return pool }
 
-    withdrawn.extend(doubtful)
-    kept = pool.pairs().filter(pair => not withdrawn.has(pair))
-    pool = Pool(entries, kept)
+    // One withdrawal can lead to the next, all along a pipeline, so those are followed up without
+    // judging every pair each time.
+    var doubts = Doubts(pool)
+    while not doubtful.is_empty() {
+      invariant every pair in doubtful { may_part(pool, pair) }
+
+      var changed = rounds.withdraw(edit pool, doubtful)
+      changed.append(rounds.run(edit pool))
+      doubtful = doubts.raised_by(pool, changed, entries.size) else break
+    }
   }
 }
 
@@ -58,82 +66,104 @@ fn doubtful_pairs(pool: Pool) -> List<Pair> {
     }
   }
 
-  // Nodes that have the same label are only parted by a rival.
-  claim every pair in result {
-    has_rival(pool, pair.0)
-      or has_rival(pool, pair.1)
-      or not pool.score(pair.0, pair.1).has_same_label
-  }
+  claim every pair in result { may_part(pool, pair) }
 
   pairs = pool.pairs()
   if pairs.is_empty() { return [] }
   rivals = Rivals(pool)
   pairs.filter(((first, second)) => {
-    not is_convincing(pool, first, second, pool.likeness(first, second))
+    not pool.is_convincing(first, second, pool.likeness(first, second))
       or rivals.exist_for(first)
       or rivals.exist_for(second)
   })
 }
 
-// Works outward from the latest pairs. When that leads nowhere, it sweeps over all the nodes whose
-// choice may have changed. Only if that finds no pair with a neighbor in common does it settle for
-// those with none.
-fn pair_in_rounds(edit pool: Pool, withdrawn: Set<Pair>) {
-  var pending = Set.of(pool.unpaired()), frontier = Set<Int>()
-  var chosen_by = Map<Int, List<Int>>()  // Who has to choose again if this node is taken.
-  while not pending.is_empty() {
+type Rounds {
+  pending: Set<Int>,  // The nodes whose choice may have changed since the last sweep.
+  chosen_by: Map<Int, List<Int>> = Map(),  // Who has to choose again if this node is taken.
+  withdrawn: Set<Pair> = Set(),
+}
+
+fn Rounds.new(pool: Pool) -> Rounds { Rounds { pending: Set.of(pool.unpaired()) } }
+
+// Works outward from the latest pairs. When that leads nowhere, it sweeps over the pending nodes.
+// Only if that finds no pair with a neighbor in common does it settle for those with none.
+//
+// Like `withdraw`, it returns the nodes whose partner or clues changed.
+fn Rounds.run(edit self, edit pool: Pool) -> List<Int> {
+  var frontier = Set<Int>(), changed = List<Int>()
+  while not @pending.is_empty() {
     is_sweep = frontier.is_empty()
-    asked = if is_sweep { replace(edit pending, Set()) } else { replace(edit frontier, Set()) }
-    found = mutual_choices(pool, asked.keys(), is_sweep, edit chosen_by)
-      .filter((pair, _) => not withdrawn.has(pair))
+    asked = if is_sweep { replace(edit @pending, Set()) } else { replace(edit frontier, Set()) }
+    found = @mutual_choices(pool, asked, is_sweep)
     needs_neighbor = not is_sweep or found.any((_, likeness) => likeness.neighbors > 0)
     for (first, second), likeness in found {
       if needs_neighbor and likeness.neighbors == 0 {
-        pending.add(first)
+        @pending.add(first)
         continue
       }
 
       frontier.extend(pool.pair(first, second))
-      for node in [first, second] { pending.extend(chosen_by.swap_remove(node) else []) }
+      for node in [first, second] {
+        changed.push(node)
+        @pending.extend(@chosen_by.swap_remove(node) else [])
+      }
     }
 
+    changed.append(frontier.keys())
     frontier.retain(node => pool.is_unpaired(node))
-    pending.add_all(frontier)
+    @pending.add_all(frontier)
     frontier.retain(node => not is_hub(pool, node))
   }
+
+  changed
 }
 
-// The convincing pairs in which one of the asked nodes and its choice choose each other.
-fn mutual_choices(
+fn Rounds.withdraw(edit self, edit pool: Pool, pairs: [Pair]) -> List<Int> {
+  var changed = List<Int>()
+  for (first, second) in pairs {
+    changed.extend([first, second])
+    changed.append(pool.unpair(first, second))
+  }
+
+  @withdrawn.extend(pairs)
+  @pending.extend(changed)
+  changed
+}
+
+// The convincing pairs in which one of the asked nodes and its choice choose each other, apart from
+// those that were withdrawn.
+fn Rounds.mutual_choices(
+  edit self,
   pool: Pool,
-  asked: [Int],
+  asked: Set<Int>,
   is_sweep: Bool,
-  edit chosen_by: Map<Int, List<Int>>,
 ) -> Map<Pair, Likeness> {
   var choices = Choices(), found = Map<Pair, Likeness>()
   for node in asked {
     if not pool.is_unpaired(node) { continue }
-    match choices.of(pool, node) {
-      :nobody => {}
-      :tie(one, other, _) => for rival in [one, other] {
-        chosen_by.get_or_insert(rival, []).push(node)
-      }
-      :only(other, likeness) => {
-        chosen_by.get_or_insert(other, []).push(node)
-        if is_hub(pool, other) and not is_sweep { continue }
-        if choices.of(pool, other) == :only(node, likeness)
-            and is_convincing(pool, node, other, likeness) {
-          found[(min(node, other), max(node, other))] = likeness
-        }
-      }
+    :only(other, likeness) = @ask(pool, node, edit choices) else continue
+    if is_hub(pool, other) and not is_sweep { continue }
+    pair = (min(node, other), max(node, other))
+    if @ask(pool, other, edit choices) == :only(node, likeness)
+        and pool.is_convincing(node, other, likeness)
+        and not @withdrawn.has(pair) {
+      found[pair] = likeness
     }
   }
 
   found
 }
 
-// Nodes whose labels differ have to share most of their neighbors.
-fn is_convincing(pool: Pool, first: Int, second: Int, likeness: Likeness) -> Bool {
-  likeness.has_same_label
-    or 2 * likeness.neighbors > max(pool.neighbor_count(first), pool.neighbor_count(second))
+fn Rounds.ask(edit self, pool: Pool, node: Int, edit choices: Choices) -> Choice {
+  choice = choices.of(pool, node)
+  match choice {
+    :nobody => {}
+    :only(other, _) => @chosen_by.get_or_insert(other, []).push(node)
+    :tie(one, other, _) => for rival in [one, other] {
+      @chosen_by.get_or_insert(rival, []).push(node)
+    }
+  }
+
+  choice
 }

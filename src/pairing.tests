@@ -88,7 +88,29 @@ test "hubs are paired once their neighbors are" {
 test "the rounds leave no two nodes that choose each other" (versions: Versions) {
   (before, after) = versions.graphs()
   entries = survey(before, after)
-  var pool = Pool(entries), chosen_by = Map<Int, List<Int>>()
-  pair_in_rounds(edit pool, Set())
-  expect mutual_choices(pool, pool.unpaired(), true, edit chosen_by).is_empty()
+  var pool = Pool(entries), rounds = Rounds(pool)
+  loop {
+    _ = rounds.run(edit pool)
+    var fresh = Rounds { ..Rounds(pool), withdrawn: rounds.withdrawn }
+    expect fresh.run(edit pool) == []
+
+    // Nor do they after a withdrawal.
+    pair = pool.pairs().first() else break
+    _ = rounds.withdraw(edit pool, [pair])
+  }
+}
+
+test "the doubts that changes raise are those that the full check finds" (versions: Versions) {
+  (before, after) = versions.graphs()
+  entries = survey(before, after)
+  var pool = Pool(entries), rounds = Rounds(pool), doubts = Doubts(pool), changed = List<Int>()
+  loop {
+    changed.append(rounds.run(edit pool))
+    doubtful = doubtful_pairs(pool)
+    expect doubts.raised_by(pool, changed, Int.max_value())?.sorted() == doubtful
+
+    // Sound pairs are withdrawn too, to make the runs long.
+    sound = pool.pairs().first() else break
+    changed = rounds.withdraw(edit pool, if doubtful.is_empty() { [sound] } else { doubtful })
+  }
 }

@@ -24,8 +24,7 @@ pub type Pool {
     if entry.is_leftover() { @clues.get(node) is some(clues) and clues.has(:exists) }
   }
 
-// `kept` are pairs to start with, beside those that the survey made.
-pub fn Pool.new(entries: [Entry], kept: [Pair] = []) -> Pool {
+pub fn Pool.new(entries: [Entry]) -> Pool {
   var pool = Pool {
     entries,
     partners: entries.map(entry => entry.partner),
@@ -33,19 +32,14 @@ pub fn Pool.new(entries: [Entry], kept: [Pair] = []) -> Pool {
     index: Map(),
   }
 
-  for (first, second) in kept {
-    pool.partners[first] = second
-    pool.partners[second] = first
-  }
-
   var seen_surroundings = Map<List<(Bool, Int, Int)>, Int>()
   for node, entry in entries {
     if not entry.is_leftover() { continue }
-    if pool.is_unpaired(node) { pool.file(node, :exists) }
+    pool.file(node, :exists)
     pool.add_clue(node, :surroundings(number_for(pool.surroundings(node), edit seen_surroundings)))
     for link in entry.links {
       if link.other != node and pool.anchor(link.other) is some(anchor) {
-        pool.add_edge_clues(node, link.is_outgoing, anchor, link.label)
+        for clue in edge_clues(link.is_outgoing, anchor, link.label) { pool.add_clue(node, clue) }
       }
     }
   }
@@ -99,8 +93,14 @@ pub fn Pool.pairs(self) -> List<Pair> {
 
 pub fn Pool.edge_count(self, node: Int) -> Int { @entries[node].links.size }
 
+// Nodes whose labels differ have to share most of their neighbors.
+pub fn Pool.is_convincing(self, first: Int, second: Int, likeness: Likeness) -> Bool {
+  likeness.has_same_label
+    or 2 * likeness.neighbors > max(@neighbor_count(first), @neighbor_count(second))
+}
+
 // The other nodes that this one leads to, plus those that lead to it.
-pub fn Pool.neighbor_count(self, node: Int) -> Int {
+fn Pool.neighbor_count(self, node: Int) -> Int {
   links = @entries[node].links.filter(link => link.other != node)
   Set.of(links.map(link => (link.is_outgoing, link.other))).size
 }
@@ -112,13 +112,14 @@ pub fn Pool.pair(edit self, first: Int, second: Int) -> List<Int> {
   var informed = List<Int>()
   for (node, partner) in [(first, second), (second, first)] {
     @partners[node] = partner
-    for clue in @clues[node] {
-      for heading in headings(@entries[node], clue) { @index[heading].swap_remove(node) }
-    }
+    for clue in copy @clues[node] { @unfile(node, clue) }
 
     for link in @entries[node].links {
       if link.other == node or not @entries[link.other].is_leftover() { continue }
-      @add_edge_clues(link.other, not link.is_outgoing, min(first, second), link.label)
+      for clue in edge_clues(not link.is_outgoing, min(first, second), link.label) {
+        @add_clue(link.other, clue)
+      }
+
       informed.push(link.other)
     }
   }
@@ -126,17 +127,46 @@ pub fn Pool.pair(edit self, first: Int, second: Int) -> List<Int> {
   informed
 }
 
-fn Pool.add_edge_clues(edit self, node: Int, is_outgoing: Bool, anchor: Int, label: Int) {
-  @add_clue(node, :neighbor(is_outgoing, anchor))
-  @add_clue(node, :edge(is_outgoing, anchor, label))
+// Undoes `pair`, and returns the neighbors that lose a clue by it.
+pub fn Pool.unpair(edit self, first: Int, second: Int) -> List<Int> {
+  var informed = List<Int>()
+  for node in [first, second] {
+    @partners[node] = none
+    for clue in copy @clues[node] { @file(node, clue) }
+
+    for link in @entries[node].links {
+      if link.other == node or not @entries[link.other].is_leftover() { continue }
+      for clue in edge_clues(not link.is_outgoing, min(first, second), link.label) {
+        @remove_clue(link.other, clue)
+      }
+
+      informed.push(link.other)
+    }
+  }
+
+  informed
+}
+
+fn edge_clues(is_outgoing: Bool, anchor: Int, label: Int) -> [Clue; 2] {
+  [:neighbor(is_outgoing, anchor), :edge(is_outgoing, anchor, label)]
 }
 
 fn Pool.add_clue(edit self, node: Int, clue: Clue) {
   if @clues[node].add(clue) and @partners[node] is none { @file(node, clue) }
 }
 
+fn Pool.remove_clue(edit self, node: Int, clue: Clue) {
+  proved require clue is not :exists
+
+  if @clues[node].swap_remove(clue) and @partners[node] is none { @unfile(node, clue) }
+}
+
 fn Pool.file(edit self, node: Int, clue: Clue) {
   for heading in headings(@entries[node], clue) { @index.get_or_insert(heading, Set()).add(node) }
+}
+
+fn Pool.unfile(edit self, node: Int, clue: Clue) {
+  for heading in headings(@entries[node], clue) { @index[heading].swap_remove(node) }
 }
 
 pub fn headings(entry: Entry, clue: Clue) -> [Heading; 2] {

@@ -15,12 +15,14 @@ test "pairing two nodes tells their neighbors" {
   expect pool.likeness(1, 3).neighbors == 1
 }
 
-test "a pool that starts with a pair has the same clues, and a loop isn't one" {
+test "a loop isn't a clue, and parting a pair takes back the clues that it gave" {
   graph = draw("#0=Step #0 #1=Step")
   entries = survey(graph, graph)
   var pool = Pool(entries)
   _ = pool.pair(0, 2)
-  expect Pool(entries, [(0, 2)]).clues == pool.clues
+  expect pool.clues[0] == Pool(entries).clues[0]
+  expect pool.unpair(0, 2) == [1, 3]
+  expect pool.clues == Pool(entries).clues and pool.unpaired() == [0, 1, 2, 3]
 }
 
 test "the search finds what trying every node would" (versions: Versions, picks: [(u8, u8)]) {
@@ -35,6 +37,13 @@ test "the search finds what trying every node would" (versions: Versions, picks:
     _ = pool.pair(firsts[Int(first) % firsts.size], seconds[Int(second) % seconds.size])
     expect_best_choices(pool)
   }
+
+  for (first, second) in pool.pairs() {
+    _ = pool.unpair(first, second)
+    expect_best_choices(pool)
+  }
+
+  expect pool.clues == Pool(entries).clues
 }
 
 fn expect_best_choices(pool: Pool) {

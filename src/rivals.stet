@@ -1,7 +1,7 @@
 // Judges pairs once the rounds are over.
 
 import ./clues { Clue, Field, Likeness, in_common, in_common_is_at_most }
-import ./pool { Heading, Pool }
+import ./pool { Heading, Pair, Pool }
 
 // A paired node's rival is another node of the other graph, paired or not, that's at least as like
 // it as its partner is, and has no better partner of its own.
@@ -18,6 +18,27 @@ spec fn is_rival(pool: Pool, node: Int, other: Int) -> Bool {
 
 pub spec fn has_rival(pool: Pool, node: Int) -> Bool {
   any other in 0..pool.entries.size { is_rival(pool, node, other) }
+}
+
+// Nodes that have the same label are only parted by a rival.
+pub spec fn may_part(pool: Pool, pair: Pair) -> Bool {
+  has_rival(pool, pair.0)
+    or has_rival(pool, pair.1)
+    or not pool.score(pair.0, pair.1).has_same_label
+}
+
+// Panics unless `other` is a rival. This is for a search that isn't proved.
+pub fn confirm_rival(pool: Pool, node: Int, other: Int) {
+  claim has_rival(pool, node)
+
+  partner = pool.partner(node) else panic("the node is paired")
+  entry = pool.entries[other]
+  offer = pool.likeness(node, other)
+  is_candidate =
+    entry.is_leftover() and entry.is_before != pool.entries[node].is_before and other != partner
+  is_outdone = offer < pool.likeness(node, partner)
+    or (pool.partner(other) is some(its) and offer < pool.likeness(other, its))
+  if not is_candidate or is_outdone { panic("the search only names rivals") }
 }
 
 // Partners have mostly the same headings, so one entry serves both graphs.
