@@ -39,8 +39,6 @@ pub fn Doubts.raised_by(edit self, pool: Pool, changed: [Int], limit: Int) -> Li
 
   var doubtful = Set<Pair>()
   for node in nodes {
-    invariant every pair in doubtful { may_part(pool, pair) }
-
     (first, second) = pair_of(pool, node) else continue
     if not pool.is_convincing(first, second, pool.likeness(first, second)) {
       doubtful.add((first, second))

@@ -50,6 +50,7 @@ fn settle(entries: [Entry]) -> Pool {
     // judging every pair each time.
     var doubts = Doubts(pool)
     while not doubtful.is_empty() {
+      // Whichever check named them, no pair is withdrawn without a reason.
       invariant every pair in doubtful { may_part(pool, pair) }
 
       var changed = rounds.withdraw(edit pool, doubtful)
