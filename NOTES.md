@@ -2,8 +2,11 @@
 
 ## Open questions about the spec
 - **Can a node whose key changed be paired?** "Keyed nodes always pair by key" is read strictly, so the leftovers that pair by label and neighbors are the keyless nodes alone. A node whose key changed, appeared or vanished is one node removed and another added.
-- **Should a graph with keyless twins differ from itself?** Each twin has two equally good partners, so the spec leaves it unpaired, and the patch removes and adds it.
+- **Should a graph with keyless twins differ from itself?** Each twin has two equally good partners, so the spec leaves it unpaired, and the patch removes and adds it. A watched twin then loses all its connections. The same goes for look-alikes that differ only beyond their neighbors, such as chains of three and of four like steps from one node. The alternative is to pair whatever didn't change at all.
 - **Does a candidate that's paired elsewhere still count as an equally good partner?** It does, unless its own partner suits it strictly better.
+- **Should a withdrawn pair be made again once its rival is gone?** It isn't, so that pairing always ends. In about 1% of the tests' generated graphs, that leaves two nodes unpaired that would now pass every check. The alternative is a set number of further tries.
+- **Should a patch refuse a graph whose look-alike keyless nodes were renumbered?** It confirms a keyless node by its number and label alone. So if two "Notify" nodes have swapped numbers since the comparison, an edge goes to the wrong one, with no error. Checking their neighbors too would catch that, but would refuse some graphs that only changed nearby.
+- **Can a stored patch come from someone who isn't trusted?** It's taken as trusted. An altered one can describe one thing and do another, or remove an edge and add it back. Reading could refuse the latter, but only a new comparison can confirm a description.
 - **Is a connection an edge or a path?** It's read as a directed path of one or more edges, since the patch already lists the edges.
 
 ## Rules that must always hold
@@ -26,9 +29,10 @@
 - Moves get their pick of the differences in this order: splits and mergers, splices and bypasses, redirects, renamed edges, added and removed nodes, and then single edits.
 - A splice or a bypass needs the direct edge to be in only one graph. A shortcut beside a route that stays is a `:connect`.
 - A route can be missed, and told in plainer moves, if one of its nodes can also be reached from 16 other places where a route might start.
-- A step that moved is a splice and a bypass of the same node.
+- A step that moved is a splice and a bypass of the same node. Several that moved together are told as redirects.
+- The edges of a splice, a bypass, a split or a merger may have other labels than those that they replace. That shows in its edits, and not in its words.
 - A new node is only a split's part if it took over an edge that the whole lost. A mere copy is an added node.
-- Most of the outside edges of a split's part must be ones that the whole had. A whole that goes needs two parts, which inherit most of its edges. One that stays must keep an edge. Mergers mirror this.
+- Most of the outside edges of a split's part must be ones that the whole had. A whole that goes needs two parts, which inherit most of its edges. Those counts are of neighbors that both graphs have, once for each direction. A whole that stays must keep an edge. Mergers mirror this.
 - If a node lost or gained several edges with one label, or two nodes could equally be the one that was split, no guess is made, and plainer moves are used.
 - An edge that didn't change doesn't join two areas.
 - A watched node that comes to lie on a cycle gains a connection to itself.

@@ -75,7 +75,7 @@ These hold for all graphs, whenever the call returns. That it never panics or ru
 - A patch from `compare` fits the first graph, and turns it into exactly the second.
 - Given the pairing of keyless nodes, each raw difference is in exactly one change, and the changes hold nothing else. No move takes a difference that another has taken. For a split or a merger, that's checked on every call, and it would give way to plainer moves.
 - A keyed node is added or removed exactly when the other graph lacks its key, and it's never turned into another node.
-- The last check of keyless pairs, which runs on every call, leaves no pair that has a rival, and parts two nodes with the same label only if one has a rival. The proof starts from the facts gathered about each node, such as its paired neighbors, and stops before the pairs go into the patch.
+- The last check of keyless pairs, which runs on every call, leaves no pair that has a rival. Two nodes with the same label are parted only if one has a rival. Where one withdrawal leads to another, that's checked on every call. The proof starts from the facts gathered about each node, such as its paired neighbors, and stops before the pairs go into the patch.
 - Areas share no node, and any one of them applies to the first graph alone.
 - Given the pairing, `gained` and `lost` hold exactly the pairs of watched nodes that have a path in only the second graph, or in only the first. That covers both `watching` and `watching_after`.
 - On any graph, a patch from `compare` or one of its areas is refused exactly when an edit doesn't fit, a keyless node that it touches has another label, or an edge would be left without a node. A whole patch is also refused if a keyless node that it doesn't know would remain. Otherwise every edit is made.
@@ -86,11 +86,16 @@ These hold for all graphs, whenever the call returns. That it never panics or ru
 
 ## What's only tested
 - The facts gathered about keyless nodes are true of the graphs, the nodes that should pair do, the patch has just those pairs, and no tie is broken by a node's number. The pairs are compared with a plain model's on generated graphs.
-- Each move is true of its edits, and the expected moves are found.
+- Each move is true of its edits, the expected moves are found, and no splice or bypass of new or removed nodes is left among the plainer moves, short of the limit in NOTES.md.
+- Each change prints as one line, whatever its keys and labels hold.
 - Each area is connected, and all of them can be applied one after another, in another order too.
 - Connections are listed once each, in the order of the watched nodes.
 - A refusal gives the right `Conflict`.
-- A patch reads back from JSON. Reading doesn't check that `compare` made it, and one that was altered to edit a node or an edge twice makes those edits in turn.
+- A patch reads back from JSON. Reading doesn't check that `compare` made it. One that was altered makes each of its different edits in turn, whatever its moves say.
 
 ## Speed
-test/large.stet times 14 shapes. With 100,000 nodes and 200,000 edges, a comparison took 0.1 s for 200 splices and 1,000 watched nodes, 1 to 2 s when every node was keyless with the same label, and 4 s when nearly everything had changed. Many look-alike nodes that each share just some of several hubs can still take quadratic time: 40,000 of them on eight hubs, with a fifth of the edges rewired, took 27 s.
+test/large.stet times 14 shapes. With 100,000 nodes and 200,000 edges, a comparison took 0.1 s for 200 splices and 1,000 watched nodes, 1 to 2 s when every node was keyless with the same label, and 4 s when nearly everything had changed. test/growth.stet and slow/stages.stet check that the time grows about as fast as the size, on shapes where it easily might not.
+
+Two kinds of graph, both with thousands of keyless nodes that have one label, can take quadratic time:
+- Those whose nodes can only be told apart by which of many hubs they touch. 4,000 on 24 hubs, with a fifth of the edges rewired, took 6 s.
+- A few long pipelines whose stages all touch a hub that's keyless too. The worst that was found took 1 s for 2,000 nodes.
