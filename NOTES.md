@@ -1,13 +1,7 @@
 # Notes
 
 ## Open questions about the spec
-- **Can a node whose key changed be paired?** "Keyed nodes always pair by key" is read strictly, so the leftovers that pair by label and neighbors are the keyless nodes alone. A node whose key changed, appeared or vanished is one node removed and another added.
-- **Should a graph with keyless twins differ from itself?** Each twin has two equally good partners, so the spec leaves it unpaired, and the patch removes and adds it. A watched twin then loses all its connections. The same goes for look-alikes that differ only beyond their neighbors, such as chains of three and of four like steps from one node. The alternative is to pair whatever didn't change at all.
-- **Does a candidate that's paired elsewhere still count as an equally good partner?** It does, unless its own partner suits it strictly better.
-- **Should a withdrawn pair be made again once its rival is gone?** It isn't, so that pairing always ends. In about 1% of the tests' generated graphs, that leaves two nodes unpaired that would now pass every check. The alternative is a set number of further tries.
 - **Should a patch refuse a graph whose look-alike keyless nodes were renumbered?** It confirms a keyless node by its number and label alone. So if two "Notify" nodes have swapped numbers since the comparison, an edge goes to the wrong one, with no error. Checking their neighbors too would catch that, but would refuse some graphs that only changed nearby.
-- **Can a stored patch come from someone who isn't trusted?** It's taken as trusted. An altered one can describe one thing and do another, or remove an edge and add it back. Reading could refuse the latter, but only a new comparison can confirm a description.
-- **Is a connection an edge or a path?** It's read as a directed path of one or more edges, since the patch already lists the edges.
 
 ## Rules that must always hold
 1. The patch turns my first graph into exactly my second.

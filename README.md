@@ -47,7 +47,7 @@ A node's id is a `:key("…")`, which names it in every version, or a `:keyless(
 | `area.changes` | Each has a `move` to match on, and its raw differences as `edits`. |
 | `patch.connections` | `gained` and `lost`: the ordered pairs of watched nodes that have a directed path in only one of the graphs. |
 | `patch.id_after(id)` | The second graph's id for a node. The patch calls a keyless node by its number in the first graph, and gives a new one an unused number. |
-| `json.encode(patch)` | The patch, for `json.decode<Patch>` to read back. |
+| `json.encode(patch)` | The patch, for `json.decode<Patch>` to read back. A stored patch is trusted: an altered one can describe one thing and do another. |
 
 | Move | Before | After |
 |-|-|-|
@@ -60,7 +60,7 @@ A node's id is a `:key("…")`, which names it in every version, or a `:keyless(
 | `:add_node`, `:remove_node`, `:connect`, `:disconnect` | | Whatever no larger move explains |
 
 ## How keyless nodes pair
-A keyed node pairs only with the same key. Keyless nodes pair in rounds. Two pair when each is the other's one best candidate among those still unpaired. Each of these outweighs all below it:
+A keyed node pairs only with the same key, so one whose key changed, appeared or vanished is removed, and another is added. Keyless nodes pair in rounds. Two pair when each is the other's one best candidate among those still unpaired. Each of these outweighs all below it:
 1. Having the same label.
 2. Having more paired neighbors in common, in the same direction.
 3. Having more of the same labels on the edges to those.
@@ -69,6 +69,8 @@ A keyed node pairs only with the same key. Keyless nodes pair in rounds. Two pai
 Nodes with different labels also have to share more than half of each one's neighbors. A node with two equally good candidates stays unpaired, so it's removed or added, perhaps as part of a larger move.
 
 Later pairs can reveal a tie, so each pair is judged again at the end. It's withdrawn if either node has a *rival*: another candidate that's at least as good, and has no better partner of its own. A withdrawn pair is never made again, even if its nodes end up as each other's one best candidate.
+
+**A graph can differ from itself.** A tie stays unpaired even if nothing changed. So if one node leads to two keyless "End" nodes, comparing the graph with itself removes both and adds both, and a watched one loses all its connections. That can also happen to nodes that differ only beyond their neighbors. Giving such nodes keys cures it.
 
 ## What's proved
 These hold for all graphs, whenever the call returns. That it never panics or runs forever is only tested.

@@ -61,3 +61,8 @@ test "a keyless node with two equally good partners is split, and isn't paired w
   expect "{found.areas[0]}" == `split "End"#0 into "End"#1 and "End"#2`
   expect found.id_after(id("#0")) is none
 }
+
+test "a graph with a tie differs from itself, and keys cure that" {
+  (tied, keyed) = (draw("a #0=End, a #1=End"), draw("a x=End, a y=End"))
+  expect not compare(tied, tied).is_empty() and compare(keyed, keyed).is_empty()
+}
