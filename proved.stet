@@ -132,3 +132,53 @@ proof fn edits_keep_work(
     before.nodes.get(id) == after.nodes.get(id) or steps.has(node_edit(id, before, after))
   }
 }
+
+// Neither a patch nor one of its areas ever touches a look-alike whose edges aren't those that it
+// had in the first graph.
+pub proof fn no_look_alike_is_mistaken(
+  patch: Patch,
+  before: Graph,
+  after: Graph,
+  drifted: Graph,
+  id: Id,
+) {
+  require patch.is_between(before, after)
+  require is_look_alike(id, before, drifted), not has_old_edges(id, patch, before, after, drifted)
+
+  claim if patch.apply(drifted) succeeds { leaves_alone(patch.edits(), id) }
+  claim every area in patch.areas {
+    if area.apply(drifted) succeeds { leaves_alone(area.edits(), id) }
+  }
+}
+
+spec fn leaves_alone(steps: Set<Edit>, id: Id) -> Bool {
+  every step in steps {
+    match step {
+      :add_edge(edge) | :remove_edge(edge) => edge.from != id and edge.to != id
+      else => not step.is_about(id)
+    }
+  }
+}
+
+spec fn is_look_alike(id: Id, before: Graph, drifted: Graph) -> Bool {
+  id is :keyless(_) and before.nodes.get(id) is some(label) and any other: Id {
+    other is :keyless(_)
+      and other != id
+      and (before.nodes.get(other) == label or drifted.nodes.get(other) == label)
+  }
+}
+
+// Each keyless end also has to have its old label, or the one that the patch gives it.
+spec fn has_old_edges(id: Id, patch: Patch, before: Graph, after: Graph, drifted: Graph) -> Bool {
+  every edge: Edge {
+    if edge.from == id or edge.to == id {
+      other = if edge.from == id { edge.to } else { edge.from }
+      label = drifted.nodes.get(other)
+      drifted.edges.has(edge) == before.edges.has(edge)
+        and if before.edges.has(edge) and other is :keyless(_) {
+          label == before.nodes.get(other)
+            or (patch.id_after(other) is some(second) and label == after.nodes.get(second))
+        }
+    }
+  }
+}

@@ -43,6 +43,11 @@ pub fn renamed(graph: Graph, new_id: fn(Id) -> Id) -> Graph {
   rebuilt
 }
 
+// The graph with two nodes' ids exchanged, as when its file is reordered.
+pub fn swapped(graph: Graph, one: Id, other: Id) -> Graph {
+  renamed(graph, id => if id == one { other } else if id == other { one } else { id })
+}
+
 // Generated graphs draw on a few ids and labels, so that two of them have much in common.
 pub const slot_count = 24
 

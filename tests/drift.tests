@@ -1,9 +1,9 @@
 // Applies patches to graphs that have changed since the comparison, and checks the outcome against
 // a three-way merge that never reads the patch's edits.
 
-import graphdiff { Conflict, Edge, Graph, Id, Patch, compare }
+import graphdiff { Conflict, Edge, Graph, Id, Node, Patch, compare }
 import random
-import ./drawing { Versions, draw, renamed, slot_count, slot_id }
+import ./drawing { Versions, draw, renamed, slot_count, slot_id, swapped }
 
 test "a graph that has drifted is patched or refused, as a plain merge says" (
   versions: Versions,
@@ -44,7 +44,7 @@ fn checked_outcome(versions: Versions, seed: u32) -> Text {
 
   for area in patch.areas {
     expected = merged(before, goal, graph, Set.of(area.nodes.keys()))
-    if expected is none {
+    if expected is none or not doubtful(before, goal, graph, area.nodes.keys()).is_empty() {
       expect area.apply(graph) fails _
     } else {
       expect area.apply(graph) == expected
@@ -52,12 +52,13 @@ fn checked_outcome(versions: Versions, seed: u32) -> Text {
   }
 
   expected = renumbered(merged(before, goal, graph, Set.of(known)), patch)
+  doubts = doubtful(before, goal, graph, known)
   patched = patch.apply(graph) catch conflict {
-    expect expected is none
+    expect expected is none or not doubts.is_empty()
     return kind(conflict)
   }
 
-  expect patched == expected
+  expect patched == expected and doubts.is_empty()
   if graph == before { "undrifted" } else { "accepted" }
 }
 
@@ -95,6 +96,33 @@ fn merged(base: Graph, goal: Graph, graph: Graph, scope: Set<Id>) -> Graph? {
   Graph.of(nodes, edges)
 }
 
+// The look-alikes in `scope` that the change from `base` to `goal` touches, and that don't have the
+// same edges in `graph` as in `base`.
+fn doubtful(base: Graph, goal: Graph, graph: Graph, scope: [Id]) -> List<Node> {
+  scope.filter_map(id => {
+    label = try base.nodes.get(id)
+    edges = edges_of(id, base)
+    is_touched = goal.nodes.get(id) != label or edges_of(id, goal) != edges
+    is_look_alike =
+      id is :keyless(_) and (has_namesake(id, label, base) or has_namesake(id, label, graph))
+    has_same_ends = edges.keys().flat_map(edge => [edge.from, edge.to]).all(end => {
+      found = graph.nodes.get(end)
+      end is :key(_) or found == base.nodes.get(end) or found == goal.nodes.get(end)
+    })
+
+    is_same = edges_of(id, graph) == edges and has_same_ends
+    if is_touched and is_look_alike and not is_same { Node { id, label } } else { none }
+  })
+}
+
+fn edges_of(id: Id, graph: Graph) -> Set<Edge> {
+  graph.edges.filter(edge => edge.from == id or edge.to == id)
+}
+
+fn has_namesake(id: Id, label: Str, graph: Graph) -> Bool {
+  graph.nodes.any((other, its) => other is :keyless(_) and other != id and its == label)
+}
+
 fn renumbered(merge: Graph?, patch: Patch) -> Graph? {
   graph = try merge
   var ids = Map<Id, Id>()
@@ -103,17 +131,23 @@ fn renumbered(merge: Graph?, patch: Patch) -> Graph? {
   renamed(graph, id => ids[id])
 }
 
-// The graph after one or two random edits.
+// The graph after one or two random edits. Sometimes two keyless nodes have swapped numbers too.
 fn drifted(graph: Graph, seed: u32) -> Graph {
   var rng = random.new(seed), nodes = copy graph.nodes, edges = copy graph.edges
   for _ in 0..=rng.below(2) {
     ids = nodes.keys()
     id = rng.choice(ids) else break
-    match rng.below(5) {
+    match rng.below(7) {
       0 => nodes[slot_id(rng.below(slot_count))] = "red"
       1 => nodes[id] = "green"
       2 => edges.add(Edge { from: id, to: ids[rng.below(ids.size)] })
       3 => edges.retain(edge => edge.from != id)
+      4 => edges = Set.of(edges.map(edge => {
+        if edge.from == id { Edge { ..edge, label: "no" } } else { edge }
+      }))
+      5 => edges = Set.of(edges.map(edge => {
+        if edge.from == id { Edge { ..edge, from: edge.to, to: id } } else { edge }
+      }))
       else => {
         nodes.swap_remove(id)
         edges.retain(edge => edge.from != id and edge.to != id)
@@ -121,5 +155,8 @@ fn drifted(graph: Graph, seed: u32) -> Graph {
     }
   }
 
-  Graph.of(nodes, edges)
+  changed = Graph.of(nodes, edges)
+  keyless = nodes.keys().filter(id => id is :keyless(_))
+  if keyless.is_empty() or rng.below(4) > 0 { return changed }
+  swapped(changed, keyless[rng.below(keyless.size)], keyless[rng.below(keyless.size)])
 }

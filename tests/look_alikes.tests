@@ -2,7 +2,7 @@
 
 import graphdiff { Graph, Patch, compare }
 import json
-import ./drawing { draw }
+import ./drawing { Versions, draw, swapped }
 
 const two_ends = "a #0=End, b #1=End, c"
 const end_differs = `#0 "End" has a look-alike, and its edges differ from the first graph's`
@@ -61,6 +61,25 @@ test "a patch that was stored without its look-alikes' edges still opens, and ch
   expect patch.apply(draw(paths)) == draw("{paths} #0")
   expect patch.areas[0].apply(draw(paths)) == draw("{paths} #0")
   expect patch.apply(draw("a #0=Log, b #1=End, c")) fails :wrong_node(_)
+}
+
+test "if a touched node has swapped numbers with another, the wrong one is never changed" (
+  versions: Versions,
+) {
+  (before, after) = versions.graphs()
+  patch = compare(before, after)
+  keyless = before.nodes.keys().filter(id => id is :keyless(_))
+  for area in patch.areas {
+    for touched in keyless.filter(id => area.nodes.has(id)) {
+      for other in keyless {
+        // Swapping exact twins gives the same graph, so neither is the wrong one.
+        graph = swapped(before, touched, other)
+        if graph == before { continue }
+        expect area.apply(graph) fails _
+        expect patch.apply(graph) fails _
+      }
+    }
+  }
 }
 
 // The patch that adds an edge from c to #0.
