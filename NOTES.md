@@ -1,16 +1,17 @@
 # Notes
 
 ## Open questions about the spec
-- **Should a patch refuse a graph whose look-alike keyless nodes were renumbered?** It confirms a keyless node by its number and label alone. So if two "Notify" nodes have swapped numbers since the comparison, an edge goes to the wrong one, with no error. Checking their neighbors too would catch that, but would refuse some graphs that only changed nearby.
+None.
 
 ## Rules that must always hold
 1. The patch turns my first graph into exactly my second.
 2. Each raw difference belongs to one described change: none is missed, told twice or made up.
 3. A node with a key pairs with the node that has the same key, and with no other.
 4. A keyless node with two equally good partners is left unpaired.
-5. Each area hangs together, shares no node with another, and can be applied without the others.
+5. Each area hangs together, shares no node with another, and can be applied without the others, or after them in any order.
 6. I'm told of exactly the connections that were gained or lost between the nodes I watch.
 7. A patch that doesn't fit a graph is refused, and never leaves an edge without its nodes.
+8. A patch from a new comparison, or one of its areas, never touches a look-alike whose edges differ from those that it had in my first graph.
 
 ## Other rules
 - Labels are compared exactly, byte for byte.
@@ -30,5 +31,6 @@
 - If a node lost or gained several edges with one label, or two nodes could equally be the one that was split, no guess is made, and plainer moves are used.
 - An edge that didn't change doesn't join two areas.
 - A watched node that comes to lie on a cycle gains a connection to itself.
-- `Patch.apply` accepts a graph that has since changed elsewhere, unless it has a keyless node that the patch doesn't know, or one that the patch touches has another label.
+- `Patch.apply` accepts a graph that has since changed elsewhere, unless it has a keyless node that the patch doesn't know, or one that the patch touches has another label or is a look-alike with other edges.
+- A look-alike's edges are only given as the reason for a refusal if there's no other. Of several such nodes, it names the first that the patch touches.
 - `Area.apply` leaves keyless nodes with the patch's numbers, so that other areas can follow.

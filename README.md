@@ -59,6 +59,11 @@ A node's id is a `:key("…")`, which names it in every version, or a `:keyless(
 | `:merge` | The parts | The whole |
 | `:add_node`, `:remove_node`, `:connect`, `:disconnect` | | Whatever no larger move explains |
 
+## Patching a graph that has changed
+A keyless node that a patch touches has to have its old number and label. It's a *look-alike* if another keyless node has that label, either in the first graph or in the one being patched. Then it also has to have exactly the edges that it had in the first graph, with the same directions, labels and other ends, or the patch or area fails with `:look_alike`. A keyless other end has to have its old number, and either its old label or the one that the whole patch gives it.
+
+**Look-alikes that were renumbered together with look-alike neighbors can still be mistaken.** If two chains of "Log" → "End" swap all their numbers, each End still has the edges that its number had, so the wrong one is changed. Keys cure that. A patch that was stored before this check was added has no record of the edges, and only checks numbers and labels.
+
 ## How keyless nodes pair
 A keyed node pairs only with the same key, so one whose key changed, appeared or vanished is removed, and another is added. Keyless nodes pair in rounds. Two pair when each is the other's one best candidate among those still unpaired. Each of these outweighs all below it:
 1. Having the same label.

@@ -6,6 +6,7 @@ import ./src/areas
 import ./src/changes
 import ./src/connections
 import ./src/edits
+import ./src/look_alikes
 import ./src/network
 import ./src/numbering { Numbering, reversal_undoes }
 import ./src/pairing { pair_keyless }
@@ -19,6 +20,7 @@ pub type Edge = network.Edge
 
 pub type Patch = patch.Patch
 pub type Area = areas.Area
+pub type Surroundings = look_alikes.Surroundings
 pub type Change = changes.Change
 pub type Move = changes.Move
 pub type Replacement = changes.Replacement

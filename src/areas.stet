@@ -6,13 +6,20 @@ import ./changes { Change, times_told }
 import ./edits {
   Conflict, Edit, all_fit, are_independent, edited, is_difference, is_outcome, closed_part_fits,
 }
+import ./look_alikes { Census, Surroundings }
 import ./network { Graph, Id, Node }
 import ./quoting { quoted }
 
 // Changes that are linked by the nodes that they touch. No node is in two areas of a patch.
 //
 // `nodes` has each touched node's label in the first graph, or for a new node, in the second.
-pub data Area { changes: List<Change>, nodes: Map<Id, Text> }
+// `surroundings` has those that are keyless nodes of the first graph, unless the patch was stored
+// by a version that didn't record them.
+pub data Area {
+  changes: List<Change>,
+  nodes: Map<Id, Text>,
+  surroundings: Map<Id, Surroundings> = Map(),
+}
 
 pub Area is Json
 
@@ -48,6 +55,7 @@ pub fn divide(changes: [Change], before: Graph, after: Graph) -> List<Area> {
   claim are_apart(result)
 
   area_numbers = number_areas(changes)
+  census = Census(before, area_numbers.keys())
   var areas = Map<Int, Area>()
   for at, change in changes {
     invariant every step: Edit {
@@ -68,7 +76,23 @@ pub fn divide(changes: [Change], before: Graph, after: Graph) -> List<Area> {
     note_labels(edit area.nodes, change, before, after)
   }
 
-  areas.values()
+  var divided = areas.values()
+  for edit area in divided {
+    area.surroundings = surroundings_of(area.nodes, census, after)
+  }
+
+  divided
+}
+
+fn surroundings_of(nodes: Map<Id, Text>, before: Census, after: Graph) -> Map<Id, Surroundings> {
+  var found = Map<Id, Surroundings>()
+  for id, _ in nodes {
+    if id is :keyless(_) and before.graph.nodes.has(id) {
+      found[id] = Surroundings(id, before, after)
+    }
+  }
+
+  found
 }
 
 // Gives each touched node a number, which it shares with just the nodes of its area.
@@ -152,7 +176,9 @@ pub fn Area.apply(self, graph: Graph) -> Graph fails Conflict {
   claim if succeeds { is_outcome(@edits(), graph, result) }
 
   @check_keyless_nodes(graph)
-  edited(graph, @edits())
+  changed = edited(graph, @edits())
+  @check_look_alikes(Census(graph, @surroundings.keys()))
+  changed
 }
 
 pub proof fn area_fits(areas: [Area], at: Int, steps: Set<Edit>, before: Graph, after: Graph) {
@@ -202,6 +228,18 @@ internal fn Area.check_keyless_nodes(self, graph: Graph) fails Conflict {
   for id, label in @nodes {
     if id is :keyless(_) and graph.nodes.get(id) is some(found) and found != label {
       fail :wrong_node(Node { id, label })
+    }
+  }
+}
+
+// A label can't confirm a node that shares it with another, so its edges have to. This check comes
+// last, since any other conflict says more exactly what's wrong.
+internal fn Area.check_look_alikes(self, census: Census) fails Conflict {
+  for id, label in @nodes {
+    if id is :keyless(_)
+        and @surroundings.get(id) is some(known)
+        and not known.confirm(id, census) {
+      fail :look_alike(Node { id, label })
     }
   }
 }

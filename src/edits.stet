@@ -19,6 +19,7 @@ pub data Rename { id: Id, from: Text, to: Text }
 pub type Conflict =
   | stale(Edit)         // The graph lacks what the edit changes, or has what it adds.
   | wrong_node(Node)    // The graph gives this keyless node's number to one with another label.
+  | look_alike(Node)    // Another keyless node has this one's label, and this one's edges differ.
   | broken(GraphError)  // The result wouldn't be a graph, as when a removed node still has edges.
 
 // The nodes at the ends of an edge's edit. A node's edit gives that node twice.
@@ -310,6 +311,7 @@ pub Conflict is Shown {
     match self {
       :stale(step) => "this edit doesn't fit the graph: {step}"
       :wrong_node(node) => "the graph has another node in place of {node}"
+      :look_alike(node) => "{node} has a look-alike, and its edges differ from the first graph's"
       :broken(error) => "the patch would break the graph: {error}"
     }
   }

@@ -91,6 +91,15 @@ internal fn Id.order(self) -> (Bool, Str, Int) {
   }
 }
 
+// A sort key, on which no two edges tie.
+internal fn Edge.order(self) -> ((Bool, Str, Int), (Bool, Str, Int), Str) {
+  (@from.order(), @to.order(), @label)
+}
+
+internal fn Edge.other_end(self, id: Id) -> read Id {
+  if @from == id { @to } else { @from }
+}
+
 internal fn Edge.in_words(self, name: fn(Id) -> Text) -> Text {
   arrow = if @label.is_empty() { "->" } else { "-[{quoted_if_odd(@label)}]->" }
   "{name(@from)} {arrow} {name(@to)}"

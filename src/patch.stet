@@ -7,6 +7,7 @@ import ./describe { describe }
 import ./edits {
   Conflict, Edit, all_fit, are_independent, edited, is_difference, is_outcome, would_have_node,
 }
+import ./look_alikes { Census }
 import ./network { Graph, Id }
 import ./numbering { Numbering, renumbering_keeps_paths }
 import ./paths { has_path }
@@ -130,7 +131,11 @@ pub fn Patch.apply(self, graph: Graph) -> Graph fails Conflict {
 
   for area in @areas { area.check_keyless_nodes(graph) }
   changed = edited(graph, @edits())
-  @numbering.apply(changed) catch error { fail :broken(error) }
+  renumbered = @numbering.apply(changed) catch error { fail :broken(error) }
+  census = Census(graph, @areas.flat_map(area => area.surroundings.keys()))
+  for area in @areas { area.check_look_alikes(census) }
+
+  renumbered
 }
 
 // All of the raw differences.

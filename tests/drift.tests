@@ -18,7 +18,8 @@ test "that holds over a long run of graphs, which has every outcome" {
     outcomes.add(checked_outcome(:seeded(u32(seed)), u32(seed + 1)))
   }
 
-  expect outcomes.keys().sorted() == ["accepted", "broken", "stale", "undrifted", "wrong node"]
+  expect outcomes.keys().sorted()
+    == ["accepted", "broken", "look-alike", "stale", "undrifted", "wrong node"]
 }
 
 test "a refusal says what's wrong" {
@@ -44,27 +45,34 @@ fn checked_outcome(versions: Versions, seed: u32) -> Text {
 
   for area in patch.areas {
     expected = merged(before, goal, graph, Set.of(area.nodes.keys()))
-    if expected is none or not doubtful(before, goal, graph, area.nodes.keys()).is_empty() {
-      expect area.apply(graph) fails _
-    } else {
-      expect area.apply(graph) == expected
-    }
+    _ = checked(() => area.apply(graph), expected, doubtful(before, goal, graph, area.nodes.keys()))
   }
 
   expected = renumbered(merged(before, goal, graph, Set.of(known)), patch)
-  doubts = doubtful(before, goal, graph, known)
-  patched = patch.apply(graph) catch conflict {
-    expect expected is none or not doubts.is_empty()
+  outcome = checked(() => patch.apply(graph), expected, doubtful(before, goal, graph, known))
+  if outcome == "accepted" and graph == before { "undrifted" } else { outcome }
+}
+
+// A look-alike is only given as the reason if the merge has no other conflict.
+fn checked(apply: fn() -> Graph fails Conflict, expected: Graph?, doubts: [Node]) -> Text {
+  patched = apply() catch conflict {
+    if conflict is :look_alike(node) {
+      expect expected is not none and doubts.has(node)
+    } else {
+      expect expected is none
+    }
+
     return kind(conflict)
   }
 
   expect patched == expected and doubts.is_empty()
-  if graph == before { "undrifted" } else { "accepted" }
+  "accepted"
 }
 
 table kind(conflict: Conflict) -> Str {
   :stale(_)      => "stale"
   :wrong_node(_) => "wrong node"
+  :look_alike(_) => "look-alike"
   :broken(_)     => "broken"
 }
 

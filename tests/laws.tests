@@ -35,7 +35,9 @@ test "each area applies alone, and all of them do in reverse" (versions: Version
 
 test "the order in which the graphs were built doesn't matter" (versions: Versions) {
   (before, after) = versions.graphs()
-  expect compare(renamed(before, id => id), renamed(after, id => id)) == compare(before, after)
+  (patch, rebuilt) =
+    (compare(before, after), compare(renamed(before, id => id), renamed(after, id => id)))
+  expect rebuilt == patch and json.encode(rebuilt) == json.encode(patch)
 }
 
 test "a patch reads back from JSON" (versions: Versions) {

@@ -46,6 +46,12 @@ test "another area may already have renamed a look-alike's neighbor" {
   expect second.apply(first.apply(before)) == after and first.apply(second.apply(before)) == after
 }
 
+test "look-alikes that were renumbered along with look-alike neighbors can still be mistaken" {
+  reordered = "a #3=Log #1=End, b #2=Log #0=End, c"
+  expect connecting_c("a #2=Log #0=End, b #3=Log #1=End, c").apply(draw(reordered))
+    == draw("{reordered} #0")
+}
+
 test "a patch that was stored without its look-alikes' edges still opens, and checks labels" {
   edge = `{"from":{"key":"c"},"to":{"keyless":0},"label":""}`
   patch = json.decode<Patch>(concat([
