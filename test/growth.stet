@@ -1,4 +1,4 @@
-// Checks that the time to compare these shapes grows about as fast as their size.
+// Checks that the time to compare and patch these shapes grows about as fast as their size.
 
 import graphdiff { Graph, Id }
 import ./shapes { Edges, End, key, labeled, repeated, scales, steps }
@@ -57,6 +57,12 @@ fn tied_in_turn(size: Int) -> (Graph, Graph) {
   (repeated(common + [(:step(0), :next(0))], size), repeated(common + [(:step(1), :next(1))], size))
 }
 
+// Each job's keyless step gets an edge back, so each look-alike is checked by an area of its own.
+fn retried(size: Int) -> (Graph, Graph) {
+  jobs = List.filled_by(size, at => (key("job", at), Id.keyless(at)))
+  (steps(jobs), steps(jobs + jobs.map(((job, step)) => (step, job))))
+}
+
 fn check<E>(name: Str, size: Int, versions: fn(Int) -> (Graph, Graph) fails E) -> Bool {
   is_quick = scales(size, versions)
   Console.print("{name}: {if is_quick { "ok" } else { "too slow" }}")
@@ -70,6 +76,7 @@ fn main() -> u8 {
     check("half moved to another hub", 2000, half_moved),
     check("withdrawn in turn", 60, withdrawn_in_turn),
     check("tied in turn", 400, tied_in_turn),
+    check("a look-alike in each area", 1000, retried),
   ]
   if results.has(false) { 1 } else { 0 }
 }

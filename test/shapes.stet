@@ -55,7 +55,8 @@ pub fn scales<E>(size: Int, versions: fn(Int) -> (Graph, Graph) fails E) -> Bool
 fn timed(before: Graph, after: Graph) -> Duration {
   start = Clock.monotonic()
   patch = compare(before, after)
+  patched = patch.apply(before)
   took = Clock.monotonic() - start
-  if patch.apply(before) != after { panic("the patch doesn't give the second graph") }
+  if patched != after { panic("the patch doesn't give the second graph") }
   took
 }
