@@ -1,11 +1,12 @@
 // The package's laws. This file is only here for its proofs, and users can't import it.
 
-import ./graphdiff { Edge, Edit, Graph, Id, Node, Patch, compare }
-import ./src/areas { area_fits, times_listed }
+import ./graphdiff { Area, Edge, Edit, Graph, Id, Node, Patch, compare }
+import ./src/areas { agree, area_fits, first_graph_fits, times_listed }
 import ./src/changes { times_told }
 import ./src/edits {
   all_fit, are_differences, are_independent, is_difference, is_outcome, node_edit,
 }
+import ./src/look_alikes { has_look_alike }
 
 // The patch fits the first graph, and turns it into exactly the second.
 pub fn patch_gives_the_second_graph(before: Graph, after: Graph) -> Graph {
@@ -72,6 +73,14 @@ pub proof fn each_area_applies_alone(patch: Patch, before: Graph, after: Graph, 
       area_fits(patch.areas, at, steps, before, aligned)
     }
   }
+
+  prove every aligned: Graph {
+    if patch.leads(before, aligned) { patch.areas[at].tells_apart(before) }
+  } by {
+    first_graph_fits(patch.areas[at], before, aligned)
+  }
+
+  prove patch.areas[at].recognizes(before)
 }
 
 // Applied to a graph that has drifted, a patch never overwrites what was done there to a keyed node
@@ -149,15 +158,88 @@ pub proof fn no_look_alike_is_mistaken(
   claim every area in patch.areas {
     if area.apply(drifted) succeeds { leaves_alone(area.edits(), id) }
   }
+
+  edits_are_independent(patch, before, after)
+  prove every aligned: Graph {
+    every area in patch.areas {
+      if patch.leads(before, aligned)
+          and patch.renumbers(aligned, after)
+          and area.recognizes(drifted)
+          and area.tells_apart(drifted)
+          and drifted.nodes.has(id) {
+        not area.nodes.has(id)
+      }
+    }
+  } by {
+    doubt_is_noticed(area, patch, before, aligned, after, drifted, id)
+  }
+
+  prove every area in patch.areas {
+    every step: Edit {
+      if times_told(step, area.changes) > 0 and step.touches(id) { area.nodes.has(id) }
+    }
+  }
+
+  prove every step: Edit {
+    if times_listed(step, patch.areas) > 0 and step is :add_node(node) { node.id != id }
+  }
+
+  prove every area in patch.areas {
+    every step: Edit {
+      times_told(step, area.changes) <= times_listed(step, patch.areas)
+    }
+  }
+
+  prove every step: Edit {
+    if times_listed(step, patch.areas) > 0 {
+      any area in patch.areas { times_told(step, area.changes) > 0 }
+    }
+  }
+
+  prove every steps: Set<Edit> {
+    if all_fit(steps, drifted)
+        and not drifted.nodes.has(id)
+        and every step in steps { not (step is :add_node(node) and node.id == id) } {
+      leaves_alone(steps, id)
+    }
+  }
+}
+
+proof fn doubt_is_noticed(
+  area: Area,
+  patch: Patch,
+  before: Graph,
+  aligned: Graph,
+  after: Graph,
+  drifted: Graph,
+  id: Id,
+) {
+  require area.remembers(before, aligned),
+    agree(area.nodes, before),
+    patch.renumbers(aligned, after)
+  require area.recognizes(drifted), area.tells_apart(drifted), drifted.nodes.has(id)
+  require is_look_alike(id, before, drifted), not has_old_edges(id, patch, before, after, drifted)
+
+  claim not area.nodes.has(id)
+
+  if area.nodes.has(id) {
+    known = area.surroundings[id]
+    prove known.are_of(id, before, aligned) and known.fit(id, drifted)
+    prove drifted.nodes.get(id) == before.nodes.get(id)
+    prove known.had_look_alike or has_look_alike(drifted, id)
+    prove every other: Id {
+      if aligned.nodes.has(other) {
+        patch.id_after(other) is some(second)
+          and after.nodes.get(second) == aligned.nodes.get(other)
+      }
+    }
+
+    prove has_old_edges(id, patch, before, after, drifted)
+  }
 }
 
 spec fn leaves_alone(steps: Set<Edit>, id: Id) -> Bool {
-  every step in steps {
-    match step {
-      :add_edge(edge) | :remove_edge(edge) => edge.from != id and edge.to != id
-      else => not step.is_about(id)
-    }
-  }
+  every step in steps { not step.touches(id) }
 }
 
 spec fn is_look_alike(id: Id, before: Graph, drifted: Graph) -> Bool {

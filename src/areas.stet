@@ -52,6 +52,7 @@ spec fn touches(steps: [Edit], id: Id) -> Bool {
 pub fn divide(changes: [Change], before: Graph, after: Graph) -> List<Area> {
   claim every step: Edit { times_listed(step, result) == times_told(step, changes) }
   claim every area in result { agree(area.nodes, before) }
+  claim every area in result { area.remembers(before, after) }
   claim are_apart(result)
 
   area_numbers = number_areas(changes)
@@ -85,6 +86,8 @@ pub fn divide(changes: [Change], before: Graph, after: Graph) -> List<Area> {
 }
 
 fn surroundings_of(nodes: Map<Id, Text>, before: Census, after: Graph) -> Map<Id, Surroundings> {
+  claim are_recorded(result, nodes, before.graph, after)
+
   var found = Map<Id, Surroundings>()
   for id, _ in nodes {
     if id is :keyless(_) and before.graph.nodes.has(id) {
@@ -93,6 +96,22 @@ fn surroundings_of(nodes: Map<Id, Text>, before: Census, after: Graph) -> Map<Id
   }
 
   found
+}
+
+pub spec fn Area.remembers(self, before: Graph, after: Graph) -> Bool {
+  are_recorded(@surroundings, @nodes, before, after)
+}
+
+// Just the keyless nodes of the first graph have surroundings, and those are true.
+spec fn are_recorded(
+  surroundings: Map<Id, Surroundings>,
+  nodes: Map<Id, Text>,
+  before: Graph,
+  after: Graph,
+) -> Bool {
+  (every id: Id {
+    surroundings.has(id) == (nodes.has(id) and id is :keyless(_) and before.nodes.has(id))
+  }) and every id, known in surroundings { known.are_of(id, before, after) }
 }
 
 // Gives each touched node a number, which it shares with just the nodes of its area.
@@ -170,7 +189,7 @@ pub spec fn agree(labels: Map<Id, Text>, graph: Graph) -> Bool {
 // applied to the result, in any order.
 pub fn Area.apply(self, graph: Graph) -> Graph fails Conflict {
   claim if are_independent(@edits()) {
-    succeeds == (@recognizes(graph) and all_fit(@edits(), graph))
+    succeeds == (@recognizes(graph) and all_fit(@edits(), graph) and @tells_apart(graph))
   }
 
   claim if succeeds { is_outcome(@edits(), graph, result) }
@@ -232,9 +251,26 @@ internal fn Area.check_keyless_nodes(self, graph: Graph) fails Conflict {
   }
 }
 
+// Each look-alike that the area touches has its old edges in this graph.
+pub spec fn Area.tells_apart(self, graph: Graph) -> Bool {
+  every id, known in @surroundings {
+    if id is :keyless(_) and @nodes.has(id) { known.fit(id, graph) }
+  }
+}
+
+pub proof fn first_graph_fits(area: Area, before: Graph, after: Graph) {
+  require area.remembers(before, after)
+
+  claim area.tells_apart(before)
+}
+
 // A label can't confirm a node that shares it with another, so its edges have to. This check comes
 // last, since any other conflict says more exactly what's wrong.
 internal fn Area.check_look_alikes(self, census: Census) fails Conflict {
+  proved require every id, _ in @surroundings { id is :key(_) or census.covers(id) }
+
+  claim succeeds == @tells_apart(census.graph)
+
   for id, label in @nodes {
     if id is :keyless(_)
         and @surroundings.get(id) is some(known)

@@ -128,6 +128,14 @@ pub spec fn Edit.is_about(self, id: Id) -> Bool {
   }
 }
 
+// Whether the edit is about this node or one of its edges.
+pub spec fn Edit.touches(self, id: Id) -> Bool {
+  match self {
+    :add_edge(edge) | :remove_edge(edge) => edge.is_at(id)
+    else => @is_about(id)
+  }
+}
+
 // The graph has what the edit changes, or lacks what it adds.
 pub spec fn Edit.fits(self, nodes: Map<Id, Text>, edges: Set<Edge>) -> Bool {
   match self {

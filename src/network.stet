@@ -96,6 +96,8 @@ internal fn Edge.order(self) -> ((Bool, Str, Int), (Bool, Str, Int), Str) {
   (@from.order(), @to.order(), @label)
 }
 
+pub spec fn Edge.is_at(self, id: Id) -> Bool { @from == id or @to == id }
+
 internal fn Edge.other_end(self, id: Id) -> read Id {
   if @from == id { @to } else { @from }
 }

@@ -1,7 +1,7 @@
 // The result of a comparison.
 
 import json { Json }
-import ./areas { Area, agree, are_apart, divide, times_listed }
+import ./areas { Area, agree, are_apart, divide, first_graph_fits, times_listed }
 import ./connections { Connection, Connections, changed_connections }
 import ./describe { describe }
 import ./edits {
@@ -96,13 +96,15 @@ pub spec fn Patch.renumbers(self, graph: Graph, renumbered: Graph) -> Bool {
 }
 
 // The patch lists each raw difference between the graphs once, and lists nothing else, in areas
-// that share no node.
+// that share no node and have the first graph's labels and surroundings.
 pub spec fn Patch.leads(self, before: Graph, aligned: Graph) -> Bool {
   (every step: Edit {
     times_listed(step, @areas) == Int(is_difference(step, before, aligned))
   })
     and are_apart(@areas)
-    and every area in @areas { agree(area.nodes, before) }
+    and every area in @areas {
+      agree(area.nodes, before) and area.remembers(before, aligned)
+    }
 }
 
 // Turns the first graph into exactly the second, down to the numbers of its keyless nodes. It also
@@ -112,11 +114,12 @@ pub fn Patch.apply(self, graph: Graph) -> Graph fails Conflict {
     if @is_between(graph, goal) { succeeds and result.matches(goal) }
   }
 
-  // It's refused exactly when it doesn't fit, or would leave a keyless node that it doesn't know.
+  // It's refused exactly when it doesn't fit, can't confirm a keyless node that it touches, or
+  // would leave one that it doesn't know.
   claim if are_independent(@edits()) {
     succeeds
       == (all_fit(@edits(), graph)
-        and (every area in @areas { area.recognizes(graph) })
+        and (every area in @areas { area.recognizes(graph) and area.tells_apart(graph) })
         and every id: Id {
           if would_have_node(@edits(), graph, id) { @id_after(id) is not none }
         })
@@ -132,6 +135,16 @@ pub fn Patch.apply(self, graph: Graph) -> Graph fails Conflict {
   for area in @areas { area.check_keyless_nodes(graph) }
   changed = edited(graph, @edits())
   renumbered = @numbering.apply(changed) catch error { fail :broken(error) }
+  prove every aligned: Graph {
+    if @leads(graph, aligned) {
+      every area in @areas { area.tells_apart(graph) }
+    }
+  } by {
+    prove every area in @areas { area.tells_apart(graph) } by {
+      first_graph_fits(area, graph, aligned)
+    }
+  }
+
   census = Census(graph, @areas.flat_map(area => area.surroundings.keys()))
   for area in @areas { area.check_look_alikes(census) }
 
