@@ -79,8 +79,6 @@ pub proof fn each_area_applies_alone(patch: Patch, before: Graph, after: Graph, 
   } by {
     first_graph_fits(patch.areas[at], before, aligned)
   }
-
-  prove patch.areas[at].recognizes(before)
 }
 
 // Applied to a graph that has drifted, a patch never overwrites what was done there to a keyed node
