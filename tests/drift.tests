@@ -32,6 +32,16 @@ test "a refusal says what's wrong" {
   expect ("{patch.apply(draw(graph)).nodes}" catch conflict { "{conflict}" }) == message
 }
 
+test "a keyless node that the patch doesn't know is named, and the lowest of several" {
+  patch = compare(draw("a b, c #0=End"), draw("a x b, c #0=End"))
+  graph = draw("a b, c #0=End, c #4=Memo, c #1=Note")
+  expect ("{patch.apply(graph).nodes}" catch conflict { "{conflict}" })
+    == `the patch doesn't know #1 "Note"`
+
+  [area] = patch.areas else panic("there's one area")
+  expect area.apply(graph) == draw("a x b, c #0=End, c #4=Memo, c #1=Note")
+}
+
 // Checks each area and then the whole patch, and says what became of the whole patch.
 fn checked_outcome(versions: Versions, seed: u32) -> Text {
   (before, after) = versions.graphs()
