@@ -125,6 +125,11 @@ pub fn Patch.apply(self, graph: Graph) -> Graph fails Conflict {
         })
   }
 
+  // A node is only said to be missing if the edits would leave the graph without it.
+  claim if fails :broken(:unknown_node(id)) {
+    if are_independent(@edits()) { not would_have_node(@edits(), graph, id) }
+  }
+
   // It makes its edits and renumbers the keyless nodes, and does nothing else.
   claim if succeeds {
     @edits() returns _ and any changed: Graph {

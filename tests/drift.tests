@@ -22,6 +22,41 @@ test "that holds over a long run of graphs, which has every outcome" {
     == ["accepted", "broken", "look-alike", "stale", "undrifted", "wrong node"]
 }
 
+test "the reason for a refusal is true of the graph" (versions: Versions, seed: u32) {
+  (before, after) = versions.graphs()
+  patch = compare(before, after)
+  for offset in u32(0)..8 {
+    graph = drifted(drifted(before, seed ^ offset), ~seed ^ offset)
+    _ = patch.apply(graph) catch conflict { expect is_true(conflict, patch, before, graph) }
+    for area in patch.areas {
+      _ = area.apply(graph) catch conflict { expect is_true(conflict, patch, before, graph) }
+    }
+  }
+}
+
+fn is_true(conflict: Conflict, patch: Patch, before: Graph, graph: Graph) -> Bool {
+  match conflict {
+    :stale(step) => patch.edits().has(step) and match step {
+      :add_node(node) => graph.nodes.has(node.id)
+      :remove_node(node) => graph.nodes.get(node.id) != node.label
+      :rename_node(rename) => graph.nodes.get(rename.id) != rename.from
+      :add_edge(edge) => graph.edges.has(edge)
+      :remove_edge(edge) => not graph.edges.has(edge)
+    }
+    :wrong_node(node) => graph.nodes.get(node.id) is some(label)
+      and label != node.label
+      and (before.nodes.get(node.id) == node.label or patch.edits().has(:add_node(node)))
+    :look_alike(node) => before.nodes.get(node.id) == node.label
+      and (has_namesake(node.id, node.label, before) or has_namesake(node.id, node.label, graph))
+    :broken(error) => error is :unknown_node(id)
+      and if graph.nodes.get(id) is some(label) {
+        patch.edits().has(:remove_node(Node { id, label }))
+      } else {
+        patch.edits().any(step => step is :add_edge(edge) and (edge.from == id or edge.to == id))
+      }
+  }
+}
+
 test "a refusal says what's wrong" {
   patch = compare(draw("a b, #0=Log"), draw("a #0=Log"))
   (graph, message) = each(
