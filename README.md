@@ -64,6 +64,8 @@ A keyless node that a patch touches has to have its old number and label. It's a
 
 **Look-alikes that were renumbered together with look-alike neighbors can still be mistaken.** If two chains of "Log" → "End" swap all their numbers, each End still has the edges that its number had, so the wrong one is changed. Keys cure that. A patch that was stored before this check was added has no record of the edges, and only checks numbers and labels.
 
+A whole patch renumbers the keyless nodes, so it fails with `:extra_node` if the graph has one that it doesn't know. Of several, it names the lowest number. An area accepts such a node.
+
 ## How keyless nodes pair
 A keyed node pairs only with the same key, so one whose key changed, appeared or vanished is removed, and another is added. Keyless nodes pair in rounds. Two pair when each is the other's one best candidate among those still unpaired. Each of these outweighs all below it:
 1. Having the same label.
@@ -85,7 +87,7 @@ These hold for all graphs, whenever the call returns. That it never panics or ru
 - The last check of keyless pairs, which runs on every call, leaves no pair that has a rival. Two nodes with the same label are parted only if one has a rival. Where one withdrawal leads to another, that's checked on every call. The proof starts from the facts gathered about each node, such as its paired neighbors, and stops before the pairs go into the patch.
 - Areas share no node, and any one of them applies to the first graph alone.
 - Given the pairing, `gained` and `lost` hold exactly the pairs of watched nodes that have a path in only the second graph, or in only the first. That covers both `watching` and `watching_after`.
-- On any graph, a patch from `compare` or one of its areas is refused exactly when an edit doesn't fit, a keyless node that it touches has another label, a look-alike that it touches has other edges or ends, or an edge would be left without a node. A whole patch is also refused if a keyless node that it doesn't know would remain. Otherwise every edit is made.
+- On any graph, a patch from `compare` or one of its areas is refused exactly when an edit doesn't fit, a keyless node that it touches has another label, a look-alike that it touches has other edges or ends, or an edge would be left without a node. A whole patch is also refused if a keyless node that it doesn't know would remain. Otherwise every edit is made. A whole patch only says "there is no node" of one that its edits would leave the graph without.
 - So on any graph, a patch from `compare` or one of its areas never touches a look-alike whose edges differ from those that it had in the first graph.
 - Any patch or area that's accepted, even one written by hand, leaves alone each node and edge that it has no edit for, except that a whole patch renumbers the keyless nodes.
 - On a graph that has changed since the comparison, a patch from `compare` never overwrites what was done to a keyed node, or to an edge between two.
@@ -98,7 +100,7 @@ These hold for all graphs, whenever the call returns. That it never panics or ru
 - Each change prints as one line, whatever its keys and labels hold.
 - Each area is connected, and all of them can be applied one after another, in another order too.
 - Connections are listed once each, in the order of the watched nodes.
-- A refusal gives the right `Conflict`.
+- A refusal gives the right `Conflict`, and names the right node.
 - A patch reads back from JSON. Reading doesn't check that `compare` made it. One that was altered makes each of its different edits in turn, whatever its moves say.
 
 ## Speed

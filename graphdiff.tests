@@ -42,7 +42,7 @@ test "a patch fits a graph that changed elsewhere, but not one that changed unde
   found = compare(draw("a b, c"), draw("a, b, c"))
   expect found.apply(draw("a b, c d")) == draw("a, b, c d")
   expect found.apply(draw("a, b, c")) fails :stale(:remove_edge(_))
-  expect found.apply(draw("a b, c #0")) fails :broken(:unknown_node(:keyless(0)))
+  expect found.apply(draw("a b, c #0")) fails :extra_node(Node { id: :keyless(0), .. })
 }
 
 test "keyless nodes that only changed their numbers aren't a change" {

@@ -152,9 +152,9 @@ pub proof fn no_look_alike_is_mistaken(
   require patch.is_between(before, after)
   require is_look_alike(id, before, drifted), not has_old_edges(id, patch, before, after, drifted)
 
-  claim if patch.apply(drifted) succeeds { leaves_alone(patch.edits(), id) }
+  claim if patch.apply(drifted) returns _ { leaves_alone(patch.edits(), id) }
   claim every area in patch.areas {
-    if area.apply(drifted) succeeds { leaves_alone(area.edits(), id) }
+    if area.apply(drifted) returns _ { leaves_alone(area.edits(), id) }
   }
 
   edits_are_independent(patch, before, after)

@@ -241,7 +241,7 @@ pub spec fn Area.recognizes(self, graph: Graph) -> Bool {
 // A number is a weak name, so a label has to confirm it. Otherwise an edge could be attached to the
 // wrong node of a graph that was numbered differently.
 internal fn Area.check_keyless_nodes(self, graph: Graph) fails Conflict {
-  claim succeeds == @recognizes(graph)
+  claim if @recognizes(graph) { succeeds } else { fails :wrong_node(_) }
   claim if agree(@nodes, graph) { succeeds }
 
   for id, label in @nodes {
@@ -269,7 +269,7 @@ pub proof fn first_graph_fits(area: Area, before: Graph, after: Graph) {
 internal fn Area.check_look_alikes(self, census: Census) fails Conflict {
   proved require every id, _ in @surroundings { id is :key(_) or census.covers(id) }
 
-  claim succeeds == @tells_apart(census.graph)
+  claim if @tells_apart(census.graph) { succeeds } else { fails :look_alike(_) }
 
   for id, label in @nodes {
     if id is :keyless(_)

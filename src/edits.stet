@@ -20,6 +20,7 @@ pub type Conflict =
   | stale(Edit)         // The graph lacks what the edit changes, or has what it adds.
   | wrong_node(Node)    // The graph gives this keyless node's number to one with another label.
   | look_alike(Node)    // Another keyless node has this one's label, and this one's edges differ.
+  | extra_node(Node)    // The graph has this keyless node, which the patch doesn't know.
   | broken(GraphError)  // The result wouldn't be a graph, as when a removed node still has edges.
 
 // The nodes at the ends of an edge's edit. A node's edit gives that node twice.
@@ -234,6 +235,9 @@ pub fn edited(graph: Graph, steps: Set<Edit>) -> Graph fails Conflict {
 
   claim if are_independent(steps) { succeeds == all_fit(steps, graph) }
   claim if succeeds { is_outcome(steps, graph, result) }
+  claim if fails :broken(:unknown_node(id)) {
+    if are_independent(steps) { not would_have_node(steps, graph, id) }
+  }
 
   var nodes = copy graph.nodes, edges = copy graph.edges
   for step in steps {
@@ -320,6 +324,7 @@ pub Conflict is Shown {
       :stale(step) => "this edit doesn't fit the graph: {step}"
       :wrong_node(node) => "the graph has another node in place of {node}"
       :look_alike(node) => "{node} has a look-alike, and its edges differ from the first graph's"
+      :extra_node(node) => "the patch doesn't know {node}"
       :broken(error) => "the patch would break the graph: {error}"
     }
   }

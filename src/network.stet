@@ -36,6 +36,7 @@ pub fn Graph.new() -> Graph {
 // Makes a graph of the given nodes and edges, or fails if an edge names a node that isn't there.
 pub fn Graph.of(take nodes: Map<Id, Text>, take edges: Set<Edge>) -> Graph fails GraphError {
   claim succeeds == every edge in edges { nodes.has(edge.from) and nodes.has(edge.to) }
+  claim if fails :unknown_node(id) { not nodes.has(id) }
   claim if succeeds {
     identical(result.nodes, nodes) and identical(result.edges, edges)
   }

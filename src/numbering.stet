@@ -3,7 +3,8 @@
 // A patch calls a keyless node by its number in the first graph, and gives a new one a number that
 // the first graph doesn't use. So each id in a patch means one node, in both versions.
 
-import ./network { Edge, Graph, GraphError, Id }
+import ./edits { Conflict }
+import ./network { Edge, Graph, Id, Node }
 import ./paths { Length, has_path, has_path_within }
 
 // A one-to-one map of numbers.
@@ -152,10 +153,11 @@ proof fn renumbering_keeps_lengths(
   }
 }
 
-// Returns the same graph with its keyless nodes renumbered. It fails if one has no new number.
-pub fn Numbering.apply(self, graph: Graph) -> Graph fails GraphError {
+// Returns the same graph with its keyless nodes renumbered. If any have no new number, it fails
+// with the lowest.
+pub fn Numbering.apply(self, graph: Graph) -> Graph fails Conflict {
   claim succeeds == every id, _ in graph.nodes { @translate(id) is not none }
-  claim if succeeds { @turns(graph, result) }
+  claim if succeeds { @turns(graph, result) } else { fails :extra_node(_) }
 
   var nodes = Map<Id, Text>(), edges = Set<Edge>()
   for id, label in graph.nodes {
@@ -168,7 +170,7 @@ pub fn Numbering.apply(self, graph: Graph) -> Graph fails GraphError {
         }
     }
 
-    nodes[@translate(id) else fail :unknown_node(id)] = label
+    nodes[@translate(id) else fail :extra_node(@lowest_unknown(graph))] = label
   }
 
   for edge in graph.edges {
@@ -180,10 +182,16 @@ pub fn Numbering.apply(self, graph: Graph) -> Graph fails GraphError {
           and not _rest.has(Edge { from, to, label: new_edge.label }))
     }
 
-    from = @translate(edge.from) else fail :unknown_node(edge.from)
-    to = @translate(edge.to) else fail :unknown_node(edge.to)
+    from = @translate(edge.from) else panic("every node has a number")
+    to = @translate(edge.to) else panic("every node has a number")
     edges.add(Edge { from, to, label: edge.label })
   }
 
-  Graph.of(nodes, edges)
+  Graph.of(nodes, edges) catch _ { panic("each edge was renumbered with its nodes") }
+}
+
+fn Numbering.lowest_unknown(self, graph: Graph) -> Node {
+  number = keyless_numbers(graph).first_where(number => not @forward.has(number))
+    else panic("a node has no number")
+  Node { id: :keyless(number), label: graph.nodes[:keyless(number)] }
 }

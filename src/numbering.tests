@@ -14,7 +14,7 @@ test "any Int can be a number" {
 
 test "a keyless node that the numbering doesn't know is refused" {
   numbering = Numbering(draw(""), draw("#0"), Map())
-  expect numbering.apply(draw("#0 #1")) fails :unknown_node(:keyless(1))
+  expect numbering.apply(draw("#0 #1")) fails :extra_node(Node { id: :keyless(1), .. })
 }
 
 test "renumbering can be undone" (versions: Versions) {

@@ -139,7 +139,14 @@ pub fn Patch.apply(self, graph: Graph) -> Graph fails Conflict {
 
   for area in @areas { area.check_keyless_nodes(graph) }
   changed = edited(graph, @edits())
-  renumbered = @numbering.apply(changed) catch error { fail :broken(error) }
+  renumbered = @numbering.apply(changed)
+  prove every area in @areas { area.recognizes(graph) }
+  prove if are_independent(@edits()) {
+    every id: Id {
+      if would_have_node(@edits(), graph, id) { @id_after(id) is not none }
+    }
+  }
+
   prove every aligned: Graph {
     if @leads(graph, aligned) {
       every area in @areas { area.tells_apart(graph) }
@@ -152,6 +159,7 @@ pub fn Patch.apply(self, graph: Graph) -> Graph fails Conflict {
 
   census = Census(graph, @areas.flat_map(area => area.surroundings.keys()))
   for area in @areas { area.check_look_alikes(census) }
+  prove every area in @areas { area.tells_apart(graph) }
 
   renumbered
 }

@@ -19,7 +19,7 @@ test "that holds over a long run of graphs, which has every outcome" {
   }
 
   expect outcomes.keys().sorted()
-    == ["accepted", "broken", "look-alike", "stale", "undrifted", "wrong node"]
+    == ["accepted", "broken", "extra node", "look-alike", "stale", "undrifted", "wrong node"]
 }
 
 test "the reason for a refusal is true of the graph" (versions: Versions, seed: u32) {
@@ -48,6 +48,15 @@ fn is_true(conflict: Conflict, patch: Patch, before: Graph, graph: Graph) -> Boo
       and (before.nodes.get(node.id) == node.label or patch.edits().has(:add_node(node)))
     :look_alike(node) => before.nodes.get(node.id) == node.label
       and (has_namesake(node.id, node.label, before) or has_namesake(node.id, node.label, graph))
+    :extra_node(node) => graph.nodes.get(node.id) == node.label
+      and node.id is :keyless(number)
+      and graph.nodes
+          .filter_map((id, _) => {
+            is_known = before.nodes.has(id) or patch.areas.any(area => area.nodes.has(id))
+            if id is :keyless(other) and not is_known { other } else { none }
+          })
+          .min()
+        == number
     :broken(error) => error is :unknown_node(id)
       and if graph.nodes.get(id) is some(label) {
         patch.edits().has(:remove_node(Node { id, label }))
@@ -118,6 +127,7 @@ table kind(conflict: Conflict) -> Str {
   :stale(_)      => "stale"
   :wrong_node(_) => "wrong node"
   :look_alike(_) => "look-alike"
+  :extra_node(_) => "extra node"
   :broken(_)     => "broken"
 }
 
