@@ -23,6 +23,7 @@ None.
 - When a pair is judged again at the end, all paired neighbors count, even those that were paired through it. After a withdrawal, the rounds go on.
 - Moves get their pick of the differences in this order: splits and mergers, splices and bypasses, redirects, renamed edges, added and removed nodes, and then single edits.
 - A splice or a bypass needs the direct edge to be in only one graph. A shortcut beside a route that stays is a `:connect`.
+- Of parallel edges, a splice or a bypass replaces those whose label is on its way in or its way out.
 - A route can be missed, and told in plainer moves, if one of its nodes can also be reached from 16 other places where a route might start.
 - A step that moved is a splice and a bypass of the same node. Several that moved together are told as redirects.
 - The edges of a splice, a bypass, a split or a merger may have other labels than those that they replace. That shows in its edits, and not in its words.

@@ -75,9 +75,18 @@ test "an edge is replaced only once" {
   expect story("a b", "a m b, a n b") == ["splice m into a -> b", "add n"]
 }
 
-test "of parallel edges, the one whose label is kept was spliced" {
-  expect story("a -yes b, a -no b", "a -yes n b")
-    == ["splice n into a -[yes]-> b", "disconnect a -[no]-> b"]
+test "of parallel edges, a route replaces those whose label is on its way in or its way out" {
+  (parallel, route) = ("a -yes b, a -no b", each("a -yes n b", "a n -yes b"))
+  expect story(parallel, route) == ["splice n into a -[yes]-> b", "disconnect a -[no]-> b"]
+  expect story(route, parallel) == ["bypass n with a -[yes]-> b", "connect a -[no]-> b"]
+}
+
+test "it can replace one by each label, and replaces none if it has neither" {
+  expect story("a -yes b, a -no b", "a -yes n -no b")
+    == ["splice n into a -[no]-> b and a -[yes]-> b"]
+
+  expect story("a -yes b, a -no b", "a n b")
+    == ["add n", "disconnect a -[no]-> b", "disconnect a -[yes]-> b"]
 }
 
 test "a route beside an edge that stays isn't a splice" {
