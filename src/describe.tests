@@ -146,6 +146,12 @@ test "it's no split if most of the edges were dropped, or the node kept none" {
     == ["redirect a -> x to p", "redirect x -> b to come from p", "add p"]
 }
 
+test "the parts of a whole that goes have to inherit most of its edges, and half isn't most" {
+  expect story("a x b, c x d", "a p q b, c, d") == ["add p", "add q", "remove x"]
+  expect story("a p q b, c, d", "a x b, c x d") == ["add x", "remove p", "remove q"]
+  expect story("a x b, c x", "a p q b, c") == ["split x into p and q", "disconnect c -> x"]
+}
+
 test "it isn't guessed which of two nodes was split" {
   expect story("a x b, a y b", "a p q b") == ["add p", "add q", "remove x", "remove y"]
 }
