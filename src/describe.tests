@@ -152,6 +152,12 @@ test "the parts of a whole that goes have to inherit most of its edges, and half
   expect story("a x b, c x", "a p q b, c") == ["split x into p and q", "disconnect c -> x"]
 }
 
+test "most of a part's outside edges have to be ones that the whole had, and half isn't most" {
+  expect story("a x b, c", "a p q b, c p") == ["add p", "add q", "remove x"]
+  expect story("a p q b, c p", "a x b, c") == ["add x", "remove p", "remove q"]
+  expect story("a x b, d x, c", "a p q b, d p, c p") == ["split x into p and q", "connect c -> p"]
+}
+
 test "it isn't guessed which of two nodes was split" {
   expect story("a x b, a y b", "a p q b") == ["add p", "add q", "remove x", "remove y"]
 }
