@@ -85,7 +85,7 @@ These hold for all graphs, whenever the call returns. That it never panics or ru
 - Given the pairing of keyless nodes, each raw difference is in exactly one change, and the changes hold nothing else. No move takes a difference that another has taken. For a split or a merger, that's checked on every call, and it would give way to plainer moves.
 - A keyed node is added or removed exactly when the other graph lacks its key, and it's never turned into another node.
 - The last check of keyless pairs, which runs on every call, leaves no pair that has a rival. Two nodes with the same label are parted only if one has a rival. Where one withdrawal leads to another, that's checked on every call. The proof starts from the facts gathered about each node, such as its paired neighbors, and stops before the pairs go into the patch.
-- Areas share no node, and any one of them applies to the first graph alone.
+- Areas share no node, and any one of them applies to the first graph alone. So do any of them one after another, in any order, and all of them give the second graph, in the patch's numbers.
 - Given the pairing, `gained` and `lost` hold exactly the pairs of watched nodes that have a path in only the second graph, or in only the first. That covers both `watching` and `watching_after`.
 - On any graph, a patch from `compare` or one of its areas is refused exactly when an edit doesn't fit, a keyless node that it touches has another label, a look-alike that it touches has other edges or ends, or an edge would be left without a node. A whole patch is also refused if a keyless node that it doesn't know would remain. Otherwise every edit is made. A whole patch only says "there is no node" of one that its edits would leave the graph without.
 - So on any graph, a patch from `compare` or one of its areas never touches a look-alike whose edges differ from those that it had in the first graph.
@@ -98,7 +98,7 @@ These hold for all graphs, whenever the call returns. That it never panics or ru
 - The facts gathered about keyless nodes are true of the graphs, the nodes that should pair do, the patch has just those pairs, and no tie is broken by a node's number. The pairs are compared with a plain model's on generated graphs.
 - Each move is true of its edits, the expected moves are found, and no splice or bypass of new or removed nodes is left among the plainer moves, short of the limit in NOTES.md.
 - Each change prints as one line, whatever its keys and labels hold.
-- Each area is connected, and all of them can be applied one after another, in another order too.
+- Each area is connected.
 - Connections are listed once each, in the order of the watched nodes.
 - A refusal gives the right `Conflict`, and names the right node.
 - A patch reads back from JSON. Reading doesn't check that `compare` made it. One that was altered makes each of its different edits in turn, whatever its moves say.

@@ -1,11 +1,12 @@
 // The package's laws. This file is only here for its proofs, and users can't import it.
 
 import ./graphdiff { Area, Edge, Edit, Graph, Id, Node, Patch, compare }
-import ./src/areas { agree, area_fits, first_graph_fits, times_listed }
+import ./src/areas { agree, first_graph_fits, times_listed }
 import ./src/changes { times_told }
 import ./src/edits {
   all_fit, are_differences, are_independent, is_difference, is_outcome, node_edit,
 }
+import ./src/midway { agree_at, area_is_closed, areas_cover, fits_midway, is_midway, stays_midway }
 import ./src/look_alikes { has_look_alike }
 
 // The patch fits the first graph, and turns it into exactly the second.
@@ -70,7 +71,8 @@ pub proof fn each_area_applies_alone(patch: Patch, before: Graph, after: Graph, 
     prove every aligned: Graph {
       if patch.leads(before, aligned) { all_fit(steps, before) }
     } by {
-      area_fits(patch.areas, at, steps, before, aligned)
+      area_is_closed(patch.areas, at, steps, before, aligned)
+      fits_midway(patch.areas[at], steps, before, before, aligned)
     }
   }
 
@@ -79,6 +81,42 @@ pub proof fn each_area_applies_alone(patch: Patch, before: Graph, after: Graph, 
   } by {
     first_graph_fits(patch.areas[at], before, aligned)
   }
+}
+
+// So do any of them, one after another in any order, and all of them give the second graph.
+// `aligned` is that graph in the patch's numbers, which `is_between` says there is.
+pub fn areas_apply_in_any_order(
+  patch: Patch,
+  before: Graph,
+  aligned: Graph,
+  order: Set<Int>,
+) -> Graph {
+  proved require patch.leads(before, aligned)
+  proved require every at in order { 0 <= at < patch.areas.size }
+
+  claim succeeds
+  claim if every at in 0..patch.areas.size { order.has(at) } {
+    succeeds and result.matches(aligned)
+  }
+
+  var graph = before
+  for at in order {
+    invariant is_midway(graph, before, aligned)
+    invariant every other in 0..patch.areas.size {
+      is_done = order.has(other) and not _rest.has(other)
+      agree_at(patch.areas[other].nodes, graph, if is_done { aligned } else { before })
+    }
+
+    steps = patch.areas[at].edits()
+    proof area_is_closed(patch.areas, at, steps, before, aligned)
+    proof fits_midway(patch.areas[at], steps, graph, before, aligned)
+    next = patch.areas[at].apply(graph)
+    proof stays_midway(patch.areas[at].nodes, steps, graph, next, before, aligned)
+    graph = next
+  }
+
+  proof areas_cover(patch.areas, graph, before, aligned)
+  graph
 }
 
 // Applied to a graph that has drifted, a patch never overwrites what was done there to a keyed node

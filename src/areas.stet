@@ -3,9 +3,7 @@
 import graph { UnionFind }
 import json { Json }
 import ./changes { Change, times_told }
-import ./edits {
-  Conflict, Edit, all_fit, are_independent, edited, is_difference, is_outcome, closed_part_fits,
-}
+import ./edits { Conflict, Edit, all_fit, are_independent, edited, is_outcome }
 import ./look_alikes { Census, Surroundings }
 import ./network { Graph, Id, Node }
 import ./quoting { quoted }
@@ -198,27 +196,6 @@ pub fn Area.apply(self, graph: Graph) -> Graph fails Conflict {
   changed = edited(graph, @edits())
   @check_look_alikes(Census(graph, @surroundings.keys()))
   changed
-}
-
-pub proof fn area_fits(areas: [Area], at: Int, steps: Set<Edit>, before: Graph, after: Graph) {
-  require 0 <= at < areas.size, are_apart(areas)
-  require every step: Edit {
-    times_listed(step, areas) == Int(is_difference(step, before, after))
-  }
-
-  require every step: Edit { steps.has(step) == (times_told(step, areas[at].changes) > 0) }
-
-  claim all_fit(steps, before)
-
-  prove every area in areas {
-    every step: Edit {
-      if times_told(step, area.changes) > 0 {
-        area.nodes.has(step.ends().0) and area.nodes.has(step.ends().1)
-      }
-    }
-  }
-
-  closed_part_fits(steps, areas[at].nodes, before, after)
 }
 
 // This area's raw differences.

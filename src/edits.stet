@@ -193,24 +193,6 @@ pub spec fn all_fit(steps: Set<Edit>, graph: Graph) -> Bool {
   }
 }
 
-// Some of the differences fit without the rest, if the rest touch none of their nodes.
-pub proof fn closed_part_fits(steps: Set<Edit>, nodes: Map<Id, Text>, before: Graph, after: Graph) {
-  require every step: Edit {
-    steps.has(step) == (is_difference(step, before, after) and nodes.has(step.ends().0))
-      and steps.has(step) == (is_difference(step, before, after) and nodes.has(step.ends().1))
-  }
-
-  claim all_fit(steps, before)
-
-  prove every id: Id {
-    would_have_node(steps, before, id)
-      == if nodes.has(id) { after.nodes.has(id) } else { before.nodes.has(id) }
-  } by {
-    prove before.nodes.get(id) == after.nodes.get(id)
-      or steps.has(node_edit(id, before, after)) == nodes.has(id)
-  }
-}
-
 // Whatever has no edit is the same in `changed` as in `graph`, and independent edits are all made.
 pub spec fn is_outcome(steps: Set<Edit>, graph: Graph, changed: Graph) -> Bool {
   (every id: Id {

@@ -2,6 +2,7 @@
 
 import graphdiff { Area, Edit, Id, Patch, compare }
 import json
+import random
 import ./drawing { Versions, draw, renamed }
 
 test "the patch turns the first graph into the second" (versions: Versions) {
@@ -20,11 +21,12 @@ test "areas share no node, and each hangs together" (versions: Versions) {
   }
 }
 
-test "each area applies alone, and all of them do in reverse" (versions: Versions) {
+test "each area applies alone, and all of them do in any order" (versions: Versions, seed: u32) {
   (before, after) = versions.graphs()
   patch = compare(before, after)
-  var graph = before
-  for area in reverse patch.areas {
+  var graph = before, shuffled = copy patch.areas, rng = random.new(seed)
+  rng.shuffle(edit shuffled)
+  for area in each(patch.areas.reversed(), shuffled) {
     expect area.apply(before) != before
     graph = area.apply(graph)
   }
