@@ -98,7 +98,7 @@ These hold for all graphs, whenever the call returns. That it never panics or ru
 - The facts gathered about keyless nodes are true of the graphs, the nodes that should pair do, the patch has just those pairs, and no tie is broken by a node's number. The pairs are compared with a plain model's on generated graphs.
 - Each move is true of its edits, the expected moves are found, and no splice or bypass of new or removed nodes is left among the plainer moves, short of the limit in NOTES.md.
 - Each change prints as one line, whatever its keys and labels hold.
-- Each area is connected.
+- Each area is connected, and checks no node that it doesn't touch.
 - Connections are listed once each, in the order of the watched nodes.
 - A refusal gives the right `Conflict`, and names the right node.
 - A patch reads back from JSON. Reading doesn't check that `compare` made it. One that was altered makes each of its different edits in turn, whatever its moves say.

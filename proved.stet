@@ -6,8 +6,8 @@ import ./src/changes { times_told }
 import ./src/edits {
   all_fit, are_differences, are_independent, is_difference, is_outcome, node_edit,
 }
-import ./src/midway { agree_at, area_is_closed, areas_cover, fits_midway, is_midway, stays_midway }
 import ./src/look_alikes { has_look_alike }
+import ./src/midway { agree_at, area_is_closed, areas_cover, fits_midway, is_midway, stays_midway }
 
 // The patch fits the first graph, and turns it into exactly the second.
 pub fn patch_gives_the_second_graph(before: Graph, after: Graph) -> Graph {

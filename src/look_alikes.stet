@@ -39,7 +39,14 @@ pub spec fn Surroundings.fit(self, id: Id, graph: Graph) -> Bool {
   if @had_look_alike or has_look_alike(graph, id) {
     (every edge in graph.edges {
       if edge.is_at(id) { @edges.has(edge) }
-    }) and every edge in @edges { graph.edges.has(edge) and @allow(edge.other_end(id), graph) }
+    })
+      and every edge in @edges {
+        end = if edge.from == id { edge.to } else { edge.from }
+        graph.edges.has(edge)
+          and if end is :keyless(_) {
+            graph.nodes.get(end) is some(label) and @neighbors.has(Node { id: end, label })
+          }
+      }
   }
 }
 
