@@ -32,6 +32,5 @@ None.
 - If a node lost or gained several edges with one label, or two nodes could equally be the one that was split, no guess is made, and plainer moves are used.
 - An edge that didn't change doesn't join two areas.
 - A watched node that comes to lie on a cycle gains a connection to itself.
-- `Patch.apply` accepts a graph that has since changed elsewhere, unless it has a keyless node that the patch doesn't know, or one that the patch touches has another label or is a look-alike with other edges.
-- A look-alike's edges are only given as the reason for a refusal if there's no other. Of several such nodes, it names the first that the patch touches.
+- A look-alike's edges are only given as the reason for a refusal if there's no other. Of several such nodes, it names the first that the patch touches, in the order of its edits.
 - `Area.apply` leaves keyless nodes with the patch's numbers, so that other areas can follow.

@@ -60,9 +60,11 @@ A node's id is a `:key("…")`, which names it in every version, or a `:keyless(
 | `:add_node`, `:remove_node`, `:connect`, `:disconnect` | | Whatever no larger move explains |
 
 ## Patching a graph that has changed
-A keyless node that a patch touches has to have its old number and label. It's a *look-alike* if another keyless node has that label, either in the first graph or in the one being patched. Then it also has to have exactly the edges that it had in the first graph, with the same directions, labels and other ends, or the patch or area fails with `:look_alike`. A keyless other end has to have its old number, and either its old label or the one that the whole patch gives it.
+A patch or an area accepts a graph that has since changed elsewhere. But a keyless node that it touches has to have its old number and label. It's a *look-alike* if another keyless node has that label, either in the first graph or in the one being patched. Then it also has to have exactly the edges that it had in the first graph, with the same directions, labels and other ends, or the patch or area fails with `:look_alike`. A keyless other end has to have its old number, and either its old label or the one that the whole patch gives it.
 
-**Look-alikes that were renumbered together with look-alike neighbors can still be mistaken.** If two chains of "Log" → "End" swap all their numbers, each End still has the edges that its number had, so the wrong one is changed. Keys cure that. A patch that was stored before this check was added has no record of the edges, and only checks numbers and labels.
+**Look-alikes that were renumbered together with look-alike neighbors can still be mistaken.** If two chains of "Log" → "End" swap all their numbers, each End still has the edges that its number had, so the wrong one is changed. An area alone can also be misled if a neighbor's number went to a node with the label that the patch gives that neighbor. Keys cure both.
+
+To check this, a patch holds the edges of every keyless node that it touches, in each area's `surroundings`. One that was stored without them still opens, and only checks numbers and labels.
 
 A whole patch renumbers the keyless nodes, so it fails with `:extra_node` if the graph has one that it doesn't know. Of several, it names the lowest number. An area accepts such a node.
 

@@ -1,6 +1,6 @@
 // A patch mustn't mistake a keyless node for another that has the same label.
 
-import graphdiff { Graph, Patch, compare }
+import graphdiff { Graph, Node, Patch, compare }
 import json
 import ./drawing { Versions, draw, swapped }
 
@@ -50,6 +50,25 @@ test "look-alikes that were renumbered along with look-alike neighbors can still
   reordered = "a #3=Log #1=End, b #2=Log #0=End, c"
   expect connecting_c("a #2=Log #0=End, b #3=Log #1=End, c").apply(draw(reordered))
     == draw("{reordered} #0")
+}
+
+test "so can one whose neighbor is being renamed to another's label, but only by an area" {
+  patch = compare(
+    draw("a #2=Pay #0=End, b #3=Refund #1=End, c"),
+    draw("a #2=Refund #0=End, b #3=Refund #1=End, c #0"),
+  )
+  reordered = "a #3=Pay #1=End, b #2=Refund #0=End, c"
+  [connection, _] = patch.areas.sorted_by(area => "{area}") else panic("there are two areas")
+  expect connection.apply(draw(reordered)) == draw("{reordered} #0")
+  expect patch.apply(draw(reordered)) fails :wrong_node(_)
+}
+
+test "of several look-alikes with other edges, the first that the patch touches is named" {
+  patch = compare(draw("{two_ends}, d"), draw("{two_ends} #1, d #0"))
+  expect patch.apply(draw("a #1=End, b #0=End, c, d")) fails :look_alike(Node {
+    id: :keyless(1),
+    ..,
+  })
 }
 
 test "a patch that was stored without its look-alikes' edges still opens, and checks labels" {
