@@ -1,7 +1,7 @@
 # Notes
 
 ## Open questions about the spec
-None.
+- Does a self-loop make a new keyless node its own "new keyless neighbor"? For now it doesn't, so if both sides add the same looping step, it's one shared node. Otherwise those two identical edits would clash, or give two nodes.
 
 ## Rules that must always hold
 1. The patch turns my first graph into exactly my second.
@@ -12,6 +12,9 @@ None.
 6. I'm told of exactly the connections that were gained or lost between the nodes I watch.
 7. A patch that doesn't fit a graph is refused, and never leaves an edge without its nodes.
 8. A patch from a new comparison, or one of its areas, never touches a look-alike whose edges differ from those that it had in my first graph.
+9. However I settle, combining gives a graph with no edge missing its nodes, which differs from the base by exactly the edits of the areas taken.
+10. No work vanishes silently: each area of each side is taken whole, is in exactly one open clash, or was settled against.
+11. Swapping the sides gives the same graph, clashes and surprises, apart from sides, order and new nodes' numbers.
 
 ## Other rules
 - Labels are compared exactly, byte for byte.
@@ -34,3 +37,8 @@ None.
 - A watched node that comes to lie on a cycle gains a connection to itself.
 - A look-alike's edges are only given as the reason for a refusal if there's no other. Of several such nodes, it names the first that the patch touches, in the order of its edits.
 - `Area.apply` leaves keyless nodes with the patch's numbers, so that other areas can follow.
+- In a combination, our new keyless nodes have the numbers that `compare(base, ours)` gives them. One of theirs has the number from its own comparison, unless it's shared or one of ours has that number.
+- Looking up a keyless number or a key that the side doesn't have gives none, as for an absent node.
+- An edit that both sides made is in the combined graph if either of its areas is taken, even if the other is in an open clash or was settled against.
+- A clash lists every reason that holds, in the order of README.md's table. Clashes are numbered in the order of their first reasons.
+- A node that's watched twice counts once. Gained surprises print before lost ones, and a combination with no open clash and no surprise prints nothing.
