@@ -2,6 +2,7 @@
 
 import ./edits { Edit, Rename }
 import ./network { Edge, Id }
+import ./numbering { Numbering }
 import ./quoting { quoted }
 
 // A move, and the raw differences that it accounts for.
@@ -34,6 +35,41 @@ pub data Division { whole: Id, parts: List<Id> }
 // How many of the changes' edits are this one.
 pub spec fn times_told(step: Edit, changes: [Change]) -> Int {
   changes.sum(change => change.edits.count(each => each == step))
+}
+
+internal fn Change.renumbered(self, numbering: Numbering) -> Change {
+  Change { move: @move.renumbered(numbering), edits: @edits.map(step => numbering.new_edit(step)) }
+}
+
+fn Move.renumbered(self, numbering: Numbering) -> Move {
+  match self {
+    :rename(rename) => :rename(Rename { ..rename, id: numbering.new_id(rename.id) })
+    :rename_edge(edge) => :rename_edge(edge.renumbered(numbering))
+    :redirect(edge) => :redirect(edge.renumbered(numbering))
+    :splice(detour) => :splice(detour.renumbered(numbering))
+    :bypass(detour) => :bypass(detour.renumbered(numbering))
+    :split(division) => :split(division.renumbered(numbering))
+    :merge(division) => :merge(division.renumbered(numbering))
+    :add_node(id) => :add_node(numbering.new_id(id))
+    :remove_node(id) => :remove_node(numbering.new_id(id))
+    :connect(edge) => :connect(numbering.new_edge(edge))
+    :disconnect(edge) => :disconnect(numbering.new_edge(edge))
+  }
+}
+
+fn Replacement.renumbered(self, numbering: Numbering) -> Replacement {
+  Replacement { before: numbering.new_edge(@before), after: numbering.new_edge(@after) }
+}
+
+fn Detour.renumbered(self, numbering: Numbering) -> Detour {
+  Detour {
+    nodes: @nodes.map(id => numbering.new_id(id)),
+    edges: @edges.map(edge => numbering.new_edge(edge)),
+  }
+}
+
+fn Division.renumbered(self, numbering: Numbering) -> Division {
+  Division { whole: numbering.new_id(@whole), parts: @parts.map(id => numbering.new_id(id)) }
 }
 
 // Puts a move in words, with `name` choosing what each node is called.

@@ -3,7 +3,7 @@
 // A patch calls a keyless node by its number in the first graph, and gives a new one a number that
 // the first graph doesn't use. So each id in a patch means one node, in both versions.
 
-import ./edits { Conflict }
+import ./edits { Conflict, Edit, Rename }
 import ./network { Edge, Graph, Id, Node }
 import ./paths { Length, has_path, has_path_within }
 
@@ -50,7 +50,7 @@ pub fn Numbering.new(before: Graph, after: Graph, partners: Map<Int, Int>) -> Nu
   numbering
 }
 
-fn keyless_numbers(graph: Graph) -> List<Int> {
+internal fn keyless_numbers(graph: Graph) -> List<Int> {
   graph.nodes.filter_map((id, _) => if id is :keyless(number) { number } else { none }).sorted()
 }
 
@@ -65,9 +65,34 @@ pub fn Numbering.reversed(self) -> Numbering {
   Numbering { forward: @backward, backward: @forward }
 }
 
+// This numbering followed by the next, which has to have all the numbers that this one gives.
+internal fn Numbering.then(self, next: Numbering) -> Numbering {
+  var both = Numbering { forward: Map(), backward: Map() }
+  for from, to in @forward { both.link(from, next.forward[to]) }
+
+  both
+}
+
 // A key stays as it is. The result is none for a number that isn't in the map.
 pub fn Numbering.translate(self, id: Id) -> Id? {
   if id is :keyless(number) { :keyless(try @forward.get(number)) } else { id }
+}
+
+// These three are only for nodes that are known to be in the map.
+internal fn Numbering.new_id(self, id: Id) -> Id { @translate(id) else panic("it has a number") }
+
+internal fn Numbering.new_edge(self, edge: Edge) -> Edge {
+  Edge { from: @new_id(edge.from), to: @new_id(edge.to), label: edge.label }
+}
+
+internal fn Numbering.new_edit(self, step: Edit) -> Edit {
+  match step {
+    :add_node(node) => :add_node(Node { ..node, id: @new_id(node.id) })
+    :remove_node(node) => :remove_node(Node { ..node, id: @new_id(node.id) })
+    :rename_node(rename) => :rename_node(Rename { ..rename, id: @new_id(rename.id) })
+    :add_edge(edge) => :add_edge(@new_edge(edge))
+    :remove_edge(edge) => :remove_edge(@new_edge(edge))
+  }
 }
 
 spec fn Numbering.source(self, id: Id) -> Id? {
