@@ -3,6 +3,7 @@
 import ./areas { Area, divide }
 import ./changes { Change }
 import ./describe { describe }
+import ./edits { Edit }
 import ./network { Graph, Id }
 import ./newcomers { shared_numbers }
 import ./numbering { Numbering, keyless_numbers }
@@ -20,6 +21,7 @@ pub type Fork { pub readonly base: Graph, pub readonly ours: Branch, pub readonl
 pub type Branch {
   pub readonly graph: Graph,
   pub readonly numbering: Numbering,  // This leads from the side's own numbers.
+  pub readonly edits: Set<Edit>,
   pub readonly areas: List<Area>,
   pub readonly area_of: Map<Id, Int>,  // The position of each touched node's area.
 }
@@ -38,6 +40,15 @@ pub fn Fork.new(take base: Graph, ours: Graph, theirs: Graph) -> Fork {
 
 pub fn Fork.branch(self, side: Side) -> read Branch {
   if side is :ours { @ours } else { @theirs }
+}
+
+pub fn Fork.removes(self, side: Side, id: Id) -> Bool {
+  @base.nodes.has(id) and not @branch(side).graph.nodes.has(id)
+}
+
+// The position of the area that has this edit, if the side makes it.
+pub fn Branch.area_making(self, step: Edit) -> Int? {
+  if @edits.has(step) { @area_of[step.ends().0] } else { none }
 }
 
 fn Comparison.new(base: Graph, side: Graph) -> Comparison {
@@ -80,10 +91,11 @@ fn Comparison.renumbered(self, next: Numbering) -> Comparison {
 
 fn Branch.new(base: Graph, take side: Comparison) -> Branch {
   areas = divide(side.changes, base, side.graph)
-  var area_of = Map<Id, Int>()
+  var edits = Set<Edit>(), area_of = Map<Id, Int>()
   for at, area in areas {
+    edits.add_all(area.edits())
     for id, _ in area.nodes { area_of[id] = at }
   }
 
-  Branch { graph: side.graph, numbering: side.numbering, areas, area_of }
+  Branch { graph: side.graph, numbering: side.numbering, edits, areas, area_of }
 }
