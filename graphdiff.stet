@@ -1,16 +1,21 @@
-// Compares two versions of a directed graph, and describes the change in larger moves.
+// Compares two versions of a directed graph, and describes the change in larger moves. It also
+// combines two versions that were edited separately.
 
 pub module
 
 import ./src/areas
 import ./src/changes
+import ./src/clashes
+import ./src/combination
 import ./src/connections
 import ./src/edits
+import ./src/fork { Fork }
 import ./src/look_alikes
 import ./src/network
 import ./src/numbering { Numbering, reversal_undoes }
 import ./src/pairing { pair_keyless }
 import ./src/patch
+import ./src/reasons
 
 pub type Graph = network.Graph
 pub type GraphError = network.GraphError
@@ -31,6 +36,12 @@ pub type Rename = edits.Rename
 pub type Connections = connections.Connections
 pub type Connection = connections.Connection
 pub type Conflict = edits.Conflict
+
+pub type Combination = combination.Combination
+pub type Side = fork.Side
+pub type Clash = clashes.Clash
+pub type Reason = reasons.Reason
+pub type Additions = reasons.Additions
 
 // Returns the patch that turns `before` into `after`.
 //
@@ -89,6 +100,11 @@ pub fn compare(before: Graph, after: Graph, watching: [Id] = [], watching_after:
     watching_after,
   )
   found
+}
+
+// Combines two graphs that were each edited from `base`, and leaves out the areas that clash.
+pub fn combine(base: Graph, ours: Graph, theirs: Graph) -> Combination {
+  combination.assemble(Fork(base, ours, theirs))
 }
 
 fn is_known(id: Id, graph: Graph, other: Graph) -> Bool {

@@ -1,0 +1,94 @@
+// Examples of combining, which include all of the cases that its ticket gave.
+
+import graphdiff { Additions, Area, Combination, Edge, Side, combine }
+import ./drawing { draw, id }
+
+fn combined(base: Str, ours: Str, theirs: Str) -> Combination {
+  combine(draw(base), draw(ours), draw(theirs))
+}
+
+fn words(areas: [Area]) -> List<Text> { areas.map(area => "{area}") }
+
+const jobs = "s #0=Job, s #1=Job"
+
+test "touching the same node is no clash" {
+  found = combined("a b c", "a x b=B c", "a b=B y c")
+  expect found.clashes == [] and found.graph == draw("a x b=B y c")
+}
+
+test "the base's keyless nodes keep its numbers, and a side's can be looked up" {
+  found =
+    combined("a #0=End, b #1=End, c", "a #1=End, b #0=End, c #1", "a #5=End, b #6=End, c #0=Note")
+  expect found.clashes == [] and found.graph == draw("a #0=End, b #1=End, c #0, c #2=Note")
+  expect found.id_of(:ours, id("#1")) == id("#0") and found.id_of(:theirs, id("#5")) == id("#0")
+  expect found.id_of(:theirs, id("#0")) == id("#2") and found.id_of(:ours, id("a")) == id("a")
+}
+
+test "a node that was removed is absent, and so is one that the side never had" {
+  found = combined("a, b #0=End", "a, b #3=End", "b x")
+  expect found.graph == draw("b x")
+  expect found.id_of(:ours, id(each("a", "#3", "#0", "x"))) is none
+}
+
+test "areas that clash are left out whole" {
+  found = combined("a b, c d", "a x b=B, c d", "a y b, c d e")
+  expect found.graph == draw("a b, c d e") and found.id_of(:ours, id("x")) is none
+  [clash] = found.clashes else panic("there's one clash")
+  expect clash.number == 1
+  expect clash.reasons == [:edge_replaced(Edge { from: id("a"), to: id("b") })]
+  expect words(clash.ours) == ["splice x into a -> b\nrename b to \"B\""]
+  expect words(clash.theirs) == ["splice y into a -> b"]
+}
+
+test "clashes that share no area are separate" {
+  found = combined("a, b c, d", "a=One, b, d", "a=Two, b c, d c")
+  expect found.graph == draw("a, b c, d")
+  expect found.clashes.map(clash => (clash.number, clash.reasons)) == [
+    (1, [:different_labels(id("a"), "One", "Two")]),
+    (2, [:removed_and_connected(id("c"), :ours, Edge { from: id("d"), to: id("c") })]),
+  ]
+}
+
+test "areas that clash through another form one clash" {
+  [clash] = combined("a, b", "a=A1 b=B1", "a=A2, b=B2").clashes else panic("there's one clash")
+  expect (clash.ours.size, clash.theirs.size, clash.reasons.size) == (1, 2, 2)
+}
+
+test "a bypass clashes with a plain removal, and a smaller removal doesn't" {
+  bypassed = combined("a x b", "a b", "a, b")
+  expect bypassed.clashes.size == 1 and bypassed.graph == draw("a x b")
+  cut = combined("a x b", "a, x b", "a, b")
+  expect cut.clashes == [] and cut.graph == draw("a, b")
+}
+
+test "new keyless nodes are shared, are kept apart or clash" {
+  shared = combined("a b", "a #0=Check b", "a #7=Check b")
+  expect shared.clashes == [] and shared.graph == draw("a #0=Check b")
+  expect shared.id_of(:theirs, id("#7")) == id("#0")
+  apart = combined("a b", "a b #0=Log", "a b, a #0=Log")
+  expect apart.clashes == [] and apart.graph == draw("a b #0=Log, a #1=Log")
+  alike = combined("a b", "a b #0=Log", "a b -error #0=Log")
+  expect alike.clashes.size == 1 and alike.graph == draw("a b")
+  expect words(alike.clashes[0].ours + alike.clashes[0].theirs) == [`add "Log"#0`, `add "Log"#1`]
+}
+
+test "a tie clashes though untouched, unless a side is the base or the nodes have keys" {
+  tied = combined("{jobs}, a, b", "{jobs}, a=A, b", "{jobs}, a, b=B")
+  expect tied.graph == draw("{jobs}, a=A, b=B")
+  added = Additions { label: "Job", ours: [id("#2"), id("#3")], theirs: [id("#4"), id("#5")] }
+  expect tied.clashes.map(clash => clash.reasons)
+    == [[:alike_after(id("s"), added), :alike_replaced([id("#0"), id("#1")], added)]]
+
+  one_sided = combined("{jobs}, a, b", "{jobs}, a=A, b", "{jobs}, a, b")
+  expect one_sided.clashes == [] and one_sided.graph == draw("s #2=Job, s #3=Job, a=A, b")
+
+  keyed = "s x=Job, s y=Job"
+  expect combined("{keyed}, a, b", "{keyed}, a=A, b", "{keyed}, a, b=B").clashes == []
+}
+
+test "empty graphs and extreme numbers combine" {
+  expect combined("", "", "").graph == draw("")
+  (low, high) = ("#{Int.min_value()}", "#{Int.max_value()}")
+  expect combined("{low}=Old", "{high}=Old {low}=A", "{low}=Old {high}=B").graph
+    == draw("{low}=Old #0=A, {low} {high}=B")
+}
