@@ -42,6 +42,7 @@ pub type Side = fork.Side
 pub type Clash = clashes.Clash
 pub type Reason = reasons.Reason
 pub type Additions = reasons.Additions
+pub type NotOpen = combination.NotOpen
 
 // Returns the patch that turns `before` into `after`.
 //

@@ -3,18 +3,22 @@
 import ./areas { Area }
 import ./clash_rules { clash_reasons }
 import ./clashes { Clash, ClashNumbers, gather_clashes }
-import ./edits { Edit, edited }
+import ./edits { Edit }
 import ./fork { Fork, Side }
 import ./network { Graph, Id }
+import ./overlay { overlay }
 
 pub type Combination {
-  // The base, with the edits of each area that's in no clash.
+  // The base, with the edits of each area that's in no clash, or on the side that won its clash.
   pub readonly graph: Graph,
-  pub readonly clashes: List<Clash>,
+  pub readonly clashes: List<Clash>,  // Those that are open, in the order of their numbers.
   fork: Frozen<Fork>,
 }
 
 pub Combination is Equal
+
+// No clash has this number, or it has been settled already.
+pub data NotOpen { number: Int }
 
 pub fn assemble(take fork: Fork) -> Combination {
   reasons = clash_reasons(fork)
@@ -27,10 +31,20 @@ pub fn assemble(take fork: Fork) -> Combination {
   }
 
   Combination {
-    graph: edited(fork.base, steps) catch _ { panic("areas that don't clash fit together") },
+    graph: overlay(fork.base, steps),
     clashes: gather_clashes(fork, reasons, numbers),
     fork: Frozen.of(fork),
   }
+}
+
+// Returns the combination in which the clash is closed, and the winner's areas in it are taken.
+pub fn Combination.settle(take self, number: Int, winner: Side) -> Combination fails NotOpen {
+  at = @clashes.find_where(clash => clash.number == number) else fail NotOpen { number }
+  settled = @clashes.remove(at)
+  var steps = Set<Edit>()
+  for area in settled.areas(winner) { steps.add_all(area.edits()) }
+
+  Combination { graph: overlay(@graph, steps), clashes: @clashes, fork: @fork }
 }
 
 // The combined graph's id for a side's node, or none if either of those graphs lacks the node.
@@ -38,4 +52,8 @@ pub fn Combination.id_of(self, side: Side, id: Id) -> Id? {
   branch = @fork.branch(side)
   combined = try branch.numbering.translate(id)
   if branch.graph.nodes.has(combined) and @graph.nodes.has(combined) { combined } else { none }
+}
+
+pub NotOpen is Shown {
+  fn text(self) -> Text { "there is no open clash {@number}" }
 }

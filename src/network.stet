@@ -49,6 +49,15 @@ pub fn Graph.of(take nodes: Map<Id, Text>, take edges: Set<Edge>) -> Graph fails
   Graph { nodes, edges }
 }
 
+// Like `Graph.of`, for a caller that can prove what that would check.
+internal fn Graph.of_parts(take nodes: Map<Id, Text>, take edges: Set<Edge>) -> Graph {
+  proved require every edge in edges { nodes.has(edge.from) and nodes.has(edge.to) }
+
+  Graph { nodes, edges }
+}
+
+internal fn Graph.into_parts(take self) -> (Map<Id, Text>, Set<Edge>) { (@nodes, @edges) }
+
 // Adds a node, and returns its id for use in `connect`.
 pub fn Graph.add(edit self, id: Id, label: Str) -> ignorable Id fails GraphError {
   claim fails == (old @nodes).has(id)

@@ -1,6 +1,6 @@
 // Examples of combining, which include all of the cases that its ticket gave.
 
-import graphdiff { Additions, Area, Combination, Edge, Side, combine }
+import graphdiff { Additions, Area, Combination, Edge, NotOpen, Side, combine }
 import ./drawing { draw, id }
 
 fn combined(base: Str, ours: Str, theirs: Str) -> Combination {
@@ -91,4 +91,44 @@ test "empty graphs and extreme numbers combine" {
   (low, high) = ("#{Int.min_value()}", "#{Int.max_value()}")
   expect combined("{low}=Old", "{high}=Old {low}=A", "{low}=Old {high}=B").graph
     == draw("{low}=Old #0=A, {low} {high}=B")
+}
+
+test "settling takes one side's areas whole, and leaves the old result as it was" {
+  found = combined("a b, c d", "a x b=B, c d", "a y b, c d e")
+  for_ours = found.settle(1, :ours)
+  expect for_ours.graph == draw("a x b=B, c d e") and for_ours.clashes == []
+  expect for_ours.id_of(:ours, id("x")) == id("x") and for_ours.id_of(:theirs, id("y")) is none
+  expect found.settle(1, :theirs).graph == draw("a y b, c d e")
+  expect found.graph == draw("a b, c d e") and found.clashes.size == 1
+}
+
+test "only an open clash can be settled" {
+  found = combined("a b, c d", "a x b=B, c d", "a y b, c d e")
+  side = each(Side.all)
+  expect found.settle(2, side) fails NotOpen { number: 2 }
+  expect found.settle(each(0, -1, Int.min_value()), side) fails NotOpen { .. }
+  expect found.settle(1, :ours).settle(1, side) fails NotOpen { number: 1 }
+  expect "{NotOpen { number: 2 }}" == "there is no open clash 2"
+}
+
+test "other clashes stay open, and keep their numbers" {
+  found = combined("a, b c, d", "a=One, b, d", "a=Two, b c, d c")
+  half = found.settle(1, :theirs)
+  expect half.graph == draw("a=Two, b c, d") and half.clashes == [found.clashes[1]]
+  whole = half.settle(2, :ours)
+  expect whole.graph == draw("a=Two, b, d") and whole.clashes == []
+  expect whole == found.settle(2, :ours).settle(1, :theirs)
+}
+
+test "a tie that's settled either way has its two nodes" {
+  tied = combined("{jobs}, a, b", "{jobs}, a=A, b", "{jobs}, a, b=B")
+  expect tied.settle(1, :ours).graph == draw("s #2=Job, s #3=Job, a=A, b=B")
+  expect tied.settle(1, :theirs).graph == draw("s #4=Job, s #5=Job, a=A, b=B")
+}
+
+test "an edit of both sides is made once if either of its areas is taken" {
+  found = combined("a, b", "a=One b=B", "a=Two, b=B")
+  expect found.graph == draw("a, b=B")
+  expect found.settle(1, :ours).graph == draw("a=One b=B")
+  expect found.settle(1, :theirs).graph == draw("a=Two, b=B")
 }
