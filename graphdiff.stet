@@ -104,8 +104,16 @@ pub fn compare(before: Graph, after: Graph, watching: [Id] = [], watching_after:
 }
 
 // Combines two graphs that were each edited from `base`, and leaves out the areas that clash.
-pub fn combine(base: Graph, ours: Graph, theirs: Graph) -> Combination {
-  combination.assemble(Fork(base, ours, theirs))
+//
+// The result also has the surprising connections among the watched nodes. `watching` takes keys
+// from any of the three graphs, and numbers from the base. Any other id fails with `:unknown_node`.
+pub fn combine(base: Graph, ours: Graph, theirs: Graph, watching: [Id] = []) -> Combination
+    fails GraphError {
+  for id in watching {
+    if not is_known(id, base, ours) and not is_known(id, base, theirs) { fail :unknown_node(id) }
+  }
+
+  combination.assemble(Fork(base, ours, theirs), Set.of(watching).into_list())
 }
 
 fn is_known(id: Id, graph: Graph, other: Graph) -> Bool {

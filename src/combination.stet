@@ -3,6 +3,7 @@
 import ./areas { Area }
 import ./clash_rules { clash_reasons }
 import ./clashes { Clash, ClashNumbers, gather_clashes }
+import ./connections { Connections, surprises }
 import ./edits { Edit }
 import ./fork { Fork, Side }
 import ./network { Graph, Id }
@@ -12,7 +13,10 @@ pub type Combination {
   // The base, with the edits of each area that's in no clash, or on the side that won its clash.
   pub readonly graph: Graph,
   pub readonly clashes: List<Clash>,  // Those that are open, in the order of their numbers.
+  // Paths between watched nodes that `graph` has and neither side has, or that only it lacks.
+  pub readonly surprises: Connections,
   fork: Frozen<Fork>,
+  watched: List<Id>,
 }
 
 pub Combination is Equal
@@ -20,7 +24,7 @@ pub Combination is Equal
 // No clash has this number, or it has been settled already.
 pub data NotOpen { number: Int }
 
-pub fn assemble(take fork: Fork) -> Combination {
+pub fn assemble(take fork: Fork, take watched: List<Id>) -> Combination {
   reasons = clash_reasons(fork)
   numbers = ClashNumbers(fork, reasons)
   var steps = Set<Edit>()
@@ -30,10 +34,13 @@ pub fn assemble(take fork: Fork) -> Combination {
     }
   }
 
+  graph = overlay(fork.base, steps)
   Combination {
-    graph: overlay(fork.base, steps),
+    surprises: surprises(graph, fork.ours.graph, fork.theirs.graph, watched),
+    graph,
     clashes: gather_clashes(fork, reasons, numbers),
     fork: Frozen.of(fork),
+    watched,
   }
 }
 
@@ -44,7 +51,9 @@ pub fn Combination.settle(take self, number: Int, winner: Side) -> Combination f
   var steps = Set<Edit>()
   for area in settled.areas(winner) { steps.add_all(area.edits()) }
 
-  Combination { graph: overlay(@graph, steps), clashes: @clashes, fork: @fork }
+  @graph = overlay(@graph, steps)
+  @surprises = surprises(@graph, @fork.ours.graph, @fork.theirs.graph, @watched)
+  self
 }
 
 // The combined graph's id for a side's node, or none if either of those graphs lacks the node.

@@ -53,6 +53,21 @@ pub fn changed_connections(before: Graph, after: Graph, watched: [Id]) -> Connec
   Connections { gained: named(gained, watched), lost: named(lost, watched) }
 }
 
+// The connections that `combined` has and neither side has, and those that only it lacks.
+pub fn surprises(combined: Graph, ours: Graph, theirs: Graph, watched: [Id]) -> Connections {
+  since_ours = changed_connections(ours, combined, watched)
+  since_theirs = changed_connections(theirs, combined, watched)
+  Connections {
+    gained: in_both(since_ours.gained, since_theirs.gained),
+    lost: in_both(since_ours.lost, since_theirs.lost),
+  }
+}
+
+fn in_both(ones: [Connection], others: [Connection]) -> List<Connection> {
+  known = Set.of(others)
+  ones.filter(path => known.has(path))
+}
+
 // Like `are_only_in`, by positions in `watched`, and for the targets before `end`.
 spec fn are_found_below(
   end: Int,

@@ -3,8 +3,8 @@
 import graphdiff { Additions, Area, Combination, Edge, NotOpen, Side, combine }
 import ./drawing { draw, id }
 
-fn combined(base: Str, ours: Str, theirs: Str) -> Combination {
-  combine(draw(base), draw(ours), draw(theirs))
+fn combined(base: Str, ours: Str, theirs: Str, watching: Str = "") -> Combination {
+  combine(draw(base), draw(ours), draw(theirs), watching.words().map(id))
 }
 
 fn words(areas: [Area]) -> List<Text> { areas.map(area => "{area}") }
@@ -131,4 +131,36 @@ test "an edit of both sides is made once if either of its areas is taken" {
   expect found.graph == draw("a, b=B")
   expect found.settle(1, :ours).graph == draw("a=One b=B")
   expect found.settle(1, :theirs).graph == draw("a=Two, b=B")
+}
+
+fn surprises(found: Combination) -> (List<Text>, List<Text>) {
+  (found.surprises.gained.map(path => "{path}"), found.surprises.lost.map(path => "{path}"))
+}
+
+test "two harmless edits can make a loop, which is listed once and in watched order" {
+  looped = combined("a, b", "a b", "b a", "a b")
+  expect looped.clashes == [] and surprises(looped) == (["a to a", "b to b"], [])
+  expect surprises(combined("a, b", "a b", "b a", "b a b")) == (["b to b", "a to a"], [])
+}
+
+test "two harmless edits can cut the last route" {
+  cut = combined("s p t, s q t", "s p, s q t", "s p t, s q", "s t")
+  expect cut.clashes == [] and surprises(cut) == ([], ["s to t"])
+}
+
+test "any graph's keys can be watched, and the base's keyless nodes, and nothing else" {
+  (base, ours, theirs) = ("a, #0=End, old", "x a, #1=End", "a #2=End y")
+  expect surprises(combined(base, ours, theirs, "x y #0 old")) == (["x to y", "x to #0"], [])
+  expect combined(base, ours, theirs, "a #1") fails :unknown_node(:keyless(1))
+  expect combined("s p t, s q t", "s p, s q t", "s p t, s q", "z") fails :unknown_node(:key("z"))
+}
+
+test "after settling, the surprises are those of the new graph" {
+  found = combined("a, b, c", "a=One b, c", "a=Two, b c", "a c")
+  expect surprises(found) == ([], []) and surprises(found.settle(1, :theirs)) == ([], [])
+  expect surprises(found.settle(1, :ours)) == (["a to c"], [])
+
+  held_back = combined("a, b", "a=One b", "a=Two b", "a b")
+  expect surprises(held_back) == ([], ["a to b"])
+  expect surprises(held_back.settle(1, each(Side.all))) == ([], [])
 }
