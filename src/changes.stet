@@ -96,7 +96,7 @@ fn Detour.edges_in_words(self, name: fn(Id) -> Text) -> Text {
 }
 
 // Joins items as in "a, b and c".
-fn listed(items: [Text]) -> Text {
+internal fn listed(items: [Text]) -> Text {
   if items.size < 2 { return items.join("") }
   "{items[..items.size - 1].join(", ")} and {items[items.size - 1]}"
 }

@@ -1,9 +1,10 @@
 // Gathers the areas that clash, directly or through others.
 
 import graph { UnionFind }
-import ./areas { Area }
+import ./areas { Area, node_name }
 import ./fork { Fork, Side }
 import ./reasons { Reason }
+import ./network { Id }
 
 // Areas that can't all be taken. Their ids are those of the combined graph. Numbers start at 1.
 pub data Clash { number: Int, reasons: List<Reason>, ours: List<Area>, theirs: List<Area> }
@@ -68,4 +69,20 @@ fn areas_by_clash(areas: [Area], numbers: [Int?]) -> Map<Int, List<Area>> {
   }
 
   groups
+}
+
+pub Clash is Shown {
+  fn text(self) -> Text {
+    var labels = Map<Id, Text>(), changes = List<Text>()
+    for side in Side.all {
+      changes.push("  {side}")
+      for area in @areas(side) {
+        for id, label in area.nodes { labels[id] = label }
+        for change in area.changes { changes.push("    {area.describe(change)}") }
+      }
+    }
+
+    reasons = @reasons.map(reason => "  {reason.in_words(id => node_name(id, labels))}")
+    (["clash {@number}"] + reasons + changes).join("\n")
+  }
 }

@@ -63,6 +63,12 @@ pub fn Combination.id_of(self, side: Side, id: Id) -> Id? {
   if branch.graph.nodes.has(combined) and @graph.nodes.has(combined) { combined } else { none }
 }
 
+pub Combination is Shown {
+  fn text(self) -> Text {
+    (@clashes.map(clash => "{clash}") + @surprises.lines()).join("\n")
+  }
+}
+
 pub NotOpen is Shown {
   fn text(self) -> Text { "there is no open clash {@number}" }
 }

@@ -138,6 +138,11 @@ fn named(pairs: [(Int, Int)], watched: [Id]) -> List<Connection> {
   pairs.sorted().map(((from, to)) => Connection { from: watched[from], to: watched[to] })
 }
 
+internal fn Connections.lines(self) -> List<Text> {
+  @gained.map(path => "gained a path from {path}")
+    + @lost.map(path => "lost every path from {path}")
+}
+
 pub Connection is Shown {
   fn text(self) -> Text { "{@from} to {@to}" }
 }

@@ -188,8 +188,7 @@ pub Patch is Shown {
       for change in area.changes { lines.push("  {area.describe(change)}") }
     }
 
-    for connection in @connections.gained { lines.push("gained a path from {connection}") }
-    for connection in @connections.lost { lines.push("lost every path from {connection}") }
+    lines.append(@connections.lines())
     lines.join("\n")
   }
 }

@@ -1,7 +1,9 @@
 // Why areas of the two sides clash.
 
+import ./changes { listed }
 import ./fork { Side }
 import ./network { Edge, Id }
+import ./quoting { quoted }
 
 pub type Reason =
   // Both sides add or rename the node, and give it these labels.
@@ -30,4 +32,33 @@ internal fn Reason.nodes(self) -> List<Id> {
     :alike_after(neighbor, _) | :alike_before(neighbor, _) => [neighbor]
     :alike_replaced(removed, added) => removed + added.ours + added.theirs
   }
+}
+
+// Puts a reason in words, with `name` choosing what each node is called.
+internal fn Reason.in_words(self, name: fn(Id) -> Text) -> Text {
+  match self {
+    :different_labels(node, ours, theirs) =>
+      "ours labels {name(node)} {quoted(ours)}, and theirs {quoted(theirs)}"
+    :removed_and_renamed(node, remover) =>
+      "{remover} removes {name(node)}, and {remover.other()} renames it"
+    :removed_and_connected(node, remover, edge) =>
+      "{remover} removes {name(node)}, and {remover.other()} adds {edge.in_words(name)}"
+    :node_replaced(node) => "both remove {name(node)}, and differ on what replaces it"
+    :edge_replaced(edge) => "both remove {edge.in_words(name)}, and differ on what replaces it"
+    :alike_after(neighbor, added) => "after {name(neighbor)}, {added.in_words(name)}"
+    :alike_before(neighbor, added) => "before {name(neighbor)}, {added.in_words(name)}"
+    :alike_replaced(removed, added) =>
+      "both remove {listed(removed.map(name))}, but {added.in_words(name)}"
+  }
+}
+
+fn Additions.in_words(self, name: fn(Id) -> Text) -> Text {
+  var parts = List<Text>()
+  if not @ours.is_empty() { parts.push("ours adds {listed(@ours.map(name))}") }
+  if not @theirs.is_empty() { parts.push("theirs adds {listed(@theirs.map(name))}") }
+  parts.join(", and ")
+}
+
+pub Reason is Shown {
+  fn text(self) -> Text { @in_words(id => "{id}") }
 }
