@@ -107,6 +107,40 @@ pub fn Versions.graphs(self) -> (Graph, Graph) {
   }
 }
 
+// A base and two sides, which may have made some of the same edits.
+pub type Forked =
+  | drawn(base: List<Stroke>, both: List<Stroke>, ours: List<Stroke>, theirs: List<Stroke>)
+  | seeded(u32)
+
+pub fn Forked.graphs(self) -> (Graph, Graph, Graph) {
+  match self {
+    :drawn(base, both, ours, theirs) =>
+      (sketch(base), sketch(base + both + ours), sketch(base + both + theirs))
+    :seeded(seed) => {
+      var rng = random.new(seed)
+      slots = 3 + rng.below(slot_count - 2)
+      keyed = rng.below(slots)
+      base = scribble(edit rng, slots, 2 * slots)
+      both = base + scribble(edit rng, slots, 5)
+      ours = sketch(both + scribble(edit rng, slots, slots))
+      theirs = sketch(both + scribble(edit rng, slots, slots))
+      (
+        shifted(sketch(base), keyed, 0),
+        shifted(ours, keyed, rng.below(2)),
+        shifted(theirs, keyed, rng.below(3)),
+      )
+    }
+  }
+}
+
+// Gives keys to the nodes with numbers below `keyed`, and adds `shift` to the other numbers.
+fn shifted(graph: Graph, keyed: Int, shift: Int) -> Graph {
+  renamed(graph, id => match id {
+    :keyless(number) => if number < keyed { :key("k{number}") } else { :keyless(number + shift) }
+    :key(_) => id
+  })
+}
+
 fn scribble(edit rng: random.Rng, slots: Int, most: Int) -> List<Stroke> {
   List.filled_by(rng.below(most), _ => match rng.below(10) {
     0 | 1 => :node(rng.below(slots), Label.all[rng.below(3)])

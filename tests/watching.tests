@@ -118,7 +118,7 @@ fn some_nodes(edit rng: random.Rng, graph: Graph, other: Graph) -> List<Id> {
   nodes
 }
 
-fn ends_of_paths(graph: Graph, from: Id?) -> Set<Id> {
+pub fn ends_of_paths(graph: Graph, from: Id?) -> Set<Id> {
   var reached = Set<Id>()
   loop {
     size = reached.size
