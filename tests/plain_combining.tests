@@ -10,10 +10,10 @@ import ./drawing { Forked, renamed }
 import ./watching { ends_of_paths }
 
 // A side's areas as lists of changes, which are lists of edits, and the combined id of each node.
-pub data Version { graph: Graph, areas: List<List<List<Edit>>>, ids: Map<Id, Id> }
+data Version { graph: Graph, areas: List<List<List<Edit>>>, ids: Map<Id, Id> }
 
 // The side in the combined ids. Any numbers would do for new nodes, so those are `found`'s.
-pub fn version(base: Graph, own: Graph, found: Combination, side: Side) -> Version {
+fn version(base: Graph, own: Graph, found: Combination, side: Side) -> Version {
   if own == base {
     return Version { graph: base, areas: [], ids: Map.of(base.nodes.keys(), id => (id, id)) }
   }
@@ -41,7 +41,7 @@ pub fn version(base: Graph, own: Graph, found: Combination, side: Side) -> Versi
   Version { graph: renamed(own, id => ids[id]), areas, ids }
 }
 
-pub fn moved(step: Edit, ids: Map<Id, Id>) -> Edit {
+fn moved(step: Edit, ids: Map<Id, Id>) -> Edit {
   match step {
     :add_node(node) => :add_node(Node { ..node, id: ids[node.id] })
     :add_edge(edge) => :add_edge(Edge { ..edge, from: ids[edge.from], to: ids[edge.to] })
