@@ -37,7 +37,33 @@ pub spec fn times_told(step: Edit, changes: [Change]) -> Int {
   changes.sum(change => change.edits.count(each => each == step))
 }
 
-internal fn Change.renumbered(self, numbering: Numbering) -> Change {
+// The first changes have just the edits of the others, with their new numbers.
+pub spec fn are_renumbered(changes: [Change], sources: [Change], numbering: Numbering) -> Bool {
+  every step: Edit {
+    (times_told(step, changes) > 0) == any source: Edit {
+      times_told(source, sources) > 0 and numbering.translate_edit(source) == step
+    }
+  }
+}
+
+internal fn renumbered_changes(changes: [Change], numbering: Numbering) -> List<Change> {
+  claim are_renumbered(result, changes, numbering)
+
+  var renumbered = List<Change>()
+  for at, change in changes {
+    invariant are_renumbered(renumbered, changes[..at], numbering)
+
+    renumbered.push(change.renumbered(numbering))
+  }
+
+  renumbered
+}
+
+fn Change.renumbered(self, numbering: Numbering) -> Change {
+  claim every step: Edit {
+    result.edits.has(step) == any source in @edits { numbering.translate_edit(source) == step }
+  }
+
   Change { move: @move.renumbered(numbering), edits: @edits.map(step => numbering.new_edit(step)) }
 }
 

@@ -1,12 +1,12 @@
 // Compares two sides with their base, and gives each node one id across all three graphs.
 
-import ./areas { Area, divide }
-import ./changes { Change }
+import ./areas { Area, divide, times_listed }
+import ./changes { Change, are_renumbered, renumbered_changes, times_told }
 import ./describe { describe }
-import ./edits { Edit }
+import ./edits { Edit, are_differences, is_difference }
 import ./network { Graph, Id }
 import ./newcomers { shared_numbers }
-import ./numbering { Numbering, keyless_numbers }
+import ./numbering { Numbering, keyless_numbers, renumbering_keeps_differences, turns_twice }
 import ./pairing { pair_keyless }
 
 pub type Side = ours | theirs
@@ -16,6 +16,8 @@ pub fn Side.other(self) -> Side {
 }
 
 pub type Fork { pub readonly base: Graph, pub readonly ours: Branch, pub readonly theirs: Branch }
+  claim are_differences(@ours.edits, @base, @ours.graph)
+  claim are_differences(@theirs.edits, @base, @theirs.graph)
 
 // One side, in the combined graph's ids.
 pub type Branch {
@@ -25,11 +27,37 @@ pub type Branch {
   pub readonly areas: List<Area>,
   pub readonly area_of: Map<Id, Int>,  // The position of each touched node's area.
 }
+  claim every _, at in @area_of { 0 <= at < @areas.size }
+  claim every step in @edits {
+    @area_of.has(step.ends().0) and @area_of.get(step.ends().0) == @area_of.get(step.ends().1)
+  }
+
+  claim every at, area in @areas {
+    every step: Edit {
+      (times_told(step, area.changes) > 0)
+        == (@edits.has(step) and @area_of.get(step.ends().0) == at)
+    }
+  }
 
 // A side in the base's numbers, and its changes from the base.
 type Comparison { graph: Graph, numbering: Numbering, changes: List<Change> }
 
-pub fn Fork.new(take base: Graph, ours: Graph, theirs: Graph) -> Fork {
+spec fn Comparison.is_with(self, base: Graph) -> Bool {
+  every step: Edit {
+    (times_told(step, @changes) > 0) == is_difference(step, base, @graph)
+  }
+}
+
+// Whether it has this base, and these sides with only their numbers changed.
+pub spec fn Fork.is_of(self, base: Graph, ours: Graph, theirs: Graph) -> Bool {
+  identical(@base, base)
+    and @ours.numbering.turns(ours, @ours.graph)
+    and @theirs.numbering.turns(theirs, @theirs.graph)
+}
+
+pub fn Fork.new(base: Graph, ours: Graph, theirs: Graph) -> Fork {
+  claim result.is_of(base, ours, theirs)
+
   // Numbers can decide between two moves, and moves can decide a clash. So each side is described
   // before the other has any say in its numbers.
   our_side = Comparison(base, ours)
@@ -52,6 +80,8 @@ pub fn Branch.area_making(self, step: Edit) -> Int? {
 }
 
 fn Comparison.new(base: Graph, side: Graph) -> Comparison {
+  claim result.is_with(base) and result.numbering.turns(side, result.graph)
+
   // Pairing would leave ties unpaired even in an untouched side.
   partners = if side == base { own_partners(base) } else { pair_keyless(base, side) }
   numbering = Numbering(base, side, partners).reversed()
@@ -66,13 +96,21 @@ fn own_partners(graph: Graph) -> Map<Int, Int> {
 // Leads from their numbers to the combined graph's. It only changes those of their new nodes that
 // are shared, or whose numbers ours uses.
 fn joint_numbering(base: Graph, ours: Graph, theirs: Graph) -> Numbering {
+  claim result.keeps(base)
+
   var partners = shared_numbers(base, ours, theirs)
   for number in keyless_numbers(base) { partners[number] = number }
+  prove every number: Int {
+    if base.nodes.has(:keyless(number)) { partners.get(number) == number }
+  }
+
   Numbering(keyless_nodes(base, ours), keyless_nodes(base, theirs), partners).reversed()
 }
 
 // The keyless nodes of both graphs, with no edges.
 fn keyless_nodes(base: Graph, side: Graph) -> Graph {
+  claim every id, _ in base.nodes { id is :key(_) or result.nodes.has(id) }
+
   var nodes = base.nodes.filter((id, _) => id is :keyless(_))
   for id, label in side.nodes {
     if id is :keyless(_) { nodes[id] = label }
@@ -82,19 +120,81 @@ fn keyless_nodes(base: Graph, side: Graph) -> Graph {
 }
 
 fn Comparison.renumbered(self, next: Numbering) -> Comparison {
+  claim every side: Graph {
+    if @numbering.turns(side, @graph) { result.numbering.turns(side, result.graph) }
+  } by {
+    turns_twice(@numbering, next, result.numbering, side, @graph, result.graph)
+  }
+
+  claim every base: Graph {
+    if @is_with(base) and next.keeps(base) { result.is_with(base) }
+  } by {
+    changes_carry_over(self, result, next, base)
+  }
+
   Comparison {
     graph: next.apply(@graph) catch _ { panic("each keyless node has a number") },
     numbering: @numbering.then(next),
-    changes: @changes.map(change => change.renumbered(next)),
+    changes: renumbered_changes(@changes, next),
+  }
+}
+
+proof fn changes_carry_over(
+  side: Comparison,
+  renumbered: Comparison,
+  next: Numbering,
+  base: Graph,
+) {
+  require side.is_with(base), next.keeps(base), next.turns(side.graph, renumbered.graph)
+  require are_renumbered(renumbered.changes, side.changes, next)
+
+  claim renumbered.is_with(base)
+
+  prove every step: Edit {
+    if is_difference(step, base, side.graph) {
+      next.translate_edit(step) is some(new) and is_difference(new, base, renumbered.graph)
+    }
+  } by {
+    renumbering_keeps_differences(next, base, side.graph, renumbered.graph, step)
+  }
+
+  prove every step: Edit {
+    if is_difference(step, base, renumbered.graph) { times_told(step, renumbered.changes) > 0 }
+  } by {
+    renumbering_keeps_differences(next, base, side.graph, renumbered.graph, step)
   }
 }
 
 fn Branch.new(base: Graph, take side: Comparison) -> Branch {
+  claim identical(result.graph, (old side).graph)
+    and identical(result.numbering, (old side).numbering)
+  claim every step: Edit {
+    result.edits.has(step) == (times_told(step, (old side).changes) > 0)
+  }
+
   areas = divide(side.changes, base, side.graph)
   var edits = Set<Edit>(), area_of = Map<Id, Int>()
   for at, area in areas {
+    invariant every step: Edit { edits.has(step) == (times_listed(step, areas[..at]) > 0) }
+    invariant every id, done in area_of { 0 <= done < at and areas[done].nodes.has(id) }
+    invariant every done in 0..at {
+      every id, _ in areas[done].nodes { area_of.get(id) == done }
+    }
+
     edits.add_all(area.edits())
     for id, _ in area.nodes { area_of[id] = at }
+  }
+
+  prove every area in areas {
+    every step: Edit {
+      if times_told(step, area.changes) > 0 {
+        area.nodes.has(step.ends().0) and area.nodes.has(step.ends().1)
+      }
+    }
+  }
+
+  prove every step in edits {
+    any area in areas { times_told(step, area.changes) > 0 }
   }
 
   Branch { graph: side.graph, numbering: side.numbering, edits, areas, area_of }

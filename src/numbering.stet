@@ -3,7 +3,7 @@
 // A patch calls a keyless node by its number in the first graph, and gives a new one a number that
 // the first graph doesn't use. So each id in a patch means one node, in both versions.
 
-import ./edits { Conflict, Edit, Rename }
+import ./edits { Conflict, Edit, Rename, is_difference }
 import ./network { Edge, Graph, Id, Node }
 import ./paths { Length, has_path, has_path_within }
 
@@ -34,8 +34,17 @@ pub Numbering is StandIn {
 // Numbers the second graph's keyless nodes for a patch. `partners` maps the number of each that was
 // paired to its number in the first graph. The result leads from the patch to the second graph.
 pub fn Numbering.new(before: Graph, after: Graph, partners: Map<Int, Int>) -> Numbering {
+  claim every number, partner in partners {
+    if after.nodes.has(:keyless(number)) { result.forward.get(partner) == number }
+  }
+
   var numbering = Numbering { forward: Map(), backward: Map() }, spare = 0
-  for number in keyless_numbers(after) {
+  numbers = keyless_numbers(after)
+  for at, number in numbers {
+    invariant every done in numbers[..at] {
+      if partners.get(done) is some(partner) { numbering.forward.get(partner) == done }
+    }
+
     if partners.get(number) is some(partner) {
       numbering.link(partner, number)
     } else if not before.nodes.has(:keyless(number)) {
@@ -51,6 +60,8 @@ pub fn Numbering.new(before: Graph, after: Graph, partners: Map<Int, Int>) -> Nu
 }
 
 internal fn keyless_numbers(graph: Graph) -> List<Int> {
+  claim every number: Int { result.has(number) == graph.nodes.has(:keyless(number)) }
+
   graph.nodes.filter_map((id, _) => if id is :keyless(number) { number } else { none }).sorted()
 }
 
@@ -67,10 +78,30 @@ pub fn Numbering.reversed(self) -> Numbering {
 
 // This numbering followed by the next, which has to have all the numbers that this one gives.
 internal fn Numbering.then(self, next: Numbering) -> Numbering {
+  claim result.joins(self, next)
+
   var both = Numbering { forward: Map(), backward: Map() }
-  for from, to in @forward { both.link(from, next.forward[to]) }
+  for from, to in @forward {
+    invariant every done: Int {
+      both.forward.get(done)
+        == if @forward.get(done) is some(middle) and not _rest.has(done) {
+          next.forward.get(middle)
+        } else {
+          none
+        }
+    }
+
+    both.link(from, next.forward[to])
+  }
 
   both
+}
+
+spec fn Numbering.joins(self, first: Numbering, next: Numbering) -> Bool {
+  every number: Int {
+    @forward.get(number)
+      == if first.forward.get(number) is some(middle) { next.forward.get(middle) } else { none }
+  }
 }
 
 // A key stays as it is. The result is none for a number that isn't in the map.
@@ -86,12 +117,51 @@ internal fn Numbering.new_edge(self, edge: Edge) -> Edge {
 }
 
 internal fn Numbering.new_edit(self, step: Edit) -> Edit {
+  claim result == @translate_edit(step)
+
   match step {
     :add_node(node) => :add_node(Node { ..node, id: @new_id(node.id) })
     :remove_node(node) => :remove_node(Node { ..node, id: @new_id(node.id) })
     :rename_node(rename) => :rename_node(Rename { ..rename, id: @new_id(rename.id) })
     :add_edge(edge) => :add_edge(@new_edge(edge))
     :remove_edge(edge) => :remove_edge(@new_edge(edge))
+  }
+}
+
+pub spec fn Numbering.translate_edit(self, step: Edit) -> Edit? {
+  (from, to) = (try @translate(step.ends().0), try @translate(step.ends().1))
+  match step {
+    :add_node(node) => :add_node(Node { ..node, id: from })
+    :remove_node(node) => :remove_node(Node { ..node, id: from })
+    :rename_node(rename) => :rename_node(Rename { ..rename, id: from })
+    :add_edge(edge) => :add_edge(Edge { ..edge, from, to })
+    :remove_edge(edge) => :remove_edge(Edge { ..edge, from, to })
+  }
+}
+
+pub spec fn Numbering.keeps(self, graph: Graph) -> Bool {
+  every id, _ in graph.nodes { @translate(id) == id }
+}
+
+// If only new nodes are renumbered, the differences from the base are renumbered with them.
+pub proof fn renumbering_keeps_differences(
+  numbering: Numbering,
+  base: Graph,
+  graph: Graph,
+  renumbered: Graph,
+  step: Edit,
+) {
+  require numbering.turns(graph, renumbered)
+  require numbering.keeps(base)
+
+  claim if is_difference(step, base, graph) {
+    numbering.translate_edit(step) is some(new) and is_difference(new, base, renumbered)
+  }
+
+  claim if is_difference(step, base, renumbered) {
+    numbering.reversed().translate_edit(step) is some(source)
+      and is_difference(source, base, graph)
+      and numbering.translate_edit(source) == step
   }
 }
 
@@ -118,6 +188,28 @@ pub proof fn reversal_undoes(numbering: Numbering, graph: Graph, renumbered: Gra
   require numbering.reversed().turns(graph, renumbered)
 
   claim numbering.turns(renumbered, graph)
+}
+
+pub proof fn turns_twice(
+  first: Numbering,
+  next: Numbering,
+  both: Numbering,
+  start: Graph,
+  middle: Graph,
+  end: Graph,
+) {
+  require first.turns(start, middle), next.turns(middle, end), both.joins(first, next)
+
+  claim both.turns(start, end)
+
+  prove every number: Int {
+    both.backward.get(number)
+      == if next.backward.get(number) is some(earlier) { first.backward.get(earlier) } else { none }
+  }
+
+  prove every id: Id {
+    both.source(id) == if next.source(id) is some(earlier) { first.source(earlier) } else { none }
+  }
 }
 
 pub proof fn renumbering_keeps_paths(
