@@ -9,13 +9,21 @@ import ./src/clashes
 import ./src/combination
 import ./src/connections
 import ./src/edits
-import ./src/fork { Fork }
+import ./src/fork
 import ./src/look_alikes
 import ./src/network
-import ./src/numbering { Numbering, reversal_undoes }
+import ./src/numbering { reversal_undoes }
 import ./src/pairing { pair_keyless }
 import ./src/patch
 import ./src/reasons
+
+pub type ClashNumbers = clashes.ClashNumbers
+
+pub type Numbering = numbering.Numbering
+
+pub type Branch = fork.Branch
+
+pub type Fork = fork.Fork
 
 pub type Graph = network.Graph
 pub type GraphError = network.GraphError
@@ -109,6 +117,14 @@ pub fn compare(before: Graph, after: Graph, watching: [Id] = [], watching_after:
 // from any of the three graphs, and numbers from the base. Any other id fails with `:unknown_node`.
 pub fn combine(base: Graph, ours: Graph, theirs: Graph, watching: [Id] = []) -> Combination
     fails GraphError {
+  claim succeeds == every id in watching {
+    base.nodes.has(id) or (id is :key(_) and (ours.nodes.has(id) or theirs.nodes.has(id)))
+  }
+
+  claim if succeeds {
+    result.is_of(base, ours, theirs) and every number: Int { result.winner_of(number) is none }
+  }
+
   for id in watching {
     if not is_known(id, base, ours) and not is_known(id, base, theirs) { fail :unknown_node(id) }
   }

@@ -1,6 +1,6 @@
 // The package's laws. This file is only here for its proofs, and users can't import it.
 
-import ./graphdiff { Area, Edge, Edit, Graph, Id, Node, Patch, compare }
+import ./graphdiff { Area, Combination, Edge, Edit, Graph, Id, Node, Patch, Side, compare }
 import ./src/areas { agree, first_graph_fits, times_listed }
 import ./src/changes { times_told }
 import ./src/edits {
@@ -298,5 +298,67 @@ spec fn has_old_edges(id: Id, patch: Patch, before: Graph, after: Graph, drifted
             or (patch.id_after(other) is some(second) and label == after.nodes.get(second))
         }
     }
+  }
+}
+
+// However its clashes were settled, a combined graph differs from the base by exactly the edits of
+// the areas taken. `combine` claims `is_of`, and `settle` keeps it.
+pub proof fn just_the_taken_areas_are_made(
+  found: Combination,
+  base: Graph,
+  ours: Graph,
+  theirs: Graph,
+  step: Edit,
+) {
+  require found.is_of(base, ours, theirs)
+
+  claim is_difference(step, base, found.graph)
+    == (is_in_taken_area(step, found, :ours) or is_in_taken_area(step, found, :theirs))
+}
+
+spec fn is_in_taken_area(step: Edit, found: Combination, side: Side) -> Bool {
+  any at, area in found.branch(side).areas {
+    is_taken(found, side, at) and times_told(step, area.changes) > 0
+  }
+}
+
+spec fn is_taken(found: Combination, side: Side, at: Int) -> Bool {
+  if found.clash_of(side, at) is some(number) { found.winner_of(number) == side }
+}
+
+// Each area is taken, was settled against, or is whole in one open clash and no part of another.
+pub proof fn each_area_is_accounted_for(found: Combination, side: Side, at: Int) {
+  require 0 <= at < found.branch(side).areas.size
+
+  claim (any clash in found.clashes { clash.number == found.clash_of(side, at) })
+    == (found.clash_of(side, at) is some(number) and found.winner_of(number) is none)
+  claim every clash in found.clashes {
+    every step: Edit {
+      if times_told(step, found.branch(side).areas[at].changes) > 0 {
+        (times_listed(step, clash.areas(side)) > 0) == (clash.number == found.clash_of(side, at))
+      }
+    }
+  }
+}
+
+// Whatever a side did is in the combined graph or in an open clash, until that side loses a clash.
+pub proof fn no_edit_vanishes(
+  found: Combination,
+  base: Graph,
+  ours: Graph,
+  theirs: Graph,
+  side: Side,
+  step: Edit,
+) {
+  require found.is_of(base, ours, theirs), is_difference(step, base, found.branch(side).graph)
+  require every number: Int { found.winner_of(number) != side.other() }
+
+  claim step.is_made(found.graph.nodes, found.graph.edges) or any clash in found.clashes {
+    times_listed(step, if side is :ours { clash.ours } else { clash.theirs }) > 0
+  }
+
+  just_the_taken_areas_are_made(found, base, ours, theirs, step)
+  if found.branch(side).area_making(step) is some(at) {
+    each_area_is_accounted_for(found, side, at)
   }
 }

@@ -208,6 +208,15 @@ pub fn Area.edits(self) -> Set<Edit> {
   steps
 }
 
+internal fn edits_of(areas: [Area]) -> Set<Edit> {
+  claim every step: Edit { result.has(step) == (times_listed(step, areas) > 0) }
+
+  var steps = Set<Edit>()
+  for area in areas { steps.add_all(area.edits()) }
+
+  steps
+}
+
 // No keyless node that the area touches has another label in this graph.
 pub spec fn Area.recognizes(self, graph: Graph) -> Bool {
   every id, label in @nodes {

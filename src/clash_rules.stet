@@ -5,9 +5,13 @@ import ./edits { Edit }
 import ./fork { Branch, Fork, Side }
 import ./network { Id }
 import ./newcomers { Link, Newcomer, newcomers }
-import ./reasons { Additions, Reason }
+import ./reasons { Additions, Reason, dispute }
 
 pub fn clash_reasons(fork: Fork) -> List<Reason> {
+  claim every id: Id {
+    if fork.is_contested(id) { dispute(result, id) }
+  }
+
   unshared = unshared_nodes(fork)
   different_labels(fork)
     + removals_in_use(fork, :ours)
@@ -18,7 +22,19 @@ pub fn clash_reasons(fork: Fork) -> List<Reason> {
     + alike_replacements(fork, unshared)
 }
 
+spec fn has_two_labels(fork: Fork, id: Id) -> Bool {
+  fork.ours.graph.nodes.get(id) is some(ours)
+    and fork.theirs.graph.nodes.get(id) is some(theirs)
+    and ours != theirs
+    and fork.base.nodes.get(id) != ours
+    and fork.base.nodes.get(id) != theirs
+}
+
 fn different_labels(fork: Fork) -> List<Reason> {
+  claim every id, _ in fork.ours.area_of {
+    if has_two_labels(fork, id) { dispute(result, id) }
+  }
+
   var found = List<Reason>()
   for id, _ in fork.ours.area_of {
     ours = fork.ours.graph.nodes.get(id) else continue
@@ -33,6 +49,14 @@ fn different_labels(fork: Fork) -> List<Reason> {
 }
 
 fn removals_in_use(fork: Fork, remover: Side) -> List<Reason> {
+  claim every step in fork.branch(remover.other()).edits {
+    every id: Id {
+      if step is :rename_node(_) | :add_edge(_) and step.touches(id) and fork.removes(remover, id) {
+        dispute(result, id)
+      }
+    }
+  }
+
   var found = List<Reason>()
   for step in fork.branch(remover.other()).edits {
     match step {

@@ -137,6 +137,15 @@ pub spec fn Edit.touches(self, id: Id) -> Bool {
   }
 }
 
+// Two sides' edits can't both be made, because of this node.
+pub spec fn collide_at(id: Id, one: Edit, other: Edit) -> Bool {
+  (one.is_about(id) and other.is_about(id) and one != other) or match (one, other) {
+    (:remove_node(node), :add_edge(edge)) | (:add_edge(edge), :remove_node(node)) =>
+      node.id == id and edge.is_at(id)
+    else => false
+  }
+}
+
 // The graph has what the edit changes, or lacks what it adds.
 pub spec fn Edit.fits(self, nodes: Map<Id, Text>, edges: Set<Edge>) -> Bool {
   match self {

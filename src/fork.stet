@@ -3,7 +3,7 @@
 import ./areas { Area, divide, times_listed }
 import ./changes { Change, are_renumbered, renumbered_changes, times_told }
 import ./describe { describe }
-import ./edits { Edit, are_differences, is_difference }
+import ./edits { Edit, are_differences, collide_at, is_difference }
 import ./network { Graph, Id }
 import ./newcomers { shared_numbers }
 import ./numbering { Numbering, keyless_numbers, renumbering_keeps_differences, turns_twice }
@@ -68,6 +68,13 @@ pub fn Fork.new(base: Graph, ours: Graph, theirs: Graph) -> Fork {
 
 pub fn Fork.branch(self, side: Side) -> read Branch {
   if side is :ours { @ours } else { @theirs }
+}
+
+// The sides have edits that can't both be made, because of this node.
+pub spec fn Fork.is_contested(self, id: Id) -> Bool {
+  any ours in @ours.edits {
+    any theirs in @theirs.edits { collide_at(id, ours, theirs) }
+  }
 }
 
 pub fn Fork.removes(self, side: Side, id: Id) -> Bool {

@@ -1,7 +1,7 @@
 // The result of a comparison.
 
 import json { Json }
-import ./areas { Area, agree, are_apart, divide, first_graph_fits, times_listed }
+import ./areas { Area, agree, are_apart, divide, edits_of, first_graph_fits, times_listed }
 import ./connections { Connection, Connections, changed_connections }
 import ./describe { describe }
 import ./edits {
@@ -168,10 +168,7 @@ pub fn Patch.apply(self, graph: Graph) -> Graph fails Conflict {
 pub fn Patch.edits(self) -> Set<Edit> {
   claim every step: Edit { result.has(step) == (times_listed(step, @areas) > 0) }
 
-  var steps = Set<Edit>()
-  for area in @areas { steps.add_all(area.edits()) }
-
-  steps
+  edits_of(@areas)
 }
 
 pub fn Patch.is_empty(self) -> Bool { @areas.is_empty() }

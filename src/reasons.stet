@@ -23,8 +23,26 @@ pub type Reason =
 // Each side's new keyless nodes that have this label and aren't shared.
 pub data Additions { label: Text, ours: List<Id> = [], theirs: List<Id> = [] }
 
+// Whether one of the reasons says that this node's label or its removal is disputed.
+pub spec fn dispute(reasons: [Reason], id: Id) -> Bool {
+  any reason in reasons { reason.disputes(id) }
+}
+
+pub spec fn Reason.disputes(self, id: Id) -> Bool {
+  match self {
+    :different_labels(node, _, _)
+      | :removed_and_renamed(node, _)
+      | :removed_and_connected(node, _, _) => node == id
+    else => false
+  }
+}
+
 // The areas that clash for this reason are those, of either side, that touch these nodes.
 internal fn Reason.nodes(self) -> List<Id> {
+  claim every id: Id {
+    if @disputes(id) { result == [id] }
+  }
+
   match self {
     :different_labels(node, _, _) | :node_replaced(node) => [node]
     :removed_and_renamed(node, _) | :removed_and_connected(node, _, _) => [node]
