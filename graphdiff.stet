@@ -122,7 +122,9 @@ pub fn combine(base: Graph, ours: Graph, theirs: Graph, watching: [Id] = []) -> 
   }
 
   claim if succeeds {
-    result.is_of(base, ours, theirs) and every number: Int { result.winner_of(number) is none }
+    result.is_of(base, ours, theirs)
+      and result.watches(watching)
+      and every number: Int { result.winner_of(number) is none }
   }
 
   for id in watching {

@@ -362,3 +362,15 @@ pub proof fn no_edit_vanishes(
     each_area_is_accounted_for(found, side, at)
   }
 }
+
+// The surprises are always those of the graph beside them, whatever has been settled.
+pub proof fn surprises_are_current(found: Combination, watching: [Id]) {
+  require found.watches(watching)
+
+  claim found.surprises.are_surprises(
+    found.graph,
+    found.branch(:ours).graph,
+    found.branch(:theirs).graph,
+    watching,
+  )
+}

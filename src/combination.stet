@@ -26,6 +26,7 @@ pub type Combination {
   claim every clash in @clashes {
     clash.is_in(@fork.value, @numbers) and not @winners.has(clash.number)
   }
+  claim @surprises.are_surprises(@graph, @fork.ours.graph, @fork.theirs.graph, @watched)
   claim every j in 0..@clashes.size {
     every i in 0..j { @clashes[i].number < @clashes[j].number }
   }
@@ -42,6 +43,10 @@ pub data NotOpen { number: Int }
 
 pub spec fn Combination.is_of(self, base: Graph, ours: Graph, theirs: Graph) -> Bool {
   @fork.is_of(base, ours, theirs)
+}
+
+pub spec fn Combination.watches(self, ids: [Id]) -> Bool {
+  every id: Id { @watched.has(id) == ids.has(id) }
 }
 
 // A side's graph and areas, in the combined graph's ids.

@@ -53,8 +53,26 @@ pub fn changed_connections(before: Graph, after: Graph, watched: [Id]) -> Connec
   Connections { gained: named(gained, watched), lost: named(lost, watched) }
 }
 
+pub spec fn Connections.are_surprises(
+  self,
+  combined: Graph,
+  ours: Graph,
+  theirs: Graph,
+  watched: [Id],
+) -> Bool {
+  every path: Connection {
+    is_watched = watched.has(path.from) and watched.has(path.to)
+    has = has_path(combined, path.from, path.to)
+    sides = Int(has_path(ours, path.from, path.to)) + Int(has_path(theirs, path.from, path.to))
+    @gained.has(path) == (is_watched and has and sides == 0)
+      and @lost.has(path) == (is_watched and not has and sides == 2)
+  }
+}
+
 // The connections that `combined` has and neither side has, and those that only it lacks.
 pub fn surprises(combined: Graph, ours: Graph, theirs: Graph, watched: [Id]) -> Connections {
+  claim result.are_surprises(combined, ours, theirs, watched)
+
   since_ours = changed_connections(ours, combined, watched)
   since_theirs = changed_connections(theirs, combined, watched)
   Connections {
@@ -64,6 +82,8 @@ pub fn surprises(combined: Graph, ours: Graph, theirs: Graph, watched: [Id]) -> 
 }
 
 fn in_both(ones: [Connection], others: [Connection]) -> List<Connection> {
+  claim every path: Connection { result.has(path) == (ones.has(path) and others.has(path)) }
+
   known = Set.of(others)
   ones.filter(path => known.has(path))
 }
