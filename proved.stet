@@ -367,10 +367,12 @@ pub proof fn no_edit_vanishes(
 pub proof fn surprises_are_current(found: Combination, watching: [Id]) {
   require found.watches(watching)
 
-  claim found.surprises.are_surprises(
-    found.graph,
-    found.branch(:ours).graph,
-    found.branch(:theirs).graph,
-    watching,
-  )
+  claim if found.surprises() returns paths {
+    paths.are_surprises(
+      found.graph,
+      found.branch(:ours).graph,
+      found.branch(:theirs).graph,
+      watching,
+    )
+  }
 }

@@ -13,8 +13,6 @@ pub type Combination {
   // The base, with the edits of each area that's in no clash, or on the side that won its clash.
   pub readonly graph: Graph,
   pub readonly clashes: List<Clash>,  // Those that are open, in the order of their numbers.
-  // Paths between watched nodes that `graph` has and neither side has, or that only it lacks.
-  pub readonly surprises: Connections,
   fork: Frozen<Fork>,
   watched: List<Id>,
   // These two record what became of each area, for the claims. As proof-only values, they would
@@ -26,7 +24,6 @@ pub type Combination {
   claim every clash in @clashes {
     clash.is_in(@fork.value, @numbers) and not @winners.has(clash.number)
   }
-  claim @surprises.are_surprises(@graph, @fork.ours.graph, @fork.theirs.graph, @watched)
   claim every j in 0..@clashes.size {
     every i in 0..j { @clashes[i].number < @clashes[j].number }
   }
@@ -97,7 +94,6 @@ pub fn assemble(take fork: Fork, take watched: List<Id>) -> Combination {
   proof areas_fit(with_ours, theirs, fork, :theirs, numbers, none)
   graph = overlay(with_ours, theirs, proof_only(fork.base), proof_only(fork.theirs.graph))
   Combination {
-    surprises: surprises(graph, fork.ours.graph, fork.theirs.graph, watched),
     graph,
     clashes: gather_clashes(fork, reasons, numbers),
     fork: Frozen.of(fork),
@@ -118,7 +114,6 @@ pub fn Combination.settle(take self, number: Int, winner: Side) -> Combination f
   @clashes.remove(at)
   @winners[number] = winner
   @graph = overlay(@graph, steps, proof_only(@fork.base), proof_only(@fork.branch(winner).graph))
-  @surprises = surprises(@graph, @fork.ours.graph, @fork.theirs.graph, @watched)
   self
 }
 
@@ -178,9 +173,17 @@ pub fn Combination.id_of(self, side: Side, id: Id) -> Id? {
   if branch.graph.nodes.has(combined) and @graph.nodes.has(combined) { combined } else { none }
 }
 
+// The paths between watched nodes that `graph` has and neither side has, or that only it lacks.
+// Each call searches the graphs, so that settling doesn't have to.
+pub fn Combination.surprises(self) -> Connections {
+  claim result.are_surprises(@graph, @fork.ours.graph, @fork.theirs.graph, @watched)
+
+  surprises(@graph, @fork.ours.graph, @fork.theirs.graph, @watched)
+}
+
 pub Combination is Shown {
   fn text(self) -> Text {
-    (@clashes.map(clash => "{clash}") + @surprises.lines()).join("\n")
+    (@clashes.map(clash => "{clash}") + @surprises().lines()).join("\n")
   }
 }
 

@@ -44,6 +44,7 @@ fn keyed(size: Int) {
     (pairs(size, "a", "x") + pairs(size, "x", "b"), pairs(size, "a", "y") + pairs(size, "y", "b"))
   run("a clash at every edge", steps(direct), steps(by_x), steps(by_y), size)
   watching = List.filled_by(100, at => key("a", at))
+  run("the same, with 100 watched", steps(direct), steps(by_x), steps(by_y), size, watching)
   run(
     "no clash, with 100 watched",
     steps(direct),
@@ -52,6 +53,8 @@ fn keyed(size: Int) {
     0,
     watching,
   )
+
+  run("one small clash", steps(direct), steps(direct[1..]), steps(direct + pairs(1, "a", "x")), 1)
 
   // Each area clashes with two of the other side's.
   staggered = List.filled_by(size, at => (key("b", at), key("a", (at + 1) % size)))

@@ -134,7 +134,7 @@ test "an edit of both sides is made once if either of its areas is taken" {
 }
 
 fn surprises(found: Combination) -> (List<Text>, List<Text>) {
-  (found.surprises.gained.map(path => "{path}"), found.surprises.lost.map(path => "{path}"))
+  (found.surprises().gained.map(path => "{path}"), found.surprises().lost.map(path => "{path}"))
 }
 
 test "two harmless edits can make a loop, which is listed once and in watched order" {

@@ -40,7 +40,7 @@ fn expect_same_when_swapped(forked: Forked, seed: u32) {
   var rng = random.new(seed)
   loop {
     expect renamed(found.graph, id => ids[id]) == swapped.graph
-    expect found.surprises == swapped.surprises and found.clashes.size == swapped.clashes.size
+    expect found.surprises() == swapped.surprises() and found.clashes.size == swapped.clashes.size
     clash = found.clashes.first() else break
     twin = swapped.clashes.first_where(other => Side.all.all(side => {
       words(clash.areas(side), id => ids[id]) == words(other.areas(side.other()), id => id)

@@ -246,7 +246,7 @@ fn Model.expect_outcome(self, found: Combination, taken: Set<Int>, watched: [Id]
     }
   }
 
-  expect found.surprises == surprises
+  expect found.surprises() == surprises
 }
 
 // Settles the clashes in a random order, for random sides, and checks each result.
