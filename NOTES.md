@@ -38,6 +38,7 @@
 - A look-alike's edges are only given as the reason for a refusal if there's no other. Of several such nodes, it names the first that the patch touches, in the order of its edits.
 - `Area.apply` leaves keyless nodes with the patch's numbers, so that other areas can follow.
 - In a combination, our new keyless nodes have the numbers that `compare(base, ours)` gives them. One of theirs has the number from its own comparison, unless it's shared or one of ours has that number.
+- A combined graph lists its nodes and edges in no set order, which `==` ignores.
 - Looking up a keyless number or a key that the side doesn't have gives none, as for an absent node.
 - An edit that both sides made is in the combined graph if either of its areas is taken, even if the other is in an open clash or was settled against.
 - A clash lists every reason that holds, in the order of README.md's table. Clashes are numbered in the order of their first reasons.

@@ -1,5 +1,5 @@
 # graphdiff
-A Stet package that compares two versions of a directed graph, such as a flowchart or a pipeline. It tells the change in larger moves, as a patch that you can apply, and says which connections were gained or lost between the nodes that you watch.
+A Stet package that compares two versions of a directed graph, such as a flowchart or a pipeline. It tells the change in larger moves, as a patch that you can apply, and says which connections were gained or lost between the nodes that you watch. It also [combines](#combining-two-edited-versions) two versions that were edited separately.
 
 Add it with `stet add DIR you/graphdiff`, where DIR is this folder.
 
@@ -81,6 +81,66 @@ Later pairs can reveal a tie, so each pair is judged again at the end. It's with
 
 **A graph can differ from itself.** A tie stays unpaired even if nothing changed. So if one node leads to two keyless "End" nodes, comparing the graph with itself removes both and adds both, and a watched one loses all its connections. That can also happen to nodes that differ only beyond their neighbors. Giving such nodes keys cures it.
 
+## Combining two edited versions
+`combine` compares two *sides*, ours and theirs, with the *base* that both were edited from. The combined graph is the base with the edits of every area that's in no clash. An edit that both sides made is made once, and a side that equals the base has no areas.
+
+```stet
+import you/graphdiff { Graph, combine }
+
+fn pipeline(steps: Str) -> Graph {
+  var graph = Graph()
+  ids = steps.words().map(step => graph.add(:key(step), step))
+  for at in 1..ids.size { graph.connect(ids[at - 1], ids[at]) }
+  graph
+}
+
+fn main() {
+  base = pipeline("commit lint build deploy")
+  ours = pipeline("commit lint build test deploy")
+  theirs = pipeline("plan commit lint build sign deploy")
+
+  combined = combine(base, ours, theirs, watching: [:key("plan"), :key("test")])
+  Console.print("{combined}")
+
+  settled = combined.settle(1, :ours)
+  Console.print("{settled.graph == pipeline("plan commit lint build test deploy")}")
+  Console.print("{settled}")
+}
+```
+```text
+clash 1
+  both remove build -> deploy, and differ on what replaces it
+  ours
+    splice test into build -> deploy
+  theirs
+    splice sign into build -> deploy
+true
+gained a path from plan to test
+```
+
+| Call | What it gives |
+|-|-|
+| `combine(base, ours, theirs, watching)` | A `Combination`. `watching` is optional, and takes keys from any of the three graphs and keyless nodes of the base. An id that names no node is an error. |
+| `combined.graph` | The combined graph. |
+| `combined.clashes` | The open clashes. Each has its `number`, its `reasons` to match on, and the areas of `ours` and `theirs`, with ids as in the combined graph. |
+| `combined.settle(number, side)` | A new result, in which the areas that `:ours` or `:theirs` has in that clash are taken whole. No node's id and no clash's number changes. It fails with `NotOpen` if no open clash has that number. |
+| `combined.surprises()` | In watched order, the connections that the graph has and neither side has (`gained`), and those that it lacks and both sides have (`lost`). |
+| `combined.id_of(side, id)` | The combined id of a side's node, or none if it's absent. |
+
+The base's keyless nodes keep its numbers, and new ones get numbers that it doesn't use. Different nodes never have the same id, even if they're left out. A new keyless node of ours and one of theirs are one *shared* node if they have the same label and exactly the same edges, neither has a new keyless neighbor, and neither has a second such match.
+
+Touching the same node is fine. Areas clash only for these reasons, and those that clash directly or through others form one clash.
+
+| Reason | When |
+|-|-|
+| `:different_labels(node, ours, theirs)` | They add or rename the same node, with different labels. |
+| `:removed_and_renamed(node, remover)`, `:removed_and_connected(node, remover, edge)` | One removes a node that the other renames, or adds an edge to or from. |
+| `:node_replaced(node)`, `:edge_replaced(edge)` | Both remove it, and a change that does so adds something that the other area doesn't. |
+| `:alike_after(neighbor, added)`, `:alike_before(neighbor, added)` | They add unshared keyless nodes with the same label, and a common neighbor in the same direction. `added` has the `label`, and the nodes of `ours` and `theirs`. |
+| `:alike_replaced(removed, added)` | Both sides remove a keyless node, and either adds an unshared keyless node with its label. All the areas that make those removals and additions clash together. |
+
+**Keyless ties can clash though nobody touched them.** A comparison removes tied nodes and adds them again. So if one node leads to two keyless "Job" nodes, and both sides changed anything at all, the Jobs clash. Settling it either way leaves two Jobs. Giving such nodes keys cures it.
+
 ## What's proved
 These hold for all graphs, whenever the call returns. That it never panics or runs forever is only tested.
 - A patch from `compare` fits the first graph, and turns it into exactly the second.
@@ -94,7 +154,11 @@ These hold for all graphs, whenever the call returns. That it never panics or ru
 - Any patch or area that's accepted, even one written by hand, leaves alone each node and edge that it has no edit for, except that a whole patch renumbers the keyless nodes.
 - On a graph that has changed since the comparison, a patch from `compare` never overwrites what was done to a keyed node, or to an edge between two.
 - No graph has an edge without its nodes, even after a patch.
-- `compare` fails exactly when a watched id names no node.
+- `compare` fails exactly when a watched id names no node. So does `combine`.
+- However you settle, a combined graph has no edge without its nodes, and differs from the base by exactly the edits of the areas taken.
+- Given which keyless nodes count as the same, each difference between a side and the base is in one of that side's areas. Each area is taken whole, is in exactly one open clash, or was settled against.
+- `settle` fails exactly when the clash isn't open. It changes no node's id, and leaves the other clashes as they were.
+- Given which keyless nodes count as the same, the surprises are exactly the paths between watched nodes that only the combined graph has, or that only it lacks, before and after settling.
 
 ## What's only tested
 - The facts gathered about keyless nodes are true of the graphs, the nodes that should pair do, the patch has just those pairs, and no tie is broken by a node's number. The pairs are compared with a plain model's on generated graphs.
@@ -104,6 +168,9 @@ These hold for all graphs, whenever the call returns. That it never panics or ru
 - Connections are listed once each, in the order of the watched nodes.
 - A refusal gives the right `Conflict`, and names the right node.
 - A patch reads back from JSON. Reading doesn't check that `compare` made it. One that was altered makes each of its different edits in turn, whatever its moves say.
+- Combining shares just the nodes that it should, numbers and looks up nodes as described, and finds just the clashes and reasons in the table. Those are compared with a plain model's on generated graphs, as is the order of the surprises.
+- Swapping the sides gives the same graph, clashes and surprises, apart from sides, order and new nodes' numbers. The graphs' build order affects nothing.
+- Each reason for a clash prints as one line.
 
 ## Speed
 test/large.stet times 14 shapes. With 100,000 nodes and 200,000 edges, a comparison took 0.1 s for 200 splices and 1,000 watched nodes, 1 to 2 s when every node was keyless with the same label, and 4 s when nearly everything had changed. test/growth.stet and slow/stages.stet check that the time grows about as fast as the size, on shapes where it easily might not.
@@ -111,3 +178,5 @@ test/large.stet times 14 shapes. With 100,000 nodes and 200,000 edges, a compari
 Each 64 watched nodes take one pass over both graphs. Two kinds of graph, both with thousands of keyless nodes that have one label, are known to take quadratic time:
 - Those whose nodes can only be told apart by which of many hubs they touch. 4,000 on 24 hubs, with a fifth of the edges rewired, took 6 s.
 - A few long pipelines whose stages all touch a hub that's keyless too. The worst that was found took 1 s for 2,000 nodes.
+
+test/forks.stet times combining on 10 shapes. It takes as long as two to four comparisons: 0.2 s for 5,000 clashes, and 3 s for 50,000. Settling all of those in turn took 0.04 s and 4 s. That's with `combined = combined.settle(…)`, which works in place. If you keep the old result, each call copies the graph and the open clashes. Each call of `surprises()`, and each printing, searches the graphs again.
