@@ -357,7 +357,6 @@ pub proof fn no_edit_vanishes(
     times_listed(step, if side is :ours { clash.ours } else { clash.theirs }) > 0
   }
 
-  just_the_taken_areas_are_made(found, base, ours, theirs, step)
   if found.branch(side).area_making(step) is some(at) {
     each_area_is_accounted_for(found, side, at)
   }

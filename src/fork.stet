@@ -168,6 +168,7 @@ proof fn changes_carry_over(
   prove every step: Edit {
     if is_difference(step, base, renumbered.graph) { times_told(step, renumbered.changes) > 0 }
   } by {
+    // The reversed numbering gives the difference that this one came from.
     renumbering_keeps_differences(next, base, side.graph, renumbered.graph, step)
   }
 }

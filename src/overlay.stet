@@ -93,11 +93,6 @@ proof fn end_stays(edge: Edge, id: Id, graph: Graph, steps: Set<Edit>, base: Gra
     not (is_difference(made, base, graph) and collide_at(id, :add_edge(edge), made))
   }
 
-  prove if steps.has(:add_edge(edge)) and is_difference(own, base, side) { steps.has(own) }
-  prove if steps.has(own) {
-    not (is_difference(:add_edge(edge), base, graph) and collide_at(id, own, :add_edge(edge)))
-  }
-
   prove if steps.has(own) and is_difference(:remove_edge(edge), base, side) {
     steps.has(:remove_edge(edge))
   }
