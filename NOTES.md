@@ -1,7 +1,7 @@
 # Notes
 
 ## Open questions about the spec
-- Does a self-loop make a new keyless node its own "new keyless neighbor"? For now it doesn't, so if both sides add the same looping step, it's one shared node. Otherwise those two identical edits would clash, or give two nodes.
+- For a changed key, are two other ends with a unique label the same even if one of their keys is in both graphs? The ticket's words allow it, but for now they aren't, since that would break rules 3 and 12. Say that p and q swap labels, and x after p becomes y after q. Two renames and `change key x to y` would hide that the step now follows another node, so it's told in other moves.
 
 ## Rules that must always hold
 1. The patch turns my first graph into exactly my second.
@@ -15,6 +15,8 @@
 9. However I settle, combining gives a graph with no edge missing its nodes, which differs from the base by exactly the edits of the areas taken.
 10. No work vanishes silently: each area of each side is taken whole, is in exactly one open clash, or was settled against.
 11. Swapping the sides gives the same graph, clashes and surprises, apart from sides, order and new nodes' numbers.
+12. A changed key never hides a change to that step's label or edges.
+13. Comparing the other way round gives the same changed keys, reversed.
 
 ## Other rules
 - Labels are compared exactly, byte for byte.
@@ -24,7 +26,8 @@
 - A label that only one keyless node has in each graph pairs them, wherever they are.
 - Each round of pairing takes the pairs that share a paired neighbor and lie next to the last round's. Failing that it takes all that share one, and failing that, the rest. A pair doesn't count as lying next to another if either of its nodes has 64 edges or more.
 - When a pair is judged again at the end, all paired neighbors count, even those that were paired through it. After a withdrawal, the rounds go on.
-- Moves get their pick of the differences in this order: splits and mergers, splices and bypasses, redirects, renamed edges, added and removed nodes, and then single edits.
+- Moves get their pick of the differences in this order: changed keys, splits and mergers, splices and bypasses, redirects, renamed edges, added and removed nodes, and then single edits.
+- A changed key's edits include the step's edges, even those to a node that's told as removed and added. An edge between two steps whose keys both changed goes with its source.
 - A splice or a bypass needs the direct edge to be in only one graph. A shortcut beside a route that stays is a `:connect`.
 - Of parallel edges, a splice or a bypass replaces those whose label is on its way in or its way out.
 - A route can be missed, and told in plainer moves, if one of its nodes can also be reached from 16 other places where a route might start.
@@ -38,6 +41,7 @@
 - A look-alike's edges are only given as the reason for a refusal if there's no other. Of several such nodes, it names the first that the patch touches, in the order of its edits.
 - `Area.apply` leaves keyless nodes with the patch's numbers, so that other areas can follow.
 - In a combination, our new keyless nodes have the numbers that `compare(base, ours)` gives them. One of theirs has the number from its own comparison, unless it's shared or one of ours has that number.
+- A self-loop doesn't make a node its own new keyless neighbor, so if both sides add the same looping step, it's one shared node.
 - A combined graph lists its nodes and edges in no set order, which `==` ignores.
 - Looking up a keyless number or a key that the side doesn't have gives none, as for an absent node.
 - An edit that both sides made is in the combined graph if either of its areas is taken, even if the other is in an open clash or was settled against.
