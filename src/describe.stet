@@ -3,7 +3,7 @@
 import ./changes { Change, times_told }
 import ./edits { differences, is_difference, Edit }
 import ./ledger { Ledger, Side }
-import ./network { Graph, Id }
+import ./network { Graph, Id, Node }
 import ./redirects { record_redirects, record_renamed_edges }
 import ./splices { record_detours, record_moved_steps }
 import ./splits { record_divisions }
@@ -24,13 +24,31 @@ pub fn describe(before: Graph, after: Graph) -> List<Change> {
   ledger.finish()
 }
 
-// Adds or removes each remaining node along with its remaining edges. An edge between two such
-// nodes goes with its source.
+// Adds or removes each remaining node along with its remaining edges.
 fn record_whole_nodes(edit ledger: Ledger, side: Side) {
   claim identical(ledger.all, old ledger.all)
 
+  steps = edits_by_owner(ledger, side, ledger.nodes(side))
+  for id, owned in steps {
+    invariant every other, its in steps {
+      if _rest.has(other) {
+        every step in its { ledger.is_unexplained(step) }
+      }
+    }
+
+    ledger.record(if side is :added { :add_node(id) } else { :remove_node(id) }, owned)
+  }
+}
+
+// The edits that add or remove each of the nodes and its unexplained edges. An edge between two of
+// them goes with its source.
+fn edits_by_owner(ledger: Ledger, side: Side, nodes: [Node]) -> Map<Id, List<Edit>> {
+  proved require every node in nodes { ledger.is_unexplained(side.node_edit(node)) }
+
+  claim are_with_owners(result, ledger)
+
   var steps = Map<Id, List<Edit>>()
-  for node in ledger.nodes(side) {
+  for node in nodes {
     invariant every _, owned in steps {
       every step in owned { step.ends().0 == step.ends().1 }
     }
@@ -45,15 +63,7 @@ fn record_whole_nodes(edit ledger: Ledger, side: Side) {
     if edit steps.get(owner) is some(owned) { owned.push(side.edge_edit(edge)) }
   }
 
-  for id, owned in steps {
-    invariant every other, its in steps {
-      if _rest.has(other) {
-        every step in its { ledger.is_unexplained(step) }
-      }
-    }
-
-    ledger.record(if side is :added { :add_node(id) } else { :remove_node(id) }, owned)
-  }
+  steps
 }
 
 // Each edit is unexplained, and is listed under the one node that it goes with.
