@@ -39,6 +39,7 @@ pub type Move = changes.Move
 pub type Replacement = changes.Replacement
 pub type Detour = changes.Detour
 pub type Division = changes.Division
+pub type KeyChange = changes.KeyChange
 pub type Edit = edits.Edit
 pub type Rename = edits.Rename
 pub type Connections = connections.Connections

@@ -20,6 +20,9 @@ pub type Move =
   | remove_node(Id)  // So does this one.
   | connect(Edge)
   | disconnect(Edge)
+  | change_key(KeyChange)  // A node has a new key, and the same label and edges.
+
+pub data KeyChange { from: Text, to: Text }
 
 pub data Replacement { before: Edge, after: Edge }
 
@@ -80,6 +83,7 @@ fn Move.renumbered(self, numbering: Numbering) -> Move {
     :remove_node(id) => :remove_node(numbering.new_id(id))
     :connect(edge) => :connect(numbering.new_edge(edge))
     :disconnect(edge) => :disconnect(numbering.new_edge(edge))
+    :change_key(_) => self
   }
 }
 
@@ -114,6 +118,7 @@ pub fn Move.in_words(self, name: fn(Id) -> Text) -> Text {
     :remove_node(id) => "remove {name(id)}"
     :connect(edge) => "connect {edge.in_words(name)}"
     :disconnect(edge) => "disconnect {edge.in_words(name)}"
+    :change_key(keys) => "change key {name(:key(keys.from))} to {name(:key(keys.to))}"
   }
 }
 

@@ -2,19 +2,22 @@
 
 import ./changes { Change, times_told }
 import ./edits { differences, is_difference, Edit }
+import ./keys { changed_keys }
 import ./ledger { Ledger, Side }
 import ./network { Graph, Id, Node }
 import ./redirects { record_redirects, record_renamed_edges }
 import ./splices { record_detours, record_moved_steps }
 import ./splits { record_divisions }
 
-// The graphs have to use the same id for the same node. Larger moves get the first pick.
+// The graphs have to use the same id for the same node. Changed keys get the first pick, and then
+// the larger moves.
 pub fn describe(before: Graph, after: Graph) -> List<Change> {
   claim every step: Edit {
     times_told(step, result) == Int(is_difference(step, before, after))
   }
 
   var ledger = Ledger(differences(before, after))
+  record_changed_keys(edit ledger)
   for side in Side.all { record_divisions(edit ledger, side, before, after) }
   for side in Side.all { record_detours(edit ledger, side) }
   for side in Side.all { record_moved_steps(edit ledger, side, before, after) }
@@ -22,6 +25,20 @@ pub fn describe(before: Graph, after: Graph) -> List<Change> {
   record_renamed_edges(edit ledger)
   for side in Side.all { record_whole_nodes(edit ledger, side) }
   ledger.finish()
+}
+
+fn record_changed_keys(edit ledger: Ledger) {
+  claim identical(ledger.all, old ledger.all)
+
+  found = changed_keys(ledger)
+  if found.is_empty() { return }
+  ids = Set.of(found.map(keys => Id.key(keys.from)) + found.map(keys => Id.key(keys.to)))
+  removed =
+    edits_by_owner(ledger, :removed, ledger.nodes(:removed).filter(node => ids.has(node.id)))
+  added = edits_by_owner(ledger, :added, ledger.nodes(:added).filter(node => ids.has(node.id)))
+  for keys in found {
+    ledger.record(:change_key(keys), removed[:key(keys.from)] + added[:key(keys.to)])
+  }
 }
 
 // Adds or removes each remaining node along with its remaining edges.

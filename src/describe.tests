@@ -32,8 +32,9 @@ test "an edge can be redirected to a new node, or away from a removed one" {
   expect story("a x, b", "a b") == ["redirect a -> x to b", "remove x"]
 }
 
-test "a node whose key changed is replaced, edges and all" {
-  expect story("a x=Step b", "a y=Step b") == ["add y", "remove x"]
+test "a node whose key changed is one move, but with a new label it's replaced, edges and all" {
+  expect story("a x=Step b", "a y=Step b") == ["change key x to y"]
+  expect story("a x=Step b", "a y=Stage b") == ["add y", "remove x"]
 }
 
 test "it isn't guessed which of several edges went where" {

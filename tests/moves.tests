@@ -24,7 +24,7 @@ test "that holds over a long run of graphs, which has every kind of move" {
   }
 
   expect kinds.keys().sorted().join(" ")
-    == "add bypass connect disconnect merge redirect remove rename splice split"
+    == "add bypass change connect disconnect merge redirect remove rename splice split"
 }
 
 // What one change adds, or what it removes.
@@ -52,6 +52,12 @@ fn expect_truthful(change: Change) {
     :bypass(detour) => expect_detour(detour, removed, added)
     :split(division) => expect_division(division, added, removed)
     :merge(division) => expect_division(division, removed, added)
+    :change_key(keys) => {
+      expect_lone_node(:key(keys.from), removed, Piece {})
+      expect_lone_node(:key(keys.to), added, Piece {})
+      expect added.edges.map(edge => edge.label).sorted()
+        == removed.edges.map(edge => edge.label).sorted()
+    }
     :rename_edge(edge) => {
       expect change.edits == [:remove_edge(edge.before), :add_edge(edge.after)]
       expect edge.after.from == edge.before.from and edge.after.to == edge.before.to

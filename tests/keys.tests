@@ -1,0 +1,95 @@
+// Examples of changed keys, which include all of the cases that their ticket gave.
+
+import graphdiff { KeyChange, Patch, compare }
+import json
+import ./drawing { draw, id }
+
+// The words of each area's changes.
+fn told(before: Str, after: Str) -> List<List<Text>> {
+  patch = compare(draw(before), draw(after))
+  expect patch.apply(draw(before)) == draw(after)
+  patch.areas.map(area => area.changes.map(change => area.describe(change)))
+}
+
+fn changed(before: Str, after: Str) -> List<Text> {
+  told(before, after)
+    .flat_map(lines => lines)
+    .filter_map(line => { copy try line.strip_prefix("change key ") })
+}
+
+test "a changed key is one move, which has both keys" {
+  (before, after) = (draw("a clean=Clean -ok b"), draw("a tidy=Clean -ok b"))
+  fresh = compare(before, after)
+  patch = each(fresh, json.decode<Patch>(json.encode(fresh)))
+  expect "{patch}" == "area 1\n  change key clean to tidy"
+  expect patch.areas[0].changes[0].move == :change_key(KeyChange { from: "clean", to: "tidy" })
+  expect patch.apply(before) == after
+}
+
+test "edges tell apart steps with one label, and a renamed neighbor is still the same node" {
+  expect told("a f=Filter b, c g=Filter d", "a h=Filter b=B, c i=Filter d")
+    == [["change key f to h", `rename b to "B"`], ["change key g to i"]]
+}
+
+test "the step may have a self-loop, a keyless neighbor or no edges" {
+  expect told("x=Retry x #0=End", "y=Retry y #5=End") == [["change key x to y"]]
+  expect told("x=Note", "y=Note") == [["change key x to y"]]
+}
+
+test "a step that also changed its label or its edges is removed, and another is added" {
+  after = each("a y=Wash b", "a y=Clean -ok b", "b y=Clean a", "a y=Clean, b", "a y=Clean y b")
+  expect told("a x=Clean b", after) == [["add y", "remove x"]]
+  expect told(after, "a x=Clean b") == [["add x", "remove y"]]
+}
+
+test "so is one that lost or gained a key" {
+  expect told("a x=Clean b", "a #0=Clean b") == [[`add "Clean"#0`, "remove x"]]
+  expect told("a #0=Clean b", "a x=Clean b") == [["add x", `remove "Clean"#0`]]
+}
+
+test "no guess is made if either step has a second match" {
+  expect told("a x=Job b", "a y=Job b, a z=Job b") == [["split x into y and z"]]
+  expect told("a y=Job b, a z=Job b", "a x=Job b") == [["merge y and z into x"]]
+  expect changed("v=Job, w=Job, x=Job", each("y=Job", "y=Job, z=Job")) == []
+}
+
+test "a twin that kept its key is no second match" {
+  expect told("a x=Job b, a z=Job b", "a y=Job b, a z=Job b") == [["change key x to y"]]
+}
+
+test "a changed key comes before any other move" {
+  expect told("a x=Job b", "a y=Job b, a z=Log b") == [["change key x to y", "add z"]]
+  expect told("a x=Job b, a b", "a y=Job b") == [["change key x to y", "disconnect a -> b"]]
+}
+
+test "a keyless other end is only the same if it's paired" {
+  expect changed("x=A #0=End, p=B #1=End", "y=A #0=End, q=B #1=End") == []
+}
+
+test "odd keys are quoted" {
+  var after = draw("")
+  after.add(:key("#0\n"), "Note")
+  expect "{compare(draw("=Note"), after).areas[0]}" == `change key "" to "#0\n"`
+}
+
+test "the old key and the new are still different nodes" {
+  patch = compare(draw("a x=Clean"), draw("a y=Clean"), "a x y".words().map(id))
+  expect patch.id_after(id("x")) == id("x")
+  expect "{patch}".lines()[1..]
+    == ["  change key x to y", "gained a path from a to y", "lost every path from a to x"]
+}
+
+test "a patch that was stored before this move existed still opens" {
+  patch = json.decode<Patch>(concat([
+    `{"areas":[{"changes":[{"move":{"add_node":{"key":"y"}},`,
+    `"edits":[{"add_node":{"id":{"key":"y"},"label":"Clean"}},`,
+    `{"add_edge":{"from":{"key":"a"},"to":{"key":"y"},"label":""}}]},`,
+    `{"move":{"remove_node":{"key":"x"}},`,
+    `"edits":[{"remove_node":{"id":{"key":"x"},"label":"Clean"}},`,
+    `{"remove_edge":{"from":{"key":"a"},"to":{"key":"x"},"label":""}}]}],`,
+    `"nodes":[[{"key":"y"},"Clean"],[{"key":"a"},"a"],[{"key":"x"},"Clean"]],"surroundings":[]}],`,
+    `"connections":{"gained":[],"lost":[]},"numbering":[]}`,
+  ]))
+  expect "{patch}" == "area 1\n  add y\n  remove x"
+  expect patch.apply(draw("a x=Clean")) == draw("a y=Clean")
+}
