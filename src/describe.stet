@@ -17,7 +17,7 @@ pub fn describe(before: Graph, after: Graph) -> List<Change> {
   }
 
   var ledger = Ledger(differences(before, after))
-  record_changed_keys(edit ledger)
+  record_changed_keys(edit ledger, before, after)
   for side in Side.all { record_divisions(edit ledger, side, before, after) }
   for side in Side.all { record_detours(edit ledger, side) }
   for side in Side.all { record_moved_steps(edit ledger, side, before, after) }
@@ -27,10 +27,10 @@ pub fn describe(before: Graph, after: Graph) -> List<Change> {
   ledger.finish()
 }
 
-fn record_changed_keys(edit ledger: Ledger) {
+fn record_changed_keys(edit ledger: Ledger, before: Graph, after: Graph) {
   claim identical(ledger.all, old ledger.all)
 
-  found = changed_keys(ledger)
+  found = changed_keys(ledger, before, after)
   if found.is_empty() { return }
   ids = Set.of(found.map(keys => Id.key(keys.from)) + found.map(keys => Id.key(keys.to)))
   removed =

@@ -66,6 +66,43 @@ test "a keyless other end is only the same if it's paired" {
   expect changed("x=A #0=End, p=B #1=End", "y=A #0=End, q=B #1=End") == []
 }
 
+test "a whole pipeline can get a new prefix, and each edge goes with its source" {
+  patch = compare(draw("a=Read b=Clean -ok c=Save"), draw("v2a=Read v2b=Clean -ok v2c=Save"))
+  [area] = patch.areas else panic("there's one area")
+  expect "{area}" == "change key a to v2a\nchange key b to v2b\nchange key c to v2c"
+  expect area.changes[1].edits.map(step => "{step}")
+    == [`- b "Clean"`, "- b -[ok]-> c", `+ v2b "Clean"`, "+ v2b -[ok]-> v2c"]
+}
+
+test "other ends with different keys need one label, which no other node of either graph has" {
+  (one, other) = each(
+    ("p=Read x=X", "q=Load y=X"),
+    ("p=Read x=X", "#0=Read y=X"),
+    ("p=Read x=X", "q=Read y=X, r=Read"),
+    ("p=Read x=X", "q=Read y=X, #0=Read"),
+    ("p=Read x=X, r", "q=Read y=X, r=Read"),
+  )
+  expect not changed(one, other).has("x to y") and not changed(other, one).has("y to x")
+}
+
+test "so under a new prefix, the neighbors of steps that share a label aren't recognized" {
+  expect changed("a=Read b=Job c=Check d=Job", "p=Read q=Job r=Check s=Job") == ["b to q", "d to s"]
+}
+
+test "such an end is the same even if its own edges changed" {
+  expect told("a p=Read x=X", "a -ok q=Read y=X") == [["change key x to y", "add q", "remove p"]]
+}
+
+test "an edge that moved to or from a node that stays isn't hidden, though a label moved too" {
+  (one, other) =
+    each(("p=Read x=X, q=Load", "p=Load, q=Read y=X"), ("p=Read x=X", "p=Load, q=Read y=X"))
+  expect changed(one, other) == [] and changed(other, one) == []
+}
+
+test "an edge that stayed is the same, though its other end's label moved" {
+  expect changed("p=Read x=X, q=Load", "p=Load y=X, q=Read") == ["x to y"]
+}
+
 test "odd keys are quoted" {
   var after = draw("")
   after.add(:key("#0\n"), "Note")
