@@ -164,3 +164,25 @@ test "after settling, the surprises are those of the new graph" {
   expect surprises(held_back) == ([], ["a to b"])
   expect surprises(held_back.settle(1, each(Side.all))) == ([], [])
 }
+
+test "changing one key in two ways is a clash, and the same way isn't" {
+  found = combined("a x=Clean b", "a y=Clean b", "a z=Clean b")
+  [clash] = found.clashes else panic("there's one clash")
+  expect words(clash.ours + clash.theirs) == ["change key x to y", "change key x to z"]
+  expect found.graph == draw("a x=Clean b")
+  expect found.settle(1, :theirs).graph == draw("a z=Clean b")
+  agreed = combined("a x=Clean b", "a y=Clean b", "a y=Clean b c")
+  expect agreed.clashes == [] and agreed.graph == draw("a y=Clean b c")
+}
+
+test "a changed key clashes with removing, renaming or connecting that step" {
+  theirs = each("a, b", "a x=Wash b", "a x=Clean b, x c")
+  found = combined("a x=Clean b", "a y=Clean b", theirs)
+  expect found.clashes.size == 1 and found.graph == draw("a x=Clean b")
+  expect found.settle(1, :theirs).graph == draw(theirs)
+}
+
+test "both sides can give a pipeline the same prefix" {
+  found = combined("a=A b=B c=C, d", "p=A q=B r=C, d", "p=A q=B r=C, d=D")
+  expect found.clashes == [] and found.graph == draw("p=A q=B r=C, d=D")
+}
