@@ -85,7 +85,8 @@ pub fn sketch(strokes: [Stroke]) -> Graph {
 pub type Versions =
   | drawn(common: List<Stroke>, first: List<Stroke>, second: List<Stroke>)
   | seeded(u32)
-  | alike(u32)  // A few nodes with the same label, so that only their edges tell them apart.
+  | alike(u32)    // A few nodes with the same label, so that only their edges tell them apart.
+  | rekeyed(u32)  // Most nodes have keys, and many of those change.
 
 pub fn Versions.graphs(self) -> (Graph, Graph) {
   match self {
@@ -104,13 +105,41 @@ pub fn Versions.graphs(self) -> (Graph, Graph) {
       first = wires(edit rng, slots, 1 + rng.below(slots))
       (sketch(common + first), sketch(common + wires(edit rng, slots, 1 + rng.below(slots))))
     }
+    :rekeyed(seed) => {
+      var rng = random.new(seed)
+      slots = 2 + rng.below(9)
+      (keyed, labels) = (slots - rng.below(4), 1 + rng.below(2 * slots))
+      common = scribble(edit rng, slots, 3 * slots)
+      before = shifted(sketch(common), keyed, 0)
+      after = shifted(sketch(common + scribble(edit rng, slots, 3)), keyed, 0)
+      var names =
+        Map.of(before.nodes.keys() + after.nodes.keys(), id => (id, "step {rng.below(labels)}"))
+      first = relabeled(before, names)
+      if names.size > 1 and rng.below(2) == 0 {
+        (one, other) = (names.key_at(0), names.key_at(1))
+        names.edit_two(one, other, (a, b) => swap(edit a, edit b))
+      }
+
+      (first, prefixed(edit rng, relabeled(after, names)))
+    }
   }
+}
+
+fn relabeled(graph: Graph, labels: Map<Id, Text>) -> Graph {
+  Graph.of(labels.filter((id, _) => graph.nodes.has(id)), graph.edges)
+}
+
+// Gives about two keys in three a prefix.
+fn prefixed(edit rng: random.Rng, graph: Graph) -> Graph {
+  chosen = graph.nodes.filter((_, _) => rng.below(3) > 0)
+  renamed(graph, id => if id is :key(key) and chosen.has(id) { :key("new {key}") } else { id })
 }
 
 // A base and two sides, which may have made some of the same edits.
 pub type Forked =
   | drawn(base: List<Stroke>, both: List<Stroke>, ours: List<Stroke>, theirs: List<Stroke>)
   | seeded(u32)
+  | rekeyed(u32)
 
 pub fn Forked.graphs(self) -> (Graph, Graph, Graph) {
   match self {
@@ -129,6 +158,11 @@ pub fn Forked.graphs(self) -> (Graph, Graph, Graph) {
         shifted(ours, keyed, rng.below(2)),
         shifted(theirs, keyed, rng.below(3)),
       )
+    }
+    :rekeyed(seed) => {
+      var rng = random.new(seed)
+      (base, ours) = Versions.rekeyed(seed).graphs()
+      (base, ours, prefixed(edit rng, base))
     }
   }
 }
