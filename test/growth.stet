@@ -63,6 +63,14 @@ fn retried(size: Int) -> (Graph, Graph) {
   (steps(jobs), steps(jobs + jobs.map(((job, step)) => (step, job))))
 }
 
+// A hub's key changes, and so does that of each job's step. They all have the same label.
+fn rekeyed(size: Int) -> (Graph, Graph) { (jobs_between("old", size), jobs_between("new", size)) }
+
+fn jobs_between(prefix: Str, size: Int) -> Graph {
+  spokes = List.filled_by(size, at => (key(prefix, -1), key("job", at)))
+  steps(spokes + List.filled_by(size, at => (key("job", at), key(prefix, at))))
+}
+
 fn check<E>(name: Str, size: Int, versions: fn(Int) -> (Graph, Graph) fails E) -> Bool {
   is_quick = scales(size, versions)
   Console.print("{name}: {if is_quick { "ok" } else { "too slow" }}")
@@ -77,6 +85,7 @@ fn main() -> u8 {
     check("withdrawn in turn", 60, withdrawn_in_turn),
     check("tied in turn", 400, tied_in_turn),
     check("a look-alike in each area", 1000, retried),
+    check("changed keys with one label", 1000, rekeyed),
   ]
   if results.has(false) { 1 } else { 0 }
 }

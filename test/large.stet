@@ -3,7 +3,7 @@
 
 import graphdiff { Graph, Id, compare }
 import random
-import ./shapes { Edges, key, steps }
+import ./shapes { Edges, key, labeled, steps }
 
 // Each node follows one of the 25 before it, and one of the 25 before those.
 fn pipeline(size: Int, seed: Int, id: fn(Int) -> Id) -> Edges {
@@ -47,6 +47,10 @@ fn pipelines(size: Int) {
   replaced = pipeline(size, 2, at => key(if at % 2 == 0 { "n" } else { "m" }, at))
   run("half replaced", steps(keyed), steps(replaced))
 
+  prefixed = pipeline(size, 1, at => key("new n", at))
+  named = labeled(keyed, unprefixed)
+  run("a new prefix", named, labeled(prefixed, unprefixed), named.nodes.size)
+
   mixed = pipeline(size, 1, at => if at % 5 == 0 { :keyless(at) } else { key("n", at) })
   run("a fifth keyless", steps(mixed), steps(spliced(mixed)), splices)
 
@@ -59,6 +63,8 @@ fn pipelines(size: Int) {
   shaken = List.filled_by(first.size, at => if at % 51 == 0 { second[at] } else { first[at] })
   run("keyless and partly rewired", steps(first), steps(shaken))
 }
+
+fn unprefixed(id: Id) -> Text { "{id}".trim_prefix("new ") }
 
 fn keyed_at_start(at: Int) -> Id {
   if at < 0 { key("n", at) } else { :keyless(at) }
