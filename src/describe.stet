@@ -28,6 +28,10 @@ pub fn describe(before: Graph, after: Graph) -> List<Change> {
 }
 
 fn record_changed_keys(edit ledger: Ledger, before: Graph, after: Graph) {
+  proved require every step: Edit {
+    ledger.is_unexplained(step) == is_difference(step, before, after)
+  }
+
   claim identical(ledger.all, old ledger.all)
 
   found = changed_keys(ledger, before, after)
@@ -37,7 +41,20 @@ fn record_changed_keys(edit ledger: Ledger, before: Graph, after: Graph) {
     edits_by_owner(ledger, :removed, ledger.nodes(:removed).filter(node => ids.has(node.id)))
   added = edits_by_owner(ledger, :added, ledger.nodes(:added).filter(node => ids.has(node.id)))
   for keys in found {
+    invariant every later in found {
+      if _rest.has(later) {
+        are_unexplained(removed, :key(later.from), ledger)
+          and are_unexplained(added, :key(later.to), ledger)
+      }
+    }
+
     ledger.record(:change_key(keys), removed[:key(keys.from)] + added[:key(keys.to)])
+  }
+}
+
+spec fn are_unexplained(steps: Map<Id, List<Edit>>, owner: Id, ledger: Ledger) -> Bool {
+  if steps.get(owner) is some(owned) {
+    every step in owned { ledger.is_unexplained(step) }
   }
 }
 
@@ -63,6 +80,9 @@ fn edits_by_owner(ledger: Ledger, side: Side, nodes: [Node]) -> Map<Id, List<Edi
   proved require every node in nodes { ledger.is_unexplained(side.node_edit(node)) }
 
   claim are_with_owners(result, ledger)
+  claim every _, owned in result {
+    every step in owned { (step is :add_node(_) | :add_edge(_)) == (side is :added) }
+  }
 
   var steps = Map<Id, List<Edit>>()
   for node in nodes {

@@ -35,7 +35,7 @@ pub fn Ledger.is_unexplained(self, step: Edit) -> Bool { @unexplained.has(step) 
 
 // The unexplained nodes of one side.
 pub fn Ledger.nodes(self, side: Side) -> List<Node> {
-  claim every node in result { @is_unexplained(side.node_edit(node)) }
+  claim every node: Node { result.has(node) == @is_unexplained(side.node_edit(node)) }
 
   @all.filter_map(step => match (side, step) {
     (:added, :add_node(node)) | (:removed, :remove_node(node)) if @is_unexplained(step) => node
@@ -45,7 +45,7 @@ pub fn Ledger.nodes(self, side: Side) -> List<Node> {
 
 // The unexplained edges of one side.
 pub fn Ledger.edges(self, side: Side) -> List<Edge> {
-  claim every edge in result { @is_unexplained(side.edge_edit(edge)) }
+  claim every edge: Edge { result.has(edge) == @is_unexplained(side.edge_edit(edge)) }
 
   @all.filter_map(step => match (side, step) {
     (:added, :add_edge(edge)) | (:removed, :remove_edge(edge)) if @is_unexplained(step) => edge
