@@ -75,6 +75,14 @@ pub fn compare(before: Graph, after: Graph, watching: [Id] = [], watching_after:
     result.reports_paths(before, after, watching, watching_after)
   }
 
+  claim if succeeds {
+    any aligned: Graph {
+      result.leads(before, aligned)
+        and result.renumbers(aligned, after)
+        and result.has_changed_keys(before, aligned)
+    }
+  }
+
   if watching.first_where(id => not is_known(id, before, after)) is some(id) {
     fail :unknown_node(id)
   }

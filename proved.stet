@@ -1,13 +1,16 @@
 // The package's laws. This file is only here for its proofs, and users can't import it.
 
-import ./graphdiff { Area, Combination, Edge, Edit, Graph, Id, Node, Patch, Side, compare }
-import ./src/areas { agree, first_graph_fits, times_listed }
+import ./graphdiff {
+  Area, Combination, Edge, Edit, Graph, Id, KeyChange, Node, Patch, Side, compare,
+}
+import ./src/areas { agree, first_graph_fits, lists_key, times_listed }
 import ./src/changes { times_told }
 import ./src/edits {
   all_fit, are_differences, are_independent, is_difference, is_outcome, node_edit,
 }
 import ./src/look_alikes { has_look_alike }
 import ./src/midway { agree_at, area_is_closed, areas_cover, fits_midway, is_midway, stays_midway }
+import ./src/same_step { is_changed_key }
 
 // The patch fits the first graph, and turns it into exactly the second.
 pub fn patch_gives_the_second_graph(before: Graph, after: Graph) -> Graph {
@@ -43,6 +46,57 @@ pub proof fn keyed_nodes_pair_by_key(before: Graph, after: Graph, node: Node) {
 
 spec fn has_alone(graph: Graph, node: Node, other: Graph) -> Bool {
   graph.nodes.get(node.id) == node.label and not other.nodes.has(node.id)
+}
+
+// A changed key never hides a change to the step's label or edges. `aligned` is the second graph in
+// the patch's numbers, of which `compare` claims `has_changed_keys`.
+pub proof fn a_changed_key_hides_nothing(
+  patch: Patch,
+  before: Graph,
+  aligned: Graph,
+  keys: KeyChange,
+) {
+  require patch.has_changed_keys(before, aligned), lists_key(keys, patch.areas)
+
+  claim before.nodes.get(:key(keys.from)) is some(label)
+    and aligned.nodes.get(:key(keys.to)) == label
+  claim loses_no_edge(:key(keys.from), :key(keys.to), before, aligned)
+  claim loses_no_edge(:key(keys.to), :key(keys.from), aligned, before)
+}
+
+spec fn loses_no_edge(step: Id, heir: Id, graph: Graph, other: Graph) -> Bool {
+  every edge in graph.edges {
+    if edge.from == step or edge.to == step {
+      any kept in other.edges {
+        kept.label == edge.label
+          and (if edge.from == step {
+            kept.from == heir
+          } else {
+            stands_for(kept.from, edge.from, graph, other)
+          })
+          and (if edge.to == step {
+            kept.to == heir
+          } else {
+            stands_for(kept.to, edge.to, graph, other)
+          })
+      }
+    }
+  }
+}
+
+// A node that stays has no stand-in, and only a new namesake can stand for one that went.
+spec fn stands_for(new: Id, end: Id, graph: Graph, other: Graph) -> Bool {
+  if other.nodes.has(end) {
+    new == end
+  } else {
+    not graph.nodes.has(new) and other.nodes.get(new) == graph.nodes.get(end)
+  }
+}
+
+// Given the pairing of keyless nodes, the same keys changed the other way round.
+pub proof fn changed_keys_reverse(before: Graph, aligned: Graph, from: Text, to: Text) {
+  claim is_changed_key(KeyChange { from, to }, before, aligned)
+    == is_changed_key(KeyChange { from: to, to: from }, aligned, before)
 }
 
 // Some claims of `Patch.apply` and `Area.apply` need independent edits. Like the laws below, this

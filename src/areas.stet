@@ -2,7 +2,7 @@
 
 import graph { UnionFind }
 import json { Json }
-import ./changes { Change, times_told }
+import ./changes { Change, KeyChange, tells_key, times_told }
 import ./edits { Conflict, Edit, all_fit, are_independent, edited, is_outcome }
 import ./look_alikes { Census, Surroundings }
 import ./network { Graph, Id, Node }
@@ -24,6 +24,10 @@ pub Area is Json
 // How many of the areas' edits are this one.
 pub spec fn times_listed(step: Edit, areas: [Area]) -> Int {
   areas.sum(area => times_told(step, area.changes))
+}
+
+pub spec fn lists_key(keys: KeyChange, areas: [Area]) -> Bool {
+  any area in areas { tells_key(keys, area.changes) }
 }
 
 // Each area lists all the nodes that its edits touch, and no two areas list the same node.
@@ -52,6 +56,7 @@ pub fn divide(changes: [Change], before: Graph, after: Graph) -> List<Area> {
   claim every area in result { agree(area.nodes, before) }
   claim every area in result { area.remembers(before, after) }
   claim are_apart(result)
+  claim every keys: KeyChange { lists_key(keys, result) == tells_key(keys, changes) }
 
   area_numbers = number_areas(changes)
   census = Census(before, area_numbers.keys())
@@ -59,6 +64,10 @@ pub fn divide(changes: [Change], before: Graph, after: Graph) -> List<Area> {
   for at, change in changes {
     invariant every step: Edit {
       times_listed(step, areas.values()) == times_told(step, changes[..at])
+    }
+
+    invariant every keys: KeyChange {
+      lists_key(keys, areas.values()) == tells_key(keys, changes[..at])
     }
 
     invariant every _, area in areas { agree(area.nodes, before) }

@@ -40,6 +40,10 @@ pub spec fn times_told(step: Edit, changes: [Change]) -> Int {
   changes.sum(change => change.edits.count(each => each == step))
 }
 
+pub spec fn tells_key(keys: KeyChange, changes: [Change]) -> Bool {
+  any change in changes { change.move is :change_key(told) and told == keys }
+}
+
 // The first changes have just the edits of the others, with their new numbers.
 pub spec fn are_renumbered(changes: [Change], sources: [Change], numbering: Numbering) -> Bool {
   every step: Edit {

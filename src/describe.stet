@@ -1,11 +1,12 @@
 // Gathers the raw differences between two graphs into moves.
 
-import ./changes { Change, times_told }
+import ./changes { Change, KeyChange, tells_key, times_told }
 import ./edits { differences, is_difference, Edit }
 import ./keys { changed_keys }
 import ./ledger { Ledger, Side }
 import ./network { Graph, Id, Node }
 import ./redirects { record_redirects, record_renamed_edges }
+import ./same_step { is_changed_key }
 import ./splices { record_detours, record_moved_steps }
 import ./splits { record_divisions }
 
@@ -14,6 +15,10 @@ import ./splits { record_divisions }
 pub fn describe(before: Graph, after: Graph) -> List<Change> {
   claim every step: Edit {
     times_told(step, result) == Int(is_difference(step, before, after))
+  }
+
+  claim every keys: KeyChange {
+    tells_key(keys, result) == is_changed_key(keys, before, after)
   }
 
   var ledger = Ledger(differences(before, after))
@@ -33,6 +38,9 @@ fn record_changed_keys(edit ledger: Ledger, before: Graph, after: Graph) {
   }
 
   claim identical(ledger.all, old ledger.all)
+  claim every keys: KeyChange {
+    ledger.tells(keys) == ((old ledger).tells(keys) or is_changed_key(keys, before, after))
+  }
 
   found = changed_keys(ledger, before, after)
   if found.is_empty() { return }
@@ -41,6 +49,10 @@ fn record_changed_keys(edit ledger: Ledger, before: Graph, after: Graph) {
     edits_by_owner(ledger, :removed, ledger.nodes(:removed).filter(node => ids.has(node.id)))
   added = edits_by_owner(ledger, :added, ledger.nodes(:added).filter(node => ids.has(node.id)))
   for keys in found {
+    invariant every done: KeyChange {
+      ledger.tells(done) == ((old ledger).tells(done) or (found.has(done) and not _rest.has(done)))
+    }
+
     invariant every later in found {
       if _rest.has(later) {
         are_unexplained(removed, :key(later.from), ledger)
@@ -60,7 +72,7 @@ spec fn are_unexplained(steps: Map<Id, List<Edit>>, owner: Id, ledger: Ledger) -
 
 // Adds or removes each remaining node along with its remaining edges.
 fn record_whole_nodes(edit ledger: Ledger, side: Side) {
-  claim identical(ledger.all, old ledger.all)
+  claim ledger.continues(old ledger)
 
   steps = edits_by_owner(ledger, side, ledger.nodes(side))
   for id, owned in steps {

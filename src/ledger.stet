@@ -1,6 +1,6 @@
 // Keeps track of which raw differences have been explained, so that each goes to just one change.
 
-import ./changes { Change, Move, times_told }
+import ./changes { Change, KeyChange, Move, tells_key, times_told }
 import ./edits { Edit }
 import ./network { Edge, Node }
 
@@ -26,12 +26,20 @@ pub type Ledger { pub readonly all: List<Edit>, unexplained: Set<Edit>, changes:
 
 pub fn Ledger.new(take steps: Set<Edit>) -> Ledger {
   claim every step: Edit { result.all.has(step) == steps.has(step) }
+  claim every keys: KeyChange { not result.tells(keys) }
 
   // Sorting keeps the description from depending on the order in which the graphs were built.
   Ledger { all: steps.keys().sorted_by(step => step.order()), unexplained: steps, changes: [] }
 }
 
 pub fn Ledger.is_unexplained(self, step: Edit) -> Bool { @unexplained.has(step) }
+
+pub spec fn Ledger.tells(self, keys: KeyChange) -> Bool { tells_key(keys, @changes) }
+
+// It has the same differences and the same changed keys as it had earlier.
+pub spec fn Ledger.continues(self, earlier: Ledger) -> Bool {
+  identical(@all, earlier.all) and every keys: KeyChange { @tells(keys) == earlier.tells(keys) }
+}
 
 // The unexplained nodes of one side.
 pub fn Ledger.nodes(self, side: Side) -> List<Node> {
@@ -70,6 +78,10 @@ pub fn Ledger.record(edit self, take move: Move, take steps: List<Edit>) {
     @is_unexplained(step) == ((old self).is_unexplained(step) and not (old steps).has(step))
   }
 
+  claim every keys: KeyChange {
+    @tells(keys) == ((old self).tells(keys) or (old move is :change_key(told) and told == keys))
+  }
+
   var at = 0
   while at < steps.size {
     invariant 0 <= at <= steps.size
@@ -89,9 +101,11 @@ pub fn Ledger.record(edit self, take move: Move, take steps: List<Edit>) {
 // Returns the changes, with one more for each difference that's still unexplained.
 pub fn Ledger.finish(take self) -> List<Change> {
   claim every step: Edit { times_told(step, result) == Int((old @all).has(step)) }
+  claim every keys: KeyChange { tells_key(keys, result) == (old self).tells(keys) }
 
   leftovers = @all.filter(step => @is_unexplained(step))
   for at, step in leftovers {
+    invariant @continues(old self)
     invariant every other: Edit {
       if @unexplained.has(other) { leftovers[at..].has(other) }
     }

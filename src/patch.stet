@@ -1,7 +1,10 @@
 // The result of a comparison.
 
 import json { Json }
-import ./areas { Area, agree, are_apart, divide, edits_of, first_graph_fits, times_listed }
+import ./areas {
+  Area, agree, are_apart, divide, edits_of, first_graph_fits, lists_key, times_listed,
+}
+import ./changes { KeyChange }
 import ./connections { Connection, Connections, changed_connections }
 import ./describe { describe }
 import ./edits {
@@ -11,6 +14,7 @@ import ./look_alikes { Census }
 import ./network { Graph, Id }
 import ./numbering { Numbering, renumbering_keeps_paths }
 import ./paths { has_path }
+import ./same_step { is_changed_key }
 
 // A patch calls a keyless node by its number in the first graph. A new keyless node has a number
 // that the first graph doesn't use, and `id_after` finds any node in the second graph.
@@ -27,6 +31,7 @@ pub Patch is Equal, Json
 pub fn assemble(before: Graph, aligned: Graph, take numbering: Numbering, watched: [Id]) -> Patch {
   claim result.leads(before, aligned) and identical(result.numbering, numbering)
   claim result.connections.are_between(before, aligned, watched)
+  claim result.has_changed_keys(before, aligned)
 
   Patch {
     areas: divide(describe(before, aligned), before, aligned),
@@ -105,6 +110,13 @@ pub spec fn Patch.leads(self, before: Graph, aligned: Graph) -> Bool {
     and every area in @areas {
       agree(area.nodes, before) and area.remembers(before, aligned)
     }
+}
+
+// Its `:change_key` moves are exactly the keys that changed between the graphs.
+pub spec fn Patch.has_changed_keys(self, before: Graph, aligned: Graph) -> Bool {
+  every keys: KeyChange {
+    lists_key(keys, @areas) == is_changed_key(keys, before, aligned)
+  }
 }
 
 // Turns the first graph into exactly the second, down to the numbers of its keyless nodes. It also

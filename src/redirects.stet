@@ -5,13 +5,13 @@ import ./ledger { Ledger }
 import ./network { Edge, Graph }
 
 pub fn record_renamed_edges(edit ledger: Ledger) {
-  claim identical(ledger.all, old ledger.all)
+  claim ledger.continues(old ledger)
 
   record_replacements(edit ledger, edge => (edge.from, edge.to), found => :rename_edge(found))
 }
 
 pub fn record_redirects(edit ledger: Ledger, before: Graph, after: Graph) {
-  claim identical(ledger.all, old ledger.all)
+  claim ledger.continues(old ledger)
 
   record_replacements(
     edit ledger,
@@ -46,7 +46,7 @@ fn record_replacements<K: Key + Copy + Owned>(
   kept_parts: fn(Edge) -> K,
   move_for: fn(Replacement) -> Move?,
 ) {
-  claim identical(ledger.all, old ledger.all)
+  claim ledger.continues(old ledger)
 
   added = ledger.edges(:added).group_by(kept_parts)
   removed = ledger.edges(:removed).group_by(kept_parts)

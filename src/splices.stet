@@ -42,7 +42,7 @@ const most_searches = 16
 // Records the routes through nodes that only one graph has. Such a route has one entrance, and may
 // then branch.
 pub fn record_detours(edit ledger: Ledger, side: Side) {
-  claim identical(ledger.all, old ledger.all)
+  claim ledger.continues(old ledger)
 
   // At first each node goes to just one entrance, so that no route swallows the one beside it. That
   // can cut a route in two, so what's left is then open to the other entrances.
@@ -52,7 +52,7 @@ pub fn record_detours(edit ledger: Ledger, side: Side) {
 
 // No node is in more than `limit` searches, counting its own if it's an entrance.
 fn search_from_entrances(edit ledger: Ledger, side: Side, limit: Int) {
-  claim identical(ledger.all, old ledger.all)
+  claim ledger.continues(old ledger)
 
   labels = Map.of(ledger.nodes(side), node => (node.id, node.label))
   if labels.is_empty() { return }
@@ -88,7 +88,7 @@ fn is_free(id: Id, ledger: Ledger, side: Side, labels: Map<Id, Text>) -> Bool {
 
 // Records the routes through one node that both graphs have, as when a step is moved.
 pub fn record_moved_steps(edit ledger: Ledger, side: Side, before: Graph, after: Graph) {
-  claim identical(ledger.all, old ledger.all)
+  claim ledger.continues(old ledger)
 
   roads = Roads(ledger, side)
   for id, _ in roads.entering {
@@ -107,7 +107,7 @@ fn record_route(edit ledger: Ledger, roads: Roads, block: Set<Id>, labels: Map<I
     }
   }
 
-  claim identical(ledger.all, old ledger.all)
+  claim ledger.continues(old ledger)
   claim every node: Node {
     block.has(node.id)
       or ledger.is_unexplained(roads.side.node_edit(node))

@@ -19,7 +19,7 @@ type Scene {
 }
 
 pub fn record_divisions(edit ledger: Ledger, side: Side, before: Graph, after: Graph) {
-  claim identical(ledger.all, old ledger.all)
+  claim ledger.continues(old ledger)
 
   scene = Scene(ledger, side, before, after)
   var heirs = Map<Id, List<Id>>()
@@ -128,7 +128,7 @@ fn Scene.is_division(self, whole: Id, parts: [Id], had: Map<Link, List<Edge>>) -
 // The change takes the edges that were handed on, and those among the parts. Edges that were
 // dropped, or are altogether new, are left for other changes.
 fn Scene.record(self, edit ledger: Ledger, whole: Id, new_parts: [Id], had: Set<Link>) {
-  claim identical(ledger.all, old ledger.all)
+  claim ledger.continues(old ledger)
 
   stays = @is_in_both(whole)
   var parts = Set<Id>(), gained = Set<Edge>(), lost = Set<Edge>()
