@@ -55,7 +55,7 @@ test "a stored patch can't give two nodes one number" {
   expect json.decode<Patch>(stored.replace("[1,1]", "[1,0]")) fails json.Error { .. }
 }
 
-fn touched(steps: [Edit]) -> List<Id> {
+pub fn touched(steps: [Edit]) -> List<Id> {
   steps.flat_map(step => match step {
     :add_node(node) | :remove_node(node) => [node.id]
     :rename_node(rename) => [rename.id]

@@ -3,6 +3,7 @@
 
 import graphdiff { Edge, Graph, Id, Patch, compare }
 import ./drawing { Versions, renamed }
+import ./laws { touched }
 
 // The graphs use the same id for the same node.
 data Model { before: Graph, after: Graph }
@@ -87,6 +88,14 @@ fn Model.expect_nothing_hidden(self, found: Map<Id, Id>) {
   }
 }
 
+fn expect_no_other_move_touches(ids: Set<Id>, patch: Patch) {
+  for area in patch.areas {
+    for change in area.changes.filter(change => change.move is not :change_key(_)) {
+      expect not ids.has_any(Set.of(touched(change.edits)))
+    }
+  }
+}
+
 // Returns how many keys changed.
 fn expect_plain_keys(versions: Versions) -> ignorable Int {
   (before, after) = versions.graphs()
@@ -94,6 +103,7 @@ fn expect_plain_keys(versions: Versions) -> ignorable Int {
   (model, found) = (Model(before, after, patch), new_keys(patch))
   expect found == model.changed_keys()
   model.expect_nothing_hidden(found)
+  expect_no_other_move_touches(Set.of(found.keys() + found.values()), patch)
   expect new_keys(compare(after, before)) == Map.of_pairs(found.map((from, to) => (to, from)))
   found.size
 }
