@@ -51,6 +51,7 @@ A node's id is a `:key("…")`, which names it in every version, or a `:keyless(
 
 | Move | Before | After |
 |-|-|-|
+| `:change_key` | a → x → b | a → y → b, where y has x's label and edges. See [Changed keys](#changed-keys) |
 | `:rename`, `:rename_edge` | One label | Another |
 | `:splice` | a → b | a → n → b, where n may be a chain or a branching block |
 | `:bypass` | a → n → b | a → b |
@@ -58,6 +59,18 @@ A node's id is a `:key("…")`, which names it in every version, or a `:keyless(
 | `:split` | a → x → b | a → p → q → b, or p and q side by side. x may stay as one of the parts |
 | `:merge` | The parts | The whole |
 | `:add_node`, `:remove_node`, `:connect`, `:disconnect` | | Whatever no larger move explains |
+
+## Changed keys
+A node's key changed if the second graph has the node under another key, with the same label and the same edges, if any. Each of the two keys has to be in just one graph. That's one move, which prints as `change key clean to tidy`. Match it as `:change_key(keys)` to get `keys.from` and `keys.to`. It's recognized before any other move, and the node's edges get no lines of their own.
+
+Edges are the same if they have the same direction, label and other end, and a self-loop matches a self-loop. Two other ends are the same if they're one node, even if it was renamed. So that a whole pipeline can get a new prefix, they're also the same if each has a key that the other graph lacks, and they have one label that no other node has in either graph.
+
+The move has these limits:
+- If either node has a second match, no guess is made, and other moves are used. A twin that kept its key isn't a match.
+- Other moves are also used for a node that changed its label or its edges too, or gained or lost a key.
+- Under a new prefix, a node isn't recognized if it's next to one that also got the prefix and whose label isn't unique. Nor is it if a keyless neighbor is left unpaired, and a changed key doesn't help that neighbor to pair.
+- The two keys are still different nodes, and the move's edits remove one and add the other. So a watched old key loses its connections, a watched new one gains them, and `id_after` doesn't lead from one to the other.
+- In combining, it's a change like any other. So it clashes if the other side changes that key in another way, removes or renames the node, or gives it an edge under the old key.
 
 ## Patching a graph that has changed
 A patch or an area accepts a graph that has since changed elsewhere. But a keyless node that it touches has to have its old number and label. It's a *look-alike* if another keyless node has that label, either in the first graph or in the one being patched. Then it also has to have exactly the edges that it had in the first graph, with the same directions, labels and other ends, or the patch or area fails with `:look_alike`. A keyless other end has to have its old number, and either its old label or the one that the whole patch gives it.
@@ -69,7 +82,7 @@ To check this, a patch holds the edges of every keyless node that it touches, in
 A whole patch renumbers the keyless nodes, so it fails with `:extra_node` if the graph has one that it doesn't know. Of several, it names the lowest number. An area accepts such a node.
 
 ## How keyless nodes pair
-A keyed node pairs only with the same key, so one whose key changed, appeared or vanished is removed, and another is added. Keyless nodes pair in rounds. Two pair when each is the other's one best candidate among those still unpaired. Each of these outweighs all below it:
+A keyed node pairs only with the same key, so one whose key changed, appeared or vanished is removed, and another is added, even where that's told as one [changed key](#changed-keys). Keyless nodes pair in rounds. Two pair when each is the other's one best candidate among those still unpaired. Each of these outweighs all below it:
 1. Having the same label.
 2. Having more paired neighbors in common, in the same direction.
 3. Having more of the same labels on the edges to those.
@@ -146,6 +159,7 @@ These hold for all graphs, whenever the call returns. That it never panics or ru
 - A patch from `compare` fits the first graph, and turns it into exactly the second.
 - Given the pairing of keyless nodes, each raw difference is in exactly one change, and the changes hold nothing else. No move takes a difference that another has taken. For a split or a merger, that's checked on every call, and it would give way to plainer moves.
 - A keyed node is added or removed exactly when the other graph lacks its key, and it's never turned into another node.
+- Given the pairing, a patch from `compare` tells exactly the changed keys that are [defined above](#changed-keys). So the new key's node has the old one's label, and each edge of either has its like at the other, with the same other end if both graphs have that node. With the same pairing, that definition gives the same keys the other way round, reversed.
 - The last check of keyless pairs, which runs on every call, leaves no pair that has a rival. Two nodes with the same label are parted only if one has a rival. Where one withdrawal leads to another, that's checked on every call. The proof starts from the facts gathered about each node, such as its paired neighbors, and stops before the pairs go into the patch.
 - Areas share no node, and any one of them applies to the first graph alone. So do any of them one after another, in any order, and all of them give the second graph, in the patch's numbers.
 - Given the pairing, `gained` and `lost` hold exactly the pairs of watched nodes that have a path in only the second graph, or in only the first. That covers both `watching` and `watching_after`.
@@ -163,6 +177,7 @@ These hold for all graphs, whenever the call returns. That it never panics or ru
 ## What's only tested
 - The facts gathered about keyless nodes are true of the graphs, the nodes that should pair do, the patch has just those pairs, and no tie is broken by a node's number. The pairs are compared with a plain model's on generated graphs.
 - Each move is true of its edits, the expected moves are found, and no splice or bypass of new or removed nodes is left among the plainer moves, short of the limit in NOTES.md.
+- Comparing the other way round pairs the same keyless nodes, and so gives the same changed keys, reversed. Each is told once, and its node's edges are in no other kind of move.
 - Each change prints as one line, whatever its keys and labels hold.
 - Each area is connected, and checks no node that it doesn't touch.
 - Connections are listed once each, in the order of the watched nodes.
@@ -173,7 +188,7 @@ These hold for all graphs, whenever the call returns. That it never panics or ru
 - Each reason for a clash prints as one line.
 
 ## Speed
-test/large.stet times 14 shapes. With 100,000 nodes and 200,000 edges, a comparison took 0.1 s for 200 splices and 1,000 watched nodes, 1 to 2 s when every node was keyless with the same label, and 4 s when nearly everything had changed. test/growth.stet and slow/stages.stet check that the time grows about as fast as the size, on shapes where it easily might not.
+test/large.stet times 15 shapes. With 100,000 nodes and 200,000 edges, a comparison took 0.1 s for 200 splices and 1,000 watched nodes, 1 to 2 s when every node was keyless with the same label, 2 s when every key got a new prefix, and 4 s when nearly everything had changed. test/growth.stet and slow/stages.stet check that the time grows about as fast as the size, on shapes where it easily might not.
 
 Each 64 watched nodes take one pass over both graphs. Two kinds of graph, both with thousands of keyless nodes that have one label, are known to take quadratic time:
 - Those whose nodes can only be told apart by which of many hubs they touch. 4,000 on 24 hubs, with a fifth of the edges rewired, took 6 s.
