@@ -187,7 +187,6 @@ fn unique_labels(labels: Map<Text, Text>, graph: Graph) -> Map<Text, Text> {
   holders = sole_holders(alike)
   prove every key, label in labels { holders.has(label) == has_unique_label(:key(key), graph) } by {
     prove wanted.has(label)
-    prove every id: Id { (alike.get(id) == label) == (graph.nodes.get(id) == label) }
     prove holds_alone(Id.key(key), label, alike) == has_unique_label(:key(key), graph)
   }
 
@@ -279,7 +278,6 @@ fn sole_matches(removed: Map<Text, Outline>, added: Map<Text, Outline>) -> Set<K
           and new_keys.get(its) == keys.to)
     }
 
-    prove holds_alone(from, outline, removed)
     if new_keys.get(outline) is some(to) { found.add(KeyChange { from, to }) }
   }
 

@@ -105,7 +105,6 @@ pub fn Ledger.finish(take self) -> List<Change> {
 
   leftovers = @all.filter(step => @is_unexplained(step))
   for at, step in leftovers {
-    invariant @continues(old self)
     invariant every other: Edit {
       if @unexplained.has(other) { leftovers[at..].has(other) }
     }
