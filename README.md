@@ -188,7 +188,7 @@ These hold for all graphs, whenever the call returns. That it never panics or ru
 - Each reason for a clash prints as one line.
 
 ## Speed
-test/large.stet times 15 shapes. With 100,000 nodes and 200,000 edges, a comparison took 0.1 s for 200 splices and 1,000 watched nodes, 1 to 2 s when every node was keyless with the same label, 2 s when every key got a new prefix, and 4 s when nearly everything had changed. test/growth.stet and slow/stages.stet check that the time grows about as fast as the size, on shapes where it easily might not.
+test/large.stet times 15 shapes. With 100,000 nodes and 200,000 edges, a comparison took 0.1 s for 200 splices and 1,000 watched nodes, 1 to 2 s when every node was keyless with the same label, about 3 s when every key got a new prefix, and 4 s when nearly everything had changed. test/growth.stet and slow/stages.stet check that the time grows about as fast as the size, on shapes where it easily might not.
 
 Each 64 watched nodes take one pass over both graphs. Two kinds of graph, both with thousands of keyless nodes that have one label, are known to take quadratic time:
 - Those whose nodes can only be told apart by which of many hubs they touch. 4,000 on 24 hubs, with a fifth of the edges rewired, took 6 s.
