@@ -155,24 +155,34 @@ Touching the same node is fine. Areas clash only for these reasons, and those th
 **Keyless ties can clash though nobody touched them.** A comparison removes tied nodes and adds them again. So if one node leads to two keyless "Job" nodes, and both sides changed anything at all, the Jobs clash. Settling it either way leaves two Jobs. Giving such nodes keys cures it.
 
 ## What's proved
-These hold for all graphs, whenever the call returns. That it never panics or runs forever is only tested.
-- A patch from `compare` fits the first graph, and turns it into exactly the second.
-- Given the pairing of keyless nodes, each raw difference is in exactly one change, and the changes hold nothing else. No move takes a difference that another has taken. For a split or a merger, that's checked on every call, and it would give way to plainer moves.
-- A keyed node is added or removed exactly when the other graph lacks its key, and it's never turned into another node.
-- Given the pairing, a patch from `compare` tells exactly the changed keys that are [defined above](#changed-keys). So the new key's node has the old one's label, and each edge of either has its like at the other, with the same other end if both graphs have that node. With the same pairing, that definition gives the same keys the other way round, reversed.
-- The last check of keyless pairs, which runs on every call, leaves no pair that has a rival. Two nodes with the same label are parted only if one has a rival. Where one withdrawal leads to another, that's checked on every call. The proof starts from the facts gathered about each node, such as its paired neighbors, and stops before the pairs go into the patch.
-- Areas share no node, and any one of them applies to the first graph alone. So do any of them one after another, in any order, and all of them give the second graph, in the patch's numbers.
-- Given the pairing, `gained` and `lost` hold exactly the pairs of watched nodes that have a path in only the second graph, or in only the first. That covers both `watching` and `watching_after`.
-- On any graph, a patch from `compare` or one of its areas is refused exactly when an edit doesn't fit, a keyless node that it touches has another label, a look-alike that it touches has other edges or ends, or an edge would be left without a node. A whole patch is also refused if a keyless node that it doesn't know would remain. Otherwise every edit is made. A whole patch only says "there is no node" of one that its edits would leave the graph without.
-- So on any graph, a patch from `compare` or one of its areas never touches a look-alike whose edges differ from those that it had in the first graph.
-- Any patch or area that's accepted, even one written by hand, leaves alone each node and edge that it has no edit for, except that a whole patch renumbers the keyless nodes.
-- On a graph that has changed since the comparison, a patch from `compare` never overwrites what was done to a keyed node, or to an edge between two.
-- No graph has an edge without its nodes, even after a patch.
+These hold for all graphs, whenever the call returns. That it never panics or runs forever is only tested, and so are two things that many of the rules rest on:
+- **Which keyless nodes count as the same.** Differences, changed keys, connections and surprises are exact for the pairs that were chosen. Choosing the right ones is only tested.
+- **That a move describes its edits.** The proofs are about the edits, and about which keys changed. Which edits go under which move is only tested.
+
+Comparing:
+- The patch fits the first graph, and turns it into exactly the second.
+- Each raw difference is in exactly one change, and the changes hold nothing else. For a split or a merger, that's checked on every call, and one that failed the check would be told in plainer moves.
+- A keyed node is added or removed exactly when the other graph lacks its key. It's never paired with another node.
+- The patch tells exactly the [changed keys](#changed-keys). So the new key's node has the old one's label, and the same edges, as that section defines them. With the same keyless pairs, comparing the other way round gives the same keys, reversed.
+- No keyless pair that has a [rival](#how-keyless-nodes-pair) is kept, and a pair with one label is withdrawn only if it has a rival. Where one withdrawal leads to another, that's checked on every call. This is proved of the judging alone. Gathering the facts that it goes by, such as each node's paired neighbors, and putting its pairs into the patch are only tested.
+- Areas share no node. Each applies to the first graph alone, or after any others in any order. All of them together give the second graph, in the patch's numbers.
+- `gained` and `lost` hold exactly the pairs of watched nodes that have a path in only the second graph, or in only the first.
 - `compare` fails exactly when a watched id names no node. So does `combine`.
-- However you settle, a combined graph has no edge without its nodes, and differs from the base by exactly the edits of the areas taken.
-- Given which keyless nodes count as the same, each difference between a side and the base is in one of that side's areas. Each area is taken whole, is in exactly one open clash, or was settled against.
+
+Applying a patch from `compare`, or one of its areas, to any graph:
+- It's refused if an edit doesn't fit, or an edge would be left without a node. It's also refused if a keyless node that it touches has another label, or is a look-alike with other edges. A whole patch is refused, too, if a keyless node that it doesn't know would remain.
+- Otherwise it's accepted, and every edit is made. One part of this is only tested: that a node it doesn't touch is never checked for its label or edges.
+- It never touches a look-alike whose edges differ from those that it had in the first graph. Keyless neighbors are known by number and label, so [the wrong look-alike can still be changed](#patching-a-graph-that-has-changed) if they were renumbered together.
+- It leaves alone each node and edge that it has no edit for, except that a whole patch renumbers the keyless nodes. That holds even for one written by hand.
+- A whole patch never overwrites what was done since the comparison to a keyed node, or to an edge between two.
+- A whole patch only says "there is no node" of one that its edits would leave the graph without.
+- No graph has an edge without its nodes, even after a patch.
+
+Combining:
+- However you settle, the combined graph has no edge without its nodes, and differs from the base by exactly the edits of the areas taken.
+- Each difference between a side and the base is in one of that side's areas. Each area is taken whole, is in exactly one open clash, or was settled against. That the right areas clash is only tested.
 - `settle` fails exactly when the clash isn't open. It changes no node's id, and leaves the other clashes as they were.
-- Given which keyless nodes count as the same, the surprises are exactly the paths between watched nodes that only the combined graph has, or that only it lacks, before and after settling.
+- The surprises are exactly the paths between watched nodes that only the combined graph has, or that only it lacks, before and after settling.
 
 ## What's only tested
 - The facts gathered about keyless nodes are true of the graphs, the nodes that should pair do, the patch has just those pairs, and no tie is broken by a node's number. The pairs are compared with a plain model's on generated graphs.
