@@ -50,3 +50,50 @@ These follow the written rules, so I don't count them as bugs, but each could hu
 6. **A patch can change the wrong look-alike**, as README.md warns. Compare `a #0=Log #1=End, b #2=Log #3=End, c` with the same plus `c #1`. The patch accepts `a #2=Log #3=End, b #0=Log #1=End, c`, and connects c to the End after b.
 7. **A graph with a tie reports a lost path against itself**, as README.md warns. `s #0=Job, s #1=Job`, watching s and #0, gives "lost every path from s to #0".
 8. **The open question in NOTES.md is still open.** `p=Read x=X, q=Load` to `p=Load, q=Read y=X` is two renames, `add y` and `remove x`, where the ticket's words would allow `change key x to y`. I agree with what's built, since that move would hide that the step follows another node.
+
+## 2027-01-08, a second look at the same code (01213bf)
+I found no wrong answer or panic. I found three more cases that take quadratic time, and README.md's Speed section names none of them. The code hasn't changed since the review above, so its bugs still stand.
+
+What I tried, from a separate project that got the package by `stet add`:
+- 12,000 patches stored by four earlier versions (fab3a2c, 78f71dc, 7729338 and 3f42aad). Each opened, printed as it did then, and gave the second graph. A patch that was cut short was refused, wherever it was cut.
+- 63,000 comparisons with one planted move, in graphs with cycles, self-loops and parallel edges. Each move was found. The only extra lines were for the self-loops of a node that was split or merged.
+- 10,000 pairs of unrelated graphs, side by side. Comparing them together gave the same changes as comparing them apart, and combining an edit of each gave both edits, with no clash.
+- 5,700 keyless flowcharts with four labels and one spliced step. All but 38 were told as one change, and none took more than four.
+- About 35 small cases by hand, and about 35 large shapes for time.
+
+### Bugs
+The right answer in each case is a few seconds, like that of the similar input beside it, since README.md gives 4 s for 200,000 edges "when nearly everything had changed".
+
+**1. Editing keyless steps that share two neighbors takes minutes, even if each has a keyed neighbor of its own.** For each i below n, the first graph has `j{i} #{i}=Step a, #{i} b`. It isn't the shape that README.md warns of, since there are just two hubs, and each step's job tells it from the others. Either of these edits is slow to `compare`:
+- *Splices.* A new Step goes into each edge to b: `j{i} #{i}=Step a, #{i} #{n+i}=Step b`.
+- *Shards.* Each even step keeps only its edge to a, and each odd step only its edge to b.
+
+| Steps | Edges at first | Splices | Shards |
+|-|-|-|-|
+| 8,000 | 24,000 | 12 s | 7 s |
+| 16,000 | 48,000 | 33 s | 30 s |
+| 32,000 | 96,000 | 190 s | 116 s |
+
+The last size takes 1.2 s if the spliced steps are labeled something else, and 0.8 s if every step keeps its edge to a. One hub after the steps is enough, too: from `a -t{i} #{i}=Step -ok b, #{i} -err b` to the same with only ok for even steps and only err for odd ones takes 20 s for 16,000.
+
+**2. Relabeling a keyless graph takes minutes, even if no two nodes share a label.** A build has 30 keyed libraries and n keyless jobs. Each job has edges to 5 libraries, picked at random, and to a keyless output of its own: `#{i}=A{i} lib3, #{i} #{n+i}=Aout{i}`. The second graph has B for A in each label, as after a translation or a new version, and the same edges. README.md only warns of keyless nodes "that have one label", and bug 1 of the review above is about keyed ones.
+
+| Jobs | Edges | `compare` |
+|-|-|-|
+| 8,000 | 48,000 | 6 s |
+| 16,000 | 96,000 | 24 s |
+| 32,000 | 192,000 | 120 s |
+
+The last size takes 2 s if the outputs keep their labels. With no outputs, relabeling each job and changing one of its libraries takes 35 s for 16,000.
+
+**3. Applying a large patch one area at a time takes over a minute.** Take a keyed chain of 100,000 edges, and splice a node into every 20th. `compare` takes 0.2 s, and `patch.apply` 0.06 s. But `for area in patch.areas { graph = area.apply(graph) }` takes 85 s for the 5,000 areas, and 8 s at a third of the size. That's the way README.md offers to take just some of a patch.
+
+### For the owner to decide
+These follow the written rules, so I don't count them as bugs, but each could hurt a user. Three graphs are the base, ours and theirs.
+
+1. **A splice or a split can hide that a condition was reversed.** `a -yes pay` to `a -no log pay` prints only `splice log into a -[yes]-> pay`, though pay now follows no. `a -yes x -ok b` to `a -no p q -fail b` prints only `split x into p and q`. NOTES.md names this gap, but README.md doesn't, and someone who approves a change by its words would miss it. Should the words give a label that changed?
+2. **An untouched tie can make you choose between two unrelated edits.** The base is `s #0=End, s #1=End, t #2=End, t #3=End`. Ours adds `s x`, and theirs adds `t y`. That's one clash, and settling it keeps x or y, but never both. README.md warns of the clash, but its example loses nothing by settling.
+3. **A step that the sides moved to different places ends up in both, with no clash.** `a x b, c d, e f`; `a b, c x d, e f`; `a b, c d, e x f` gives `a b, c x d, e x f`, in which c now leads to f, and e to d. Only watching those nodes shows it.
+4. **Their edit can land on the wrong keyless step, with no clash.** The base is `s #0=Step -one #1=Step -two #2=Step, z`. Ours splices a new Step in after s, and theirs adds `#1 z`. A shared neighbor outweighs the edges' labels, so each Step pairs with the one before it. In the result, z follows the step before the edge one, where theirs put it after.
+5. **A tie that one side makes can undo the other's cut, with no clash.** `a #0=End, a #1=End, b #1`; `a #0=End, a #1=End, b`; `#0=End, a #1=End, b #1`. Each side cut one edge, but in the result a still leads to both Ends.
+6. **Settling every clash takes quadratic time**, as README.md's figures suggest. 200,000 clashes over labels took 2 s to find, and 66 s to settle in turn.
