@@ -1,8 +1,9 @@
 // A splice, a bypass, a split or a merger says so if it changes the labels of edges.
 
-import graphdiff { Patch, combine, compare }
+import graphdiff { Change, Edge, Graph, Id, Patch, combine, compare }
 import json
-import ./drawing { draw }
+import random
+import ./drawing { draw, id }
 
 fn story(before: Str, after: Str) -> Text {
   compare(draw(before), draw(after)).areas.map(area => "{area}").join("\n")
@@ -48,4 +49,96 @@ test "a stored patch and a clash have the clause too" {
   line = `splice "Log"#0 into a -[yes]-> pay, changing a -[yes]-> pay to a -[no]-> "Log"#0`
   expect "{json.decode<Patch>(json.encode(compare(before, after)))}" == "area 1\n  {line}"
   expect "{combine(before, draw("a, pay"), after)}".lines().last() == "    {line}"
+}
+
+test "a new label on any way into a move shows in the patch's words, whichever graph has it" {
+  // Each ? is the label of a way in.
+  (plain, moved) = each(
+    ("a -yes b", "a -? n b"),
+    ("a -yes a", "a -? n a"),
+    ("a -yes b, c -yes b", "a -? #0=N #1=M b, c -? #0"),
+    ("a -yes b, a -yes c", "a -? n b, a -? n c"),
+    ("a -yes b, c x d", "a -? x b, c d"),
+    ("a -yes x b, c -yes x", "a -? p q b, c -? p"),
+    ("a -yes x b", "a -? p b, a -? q b, a -? r b"),
+    ("a -yes x a", "a -? p q a"),
+    ("a x c, b -yes x d", "a x c, b -? p d"),
+  )
+  pieces = moved.split('?').list()
+  ways = each(1..(1 << (pieces.size - 1)))
+  var paths: Text = pieces[0]
+  for at, piece in pieces[1..] { paths += ["yes", "reversed"][(ways >> at) & 1] + piece }
+  expect story(plain, paths).contains("-[reversed]->")
+  expect story(paths, plain).contains("-[reversed]->")
+}
+
+const keys = "a b c p q r x y"
+
+// A graph of these keys, with random edges that have random labels.
+fn branching(edit rng: random.Rng, own_keys: Str) -> Graph {
+  names = own_keys.words().list()
+  edges = List.filled_by(rng.below(2 * names.size), _ => {
+    label = ["", "-yes", "-no"][rng.below(3)]
+    "{names[rng.below(names.size)]} {label} {names[rng.below(names.size)]}"
+  })
+
+  draw("{names.join(",")},{edges.join(",")}")
+}
+
+// README.md's rule, tried at every node.
+fn plain_clauses(change: Change) -> Text {
+  var clauses = ""
+  for is_leaving in [true, false] {
+    for node in keys.words().map(id) {
+      counts = match change.move {
+        :splice(detour) | :bypass(detour) =>
+          is_leaving and detour.edges.any(edge => edge.from == node)
+        :split(division) | :merge(division) =>
+          node != division.whole and not division.parts.has(node)
+        else => false
+      }
+
+      var removed = List<Edge>(), added = List<Edge>()
+      for step in change.edits {
+        if step is :remove_edge(edge) and is_at(edge, node, is_leaving) { removed.push(edge) }
+        if step is :add_edge(edge) and is_at(edge, node, is_leaving) { added.push(edge) }
+      }
+
+      if counts and removed.size > 0 and added.size > 0 and labels(removed) != labels(added) {
+        clauses += ", changing {in_a_list(removed)} to {in_a_list(added)}"
+      }
+    }
+  }
+
+  clauses
+}
+
+fn is_at(edge: Edge, node: Id, is_leaving: Bool) -> Bool {
+  node == if is_leaving { edge.from } else { edge.to }
+}
+
+fn labels(edges: [Edge]) -> Set<Text> { Set.of(edges.map(edge => edge.label)) }
+
+fn in_a_list(edges: [Edge]) -> Text {
+  words = edges.sorted_by(edge => "{edge.from} {edge.to} {edge.label}").map(edge => "{edge}")
+  (most, last) = (words[..words.size - 1], words[words.size - 1])
+  if most.is_empty() { last } else { "{most.join(", ")} and {last}" }
+}
+
+test "each change has just the clauses that the plain rule gives, on a long run of graphs" {
+  var kinds = Set<Text>()
+  for seed in 0..4000 {
+    var rng = random.new(seed)
+    (one, other) = (branching(edit rng, "a b c x y"), branching(edit rng, "a b c p q r"))
+    for area in compare(one, other).areas + compare(other, one).areas {
+      for change in area.changes {
+        (move, clauses) = (change.move.in_words(node => "{node}"), plain_clauses(change))
+        expect area.describe(change) == move + clauses
+        expect area.describe(Change { ..change, edits: change.edits.reversed() }) == move + clauses
+        if clauses != "" { kinds.add(move.cut(' ').0) }
+      }
+    }
+  }
+
+  expect kinds.keys().sorted() == ["bypass", "merge", "splice", "split"]
 }
