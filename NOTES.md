@@ -17,6 +17,7 @@
 11. Swapping the sides gives the same graph, clashes and surprises, apart from sides, order and new nodes' numbers.
 12. A changed key never hides a change to that step's label or edges.
 13. Comparing the other way round gives the same changed keys, reversed.
+14. A splice, bypass, split or merger never hides a changed label on the way into it.
 
 ## Other rules
 - Labels are compared exactly, byte for byte.
@@ -32,7 +33,7 @@
 - Of parallel edges, a splice or a bypass replaces those whose label is on its way in or its way out.
 - A route can be missed, and told in plainer moves, if one of its nodes can also be reached from 16 other places where a route might start.
 - A step that moved is a splice and a bypass of the same node. Several that moved together are told as redirects.
-- The edges of a splice, a bypass, a split or a merger may have other labels than those that they replace. That shows in its edits, and not in its words.
+- A change's `changing` clauses for the ways in come before those for the ways out, and each kind goes by its node. A clause lists its edges by source, target and label. Keys sort before keyless numbers.
 - A new node is only a split's part if it took over an edge that the whole lost. A mere copy is an added node.
 - Most of the outside edges of a split's part must be ones that the whole had. A whole that goes needs two parts, which inherit most of its edges. Those counts are of neighbors that both graphs have, once for each direction. A whole that stays must keep an edge. Mergers mirror this.
 - If a node lost or gained several edges with one label, or two nodes could equally be the one that was split, no guess is made, and plainer moves are used.

@@ -60,6 +60,15 @@ A node's id is a `:key("…")`, which names it in every version, or a `:keyless(
 | `:merge` | The parts | The whole |
 | `:add_node`, `:remove_node`, `:connect`, `:disconnect` | | Whatever no larger move explains |
 
+## Changed labels
+If a splice, a bypass, a split or a merger also changes the labels of edges, its line says so:
+```text
+splice log into a -[yes]-> pay, changing a -[yes]-> pay to a -[no]-> log
+```
+For a splice or a bypass, take the change's edges that leave each source of its direct edges. For a split or a merger, take its edges at each node other than the whole and the parts, one direction at a time. Wherever it both removes and adds some, with different sets of labels, a `changing` clause lists them.
+
+The clauses come from the edits, so stored patches and clashes have them too. To choose the nodes' names yourself, call `change.in_words(name)`. A `move` alone has no edits, and so its words have no clauses.
+
 ## Changed keys
 A node's key changed if the second graph has the node under another key, with the same label and the same edges, if any. Each of the two keys has to be in just one graph. That's one move, which prints as `change key clean to tidy`. Match it as `:change_key(keys)` to get `keys.from` and `keys.to`. It's recognized before any other move, and the node's edges get no lines of their own.
 

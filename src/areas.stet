@@ -276,9 +276,7 @@ internal fn Area.check_look_alikes(self, census: Census) fails Conflict {
 }
 
 // Puts one of this area's changes in words, such as `connect build -> "Report"#2`.
-pub fn Area.describe(self, change: Change) -> Text {
-  change.move.in_words(id => node_name(id, @nodes))
-}
+pub fn Area.describe(self, change: Change) -> Text { change.in_words(id => node_name(id, @nodes)) }
 
 // A keyless node is called by its label as well as its number.
 internal fn node_name(id: Id, labels: Map<Id, Text>) -> Text {

@@ -1,5 +1,6 @@
 // The moves that a patch is told in.
 
+import ./changed_labels { changed_labels }
 import ./edits { Edit, Rename }
 import ./network { Edge, Id }
 import ./numbering { Numbering }
@@ -106,7 +107,16 @@ fn Division.renumbered(self, numbering: Numbering) -> Division {
   Division { whole: numbering.new_id(@whole), parts: @parts.map(id => numbering.new_id(id)) }
 }
 
-// Puts a move in words, with `name` choosing what each node is called.
+// Puts a change in words, with `name` choosing what each node is called.
+pub fn Change.in_words(self, name: fn(Id) -> Text) -> Text {
+  var words = @move.in_words(name)
+  for exchange in changed_labels(self) { words += ", {exchange.in_words(name)}" }
+
+  words
+}
+
+// Just the move's part of those words. Show a reader the change's, since only its edits can tell
+// that a condition was reversed.
 pub fn Move.in_words(self, name: fn(Id) -> Text) -> Text {
   match self {
     :rename(rename) => "rename {name(rename.id)} to {quoted(rename.to)}"
