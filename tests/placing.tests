@@ -1,0 +1,34 @@
+// A step that the sides put in different places mustn't end up in both.
+
+import graphdiff { Clash, Side, combine }
+import ./drawing { draw, renamed }
+
+// The graphs have one clash and give the base, and settled for either side they give that side.
+pub fn whole_clash(base: Str, ours: Str, theirs: Str) -> Clash {
+  found = combine(draw(base), draw(ours), draw(theirs))
+  expect found.clashes.size == 1 and found.graph == draw(base)
+  (side, own) = each((Side.ours, draw(ours)), (Side.theirs, draw(theirs)))
+  won = found.settle(1, side)
+  expect won.graph == renamed(own, node => won.id_of(side, node) else panic("it's there"))
+  found.clashes[0]
+}
+
+test "a step that's moved to two places is a clash" {
+  clash = whole_clash("a x b, c d, e f", "a b, c x d, e f", "a b, c d, e x f")
+  expect clash.reasons.map(reason => "{reason}") == ["both place x, and differ on where"]
+}
+
+test "so is one new key for two steps" {
+  clash = whole_clash("a x=Job b, c w=Job d", "a y=Job b, c w=Job d", "a x=Job b, c y=Job d")
+  expect clash.reasons.map(reason => "{reason}") == ["both place y, and differ on where"]
+}
+
+test "edges that don't place a step can come from both sides" {
+  (base, ours, theirs, both) = each(
+    ("a b, c, d", "a x b, x c, d", "a x b, c, x d", "a x b, x c, x d"),
+    ("a, b", "a x, b", "a, b x", "a x, b x"),
+    ("a b, c", "a x b, c", "a b, c x", "a x b, c x"),
+  )
+  found = combine(draw(base), draw(ours), draw(theirs))
+  expect found.clashes == [] and found.graph == draw(both)
+}
