@@ -19,6 +19,8 @@ pub type Reason =
   | alike_before(neighbor: Id, added: Additions)
   // Both sides remove these keyless nodes, and at least one adds others with their label.
   | alike_replaced(removed: List<Id>, added: Additions)
+  // Each side has a change that places the node, and that adds an edge that the other area doesn't.
+  | different_places(Id)
 
 // Each side's new keyless nodes that have this label and aren't shared.
 pub data Additions { label: Text, ours: List<Id> = [], theirs: List<Id> = [] }
@@ -44,7 +46,7 @@ internal fn Reason.nodes(self) -> List<Id> {
   }
 
   match self {
-    :different_labels(node, _, _) | :node_replaced(node) => [node]
+    :different_labels(node, _, _) | :node_replaced(node) | :different_places(node) => [node]
     :removed_and_renamed(node, _) | :removed_and_connected(node, _, _) => [node]
     :edge_replaced(edge) => [edge.from]
     :alike_after(neighbor, _) | :alike_before(neighbor, _) => [neighbor]
@@ -67,6 +69,7 @@ internal fn Reason.in_words(self, name: fn(Id) -> Text) -> Text {
     :alike_before(neighbor, added) => "before {name(neighbor)}, {added.in_words(name)}"
     :alike_replaced(removed, added) =>
       "both remove {listed(removed.map(name))}, but {added.in_words(name)}"
+    :different_places(node) => "both place {name(node)}, and differ on where"
   }
 }
 

@@ -60,7 +60,7 @@ test "swapping the sides gives the same graph, clashes and surprises" (forked: F
 
 test "so it does on a long run of graphs" {
   seed = u32(each(1000..1500))
-  expect_same_when_swapped(:seeded(seed), seed)
+  expect_same_when_swapped(each(Forked.seeded(seed), Forked.reworked(seed)), seed)
 }
 
 test "the order in which the graphs were built doesn't affect a combination" (forked: Forked) {

@@ -140,6 +140,7 @@ pub type Forked =
   | drawn(base: List<Stroke>, both: List<Stroke>, ours: List<Stroke>, theirs: List<Stroke>)
   | seeded(u32)
   | rekeyed(u32)
+  | reworked(u32)  // Each side moves, replaces, splits, merges or removes a few steps.
 
 pub fn Forked.graphs(self) -> (Graph, Graph, Graph) {
   match self {
@@ -164,7 +165,56 @@ pub fn Forked.graphs(self) -> (Graph, Graph, Graph) {
       (base, ours) = Versions.rekeyed(seed).graphs()
       (base, ours, prefixed(edit rng, base))
     }
+    :reworked(seed) => {
+      var rng = random.new(seed)
+      slots = 4 + rng.below(6)
+      base = shifted(sketch(wires(edit rng, slots, slots)), slots - rng.below(3), 0)
+      both = reworked(edit rng, base, rng.below(2))
+      ours = reworked(edit rng, both, 1 + rng.below(2))
+      (base, ours, reworked(edit rng, both, 1 + rng.below(2)))
+    }
   }
+}
+
+// Makes some larger moves. Their new nodes draw on a few ids, so that two sides often share one.
+fn reworked(edit rng: random.Rng, graph: Graph, moves: Int) -> Graph {
+  var nodes = copy graph.nodes, edges = graph.edges.keys(), spare = "y z #50 #51".words().map(id)
+  for _ in 0..moves {
+    if edges.is_empty() { break }
+    rng.shuffle(edit spare)
+    (step, chosen) = (nodes.key_at(rng.below(nodes.size)), edges[rng.below(edges.size)])
+    (new, next) = (spare[0], spare[1])
+    edges = match rng.below(6) {
+      0 => without(edges, step)
+      1 => spliced(without(edges, step), step, chosen)
+      2 => spliced(edges, new, chosen)
+      3 => handed_on(edges, [step], new, new)
+      4 => handed_on(edges, [chosen.from, chosen.to], new, new)
+      else => handed_on(edges, [step], new, next) + [Edge { from: new, to: next }]
+    }
+
+    ends = Set.of(edges.map(edge => edge.from) + edges.map(edge => edge.to))
+    nodes = Map.of(ends.keys(), end => (end, nodes.get(end) else "{Label.all[rng.below(2)]}"))
+  }
+
+  Graph.of(nodes, Set.of(edges))
+}
+
+fn without(edges: [Edge], step: Id) -> List<Edge> {
+  edges.filter(edge => edge.from != step and edge.to != step)
+}
+
+fn spliced(edges: [Edge], step: Id, direct: Edge) -> List<Edge> {
+  edges.filter(edge => edge != direct)
+    + [Edge { ..direct, to: step }, Edge { ..direct, from: step }]
+}
+
+// The edges into the steps go to `first`, and those out of them leave `last`.
+fn handed_on(edges: [Edge], steps: [Id], first: Id, last: Id) -> List<Edge> {
+  edges.map(edge => Edge {
+    from: if steps.has(edge.from) { last } else { edge.from },
+    to: if steps.has(edge.to) { first } else { edge.to },
+  })
 }
 
 // Gives keys to the nodes with numbers below `keyed`, and adds `shift` to the other numbers.

@@ -32,3 +32,26 @@ test "edges that don't place a step can come from both sides" {
   found = combine(draw(base), draw(ours), draw(theirs))
   expect found.clashes == [] and found.graph == draw(both)
 }
+
+// What lies between a flow's ends before and after a move that puts n there. A ? is the flow's
+// number.
+const placings: List<(Text, Text)> = [
+  ("", "n=N"),
+  ("", "m? n=N"),
+  ("old?=N", "n=N"),
+  ("whole?", "n=N part?"),
+  ("whole?", "part? n=N"),
+  ("p? q?", "n=N"),
+]
+
+fn flow(number: Int, middle: Str) -> Text { "start? {middle} end?".replace("?", "{number}") }
+
+test "whichever moves put one step in two flows, the flows are never joined" {
+  (one, other) = (each(placings), each(placings))
+  clash = whole_clash(
+    "{flow(1, one.0)}, {flow(2, other.0)}",
+    "{flow(1, one.1)}, {flow(2, other.0)}",
+    "{flow(1, one.0)}, {flow(2, other.1)}",
+  )
+  expect clash.reasons == [:different_places(:key("n"))]
+}

@@ -2,15 +2,16 @@
 // areas.
 
 import graphdiff {
-  Additions, Combination, Connection, Connections, Edge, Edit, Graph, Id, Node, Reason, Side,
-  combine, compare,
+  Additions, Change, Combination, Connection, Connections, Edge, Edit, Graph, Id, Node, Reason,
+  Side, combine, compare,
 }
 import random
 import ./drawing { Forked, renamed }
 import ./watching { ends_of_paths }
 
-// A side's areas as lists of changes, which are lists of edits, and the combined id of each node.
-data Version { graph: Graph, areas: List<List<List<Edit>>>, ids: Map<Id, Id> }
+// A side's areas as lists of changes, and the combined id of each node.
+data Version { graph: Graph, areas: List<List<PlainChange>>, ids: Map<Id, Id> }
+data PlainChange { edits: List<Edit>, placed: List<Id> }
 
 // The side in the combined ids. Any numbers would do for new nodes, so those are `found`'s.
 fn version(base: Graph, own: Graph, found: Combination, side: Side) -> Version {
@@ -35,10 +36,18 @@ fn version(base: Graph, own: Graph, found: Combination, side: Side) -> Version {
     if patch.id_after(id) is some(its) and own.nodes.has(its) { ids[its] = combined }
   }
 
-  areas = patch.areas.map(
-    area => area.changes.map(change => change.edits.map(step => moved(step, from_patch)))
-  )
+  areas = patch.areas.map(area => area.changes.map(change => PlainChange {
+    edits: change.edits.map(step => moved(step, from_patch)),
+    placed: placed(change).map(id => from_patch[id]),
+  }))
+
   Version { graph: renamed(own, id => ids[id]), areas, ids }
+}
+
+fn placed(change: Change) -> List<Id> {
+  if change.move is :splice(detour) { return detour.nodes }
+  if change.move is not :change_key(_) | :split(_) | :merge(_) { return [] }
+  change.edits.filter_map(step => if step is :add_node(node) { node.id } else { none })
 }
 
 fn moved(step: Edit, ids: Map<Id, Id>) -> Edit {
@@ -49,14 +58,14 @@ fn moved(step: Edit, ids: Map<Id, Id>) -> Edit {
   }
 }
 
-data Work { side: Side, changes: List<List<Edit>>, edits: Set<Edit> }
+data Work { side: Side, changes: List<PlainChange>, edits: Set<Edit> }
 data Model { base: Graph, ours: Version, theirs: Version, works: List<Work> }
 
 fn Model.new(base: Graph, ours: Version, theirs: Version) -> Model {
   var works = List<Work>()
   for (side, own) in [(Side.ours, ours), (Side.theirs, theirs)] {
     for changes in own.areas {
-      works.push(Work { side, changes, edits: Set.of(changes.flat_map(steps => steps)) })
+      works.push(Work { side, changes, edits: Set.of(changes.flat_map(change => change.edits)) })
     }
   }
 
@@ -111,8 +120,8 @@ fn Model.reasons(self, one: Work, other: Work) -> List<Reason> {
   var found = List<Reason>()
   for change in one.changes {
     adds_more =
-      change.any(step => step is :add_node(_) | :add_edge(_) and not other.edits.has(step))
-    for step in change {
+      change.edits.any(step => step is :add_node(_) | :add_edge(_) and not other.edits.has(step))
+    for step in change.edits {
       for rival in other.edits {
         reason: Reason? = match (step, rival) {
           (:add_node(a), :add_node(b)) if one.side is :ours and a.id == b.id and a != b =>
@@ -132,7 +141,23 @@ fn Model.reasons(self, one: Work, other: Work) -> List<Reason> {
     }
   }
 
-  if one.side is :ours { found + @alike(one, other) } else { found }
+  if one.side is :ours { found + @alike(one, other) + places(one, other) } else { found }
+}
+
+fn places(ours: Work, theirs: Work) -> List<Reason> {
+  var found = List<Reason>()
+  for one in ours.changes {
+    for other in theirs.changes {
+      if one.edits.any(step => step is :add_edge(_) and not theirs.edits.has(step))
+          and other.edits.any(step => step is :add_edge(_) and not ours.edits.has(step)) {
+        for id in one.placed {
+          if other.placed.has(id) { found.push(:different_places(id)) }
+        }
+      }
+    }
+  }
+
+  found
 }
 
 fn Model.alike(self, ours: Work, theirs: Work) -> List<Reason> {
@@ -280,7 +305,7 @@ fn expect_plain_combination(forked: Forked, seed: u32) {
     for side in Side.all {
       works = members.keys().sorted().map(at => model.works[at]).filter(work => work.side == side)
       expect clash.areas(side).map(area => area.changes.map(change => change.edits))
-        == works.map(work => work.changes)
+        == works.map(work => work.changes.map(change => change.edits))
     }
 
     winner = Side.all[rng.below(2)]
@@ -298,4 +323,9 @@ test "combining and settling give what the plain model does" (forked: Forked, se
 test "so they do on a long run of graphs" {
   seed = u32(each(0..1000))
   expect_plain_combination(:seeded(seed), seed)
+}
+
+test "and on a long run of graphs with larger moves" {
+  seed = u32(each(0..1000))
+  expect_plain_combination(:reworked(seed), seed)
 }
