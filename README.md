@@ -160,6 +160,7 @@ Touching the same node is fine. Areas clash only for these reasons, and those th
 | `:node_replaced(node)`, `:edge_replaced(edge)` | Both remove it, and a change that does so adds something that the other area doesn't. |
 | `:alike_after(neighbor, added)`, `:alike_before(neighbor, added)` | They add unshared keyless nodes with the same label, and a common neighbor in the same direction. `added` has the `label`, and the nodes of `ours` and `theirs`. |
 | `:alike_replaced(removed, added)` | Both sides remove a keyless node, and either adds an unshared keyless node with its label. All the areas that make those removals and additions clash together. |
+| `:different_places(node)` | Each has a change that *places* the node, and each of those changes adds an edge that the other area doesn't. A splice places its nodes. A changed key, a split or a merger places those that it adds. |
 
 **Keyless ties can clash though nobody touched them.** A comparison removes tied nodes and adds them again. So if one node leads to two keyless "Job" nodes, and both sides changed anything at all, the Jobs clash. Settling it either way leaves two Jobs. Giving such nodes keys cures it.
 

@@ -1,6 +1,7 @@
 // Finds the reasons for which two sides' areas clash. No rule goes through pairs of areas or of
 // edits, since there may be thousands of each.
 
+import ./changes { Move }
 import ./edits { Edit }
 import ./fork { Branch, Fork, Side }
 import ./network { Id }
@@ -20,6 +21,7 @@ pub fn clash_reasons(fork: Fork) -> List<Reason> {
     + alike_at_neighbors(unshared, is_incoming: true)
     + alike_at_neighbors(unshared, is_incoming: false)
     + alike_replacements(fork, unshared)
+    + different_places(fork)
 }
 
 spec fn has_two_labels(fork: Fork, id: Id) -> Bool {
@@ -93,11 +95,7 @@ fn different_replacements(fork: Fork) -> List<Reason> {
 
 // The removals of one change that the other side makes too, in an area that lacks some addition.
 fn replaced_otherwise(steps: [Edit], other: Branch) -> List<Reason> {
-  var adders = Set<Int?>()
-  for step in steps {
-    if step is :add_node(_) | :add_edge(_) { adders.add(other.area_making(step)) }
-  }
-
+  adders = areas_making(steps, other, step => step is :add_node(_) | :add_edge(_))
   var found = List<Reason>()
   for step in steps {
     remover = other.area_making(step) else continue
@@ -110,6 +108,16 @@ fn replaced_otherwise(steps: [Edit], other: Branch) -> List<Reason> {
   }
 
   found
+}
+
+// The side's areas that make the edits that count, with none for any that it doesn't make.
+fn areas_making(steps: [Edit], side: Branch, counts: fn(Edit) -> Bool) -> Set<Int?> {
+  var areas = Set<Int?>()
+  for step in steps {
+    if counts(step) { areas.add(side.area_making(step)) }
+  }
+
+  areas
 }
 
 // A new keyless node that only one side has.
@@ -166,4 +174,34 @@ fn alike_replacements(fork: Fork, unshared: [Unshared]) -> List<Reason> {
   }
 
   groups.map((label, added) => :alike_replaced(removed[label].sorted_by(id => id.order()), added))
+}
+
+fn different_places(fork: Fork) -> List<Reason> {
+  ours = placed_otherwise(fork.ours, fork.theirs)
+  ours.intersection(placed_otherwise(fork.theirs, fork.ours)).map(id => :different_places(id))
+}
+
+// The nodes that a side places by a change with an edge that the other's area for that node lacks.
+fn placed_otherwise(own: Branch, other: Branch) -> Set<Id> {
+  var found = Set<Id>()
+  for area in own.areas {
+    for change in area.changes {
+      touched = placed_by(change.move).filter(id => other.area_of.has(id))
+      if touched.is_empty() { continue }
+      adders = areas_making(change.edits, other, step => step is :add_edge(_))
+      found.extend(touched.filter(id => adders.any(adder => adder != other.area_of[id])))
+    }
+  }
+
+  found
+}
+
+fn placed_by(move: Move) -> List<Id> {
+  match move {
+    :splice(detour) => detour.nodes
+    :change_key(keys) => [:key(keys.to)]
+    :split(division) => division.parts.filter(part => part != division.whole)
+    :merge(division) if not division.parts.has(division.whole) => [division.whole]
+    else => []
+  }
 }

@@ -60,6 +60,7 @@ test "each kind of reason has its words" {
     ("a", "a #0=Log", "a -no #0=Log", `after a, ours adds "Log"#0, and theirs adds "Log"#1`),
     ("a", "#0=Log a", "#0=Log -no a", `before a, ours adds "Log"#0, and theirs adds "Log"#1`),
     ("#0=X, #1=X", "", "#2=X", `both remove "X"#0 and "X"#1, but theirs adds "X"#2`),
+    ("a b, c d", "a x b, c d", "a b, c x d", "both place x, and differ on where"),
   )
   expect "{combine(draw(base), draw(ours), draw(theirs))}".lines()[1] == "  {words}"
 }
