@@ -1,0 +1,38 @@
+// A step that both sides remove mustn't be replaced twice, or by just one side, without a clash.
+
+import graphdiff { combine }
+import ./drawing { draw, id }
+import ./placing { whole_clash }
+
+test "replacing a step clashes with removing it, and with replacing it by another" {
+  clash = whole_clash("a x=Clean b", "a y=Wash b", each("a z=Scrub b", "a, b"))
+  expect clash.reasons == [:node_replaced(id("x"))]
+}
+
+test "so does replacing a chain of steps" {
+  expect whole_clash("s a=Job b=Job t", "s pa=Job pb=Job t", "s, t").reasons
+    == [:node_replaced(id("a")), :node_replaced(id("b"))]
+  expect whole_clash("a #0=P #1=Q b", "a #0=P1 #1=Q1 b", "a #0=P2 #1=Q2 b").reasons
+    == [:node_replaced(id("#0")), :node_replaced(id("#1"))]
+}
+
+test "there's no clash if the sides have a stand-in in common" {
+  (base, ours, theirs) = each(
+    ("a x=Clean b", "a y=Wash b", "a y=Wash b c"),
+    ("a x=Clean", "a y=Clean", "a y=Clean, a z"),
+  )
+  found = combine(draw(base), draw(ours), draw(theirs))
+  expect found.clashes == [] and found.graph == draw(theirs)
+}
+
+test "a stand-in needs just the same neighbors, in the same directions, and at least one" {
+  (base, ours, theirs) = each(
+    ("a x b", "a z, b", "a, b"),
+    ("a x b", "b z a", "a, b"),
+    ("a x b, c", "a z b, z c", "a, b, c"),
+    ("w x", "y z", ""),
+    ("x x", "y y", ""),
+  )
+  found = combine(draw(base), draw(ours), draw(theirs))
+  expect found.clashes == [] and found.graph == draw(ours)
+}
