@@ -115,6 +115,24 @@ fn Model.unshared(self, work: Work, label: Str) -> List<Id> {
     .filter(id => @is_new(id) and @ours.graph.nodes.has(id) != @theirs.graph.nodes.has(id))
 }
 
+fn Model.differ_on(self, removed: Id) -> Bool {
+  (ours, theirs) = (@stand_ins(@ours.graph, removed), @stand_ins(@theirs.graph, removed))
+  ours.size + theirs.size > 0 and not ours.any(id => theirs.has(id))
+}
+
+fn Model.stand_ins(self, side: Graph, removed: Id) -> List<Id> {
+  kept = @base.nodes.keys().filter(id => side.nodes.has(id))
+  had = neighbors(@base, removed, kept)
+  side.nodes.keys().filter(id => {
+    not @base.nodes.has(id) and had.size > 0 and neighbors(side, id, kept) == had
+  })
+}
+
+fn neighbors(graph: Graph, id: Id, among: [Id]) -> Set<(Bool, Id?)> {
+  Set.of(links(graph, id).map(link => (link.0, link.1)))
+    .filter(link => link.1 is some(other) and among.has(other))
+}
+
 // The reasons for which these two clash that start from one of the first's edits.
 fn Model.reasons(self, one: Work, other: Work) -> List<Reason> {
   var found = List<Reason>()
@@ -131,7 +149,8 @@ fn Model.reasons(self, one: Work, other: Work) -> List<Reason> {
           (:remove_node(a), :rename_node(b)) if a.id == b.id => :removed_and_renamed(a.id, one.side)
           (:remove_node(a), :add_edge(b)) if a.id == b.from or a.id == b.to =>
             :removed_and_connected(a.id, one.side, b)
-          (:remove_node(a), :remove_node(b)) if a == b and adds_more => :node_replaced(a.id)
+          (:remove_node(a), :remove_node(b)) if a == b and (adds_more or @differ_on(a.id)) =>
+            :node_replaced(a.id)
           (:remove_edge(a), :remove_edge(b)) if a == b and adds_more => :edge_replaced(a)
           else => none
         }

@@ -36,3 +36,22 @@ test "a stand-in needs just the same neighbors, in the same directions, and at l
   found = combine(draw(base), draw(ours), draw(theirs))
   expect found.clashes == [] and found.graph == draw(ours)
 }
+
+// What a side may leave between a and b, in place of the steps that were there.
+const replacements: List<Text> = [
+  "a, b",
+  "a y=Wash b",
+  "a -no z=Scrub -done b",
+  "a w=Clean b",
+  "a r=Retry b, r r",
+  "a m=Soak b, m log",
+  "a p q b",
+  "a s b, a t b",
+  "a #5=Rinse #6=Dry b",
+]
+
+test "however steps are replaced, the result is never a blend of two replacements" {
+  base = each("a x=Clean b", "a -yes x=Clean -ok b, x x", "a x=Job v=Job b", "a #0=P #1=Q #2=R b")
+  (ours, theirs) = (each(replacements), each(replacements))
+  if ours != theirs { _ = whole_clash(base, ours, theirs) }
+}
