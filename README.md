@@ -157,10 +157,12 @@ Touching the same node is fine. Areas clash only for these reasons, and those th
 |-|-|
 | `:different_labels(node, ours, theirs)` | They add or rename the same node, with different labels. |
 | `:removed_and_renamed(node, remover)`, `:removed_and_connected(node, remover, edge)` | One removes a node that the other renames, or adds an edge to or from. |
-| `:node_replaced(node)`, `:edge_replaced(edge)` | Both remove it, and a change that does so adds something that the other area doesn't. |
+| `:node_replaced(node)`, `:edge_replaced(edge)` | Both remove it, and a change that does so adds something that the other area doesn't. Or both remove the node, either side has a stand-in for it, and they have no stand-in in common. |
 | `:alike_after(neighbor, added)`, `:alike_before(neighbor, added)` | They add unshared keyless nodes with the same label, and a common neighbor in the same direction. `added` has the `label`, and the nodes of `ours` and `theirs`. |
 | `:alike_replaced(removed, added)` | Both sides remove a keyless node, and either adds an unshared keyless node with its label. All the areas that make those removals and additions clash together. |
 | `:different_places(node)` | Each has a change that *places* the node, and each of those changes adds an edge that the other area doesn't. A splice places its nodes. A changed key, a split or a merger places those that it adds. |
+
+A side's *stand-in* for a node that it removes is a node that it adds with exactly the same neighbors, in the same directions. Labels don't matter. Only neighbors that both the base and that side have count, and there has to be at least one.
 
 **Keyless ties can clash though nobody touched them.** A comparison removes tied nodes and adds them again. So if one node leads to two keyless "Job" nodes, and both sides changed anything at all, the Jobs clash. Settling it either way leaves two Jobs. Giving such nodes keys cures it.
 

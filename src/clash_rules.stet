@@ -7,6 +7,7 @@ import ./fork { Branch, Fork, Side }
 import ./network { Id }
 import ./newcomers { Link, Newcomer, newcomers }
 import ./reasons { Additions, Reason, dispute }
+import ./stand_ins { with_different_stand_ins }
 
 pub fn clash_reasons(fork: Fork) -> List<Reason> {
   claim every id: Id {
@@ -89,6 +90,8 @@ fn different_replacements(fork: Fork) -> List<Reason> {
       }
     }
   }
+
+  for id in with_different_stand_ins(fork) { found.add(:node_replaced(id)) }
 
   found.into_list()
 }

@@ -76,8 +76,14 @@ test "a tie clashes though untouched, unless a side is the base or the nodes hav
   tied = combined("{jobs}, a, b", "{jobs}, a=A, b", "{jobs}, a, b=B")
   expect tied.graph == draw("{jobs}, a=A, b=B")
   added = Additions { label: "Job", ours: [id("#2"), id("#3")], theirs: [id("#4"), id("#5")] }
-  expect tied.clashes.map(clash => clash.reasons)
-    == [[:alike_after(id("s"), added), :alike_replaced([id("#0"), id("#1")], added)]]
+  expect tied.clashes.map(clash => clash.reasons) == [
+    [
+      :node_replaced(id("#0")),
+      :node_replaced(id("#1")),
+      :alike_after(id("s"), added),
+      :alike_replaced([id("#0"), id("#1")], added),
+    ],
+  ]
 
   one_sided = combined("{jobs}, a, b", "{jobs}, a=A, b", "{jobs}, a, b")
   expect one_sided.clashes == [] and one_sided.graph == draw("s #2=Job, s #3=Job, a=A, b")
