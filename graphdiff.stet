@@ -136,6 +136,11 @@ pub fn combine(base: Graph, ours: Graph, theirs: Graph, watching: [Id] = []) -> 
       and every number: Int { result.winner_of(number) is none }
   }
 
+  // Equal sides give that side, apart from its keyless numbers, with no clash.
+  claim if succeeds and ours == theirs {
+    result.clashes.is_empty() and result.branch(:ours).numbering.turns(ours, result.graph)
+  }
+
   for id in watching {
     if not is_known(id, base, ours) and not is_known(id, base, theirs) { fail :unknown_node(id) }
   }

@@ -1,7 +1,7 @@
 // Combining equal sides gives that side, apart from keyless numbers, with no clash.
 
 import graphdiff { Combination, Side, combine }
-import ./drawing { draw, id }
+import ./drawing { Forked, draw, id, renamed }
 
 fn agreed(base: Str, side: Str) -> Combination {
   found = combine(draw(base), draw(side), draw(side))
@@ -29,4 +29,12 @@ test "sides that differ at all, even in their numbers, don't share such nodes" {
   (base, ours) = (draw("a b"), draw("a b, #0=P #1=Q"))
   expect combine(base, ours, draw("a b, #2=P #3=Q")).graph == draw("a b, #0=P #1=Q, #2=P #3=Q")
   expect combine(base, ours, draw("a b c, #0=P #1=Q")).graph == draw("a b c, #0=P #1=Q, #2=P #3=Q")
+}
+
+test "any equal sides give that side, in whatever order they were built" (forked: Forked) {
+  (base, own, _) = forked.graphs()
+  found = combine(base, own, renamed(own, node => node), base.nodes.keys())
+  expect found.clashes == [] and "{found}" == ""
+  side = each(Side.all)
+  expect found.graph == renamed(own, node => found.id_of(side, node) else panic("it's there"))
 }

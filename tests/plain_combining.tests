@@ -305,7 +305,11 @@ fn expect_plain_combination(forked: Forked, seed: u32) {
   model = Model(base, version(base, ours, found, :ours), version(base, theirs, found, :theirs))
   in_both = model.ours.graph.nodes.keys()
     .filter(id => model.is_new(id) and model.theirs.graph.nodes.has(id))
-  expect model.shared() == Set.of(in_both.map(id => (id, id)))
+  if ours == theirs {
+    expect model.ours.ids == model.theirs.ids
+  } else {
+    expect model.shared() == Set.of(in_both.map(id => (id, id)))
+  }
 
   reasons = model.all_reasons()
   listed = found.clashes.flat_map(clash => clash.reasons)
