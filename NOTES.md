@@ -18,6 +18,7 @@
 12. A changed key never hides a change to that step's label or edges.
 13. Comparing the other way round gives the same changed keys, reversed.
 14. A splice, bypass, split or merger never hides a changed label on the way into it.
+15. Combining equal sides gives that side, apart from keyless numbers, with no clash.
 
 ## Other rules
 - Labels are compared exactly, byte for byte.

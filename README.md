@@ -149,7 +149,7 @@ gained a path from plan to test
 | `combined.surprises()` | In watched order, the connections that the graph has and neither side has (`gained`), and those that it lacks and both sides have (`lost`). |
 | `combined.id_of(side, id)` | The combined id of a side's node, or none if it's absent. |
 
-The base's keyless nodes keep its numbers, and new ones get numbers that it doesn't use. Different nodes never have the same id, even if they're left out. A new keyless node of ours and one of theirs are one *shared* node if they have the same label and exactly the same edges, neither has a new keyless neighbor, and neither has a second such match.
+The base's keyless nodes keep its numbers, and new ones get numbers that it doesn't use. Different nodes never have the same id, even if they're left out. A new keyless node of ours and one of theirs are one *shared* node if they have the same label and exactly the same edges, neither has a new keyless neighbor, and neither has a second such match. But if the sides are equal, keyless numbers included, each new keyless node is shared with its counterpart, and nothing clashes.
 
 Touching the same node is fine. Areas clash only for these reasons, and those that clash directly or through others form one clash.
 
@@ -164,7 +164,7 @@ Touching the same node is fine. Areas clash only for these reasons, and those th
 
 A side's *stand-in* for a node that it removes is a node that it adds with exactly the same neighbors, in the same directions. Labels don't matter. Only neighbors that both the base and that side have count, and there has to be at least one.
 
-**Keyless ties can clash though nobody touched them.** A comparison removes tied nodes and adds them again. So if one node leads to two keyless "Job" nodes, and both sides changed anything at all, the Jobs clash. Settling it either way leaves two Jobs. Giving such nodes keys cures it.
+**Keyless ties can clash though nobody touched them.** A comparison removes tied nodes and adds them again. So if one node leads to two keyless "Job" nodes, and the sides made any two different changes, the Jobs clash. Settling it either way leaves two Jobs. Giving such nodes keys cures it.
 
 ## What's proved
 These hold for all graphs, whenever the call returns. That it never panics or runs forever is only tested, and so are two things that many of the rules rest on:

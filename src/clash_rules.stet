@@ -14,6 +14,9 @@ pub fn clash_reasons(fork: Fork) -> List<Reason> {
     if fork.is_contested(id) { dispute(result, id) }
   }
 
+  claim if fork.has_equal_sides { result.is_empty() }
+
+  if fork.has_equal_sides { return [] }
   unshared = unshared_nodes(fork)
   different_labels(fork)
     + removals_in_use(fork, :ours)

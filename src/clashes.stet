@@ -46,7 +46,7 @@ pub fn ClashNumbers.new(fork: Fork, reasons: [Reason]) -> ClashNumbers {
     if fork.is_contested(id) { dispute(reasons, id) }
   }
 
-  claim result.cover(fork)
+  claim result.cover(fork) and result.count <= reasons.size
   claim every side: Side {
     every entry in result.of_side(side) {
       if entry is some(number) { 1 <= number <= result.count }

@@ -4,7 +4,7 @@ import ./areas { edits_of }
 import ./clash_rules { clash_reasons }
 import ./clashes { Clash, ClashNumbers, free_edits, gather_clashes, has_number }
 import ./connections { Connections, surprises }
-import ./edits { Edit, collide_at, is_difference }
+import ./edits { Edit, collide_at, is_difference, same_differences_match }
 import ./fork { Branch, Fork, Side }
 import ./network { Graph, Id }
 import ./overlay { can_overlay, overlay }
@@ -85,6 +85,9 @@ pub fn assemble(take fork: Fork, take watched: List<Id>) -> Combination {
   claim identical(result.fork.value, old fork)
     and result.watched == old watched
     and result.winners.is_empty()
+  claim if (old fork).has_equal_sides {
+    result.clashes.is_empty() and result.graph.matches((old fork).ours.graph)
+  }
 
   reasons = clash_reasons(fork)
   numbers = ClashNumbers(fork, reasons)
@@ -93,6 +96,11 @@ pub fn assemble(take fork: Fork, take watched: List<Id>) -> Combination {
   with_ours = overlay(fork.base, ours, proof_only(fork.base), proof_only(fork.ours.graph))
   proof areas_fit(with_ours, theirs, fork, :theirs, numbers, none)
   graph = overlay(with_ours, theirs, proof_only(fork.base), proof_only(fork.theirs.graph))
+  prove if fork.has_equal_sides { graph.matches(fork.ours.graph) } by {
+    prove every step: Edit { ours.has(step) == fork.ours.edits.has(step) }
+    same_differences_match(fork.base, graph, fork.ours.graph)
+  }
+
   Combination {
     graph,
     clashes: gather_clashes(fork, reasons, numbers),

@@ -58,6 +58,27 @@ pub spec fn are_differences(steps: Set<Edit>, before: Graph, after: Graph) -> Bo
   every step: Edit { steps.has(step) == is_difference(step, before, after) }
 }
 
+pub proof fn same_differences_match(base: Graph, one: Graph, other: Graph) {
+  require every step: Edit {
+    is_difference(step, base, one) == is_difference(step, base, other)
+  }
+
+  claim one.matches(other)
+
+  prove every id: Id { one.nodes.get(id) == other.nodes.get(id) } by {
+    prove is_difference(node_edit(id, base, one), base, one)
+      == (base.nodes.get(id) != one.nodes.get(id))
+    prove is_difference(node_edit(id, base, other), base, other)
+      == (base.nodes.get(id) != other.nodes.get(id))
+  }
+
+  prove every edge: Edge { one.edges.has(edge) == other.edges.has(edge) } by {
+    prove is_difference(:add_edge(edge), base, one) == is_difference(:add_edge(edge), base, other)
+    prove is_difference(:remove_edge(edge), base, one)
+      == is_difference(:remove_edge(edge), base, other)
+  }
+}
+
 pub fn differences(before: Graph, after: Graph) -> Set<Edit> {
   claim are_differences(result, before, after)
 

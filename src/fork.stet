@@ -15,9 +15,15 @@ pub fn Side.other(self) -> Side {
   if self is :ours { :theirs } else { :ours }
 }
 
-pub type Fork { pub readonly base: Graph, pub readonly ours: Branch, pub readonly theirs: Branch }
+pub type Fork {
+  pub readonly base: Graph,
+  pub readonly ours: Branch,
+  pub readonly theirs: Branch,
+  pub readonly has_equal_sides: Bool,
+}
   claim are_differences(@ours.edits, @base, @ours.graph)
   claim are_differences(@theirs.edits, @base, @theirs.graph)
+  claim if @has_equal_sides { identical(@ours, @theirs) }
 
 // One side, in the combined graph's ids.
 pub type Branch {
@@ -56,14 +62,25 @@ pub spec fn Fork.is_of(self, base: Graph, ours: Graph, theirs: Graph) -> Bool {
 }
 
 pub fn Fork.new(base: Graph, ours: Graph, theirs: Graph) -> Fork {
-  claim result.is_of(base, ours, theirs)
+  claim result.is_of(base, ours, theirs) and result.has_equal_sides == (ours == theirs)
+
+  // With one branch for both, each new keyless node is shared with its counterpart.
+  if ours == theirs {
+    both = Branch(base, Comparison(base, ours))
+    return Fork { ours: both, theirs: both, base, has_equal_sides: true }
+  }
 
   // Numbers can decide between two moves, and moves can decide a clash. So each side is described
   // before the other has any say in its numbers.
   our_side = Comparison(base, ours)
   their_side = Comparison(base, theirs)
   beside_ours = their_side.renumbered(joint_numbering(base, our_side.graph, their_side.graph))
-  Fork { ours: Branch(base, our_side), theirs: Branch(base, beside_ours), base }
+  Fork {
+    ours: Branch(base, our_side),
+    theirs: Branch(base, beside_ours),
+    base,
+    has_equal_sides: false,
+  }
 }
 
 pub fn Fork.branch(self, side: Side) -> read Branch {

@@ -38,6 +38,9 @@ fn spokes(size: Int, end: fn(Int) -> Id) -> Edges {
   List.filled_by(size, at => (key("hub", 0), end(at)))
 }
 
+// The same edges and an unrelated one, since equal sides never reach the rules on clashes.
+fn nearly(edges: Edges) -> Graph { steps(edges + pairs(1, "other", "edge")) }
+
 fn keyed(size: Int) {
   direct = pairs(size, "a", "b")
   (by_x, by_y) =
@@ -67,7 +70,7 @@ fn keyed(size: Int) {
   // One change removes every spoke, and adds as many edges.
   fan = spokes(size, at => key("n", at))
   routed = fan.map(edge => (key("router", 0), edge.1)) + [(key("hub", 0), key("router", 0))]
-  run("the same router", steps(fan), steps(routed), steps(routed), 0)
+  run("the same router", steps(fan), steps(routed), nearly(routed), 0)
   more = spokes(2 * size, at => key("n", at))
   run("a removed hub that gains spokes", steps(fan), Graph(), steps(more), 1)
 }
@@ -75,9 +78,10 @@ fn keyed(size: Int) {
 fn keyless(size: Int) {
   direct = pairs(size, "a", "b")
   logs = List.filled_by(size, at => (key("a", at), Id.keyless(at)))
-  run("a shared node at every edge", steps(direct), steps(direct + logs), steps(direct + logs), 0)
+  run("a shared node at every edge", steps(direct), steps(direct + logs), nearly(direct + logs), 0)
   twins = spokes(size, at => :keyless(at))
-  run("new twins", Graph(), steps(twins), steps(twins), 1)
+  run("new twins", Graph(), steps(twins), nearly(twins), 1)
+  run("equal sides", Graph(), steps(twins), steps(twins), 0)
   ties = logs + List.filled_by(size, at => (key("a", at), Id.keyless(size + at)))
   run(
     "a tie in every area",
