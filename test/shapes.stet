@@ -1,6 +1,7 @@
 // Builds and times large graphs, for the scripts.
 
 import graphdiff { Edge, Graph, Id, compare }
+import random
 
 pub type Edges = List<(Id, Id)>
 
@@ -17,6 +18,19 @@ pub fn labeled(edges: Edges, label: fn(Id) -> Text) -> Graph {
 
 // Giving every node the same label makes pairing as hard as it can be.
 pub fn steps(edges: Edges) -> Graph { labeled(edges, _ => "Step") }
+
+// A version of a build, in which each job has edges to the first few of its own shuffle of 30
+// libraries. The jobs' keys and labels have the version in them.
+pub fn build(version: Int, jobs: Int, libraries_of: fn(Int) -> Int) -> Graph {
+  var rng = random.new(1), edges: Edges = []
+  var libraries = List.filled_by(30, at => key("lib", at))
+  for job in 0..jobs {
+    rng.shuffle(edit libraries)
+    for library in libraries[..libraries_of(job)] { edges.push((key("j{job}v", version), library)) }
+  }
+
+  labeled(edges, id => "{id}")
+}
 
 // An end of an edge, as one stage of a pipeline sees it. The steps are keyless.
 pub type End = step(Int) | next(Int) | hub(Int)
