@@ -2,7 +2,7 @@
 // those takes only a few comparisons' time. An argument sets the graphs' size.
 
 import graphdiff { Combination, Graph, Id, Side, combine, compare }
-import ./shapes { Edges, key, labeled, steps }
+import ./shapes { Edges, build, key, labeled, steps }
 
 // The limit is four times the two sides' comparisons together.
 const allowance = 4
@@ -73,6 +73,20 @@ fn keyed(size: Int) {
   run("the same router", steps(fan), steps(routed), nearly(routed), 0)
   more = spokes(2 * size, at => key("n", at))
   run("a removed hub that gains spokes", steps(fan), Graph(), steps(more), 1)
+
+  // One change places a whole chain.
+  chain = List.filled_by(size, at => (key("n", at), key("n", at + 1)))
+  routes = [0, 1].map(
+    at => chain + [(key("a", at), key("n", 0)), (key("n", size), key("b", at)), direct[1 - at]]
+  )
+  run("a chain in two places", steps(pairs(2, "a", "b")), steps(routes[0]), steps(routes[1]), 1)
+
+  versions = [1, 2, 3].map(version => build(version, size, _ => 10))
+  run("jobs replaced in two ways", versions[0], versions[1], versions[2], 1)
+
+  // Each new spoke stands in for every old one, and the sides have just one in common.
+  (lower, upper) = (spokes(size, at => key("m", at)), spokes(size, at => key("m", size - 1 + at)))
+  run("a crowd of stand-ins", steps(fan), steps(lower), steps(upper), 0)
 }
 
 fn keyless(size: Int) {

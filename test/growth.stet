@@ -1,7 +1,7 @@
 // Checks that the time to compare and patch these shapes grows about as fast as their size.
 
 import graphdiff { Graph, Id }
-import ./shapes { Edges, End, key, labeled, repeated, scales, steps }
+import ./shapes { Edges, End, build, key, labeled, repeated, scales, steps }
 
 // A router is spliced into all of a node's edges, and gets a parallel edge for each topic.
 fn routed(size: Int) -> (Graph, Graph) {
@@ -71,6 +71,11 @@ fn jobs_between(prefix: Str, size: Int) -> Graph {
   steps(spokes + List.filled_by(size, at => (key("job", at), key(prefix, at))))
 }
 
+// Each job of a build is replaced, by one that drops some of its libraries.
+fn replaced(size: Int, dropped: Int, libraries_of: fn(Int) -> Int) -> (Graph, Graph) {
+  (build(1, size, libraries_of), build(2, size, job => libraries_of(job) - dropped))
+}
+
 fn check<E>(name: Str, size: Int, versions: fn(Int) -> (Graph, Graph) fails E) -> Bool {
   is_quick = scales(size, versions)
   Console.print("{name}: {if is_quick { "ok" } else { "too slow" }}")
@@ -86,6 +91,9 @@ fn main() -> u8 {
     check("tied in turn", 400, tied_in_turn),
     check("a look-alike in each area", 1000, retried),
     check("changed keys with one label", 1000, rekeyed),
+    check("replaced jobs", 1000, size => replaced(size, 0, _ => 10)),
+    check("the same, each with a library less", 1000, size => replaced(size, 1, _ => 10)),
+    check("the same, with 5 to 15 libraries", 1000, size => replaced(size, 0, job => 5 + job % 11)),
   ]
   if results.has(false) { 1 } else { 0 }
 }
