@@ -3,19 +3,17 @@
 
 import ./changes { Division }
 import ./ledger { Ledger, Side }
+import ./losers { Link, Losers }
 import ./network { Edge, Graph, Id, Node }
-
-// What a node's edge connects it to, whatever the edge's label.
-data Link { is_outgoing: Bool, other: Id }
 
 // The edges that were unexplained when the search began.
 type Scene {
   side: Side,
   undivided: read Graph,
   divided: read Graph,
-  gained: Map<Id, Map<Link, List<Edge>>>,
-  lost: Map<Id, Map<Link, List<Edge>>>,
-  losers: Map<Link, Set<Id>>,  // The nodes that lost each link.
+  gained: Map<Id, Map<Link, List<Edge>>>,  // Just the new nodes' links.
+  lost: Map<Id, Map<Link, List<Edge>>>,    // Just the links that some new node gained.
+  losers: Losers,
 }
 
 pub fn record_divisions(edit ledger: Ledger, side: Side, before: Graph, after: Graph) {
@@ -26,14 +24,15 @@ pub fn record_divisions(edit ledger: Ledger, side: Side, before: Graph, after: G
   var origins = Map<List<Link>, Id?>()  // This saves a crowd of twins from repeating one search.
   for node in ledger.nodes(side) {
     links = scene.gained.get(node.id) else continue
-    taken = links.keys().filter(link => scene.losers.has(link))
+    taken = links.keys().filter(link => scene.losers.count(link) > 0)
     if origins.get_or_insert_by(taken, () => scene.origin(taken)) is some(whole) {
       heirs.get_or_insert(whole, []).push(node.id)
     }
   }
 
   former = links_by_node(
-    scene.undivided.edges.filter(edge => heirs.has(edge.from) or heirs.has(edge.to)).keys()
+    scene.undivided.edges.filter(edge => heirs.has(edge.from) or heirs.has(edge.to)).keys(),
+    (id, _) => heirs.has(id),
   )
   for whole, candidates in heirs {
     had = Set.of(former[whole].keys())
@@ -47,30 +46,34 @@ pub fn record_divisions(edit ledger: Ledger, side: Side, before: Graph, after: G
 fn Scene.new(ledger: Ledger, side: Side, before: Graph, after: Graph) -> Scene {
   from before, after
 
-  lost = links_by_node(ledger.edges(side.opposite()))
-  var losers = Map<Link, Set<Id>>()
-  for id, links in lost {
-    for link, _ in links { losers.get_or_insert(link, Set()).add(id) }
+  new = Set.of(ledger.nodes(side).map(node => node.id))
+  gained = links_by_node(ledger.edges(side), (id, _) => new.has(id))
+  var wanted = Set<Link>()
+  for _, links in gained {
+    for link, _ in links { wanted.add(link) }
   }
 
+  lost = links_by_node(ledger.edges(side.opposite()), (_, link) => wanted.has(link))
   Scene {
     side,
     undivided: if side is :added { before } else { after },
     divided: if side is :added { after } else { before },
-    gained: links_by_node(ledger.edges(side)),
+    losers: Losers(lost.map((id, links) => (id, links.keys()))),
+    gained,
     lost,
-    losers,
   }
 }
 
-fn links_by_node(edges: [Edge]) -> Map<Id, Map<Link, List<Edge>>> {
+fn links_by_node(edges: [Edge], keeps: fn(Id, Link) -> Bool) -> Map<Id, Map<Link, List<Edge>>> {
   var links = Map<Id, Map<Link, List<Edge>>>()
   for edge in edges {
     for (id, link) in [
       (edge.from, Link { is_outgoing: true, other: edge.to }),
       (edge.to, Link { is_outgoing: false, other: edge.from }),
     ] {
-      links.get_or_insert(id, Map()).get_or_insert(link, []).push(edge)
+      if keeps(id, link) {
+        links.get_or_insert(id, Map()).get_or_insert(link, []).push(edge)
+      }
     }
   }
 
@@ -82,21 +85,23 @@ fn Scene.is_in_both(self, id: Id) -> Bool { @undivided.nodes.has(id) and @divide
 // `taken` are the links of a new node that other nodes lost. Returns the node that lost all of
 // them, apart from any to itself, if just one did.
 fn Scene.origin(self, taken: [Link]) -> Id? {
-  rarest = try taken.min_by(link => @losers[link].size)
-  var found: Id? = none
-  if @accounts_for(rarest.other, taken) { found = rarest.other }
-  for loser in @losers[rarest] {
-    if loser == rarest.other or not @accounts_for(loser, taken) { continue }
-    if found is not none { return none }
-    found = loser
+  if taken.is_empty() { return none }
+  var links = copy taken
+  links.sort_by_int(link => @losers.count(link))  // The rarest rule a node out soonest.
+  var wholes = @losers.first_two(links, loser => @accounts_for(loser, links))
+
+  // A whole that's next to its part needn't have lost the links to itself.
+  for link in links {
+    if wholes.size < 2 and @accounts_for(link.other, links) { wholes.add(link.other) }
   }
 
-  found
+  if wholes.size == 1 { wholes.key_at(0) } else { none }
 }
 
 fn Scene.accounts_for(self, whole: Id, taken: [Link]) -> Bool {
+  lost = @lost.get(whole) else return false
   taken.any(link => link.other != whole)
-    and taken.all(link => link.other == whole or @losers[link].has(whole))
+    and taken.all(link => link.other == whole or lost.has(link))
 }
 
 // Most of a part's links to the rest of the graph have to be ones that the whole had.

@@ -24,12 +24,12 @@ test "a new node's origin is the one node that lost all of its links, as trying 
   before = draw("{hubs.join(",")}, {rest.map(hub => "old {hub}").join(",")}, {first}")
   after = draw("{hubs.join(",")}, {rest.map(hub => "new {hub}").join(",")}, {second}")
   scene = Scene(Ledger(differences(before, after)), :added, before, after)
-  for id, links in scene.gained {
-    if before.nodes.has(id) { continue }
-    taken = links.keys().filter(link => scene.lost.any((_, lost) => lost.has(link)))
-    wholes = scene.lost.keys().filter(whole => {
+  lost = links_by_node(before.edges.difference(after.edges).keys(), (_, _) => true)
+  for _, links in scene.gained {
+    taken = links.keys().filter(link => lost.any((_, its) => its.has(link)))
+    wholes = lost.keys().filter(whole => {
       outside = taken.filter(link => link.other != whole)
-      outside.size > 0 and outside.all(link => scene.lost[whole].has(link))
+      outside.size > 0 and outside.all(link => lost[whole].has(link))
     })
 
     expect scene.origin(taken) == if wholes is [whole] { whole } else { none }
