@@ -19,17 +19,40 @@ pub fn Side.edge_edit(self, edge: Edge) -> Edit {
   if self is :added { :add_edge(edge) } else { :remove_edge(edge) }
 }
 
-pub type Ledger { pub readonly all: List<Edit>, unexplained: Set<Edit>, changes: List<Change> }
+pub type Ledger {
+  pub readonly all: List<Edit>,
+  unexplained: Map<Edit, Int>,  // With each one's position in `all`.
+  is_open: List<Bool>,          // The same by position, so that listing them takes no lookups.
+  changes: List<Change>,
+}
+  claim are_in_step(@all, @unexplained, @is_open)
   claim every step: Edit {
     times_told(step, @changes) + Int(@unexplained.has(step)) == Int(@all.has(step))
   }
+
+spec fn are_in_step(all: [Edit], unexplained: Map<Edit, Int>, is_open: [Bool]) -> Bool {
+  is_open.size == all.size
+    and (every step, at in unexplained { 0 <= at < all.size and all[at] == step and is_open[at] })
+    and every at, step in all { not is_open[at] or unexplained.get(step) == at }
+}
 
 pub fn Ledger.new(take steps: Set<Edit>) -> Ledger {
   claim every step: Edit { result.all.has(step) == steps.has(step) }
   claim every keys: KeyChange { not result.tells(keys) }
 
   // Sorting keeps the description from depending on the order in which the graphs were built.
-  Ledger { all: steps.keys().sorted_by(step => step.order()), unexplained: steps, changes: [] }
+  var all = steps.into_list()
+  all.sort_by(step => step.order())
+  var unexplained = Map<Edit, Int>(), is_open = List<Bool>()
+  unexplained.reserve(all.size)
+  for at, step in all {
+    invariant are_in_step(all[..at], unexplained, is_open)
+    invariant every other: Edit { unexplained.has(other) == all[..at].has(other) }
+
+    is_open.push(unexplained.get_or_insert(step, at) == at)
+  }
+
+  Ledger { all, unexplained, is_open, changes: [] }
 }
 
 pub fn Ledger.is_unexplained(self, step: Edit) -> Bool { @unexplained.has(step) }
@@ -45,20 +68,36 @@ pub spec fn Ledger.continues(self, earlier: Ledger) -> Bool {
 pub fn Ledger.nodes(self, side: Side) -> List<Node> {
   claim every node: Node { result.has(node) == @is_unexplained(side.node_edit(node)) }
 
-  @all.filter_map(step => match (side, step) {
-    (:added, :add_node(node)) | (:removed, :remove_node(node)) if @is_unexplained(step) => node
-    else => none
-  })
+  var found = List<Node>()
+  for at, step in @all {
+    invariant every node: Node {
+      found.has(node) == (@unexplained.get(side.node_edit(node)) is some(own) and own < at)
+    }
+
+    if @is_open[at] and (side, step) is (:added, :add_node(node)) | (:removed, :remove_node(node)) {
+      found.push(node)
+    }
+  }
+
+  found
 }
 
 // The unexplained edges of one side.
 pub fn Ledger.edges(self, side: Side) -> List<Edge> {
   claim every edge: Edge { result.has(edge) == @is_unexplained(side.edge_edit(edge)) }
 
-  @all.filter_map(step => match (side, step) {
-    (:added, :add_edge(edge)) | (:removed, :remove_edge(edge)) if @is_unexplained(step) => edge
-    else => none
-  })
+  var found = List<Edge>()
+  for at, step in @all {
+    invariant every edge: Edge {
+      found.has(edge) == (@unexplained.get(side.edge_edit(edge)) is some(own) and own < at)
+    }
+
+    if @is_open[at] and (side, step) is (:added, :add_edge(edge)) | (:removed, :remove_edge(edge)) {
+      found.push(edge)
+    }
+  }
+
+  found
 }
 
 pub fn Ledger.unexplained_edges(self, side: Side, edges: [Edge]) -> List<Edge> {
@@ -84,7 +123,7 @@ pub fn Ledger.record(edit self, take move: Move, take steps: List<Edit>) {
 
   var at = 0
   while at < steps.size {
-    invariant 0 <= at <= steps.size
+    invariant 0 <= at <= steps.size and are_in_step(@all, @unexplained, @is_open)
     invariant every other: Edit {
       steps[..at].count(each => each == other) + Int(@unexplained.has(other))
         == Int((old @unexplained).has(other))
@@ -92,7 +131,12 @@ pub fn Ledger.record(edit self, take move: Move, take steps: List<Edit>) {
 
     invariant every other: Edit { steps.has(other) == (old steps).has(other) }
 
-    if @unexplained.swap_remove(steps[at]) { at += 1 } else { steps.remove(at) }
+    if @unexplained.swap_remove(steps[at]) is some(position) {
+      @is_open[position] = false
+      at += 1
+    } else {
+      steps.remove(at)
+    }
   }
 
   @changes.push(Change { move, edits: steps })
