@@ -1,7 +1,7 @@
 # Notes
 
 ## Open questions about the spec
-- For a changed key, are two other ends with a unique label the same even if one of their keys is in both graphs? The ticket's words allow it, but for now they aren't, since that would break rules 3 and 12. Say that p and q swap labels, and x after p becomes y after q. Two renames and `change key x to y` would hide that the step now follows another node, so it's told in other moves.
+- Should a split or a merger also tell the label of a way in that it only adds, or only removes? `a -yes x b` to `a -yes x, a -no p b` prints just `split x into x and p`, though b now follows no as well. The same happens if two neighbors are split, and the first takes the old edge between them. For now a clause needs both a removed and an added edge in the one change, as the ticket says, and that's what "changed" means in rule 14.
 
 ## Rules that must always hold
 1. The patch turns my first graph into exactly my second.
@@ -29,6 +29,7 @@
 - Each round of pairing takes the pairs that share a paired neighbor and lie next to the last round's. Failing that it takes all that share one, and failing that, the rest. A pair doesn't count as lying next to another if either of its nodes has 64 edges or more.
 - When a pair is judged again at the end, all paired neighbors count, even those that were paired through it. After a withdrawal, the rounds go on.
 - Moves get their pick of the differences in this order: changed keys, splits and mergers, splices and bypasses, redirects, renamed edges, added and removed nodes, and then single edits.
+- For a changed key, two other ends with a unique label aren't the same if either key is in both graphs. So if p and q swap labels, and x after p becomes y after q, that's told in other moves.
 - A changed key's edits include the step's edges, even those to a node that's told as removed and added. An edge between two steps whose keys both changed goes with its source.
 - A splice or a bypass needs the direct edge to be in only one graph. A shortcut beside a route that stays is a `:connect`.
 - Of parallel edges, a splice or a bypass replaces those whose label is on its way in or its way out.

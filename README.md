@@ -69,6 +69,8 @@ For a splice or a bypass, take the change's edges that leave each source of its 
 
 The clauses come from the edits, so stored patches and clashes have them too. To choose the nodes' names yourself, call `change.in_words(name)`. A `move` alone has no edits, and so its words have no clauses.
 
+A way in that the change only adds, or only removes, gets no clause. So `a -yes x b` to `a -yes x, a -no p b`, written as under [Poor combinations](#poor-combinations), is just `split x into x and p`. And if two neighbors are both split, only the first change has the old edge between them, so only it can tell of a new label there.
+
 ## Changed keys
 A node's key changed if the second graph has the node under another key, with the same label and the same edges, if any. Each of the two keys has to be in just one graph. That's one move, which prints as `change key clean to tidy`. Match it as `:change_key(keys)` to get `keys.from` and `keys.to`. It's recognized before any other move, and the node's edges get no lines of their own.
 
@@ -166,6 +168,15 @@ A side's *stand-in* for a node that it removes is a node that it adds with exact
 
 **Keyless ties can clash though nobody touched them.** A comparison removes tied nodes and adds them again. So if one node leads to two keyless "Job" nodes, and the sides made any two different changes, the Jobs clash. Settling it either way leaves two Jobs. Giving such nodes keys cures it.
 
+### Poor combinations
+These follow the rules above, but may not be what you want. `a -yes b=B #0=End` is a path from key a, by an edge labeled yes, to key b with the label B, and on to a keyless End. Three graphs are the base, ours and theirs.
+- **An untouched tie can join unrelated edits in one clash.** If s and t each lead to two keyless Ends, and ours adds a step after s and theirs one after t, settling keeps only one of those steps.
+- **A replacement with no stand-in can undo a removal,** with no clash. `a x b, c`; `a y b, y c`; `a, b, c` gives ours. So can steps side by side in place of a chain.
+- **Replacing both ends of an edge can undo its cut,** with no clash. `s a=Job b=Job t`; `s pa=Job pb=Job t`; `s a=Job, b=Job t` gives ours.
+- **Sides that are only nearly equal can double new keyless steps.** If both add `#0=P #1=Q`, and they differ anywhere, even in a number, you get P and Q twice.
+- **An edit can land on the wrong keyless step,** with no clash. If ours splices a "Step" in at the start of a chain of keyless Steps, each can pair with the one before it, and so an edge that theirs adds is attached one step early.
+- **A tie that one side makes can undo the other's cut,** with no clash. In `a #0=End, a #1=End, b #1`, if ours cuts b's edge and theirs cuts the one to #0, a still leads to two Ends.
+
 ## What's proved
 These hold for all graphs, whenever the call returns. That it never panics or runs forever is only tested, and so are two things that many of the rules rest on:
 - **Which keyless nodes count as the same.** Differences, changed keys, connections and surprises are exact for the pairs that were chosen. Choosing the right ones is only tested.
@@ -193,6 +204,7 @@ Applying a patch from `compare`, or one of its areas, to any graph:
 Combining:
 - However you settle, the combined graph has no edge without its nodes, and differs from the base by exactly the edits of the areas taken.
 - Each difference between a side and the base is in one of that side's areas. Each area is taken whole, is in exactly one open clash, or was settled against. That the right areas clash is only tested.
+- Equal sides give that side, apart from its keyless numbers, with no clash.
 - `settle` fails exactly when the clash isn't open. It changes no node's id, and leaves the other clashes as they were.
 - The surprises are exactly the paths between watched nodes that only the combined graph has, or that only it lacks, before and after settling.
 
@@ -200,6 +212,7 @@ Combining:
 - The facts gathered about keyless nodes are true of the graphs, the nodes that should pair do, the patch has just those pairs, and no tie is broken by a node's number. The pairs are compared with a plain model's on generated graphs.
 - Each move is true of its edits, the expected moves are found, and no splice or bypass of new or removed nodes is left among the plainer moves, short of the limit in NOTES.md.
 - Comparing the other way round pairs the same keyless nodes, and so gives the same changed keys, reversed. Each is told once, and its node's edges are in no other kind of move.
+- A splice, a bypass, a split or a merger has just the clauses that [Changed labels](#changed-labels) describes.
 - Each change prints as one line, whatever its keys and labels hold.
 - Each area is connected, and checks no node that it doesn't touch.
 - Connections are listed once each, in the order of the watched nodes.
@@ -212,8 +225,18 @@ Combining:
 ## Speed
 test/large.stet times 15 shapes. With 100,000 nodes and 200,000 edges, a comparison took 0.1 s for 200 splices and 1,000 watched nodes, 1 to 2 s when every node was keyless with the same label, about 3 s when every key got a new prefix, and 4 s when nearly everything had changed. test/growth.stet and slow/stages.stet check that the time grows about as fast as the size, on shapes where it easily might not.
 
-Each 64 watched nodes take one pass over both graphs. Two kinds of graph, both with thousands of keyless nodes that have one label, are known to take quadratic time:
-- Those whose nodes can only be told apart by which of many hubs they touch. 4,000 on 24 hubs, with a fifth of the edges rewired, took 6 s.
-- A few long pipelines whose stages all touch a hub that's keyless too. The worst that was found took 1 s for 2,000 nodes.
+test/jobs.stet gives a new key and label to each job of a build, where each has edges to 10 of 30 libraries. 12,500 jobs took about 1.5 s, 25,000 took 3 to 5 s, and 50,000 took 8 s.
 
-test/forks.stet times combining on 10 shapes. It takes as long as two to four comparisons: 0.2 s for 5,000 clashes, and 3 s for 50,000. Settling all of those in turn took 0.04 s and 4 s. That's with `combined = combined.settle(…)`, which works in place. If you keep the old result, each call copies the graph and the open clashes. Each call of `surprises()`, and each printing, searches the graphs again.
+Each 64 watched nodes take one pass over both graphs. These comparisons are known to take quadratic time:
+- Keyless nodes with one label that can only be told apart by which of many hubs they touch. 4,000 on 24 hubs, with a fifth of the edges rewired, took 6 s.
+- A few long pipelines of such nodes, whose stages all touch a hub that's keyless too. The worst that was found took 1 s for 2,000 nodes.
+- A chain of keyless hubs with 64 edges or more, beside many loose keyless pairs. 100,000 nodes took 51 s.
+- Editing keyless steps that have one label and share a neighbor or two, even if each also has its own. 32,000 took two to three minutes.
+- Relabeling keyless nodes that share a few neighbors, even if their labels all differ. 32,000 jobs took two minutes.
+- Splitting or merging a node that has many parallel edges, or splicing a node into each. A split of 100,000 edges took three minutes.
+
+Replaced keyed jobs that differ in how many libraries they have also take a quadratic search, but one so quick that 100,000 took no longer than if they all had 10.
+
+Each `area.apply` copies the graph, so applying thousands of areas in turn is slow. 5,000 took 85 s on 100,000 edges, where the whole patch took 0.06 s.
+
+test/forks.stet times combining on 14 shapes. It takes as long as two to four comparisons: 0.2 s for 5,000 clashes, and 3 s for 50,000. Settling all of those in turn takes quadratic time: 0.04 s, 4 s, and 66 s for 200,000. That's with `combined = combined.settle(…)`, which works in place. If you keep the old result, each call copies the graph and the open clashes. Each call of `surprises()`, and each printing, searches the graphs again.

@@ -192,3 +192,24 @@ test "both sides can give a pipeline the same prefix" {
   found = combined("a=A b=B c=C, d", "p=A q=B r=C, d", "p=A q=B r=C, d=D")
   expect found.clashes == [] and found.graph == draw("p=A q=B r=C, d=D")
 }
+
+test "the poor combinations among README.md's limits have no clash" {
+  (base, ours, theirs, outcome) = each(
+    ("s a=Job b=Job t", "s pa=Job pb=Job t", "s a=Job, b=Job t", "s pa=Job pb=Job t"),
+    ("a x b, c", "a y b, y c", "a, b, c", "a y b, y c"),
+    (
+      "s #0=Step -one #1=Step -two #2=Step, z",
+      "s #3=Step #0=Step -one #1=Step -two #2=Step, z",
+      "s #0=Step -one #1=Step -two #2=Step, #1 z",
+      "s #0=Step #1=Step -one #2=Step -two #4=Step, #1 z",
+    ),
+    (
+      "a #0=End, a #1=End, b #1",
+      "a #0=End, a #1=End, b",
+      "#0=End, a #1=End, b #1",
+      "a #2=End, a #3=End, b",
+    ),
+  )
+  found = combined(base, ours, theirs)
+  expect found.clashes == [] and found.graph == draw(outcome)
+}

@@ -142,3 +142,9 @@ test "each change has just the clauses that the plain rule gives, on a long run 
 
   expect kinds.keys().sorted() == ["bypass", "merge", "splice", "split"]
 }
+
+test "a way in that a split only adds has no clause, as README.md warns" {
+  expect story("a -yes x b", "a -yes x, a -no p b") == "split x into x and p"
+  expect story("a x=X -yes y=Y b", "a x=X -no q=Y, p=X -yes y=Y b")
+    == "split x into x and p\nsplit y into y and q"
+}
