@@ -97,7 +97,6 @@ pub fn assemble(take fork: Fork, take watched: List<Id>) -> Combination {
   proof areas_fit(with_ours, theirs, fork, :theirs, numbers, none)
   graph = overlay(with_ours, theirs, proof_only(fork.base), proof_only(fork.theirs.graph))
   prove if fork.has_equal_sides { graph.matches(fork.ours.graph) } by {
-    prove every step: Edit { ours.has(step) == fork.ours.edits.has(step) }
     same_differences_match(fork.base, graph, fork.ours.graph)
   }
 

@@ -47,7 +47,6 @@ pub fn Ledger.new(take steps: Set<Edit>) -> Ledger {
   unexplained.reserve(all.size)
   for at, step in all {
     invariant are_in_step(all[..at], unexplained, is_open)
-    invariant every other: Edit { unexplained.has(other) == all[..at].has(other) }
 
     is_open.push(unexplained.get_or_insert(step, at) == at)
   }
