@@ -22,6 +22,12 @@ test "an edge with a new label, target or source is one change" {
   expect story("a b, c", "a, c b") == ["redirect a -> b to come from c"]
 }
 
+test "labels are compared byte for byte" {
+  expect story("a=Ship -Yes b", "a=ship -yes b")
+    == [`rename a -[Yes]-> b to "yes"`, `rename a to "ship"`]
+  expect story("a=\u{e9}", "a=e\u{301}") == ["rename a to \"e\u{301}\""]
+}
+
 test "swapped branches are two redirects" {
   expect story("a -yes b, a -no c", "a -yes c, a -no b")
     == ["redirect a -[yes]-> b to c", "redirect a -[no]-> c to b"]
@@ -40,6 +46,12 @@ test "a node whose key changed is one move, but with a new label it's replaced, 
 test "it isn't guessed which of several edges went where" {
   expect story("a b, c, d", "a c, a d, b")
     == ["disconnect a -> b", "connect a -> c", "connect a -> d"]
+  expect story("a b, a c, d", "a d, b, c")
+    == ["disconnect a -> b", "disconnect a -> c", "connect a -> d"]
+}
+
+test "a reversed edge is no redirect" {
+  expect story("a b", "b a") == ["disconnect a -> b", "connect b -> a"]
 }
 
 test "a node put on an edge is a splice, and taking it out is a bypass" {
@@ -72,6 +84,11 @@ test "a spliced chain is found though another change has an edge into it" {
     == ["bypass m with a -> b", "bypass p and q with c -> d", "disconnect m -[no]-> q"]
 }
 
+test "a route is found though 15 other possible starts lead into it" {
+  others = List.filled_by(15, at => "c e{at + 1} z").join(", ")
+  expect story("a b, c d, f", "a y z b, f d, {others}").has("splice y and z into a -> b")
+}
+
 test "an edge is replaced only once" {
   expect story("a b", "a m b, a n b") == ["splice m into a -> b", "add n"]
 }
@@ -96,6 +113,11 @@ test "a route beside an edge that stays isn't a splice" {
 
 test "a step that moved is spliced in one place and bypassed in another" {
   expect story("a x b c d", "a b c x d") == ["splice x into c -> d", "bypass x with a -> b"]
+}
+
+test "two nodes that move together are redirects" {
+  expect story("a x y b c d", "a b c x y d")
+    == ["redirect a -> x to b", "redirect c -> d to x", "redirect y -> b to d"]
 }
 
 test "when neighbors swap places, the first by id is said to have moved" {
@@ -129,6 +151,11 @@ test "a node that keeps no edge isn't merged into, even next to a split" {
     "redirect q -> b to come from x",
     "remove q",
   ]
+}
+
+test "a mere copy is no split, and its removal is no merger" {
+  (single, copied) = ("a x=Job b", "a x=Job b, a y=Job b")
+  expect story(single, copied) == ["add y"] and story(copied, single) == ["remove y"]
 }
 
 test "a leaf is only a part of a node that stays if their labels agree" {

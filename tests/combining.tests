@@ -54,6 +54,20 @@ test "areas that clash through another form one clash" {
   expect (clash.ours.size, clash.theirs.size, clash.reasons.size) == (1, 2, 2)
 }
 
+test "a clash lists all of its reasons, in order" {
+  found = combined("a b, c d", "a x=One b, c d", "a b, c x=Two d")
+  expect found.graph == draw("a b, c d")
+  expect found.clashes.map(clash => clash.reasons.map(reason => "{reason}"))
+    == [[`ours labels x "One", and theirs "Two"`, "both place x, and differ on where"]]
+}
+
+test "clashes are numbered by their first reasons" {
+  found = combined("a b, c d, z", "a x b, c d, z=One", "a b, c x d, z=Two")
+  expect found.clashes.map(clash => (clash.number, clash.reasons))
+    == [(1, [:different_labels(id("z"), "One", "Two")]), (2, [:different_places(id("x"))])]
+  expect found.settle(1, :ours).settle(2, :theirs).graph == draw("a b, c x d, z=One")
+}
+
 test "a bypass clashes with a plain removal, and a smaller removal doesn't" {
   bypassed = combined("a x b", "a b", "a, b")
   expect bypassed.clashes.size == 1 and bypassed.graph == draw("a x b")

@@ -44,6 +44,12 @@ test "the ways in come first, and then the clauses go by their nodes" {
       + ", changing b -[no]-> c to b -[yes]-> n"
 }
 
+test "clauses put keys before keyless numbers" {
+  expect story("#0=Ask -yes c, z -yes c", "#0=Ask -no n c, z -no n")
+    == `splice n into z -[yes]-> c and "Ask"#0 -[yes]-> c, changing z -[yes]-> c to z -[no]-> n`
+      + `, changing "Ask"#0 -[yes]-> c to "Ask"#0 -[no]-> n`
+}
+
 test "a stored patch and a clash have the clause too" {
   (before, after) = (draw("a -yes pay"), draw("a -no #0=Log pay"))
   line = `splice "Log"#0 into a -[yes]-> pay, changing a -[yes]-> pay to a -[no]-> "Log"#0`
