@@ -3,19 +3,19 @@
 
 pub module
 
-import ./src/areas
+import ./src/patching/areas
 import ./src/changes
-import ./src/clashes
-import ./src/combination
+import ./src/combining/clashes
+import ./src/combining/combination
 import ./src/connections
 import ./src/edits
-import ./src/fork
-import ./src/look_alikes
+import ./src/combining/fork
+import ./src/patching/look_alikes
 import ./src/network
 import ./src/numbering { reversal_undoes }
-import ./src/pairing { pair_keyless }
-import ./src/patch
-import ./src/reasons
+import ./src/pairing/pairing { pair_keyless }
+import ./src/patching/patch
+import ./src/combining/reasons
 
 pub type ClashNumbers = clashes.ClashNumbers
 

@@ -1,315 +1,0 @@
-// Finds the nodes whose key changed, and whose label and edges didn't.
-
-import ./changes { KeyChange }
-import ./edits { Edit, is_difference }
-import ./ledger { Ledger, Side }
-import ./network { Edge, Graph, Id, Node }
-import ./same_step {
-  has_unique_label, is_changed_key, is_key_only_in, is_match, is_same_edge, keeps_edges,
-}
-
-// A keyed node that only one graph has, apart from its key. The links are sorted, so that two nodes
-// match if their outlines are equal.
-data Outline { label: Text, links: List<Link> }
-
-// An edge, as one of its ends sees it.
-data Link { is_outgoing: Bool, other: End, label: Text }
-
-type End =
-  | itself
-  | node(Id)
-  | labeled(Text)  // A keyed node that only this graph has, and whose label is unique in it.
-
-// This has to come before any move is recorded, since it only sees unexplained differences.
-pub fn changed_keys(ledger: Ledger, before: Graph, after: Graph) -> Set<KeyChange> {
-  proved require every step: Edit {
-    ledger.is_unexplained(step) == is_difference(step, before, after)
-  }
-
-  claim every keys: KeyChange { result.has(keys) == is_changed_key(keys, before, after) }
-
-  (removed, added) = (keyed_labels(ledger, :removed), keyed_labels(ledger, :added))
-  prove are_labels(removed, before, after) by {
-    prove every id, label in before.nodes {
-      after.nodes.has(id) or ledger.is_unexplained(:remove_node(Node { id, label }))
-    }
-  }
-
-  prove are_labels(added, after, before) by {
-    prove every id, label in after.nodes {
-      before.nodes.has(id) or ledger.is_unexplained(:add_node(Node { id, label }))
-    }
-  }
-
-  if removed.is_empty() or added.is_empty() { return Set() }
-  gone = outlines(removed, ledger.edges(:removed), before, proof_only(after))
-  new = outlines(added, ledger.edges(:added), after, proof_only(before))
-  prove every from: Text {
-    every to: Text {
-      is_match(from, to, before, after) == (gone.has(from) and gone.get(from) == new.get(to))
-    }
-  } by {
-    equal_outlines_match(from, to, gone, new, before, after)
-  }
-
-  sole_matches(gone, new)
-}
-
-// It has the label of each key that only `graph` has.
-spec fn are_labels(labels: Map<Text, Text>, graph: Graph, other: Graph) -> Bool {
-  every key: Text {
-    labels.get(key) == if other.nodes.has(:key(key)) { none } else { graph.nodes.get(:key(key)) }
-  }
-}
-
-fn keyed_labels(ledger: Ledger, side: Side) -> Map<Text, Text> {
-  claim every key, label in result {
-    ledger.is_unexplained(side.node_edit(Node { id: :key(key), label }))
-  }
-
-  claim every node: Node {
-    if node.id is :key(key) and ledger.is_unexplained(side.node_edit(node)) { result.has(key) }
-  }
-
-  var labels = Map<Text, Text>()
-  for node in ledger.nodes(side) {
-    if node.id is :key(key) { labels[key] = node.label }
-  }
-
-  labels
-}
-
-spec fn are_outlines(found: Map<Text, Outline>, graph: Graph, other: Graph) -> Bool {
-  (every key: Text { found.has(key) == is_key_only_in(:key(key), graph, other) })
-    and every key, outline in found { outline.is_of(:key(key), graph, other) }
-}
-
-spec fn Outline.is_of(self, id: Id, graph: Graph, other: Graph) -> Bool {
-  graph.nodes.get(id) == @label and are_in_order(@links) and every link: Link {
-    @links.has(link)
-      == any edge in graph.edges { edge.is_at(id) and link == seen_from(id, edge, graph, other) }
-  }
-}
-
-spec fn are_in_order(links: [Link]) -> Bool {
-  links.strictly_sorted((a, b) => a.order() < b.order())
-}
-
-spec fn seen_from(id: Id, edge: Edge, graph: Graph, other: Graph) -> Link {
-  end = if edge.from == id { edge.to } else { edge.from }
-  Link {
-    is_outgoing: edge.from == id,
-    label: edge.label,
-    other: if end == id {
-      :itself
-    } else if is_key_only_in(end, graph, other) and has_unique_label(end, graph) {
-      :labeled(graph.nodes[end])
-    } else {
-      :node(end)
-    },
-  }
-}
-
-fn outlines(
-  labels: Map<Text, Text>,
-  edges: [Edge],
-  graph: Graph,
-  other: ProofOnly<Graph>,
-) -> Map<Text, Outline> {
-  proved require are_labels(labels, graph, other)
-  proved require every edge: Edge {
-    edges.has(edge) == is_difference(:remove_edge(edge), graph, other)
-  }
-
-  claim are_outlines(result, graph, other)
-
-  unique = unique_labels(labels, graph)
-  by_key = edges_by_key(labels, edges)
-  var found = Map<Text, Outline>()
-  for key, own in by_key {
-    invariant every done: Text {
-      found.has(done) == (labels.has(done) and not _rest.has(done))
-    }
-
-    invariant every done, outline in found { outline.is_of(:key(done), graph, other) }
-
-    id = Id.key(key)
-    prove every edge: Edge { own.has(edge) == (graph.edges.has(edge) and edge.is_at(id)) }
-    prove every edge in own { Link(edge, id, unique) == seen_from(id, edge, graph, other) }
-    outline = Outline { label: labels[key], links: sorted_links(id, own, unique) }
-    prove outline.is_of(id, graph, other)
-    found[key] = outline
-  }
-
-  found
-}
-
-fn edges_by_key(labels: Map<Text, Text>, edges: [Edge]) -> Map<Text, List<Edge>> {
-  claim every key: Text { result.has(key) == labels.has(key) }
-  claim are_by_key(result, edges)
-
-  var found = Map.of(labels.keys(), key => (key, List<Edge>()))
-  for at, edge in edges {
-    invariant are_by_key(found, edges[..at])
-
-    if edge.from is :key(key) and edit found.get(key) is some(own) { own.push(edge) }
-    if edge.to is :key(key) and edit found.get(key) is some(own) { own.push(edge) }
-  }
-
-  found
-}
-
-spec fn are_by_key(found: Map<Text, List<Edge>>, edges: [Edge]) -> Bool {
-  every key, own in found {
-    every edge: Edge { own.has(edge) == (edges.has(edge) and edge.is_at(:key(key))) }
-  }
-}
-
-fn sorted_links(id: Id, edges: [Edge], unique: Map<Text, Text>) -> List<Link> {
-  claim are_in_order(result)
-  claim every link: Link {
-    result.has(link) == any edge in edges { link == Link(edge, id, unique) }
-  }
-
-  Set.of(edges.map(edge => Link(edge, id, unique))).into_list().sorted_by(link => link.order())
-}
-
-// Keeps the keys whose label no other node of the graph has.
-fn unique_labels(labels: Map<Text, Text>, graph: Graph) -> Map<Text, Text> {
-  proved require every key, label in labels { graph.nodes.get(:key(key)) == label }
-
-  claim every key: Text {
-    result.get(key) == if has_unique_label(:key(key), graph) { labels.get(key) } else { none }
-  }
-
-  wanted = Set.of(labels.values())
-  alike = graph.nodes.filter((_, label) => wanted.has(label))
-  holders = sole_holders(alike)
-  prove every key, label in labels { holders.has(label) == has_unique_label(:key(key), graph) } by {
-    prove wanted.has(label)
-    prove holds_alone(Id.key(key), label, alike) == has_unique_label(:key(key), graph)
-  }
-
-  labels.filter((_, label) => holders.has(label))
-}
-
-// A key that both graphs have mustn't be in `unique`. If such a node passed its label on, an edge
-// that moved with the label would seem unchanged.
-fn Link.new(edge: Edge, id: Id, unique: Map<Text, Text>) -> Link {
-  other: End = match edge.other_end(id) {
-    end if end == id => :itself
-    :key(key) if unique.has(key) => :labeled(unique[key])
-    end => :node(end)
-  }
-
-  Link { is_outgoing: edge.from == id, other, label: edge.label }
-}
-
-// A sort key, on which no two links tie.
-fn Link.order(self) -> (Bool, Str, Int, (Bool, Str, Int)) {
-  match @other {
-    :itself => (@is_outgoing, @label, 0, (false, "", 0))
-    :node(id) => (@is_outgoing, @label, 1, id.order())
-    :labeled(label) => (@is_outgoing, @label, 2, (false, label, 0))
-  }
-}
-
-proof fn equal_outlines_match(
-  from: Text,
-  to: Text,
-  gone: Map<Text, Outline>,
-  new: Map<Text, Outline>,
-  before: Graph,
-  after: Graph,
-) {
-  require are_outlines(gone, before, after), are_outlines(new, after, before)
-
-  claim is_match(from, to, before, after) == (gone.has(from) and gone.get(from) == new.get(to))
-
-  if gone.get(from) is some(one) and new.get(to) is some(other) {
-    links_stand_for_edges(:key(from), :key(to), one, other, before, after)
-    links_stand_for_edges(:key(to), :key(from), other, one, after, before)
-    if is_match(from, to, before, after) {
-      same_members_sorted(one.links, other.links, (a, b) => a.order() < b.order())
-    }
-  }
-}
-
-proof fn links_stand_for_edges(
-  step: Id,
-  heir: Id,
-  one: Outline,
-  other: Outline,
-  before: Graph,
-  after: Graph,
-) {
-  require one.is_of(step, before, after), other.is_of(heir, after, before)
-
-  claim keeps_edges(step, heir, before, after) == every link in one.links { other.links.has(link) }
-
-  prove every edge in before.edges {
-    every new in after.edges {
-      if edge.is_at(step) {
-        is_same_edge(edge, new, step, heir, before, after)
-          == (new.is_at(heir)
-            and seen_from(step, edge, before, after) == seen_from(heir, new, after, before))
-      }
-    }
-  }
-}
-
-// Pairs the keys whose outline no third node has.
-fn sole_matches(removed: Map<Text, Outline>, added: Map<Text, Outline>) -> Set<KeyChange> {
-  claim every keys: KeyChange {
-    result.has(keys)
-      == (removed.get(keys.from) is some(outline)
-        and holds_alone(keys.from, outline, removed)
-        and holds_alone(keys.to, outline, added))
-  }
-
-  (old_keys, new_keys) = (sole_holders(removed), sole_holders(added))
-  var found = Set<KeyChange>()
-  for outline, from in old_keys {
-    invariant every keys: KeyChange {
-      found.has(keys)
-        == (removed.get(keys.from) is some(its)
-          and not _rest.has(its)
-          and old_keys.get(its) == keys.from
-          and new_keys.get(its) == keys.to)
-    }
-
-    if new_keys.get(outline) is some(to) { found.add(KeyChange { from, to }) }
-  }
-
-  found
-}
-
-spec fn holds_alone<K: Key, V: Key>(key: K, value: V, values: Map<K, V>) -> Bool {
-  values.get(key) == value and every other: K { other == key or values.get(other) != value }
-}
-
-// Maps each value that just one key has to that key.
-fn sole_holders<K: Key + Copy + Owned, V: Key + Copy + Owned>(values: Map<K, V>) -> Map<V, K> {
-  claim every key: K {
-    every value: V {
-      (result.get(value) == key) == holds_alone(key, value, values)
-    }
-  }
-
-  var holders = Map<V, K>(), repeated = Set<V>()
-  for key, value in values {
-    invariant every its, done in holders { values.get(done) == its and not _rest.has(done) }
-    invariant every done, its in values {
-      _rest.has(done) or holders.get(its) == done or repeated.has(its)
-    }
-
-    invariant every its in repeated {
-      every other: K { not holds_alone(other, its, values) }
-    }
-
-    if holders.put(value, key) is not none { repeated.add(value) }
-  }
-
-  holders.retain((value, _) => not repeated.has(value))
-  holders
-}

@@ -1,0 +1,37 @@
+import random
+import ../../tests/drawing { draw }
+import ../edits { differences }
+
+// Jobs with edges to and from some hubs, and a few edges among the hubs.
+fn jobs(edit rng: random.Rng, prefix: Str, hubs: [Text]) -> Text {
+  edges = List.filled_by(rng.below(40), _ => {
+    hub = hubs[rng.below(hubs.size)]
+    other = if rng.below(4) == 0 { hubs[rng.below(hubs.size)] } else { "{prefix}{rng.below(8)}" }
+    if rng.below(4) == 0 { "{hub} {other}" } else { "{other} {hub}" }
+  })
+
+  edges.join(",")
+}
+
+test "a new node's origin is the one node that lost all of its links, as trying every node shows" {
+  var rng = random.new(each(0..500))
+  var hubs = List.filled_by(each(5, 150), at => "hub{at}")
+  rng.shuffle(edit hubs)
+  (first, second) = (jobs(edit rng, "x", hubs[..5]), jobs(edit rng, "y", hubs[..5]))
+
+  // One more job touches nearly every hub, so that many different links can be lost.
+  rest = hubs[2..]
+  before = draw("{hubs.join(",")}, {rest.map(hub => "old {hub}").join(",")}, {first}")
+  after = draw("{hubs.join(",")}, {rest.map(hub => "new {hub}").join(",")}, {second}")
+  scene = Scene(Ledger(differences(before, after)), :added, before, after)
+  lost = links_by_node(before.edges.difference(after.edges).keys(), (_, _) => true)
+  for _, links in scene.gained {
+    taken = links.keys().filter(link => lost.any((_, its) => its.has(link)))
+    wholes = lost.keys().filter(whole => {
+      outside = taken.filter(link => link.other != whole)
+      outside.size > 0 and outside.all(link => lost[whole].has(link))
+    })
+
+    expect scene.origin(taken) == if wholes is [whole] { whole } else { none }
+  }
+}
