@@ -12,7 +12,7 @@ import ./src/patching/look_alikes { has_look_alike }
 import ./src/patching/midway {
   agree_at, area_is_closed, areas_cover, fits_midway, is_midway, stays_midway,
 }
-import ./src/moves/same_step { is_changed_key }
+import ./src/moves/key_rule { is_changed_key }
 
 // The patch fits the first graph, and turns it into exactly the second.
 pub fn patch_gives_the_second_graph(before: Graph, after: Graph) -> Graph {
@@ -50,7 +50,7 @@ spec fn has_alone(graph: Graph, node: Node, other: Graph) -> Bool {
   graph.nodes.get(node.id) == node.label and not other.nodes.has(node.id)
 }
 
-// A changed key never hides a change to the step's label or edges. `aligned` is the second graph in
+// A changed key never hides a change to the node's label or edges. `aligned` is the second graph in
 // the patch's numbers, of which `compare` claims `has_changed_keys`.
 pub proof fn a_changed_key_hides_nothing(
   patch: Patch,
@@ -66,28 +66,28 @@ pub proof fn a_changed_key_hides_nothing(
   claim loses_no_edge(:key(keys.to), :key(keys.from), aligned, before)
 }
 
-spec fn loses_no_edge(step: Id, heir: Id, graph: Graph, other: Graph) -> Bool {
+spec fn loses_no_edge(node: Id, heir: Id, graph: Graph, other: Graph) -> Bool {
   every edge in graph.edges {
-    if edge.from == step or edge.to == step {
+    if edge.from == node or edge.to == node {
       any kept in other.edges {
         kept.label == edge.label
-          and (if edge.from == step {
+          and (if edge.from == node {
             kept.from == heir
           } else {
-            stands_for(kept.from, edge.from, graph, other)
+            is_counterpart(kept.from, edge.from, graph, other)
           })
-          and (if edge.to == step {
+          and (if edge.to == node {
             kept.to == heir
           } else {
-            stands_for(kept.to, edge.to, graph, other)
+            is_counterpart(kept.to, edge.to, graph, other)
           })
       }
     }
   }
 }
 
-// A node that stays has no stand-in, and only a new namesake can stand for one that went.
-spec fn stands_for(new: Id, end: Id, graph: Graph, other: Graph) -> Bool {
+// A node that stays is its own counterpart. For one that went, it's any new node with its label.
+spec fn is_counterpart(new: Id, end: Id, graph: Graph, other: Graph) -> Bool {
   if other.nodes.has(end) {
     new == end
   } else {

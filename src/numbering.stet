@@ -24,7 +24,7 @@ pub Numbering is StandIn {
     var numbering = Numbering { forward: Map(), backward: Map() }
     for from, to in numbers {
       if numbering.backward.has(to) { return none }
-      numbering.link(from, to)
+      numbering.assign(from, to)
     }
 
     numbering
@@ -46,12 +46,12 @@ pub fn Numbering.new(before: Graph, after: Graph, partners: Map<Int, Int>) -> Nu
     }
 
     if partners.get(number) is some(partner) {
-      numbering.link(partner, number)
+      numbering.assign(partner, number)
     } else if not before.nodes.has(:keyless(number)) {
-      numbering.link(number, number)
+      numbering.assign(number, number)
     } else {
       while before.nodes.has(:keyless(spare)) or after.nodes.has(:keyless(spare)) { spare += 1 }
-      numbering.link(spare, number)
+      numbering.assign(spare, number)
       spare += 1
     }
   }
@@ -65,7 +65,7 @@ internal fn keyless_numbers(graph: Graph) -> List<Int> {
   graph.nodes.filter_map((id, _) => if id is :keyless(number) { number } else { none }).sorted()
 }
 
-fn Numbering.link(edit self, from: Int, to: Int) {
+fn Numbering.assign(edit self, from: Int, to: Int) {
   require not @forward.has(from), not @backward.has(to)
 
   @forward[from] = to
@@ -91,7 +91,7 @@ internal fn Numbering.then(self, next: Numbering) -> Numbering {
         }
     }
 
-    both.link(from, next.forward[to])
+    both.assign(from, next.forward[to])
   }
 
   both

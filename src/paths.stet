@@ -84,7 +84,7 @@ pub fn Paths.between(self, starts: [Id], targets: [Id]) -> List<u64> {
 
     for at in due { @follow(at, edit words, marks, proof_only(targets)) }
 
-    due = @unsettled(words, marks)
+    due = @edges_due(words, marks)
     if due.is_empty() { break }
   }
 
@@ -121,7 +121,7 @@ fn marked(source: Graph, targets: [Id]) -> List<u64> {
 }
 
 // The edges that still have a bit to pass back.
-fn Paths.unsettled(self, words: [u64], marks: [u64]) -> List<Int> {
+fn Paths.edges_due(self, words: [u64], marks: [u64]) -> List<Int> {
   claim if result.is_empty() {
     every edge in @source.edges {
       every bit: Int {

@@ -9,7 +9,7 @@ test "one pass in the quick order leaves nothing to do" (versions: Versions) {
     words[paths.edges[at].0] = passed_back(paths.edges[at], words, marks)
   }
 
-  expect paths.unsettled(words, marks) == []
+  expect paths.edges_due(words, marks) == []
 }
 
 test "the same paths are found without that order" (versions: Versions) {

@@ -95,7 +95,7 @@ fn Model.goodness(self, pair: Pair) -> (Bool, Int, Int, Bool) {
         and partner != second
         and their_links.has((way, partner, label))
     }),
-    surroundings(@before, first) == surroundings(@after, second),
+    profile(@before, first) == profile(@after, second),
   )
 }
 
@@ -123,7 +123,7 @@ fn neighbors(graph: Graph, id: Id) -> Set<(Text, Id)> {
   Set.of(links(graph, id).filter(link => link.1 != id).map(link => (link.0, link.1)))
 }
 
-fn surroundings(graph: Graph, id: Id) -> List<Text> {
+fn profile(graph: Graph, id: Id) -> List<Text> {
   links(graph, id)
     .map(((way, other, label)) => match other {
       :key(key) => "{label} {way} key {key}"

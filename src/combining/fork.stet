@@ -2,7 +2,7 @@
 
 import ../patching/areas { Area, divide, times_listed }
 import ../changes { Change, are_renumbered, renumbered_changes, times_told }
-import ../moves/describe { describe }
+import ../moves/find_changes { find_changes }
 import ../edits { Edit, are_differences, collide_at, is_difference }
 import ../network { Graph, Id }
 import ./newcomers { shared_numbers }
@@ -70,8 +70,8 @@ pub fn Fork.new(base: Graph, ours: Graph, theirs: Graph) -> Fork {
     return Fork { ours: both, theirs: both, base, has_equal_sides: true }
   }
 
-  // Numbers can decide between two moves, and moves can decide a clash. So each side is described
-  // before the other has any say in its numbers.
+  // Numbers can decide between two moves, and moves can decide a clash. So each side's moves are
+  // found before the other has any say in its numbers.
   our_side = Comparison(base, ours)
   their_side = Comparison(base, theirs)
   beside_ours = their_side.renumbered(joint_numbering(base, our_side.graph, their_side.graph))
@@ -110,7 +110,7 @@ fn Comparison.new(base: Graph, side: Graph) -> Comparison {
   partners = if side == base { own_partners(base) } else { pair_keyless(base, side) }
   numbering = Numbering(base, side, partners).reversed()
   graph = numbering.apply(side) catch _ { panic("each keyless node has a number") }
-  Comparison { changes: describe(base, graph), graph, numbering }
+  Comparison { changes: find_changes(base, graph), graph, numbering }
 }
 
 fn own_partners(graph: Graph) -> Map<Int, Int> {

@@ -2,9 +2,9 @@
 
 import ../changes { KeyChange }
 import ../edits { Edit, is_difference }
-import ./ledger { Ledger, Side }
+import ./ledger { Ledger, Sign }
 import ../network { Edge, Graph, Id, Node }
-import ./same_step {
+import ./key_rule {
   has_unique_label, is_changed_key, is_key_only_in, is_match, is_same_edge, keeps_edges,
 }
 
@@ -62,17 +62,17 @@ spec fn are_labels(labels: Map<Text, Text>, graph: Graph, other: Graph) -> Bool 
   }
 }
 
-fn keyed_labels(ledger: Ledger, side: Side) -> Map<Text, Text> {
+fn keyed_labels(ledger: Ledger, sign: Sign) -> Map<Text, Text> {
   claim every key, label in result {
-    ledger.is_unexplained(side.node_edit(Node { id: :key(key), label }))
+    ledger.is_unexplained(sign.node_edit(Node { id: :key(key), label }))
   }
 
   claim every node: Node {
-    if node.id is :key(key) and ledger.is_unexplained(side.node_edit(node)) { result.has(key) }
+    if node.id is :key(key) and ledger.is_unexplained(sign.node_edit(node)) { result.has(key) }
   }
 
   var labels = Map<Text, Text>()
-  for node in ledger.nodes(side) {
+  for node in ledger.nodes(sign) {
     if node.id is :key(key) { labels[key] = node.label }
   }
 
@@ -236,23 +236,23 @@ proof fn equal_outlines_match(
 }
 
 proof fn links_stand_for_edges(
-  step: Id,
+  node: Id,
   heir: Id,
   one: Outline,
   other: Outline,
   before: Graph,
   after: Graph,
 ) {
-  require one.is_of(step, before, after), other.is_of(heir, after, before)
+  require one.is_of(node, before, after), other.is_of(heir, after, before)
 
-  claim keeps_edges(step, heir, before, after) == every link in one.links { other.links.has(link) }
+  claim keeps_edges(node, heir, before, after) == every link in one.links { other.links.has(link) }
 
   prove every edge in before.edges {
     every new in after.edges {
-      if edge.is_at(step) {
-        is_same_edge(edge, new, step, heir, before, after)
+      if edge.is_at(node) {
+        is_same_edge(edge, new, node, heir, before, after)
           == (new.is_at(heir)
-            and seen_from(step, edge, before, after) == seen_from(heir, new, after, before))
+            and seen_from(node, edge, before, after) == seen_from(heir, new, after, before))
       }
     }
   }

@@ -4,18 +4,18 @@ import ../changes { Change, KeyChange, Move, tells_key, times_told }
 import ../edits { Edit }
 import ../network { Edge, Node }
 
-// What only the second graph has, or what only the first has.
-pub type Side = added | removed
+// Whether a node or an edge is only in the second graph, or only in the first.
+pub type Sign = added | removed
 
-pub fn Side.opposite(self) -> Side {
+pub fn Sign.opposite(self) -> Sign {
   if self is :added { :removed } else { :added }
 }
 
-pub fn Side.node_edit(self, node: Node) -> Edit {
+pub fn Sign.node_edit(self, node: Node) -> Edit {
   if self is :added { :add_node(node) } else { :remove_node(node) }
 }
 
-pub fn Side.edge_edit(self, edge: Edge) -> Edit {
+pub fn Sign.edge_edit(self, edge: Edge) -> Edit {
   if self is :added { :add_edge(edge) } else { :remove_edge(edge) }
 }
 
@@ -25,12 +25,12 @@ pub type Ledger {
   is_open: List<Bool>,          // The same by position, so that listing them takes no lookups.
   changes: List<Change>,
 }
-  claim are_in_step(@all, @unexplained, @is_open)
+  claim are_consistent(@all, @unexplained, @is_open)
   claim every step: Edit {
     times_told(step, @changes) + Int(@unexplained.has(step)) == Int(@all.has(step))
   }
 
-spec fn are_in_step(all: [Edit], unexplained: Map<Edit, Int>, is_open: [Bool]) -> Bool {
+spec fn are_consistent(all: [Edit], unexplained: Map<Edit, Int>, is_open: [Bool]) -> Bool {
   is_open.size == all.size
     and (every step, at in unexplained { 0 <= at < all.size and all[at] == step and is_open[at] })
     and every at, step in all { not is_open[at] or unexplained.get(step) == at }
@@ -46,7 +46,7 @@ pub fn Ledger.new(take steps: Set<Edit>) -> Ledger {
   var unexplained = Map<Edit, Int>(), is_open = List<Bool>()
   unexplained.reserve(all.size)
   for at, step in all {
-    invariant are_in_step(all[..at], unexplained, is_open)
+    invariant are_consistent(all[..at], unexplained, is_open)
 
     is_open.push(unexplained.get_or_insert(step, at) == at)
   }
@@ -63,17 +63,17 @@ pub spec fn Ledger.continues(self, earlier: Ledger) -> Bool {
   identical(@all, earlier.all) and every keys: KeyChange { @tells(keys) == earlier.tells(keys) }
 }
 
-// The unexplained nodes of one side.
-pub fn Ledger.nodes(self, side: Side) -> List<Node> {
-  claim every node: Node { result.has(node) == @is_unexplained(side.node_edit(node)) }
+// The unexplained nodes that have this sign.
+pub fn Ledger.nodes(self, sign: Sign) -> List<Node> {
+  claim every node: Node { result.has(node) == @is_unexplained(sign.node_edit(node)) }
 
   var found = List<Node>()
   for at, step in @all {
     invariant every node: Node {
-      found.has(node) == (@unexplained.get(side.node_edit(node)) is some(own) and own < at)
+      found.has(node) == (@unexplained.get(sign.node_edit(node)) is some(own) and own < at)
     }
 
-    if @is_open[at] and (side, step) is (:added, :add_node(node)) | (:removed, :remove_node(node)) {
+    if @is_open[at] and (sign, step) is (:added, :add_node(node)) | (:removed, :remove_node(node)) {
       found.push(node)
     }
   }
@@ -81,17 +81,17 @@ pub fn Ledger.nodes(self, side: Side) -> List<Node> {
   found
 }
 
-// The unexplained edges of one side.
-pub fn Ledger.edges(self, side: Side) -> List<Edge> {
-  claim every edge: Edge { result.has(edge) == @is_unexplained(side.edge_edit(edge)) }
+// The unexplained edges that have this sign.
+pub fn Ledger.edges(self, sign: Sign) -> List<Edge> {
+  claim every edge: Edge { result.has(edge) == @is_unexplained(sign.edge_edit(edge)) }
 
   var found = List<Edge>()
   for at, step in @all {
     invariant every edge: Edge {
-      found.has(edge) == (@unexplained.get(side.edge_edit(edge)) is some(own) and own < at)
+      found.has(edge) == (@unexplained.get(sign.edge_edit(edge)) is some(own) and own < at)
     }
 
-    if @is_open[at] and (side, step) is (:added, :add_edge(edge)) | (:removed, :remove_edge(edge)) {
+    if @is_open[at] and (sign, step) is (:added, :add_edge(edge)) | (:removed, :remove_edge(edge)) {
       found.push(edge)
     }
   }
@@ -99,10 +99,10 @@ pub fn Ledger.edges(self, side: Side) -> List<Edge> {
   found
 }
 
-pub fn Ledger.unexplained_edges(self, side: Side, edges: [Edge]) -> List<Edge> {
-  claim every edge in result { @is_unexplained(side.edge_edit(edge)) }
+pub fn Ledger.unexplained_edges(self, sign: Sign, edges: [Edge]) -> List<Edge> {
+  claim every edge in result { @is_unexplained(sign.edge_edit(edge)) }
 
-  edges.filter(edge => @is_unexplained(side.edge_edit(edge)))
+  edges.filter(edge => @is_unexplained(sign.edge_edit(edge)))
 }
 
 // Records a change. Its caller has to prove that no other change has taken its edits. One that's
@@ -122,7 +122,7 @@ pub fn Ledger.record(edit self, take move: Move, take steps: List<Edit>) {
 
   var at = 0
   while at < steps.size {
-    invariant 0 <= at <= steps.size and are_in_step(@all, @unexplained, @is_open)
+    invariant 0 <= at <= steps.size and are_consistent(@all, @unexplained, @is_open)
     invariant every other: Edit {
       steps[..at].count(each => each == other) + Int(@unexplained.has(other))
         == Int((old @unexplained).has(other))

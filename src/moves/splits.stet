@@ -1,14 +1,14 @@
 // Finds splits, where a node's edges were shared out among parts, and mergers. One is the other
-// read backwards, so `side` says which graph has the parts. The comments here speak of a split.
+// read backwards, so `sign` says which graph has the parts. The comments here speak of a split.
 
 import ../changes { Division }
-import ./ledger { Ledger, Side }
+import ./ledger { Ledger, Sign }
 import ./losers { Link, Losers }
 import ../network { Edge, Graph, Id, Node }
 
 // The edges that were unexplained when the search began.
 type Scene {
-  side: Side,
+  sign: Sign,
   undivided: read Graph,
   divided: read Graph,
   gained: Map<Id, Map<Link, List<Edge>>>,  // Just the new nodes' links.
@@ -16,13 +16,13 @@ type Scene {
   losers: Losers,
 }
 
-pub fn record_divisions(edit ledger: Ledger, side: Side, before: Graph, after: Graph) {
+pub fn record_divisions(edit ledger: Ledger, sign: Sign, before: Graph, after: Graph) {
   claim ledger.continues(old ledger)
 
-  scene = Scene(ledger, side, before, after)
+  scene = Scene(ledger, sign, before, after)
   var heirs = Map<Id, List<Id>>()
   var origins = Map<List<Link>, Id?>()  // This saves a crowd of twins from repeating one search.
-  for node in ledger.nodes(side) {
+  for node in ledger.nodes(sign) {
     links = scene.gained.get(node.id) else continue
     taken = links.keys().filter(link => scene.losers.count(link) > 0)
     if origins.get_or_insert_by(taken, () => scene.origin(taken)) is some(whole) {
@@ -43,21 +43,21 @@ pub fn record_divisions(edit ledger: Ledger, side: Side, before: Graph, after: G
   }
 }
 
-fn Scene.new(ledger: Ledger, side: Side, before: Graph, after: Graph) -> Scene {
+fn Scene.new(ledger: Ledger, sign: Sign, before: Graph, after: Graph) -> Scene {
   from before, after
 
-  new = Set.of(ledger.nodes(side).map(node => node.id))
-  gained = links_by_node(ledger.edges(side), (id, _) => new.has(id))
+  new = Set.of(ledger.nodes(sign).map(node => node.id))
+  gained = links_by_node(ledger.edges(sign), (id, _) => new.has(id))
   var wanted = Set<Link>()
   for _, links in gained {
     for link, _ in links { wanted.add(link) }
   }
 
-  lost = links_by_node(ledger.edges(side.opposite()), (_, link) => wanted.has(link))
+  lost = links_by_node(ledger.edges(sign.opposite()), (_, link) => wanted.has(link))
   Scene {
-    side,
-    undivided: if side is :added { before } else { after },
-    divided: if side is :added { after } else { before },
+    sign,
+    undivided: if sign is :added { before } else { after },
+    divided: if sign is :added { after } else { before },
     losers: Losers(lost.map((id, links) => (id, links.keys()))),
     gained,
     lost,
@@ -146,21 +146,21 @@ fn Scene.record(self, edit ledger: Ledger, whole: Id, new_parts: [Id], had: Set<
     }
   }
 
-  var steps = ledger.unexplained_edges(@side.opposite(), lost.keys())
-    .map(edge => @side.opposite().edge_edit(edge))
+  var steps = ledger.unexplained_edges(@sign.opposite(), lost.keys())
+    .map(edge => @sign.opposite().edge_edit(edge))
   if not stays {
-    steps.push(@side.opposite().node_edit(Node { id: whole, label: @undivided.nodes[whole] }))
+    steps.push(@sign.opposite().node_edit(Node { id: whole, label: @undivided.nodes[whole] }))
   }
 
   for id in new_parts {
-    steps.push(@side.node_edit(Node { id, label: @divided.nodes[id] }))
+    steps.push(@sign.node_edit(Node { id, label: @divided.nodes[id] }))
   }
 
-  for edge in gained { steps.push(@side.edge_edit(edge)) }
+  for edge in gained { steps.push(@sign.edge_edit(edge)) }
 
   // A division is told whole or not at all, so it gives way if an earlier one took any of its
   // edits.
   if not steps.all(step => ledger.is_unexplained(step)) { return }
   division = Division { whole, parts: parts.keys() }
-  ledger.record(if @side is :added { :split(division) } else { :merge(division) }, steps)
+  ledger.record(if @sign is :added { :split(division) } else { :merge(division) }, steps)
 }

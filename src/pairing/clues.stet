@@ -3,9 +3,9 @@
 // How alike two nodes are. An earlier field outweighs all later ones.
 pub data Likeness {
   has_same_label: Bool,
-  neighbors: Int = 0,     // The paired nodes that both lead to, plus those that lead to both.
-  edges: Int = 0,         // The edges to or from those that have the same label too.
-  surroundings: Int = 0,  // 1 if all their edges agree, going by their neighbors' keys and labels.
+  neighbors: Int = 0,  // The paired nodes that both lead to, plus those that lead to both.
+  edges: Int = 0,      // The edges to or from those that have the same label too.
+  profile: Int = 0,    // 1 if all their edges agree, going by their neighbors' keys and labels.
 }
 
 pub Likeness is Ordered
@@ -16,17 +16,17 @@ pub type Clue =
   | exists
   | neighbor(is_outgoing: Bool, anchor: Int)
   | edge(is_outgoing: Bool, anchor: Int, label: Int)
-  | surroundings(Int)
+  | profile(Int)  // The number for all of a node's edges, going by its neighbors' keys and labels.
 
 // The field of a likeness that a clue counts toward.
-pub type Field = neighbors | edges | surroundings
+pub type Field = neighbors | edges | profile
 
 pub spec fn Clue.field(self) -> Field? {
   match self {
     :exists => none
     :neighbor(_, _) => :neighbors
     :edge(_, _, _) => :edges
-    :surroundings(_) => :surroundings
+    :profile(_) => :profile
   }
 }
 
@@ -34,7 +34,7 @@ pub spec fn Likeness.get(self, field: Field) -> Int {
   match field {
     :neighbors => @neighbors
     :edges => @edges
-    :surroundings => @surroundings
+    :profile => @profile
   }
 }
 
@@ -48,7 +48,7 @@ pub spec fn likeness_of(has_same_label: Bool, ones: Set<Clue>, others: Set<Clue>
     has_same_label,
     neighbors: in_common(ones, others, :neighbors),
     edges: in_common(ones, others, :edges),
-    surroundings: in_common(ones, others, :surroundings),
+    profile: in_common(ones, others, :profile),
   }
 }
 
@@ -90,7 +90,7 @@ pub fn Likeness.count(edit self, clue: Clue, times: Int) {
     :exists => {}
     :neighbor(_, _) => @neighbors += times
     :edge(_, _, _) => @edges += times
-    :surroundings(_) => @surroundings += times
+    :profile(_) => @profile += times
   }
 }
 

@@ -19,7 +19,7 @@ fn is_hub(pool: Pool, node: Int) -> Bool { pool.edge_count(node) >= hub_edges }
 // Maps the number of each paired keyless node in the second graph to its partner's in the first.
 pub fn pair_keyless(before: Graph, after: Graph) -> Map<Int, Int> {
   entries = survey(before, after)
-  pool = settle(entries)
+  pool = pair_leftovers(entries)
   var numbers = Map<Int, Int>()
   for node, entry in entries {
     partner = pool.partner(node) else continue
@@ -33,7 +33,7 @@ pub fn pair_keyless(before: Graph, after: Graph) -> Map<Int, Int> {
 
 // A pair can look best in its round, and then be equaled when later rounds pair its neighbors. So
 // each is judged again at the end, and one that's in doubt is withdrawn and never made again.
-fn settle(entries: [Entry]) -> Pool {
+fn pair_leftovers(entries: [Entry]) -> Pool {
   claim every pair: Pair {
     if result.has_pair(pair) {
       not has_rival(result, pair.0) and not has_rival(result, pair.1)
@@ -88,7 +88,7 @@ type Rounds {
 fn Rounds.new(pool: Pool) -> Rounds { Rounds { pending: Set.of(pool.unpaired()) } }
 
 // Works outward from the latest pairs. When that leads nowhere, it sweeps over the pending nodes.
-// Only if that finds no pair with a neighbor in common does it settle for those with none.
+// Only if that finds no pair with a neighbor in common does it accept those with none.
 //
 // Like `withdraw`, it returns the nodes whose partner or clues changed.
 fn Rounds.run(edit self, edit pool: Pool) -> List<Int> {

@@ -32,11 +32,11 @@ pub fn Pool.new(entries: [Entry]) -> Pool {
     index: Map(),
   }
 
-  var seen_surroundings = Map<List<(Bool, Int, Int)>, Int>()
+  var seen_profiles = Map<List<(Bool, Int, Int)>, Int>()
   for node, entry in entries {
     if not entry.is_leftover() { continue }
     pool.file(node, :exists)
-    pool.add_clue(node, :surroundings(number_for(pool.surroundings(node), edit seen_surroundings)))
+    pool.add_clue(node, :profile(number_for(pool.profile(node), edit seen_profiles)))
     for link in entry.links {
       if link.other != node and pool.anchor(link.other) is some(anchor) {
         for clue in edge_clues(link.is_outgoing, anchor, link.label) { pool.add_clue(node, clue) }
@@ -48,7 +48,7 @@ pub fn Pool.new(entries: [Entry]) -> Pool {
 }
 
 // A node's edges, each with the name of its other end, or -1 for the node itself.
-fn Pool.surroundings(self, node: Int) -> List<(Bool, Int, Int)> {
+fn Pool.profile(self, node: Int) -> List<(Bool, Int, Int)> {
   @entries[node].links
     .map(link => {
       (

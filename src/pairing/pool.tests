@@ -10,7 +10,7 @@ test "pairing two nodes tells their neighbors" {
   graph = draw("#0=Step #1=Step")
   entries = survey(graph, graph)
   var pool = Pool(entries)
-  expect pool.likeness(1, 3) == Likeness { has_same_label: true, surroundings: 1 }
+  expect pool.likeness(1, 3) == Likeness { has_same_label: true, profile: 1 }
   expect pool.pair(0, 2) == [1, 3] and pool.unpaired() == [1, 3]
   expect pool.likeness(1, 3).neighbors == 1
 }

@@ -1,9 +1,9 @@
 import ../../tests/drawing { draw }
-import ../moves/describe { describe }
+import ../moves/find_changes { find_changes }
 
 fn areas_between(first: Str, second: Str) -> List<Area> {
   (before, after) = (draw(first), draw(second))
-  divide(describe(before, after), before, after)
+  divide(find_changes(before, after), before, after)
 }
 
 test "changes that touch the same node are in one area" {

@@ -6,7 +6,7 @@ import ./areas {
 }
 import ../changes { KeyChange }
 import ../connections { Connection, Connections, changed_connections }
-import ../moves/describe { describe }
+import ../moves/find_changes { find_changes }
 import ../edits {
   Conflict, Edit, all_fit, are_independent, edited, is_difference, is_outcome, would_have_node,
 }
@@ -14,7 +14,7 @@ import ./look_alikes { Census }
 import ../network { Graph, Id }
 import ../numbering { Numbering, renumbering_keeps_paths }
 import ../paths { has_path }
-import ../moves/same_step { is_changed_key }
+import ../moves/key_rule { is_changed_key }
 
 // A patch calls a keyless node by its number in the first graph. A new keyless node has a number
 // that the first graph doesn't use, and `id_after` finds any node in the second graph.
@@ -34,7 +34,7 @@ pub fn assemble(before: Graph, aligned: Graph, take numbering: Numbering, watche
   claim result.has_changed_keys(before, aligned)
 
   Patch {
-    areas: divide(describe(before, aligned), before, aligned),
+    areas: divide(find_changes(before, aligned), before, aligned),
     connections: changed_connections(before, aligned, watched),
     numbering,
   }

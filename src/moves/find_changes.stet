@@ -3,16 +3,16 @@
 import ../changes { Change, KeyChange, tells_key, times_told }
 import ../edits { differences, is_difference, Edit }
 import ./keys { changed_keys }
-import ./ledger { Ledger, Side }
+import ./ledger { Ledger, Sign }
 import ../network { Graph, Id, Node }
 import ./redirects { record_redirects, record_renamed_edges }
-import ./same_step { is_changed_key }
-import ./splices { record_detours, record_moved_steps }
+import ./key_rule { is_changed_key }
+import ./splices { record_detours, record_moved_nodes }
 import ./splits { record_divisions }
 
 // The graphs have to use the same id for the same node. Changed keys get the first pick, and then
 // the larger moves.
-pub fn describe(before: Graph, after: Graph) -> List<Change> {
+pub fn find_changes(before: Graph, after: Graph) -> List<Change> {
   claim every step: Edit {
     times_told(step, result) == Int(is_difference(step, before, after))
   }
@@ -23,12 +23,12 @@ pub fn describe(before: Graph, after: Graph) -> List<Change> {
 
   var ledger = Ledger(differences(before, after))
   record_changed_keys(edit ledger, before, after)
-  for side in Side.all { record_divisions(edit ledger, side, before, after) }
-  for side in Side.all { record_detours(edit ledger, side) }
-  for side in Side.all { record_moved_steps(edit ledger, side, before, after) }
+  for sign in Sign.all { record_divisions(edit ledger, sign, before, after) }
+  for sign in Sign.all { record_detours(edit ledger, sign) }
+  for sign in Sign.all { record_moved_nodes(edit ledger, sign, before, after) }
   record_redirects(edit ledger, before, after)
   record_renamed_edges(edit ledger)
-  for side in Side.all { record_whole_nodes(edit ledger, side) }
+  for sign in Sign.all { record_whole_nodes(edit ledger, sign) }
   ledger.finish()
 }
 
@@ -71,10 +71,10 @@ spec fn are_unexplained(steps: Map<Id, List<Edit>>, owner: Id, ledger: Ledger) -
 }
 
 // Adds or removes each remaining node along with its remaining edges.
-fn record_whole_nodes(edit ledger: Ledger, side: Side) {
+fn record_whole_nodes(edit ledger: Ledger, sign: Sign) {
   claim ledger.continues(old ledger)
 
-  steps = edits_by_owner(ledger, side, ledger.nodes(side))
+  steps = edits_by_owner(ledger, sign, ledger.nodes(sign))
   for id, owned in steps {
     invariant every other, its in steps {
       if _rest.has(other) {
@@ -82,18 +82,18 @@ fn record_whole_nodes(edit ledger: Ledger, side: Side) {
       }
     }
 
-    ledger.record(if side is :added { :add_node(id) } else { :remove_node(id) }, owned)
+    ledger.record(if sign is :added { :add_node(id) } else { :remove_node(id) }, owned)
   }
 }
 
 // The edits that add or remove each of the nodes and its unexplained edges. An edge between two of
 // them goes with its source.
-fn edits_by_owner(ledger: Ledger, side: Side, nodes: [Node]) -> Map<Id, List<Edit>> {
-  proved require every node in nodes { ledger.is_unexplained(side.node_edit(node)) }
+fn edits_by_owner(ledger: Ledger, sign: Sign, nodes: [Node]) -> Map<Id, List<Edit>> {
+  proved require every node in nodes { ledger.is_unexplained(sign.node_edit(node)) }
 
   claim are_with_owners(result, ledger)
   claim every _, owned in result {
-    every step in owned { (step is :add_node(_) | :add_edge(_)) == (side is :added) }
+    every step in owned { (step is :add_node(_) | :add_edge(_)) == (sign is :added) }
   }
 
   var steps = Map<Id, List<Edit>>()
@@ -102,14 +102,14 @@ fn edits_by_owner(ledger: Ledger, side: Side, nodes: [Node]) -> Map<Id, List<Edi
       every step in owned { step.ends().0 == step.ends().1 }
     }
 
-    steps[node.id] = [side.node_edit(node)]
+    steps[node.id] = [sign.node_edit(node)]
   }
 
-  for edge in ledger.edges(side) {
+  for edge in ledger.edges(sign) {
     invariant are_with_owners(steps, ledger)
 
     owner = if steps.has(edge.from) { edge.from } else { edge.to }
-    if edit steps.get(owner) is some(owned) { owned.push(side.edge_edit(edge)) }
+    if edit steps.get(owner) is some(owned) { owned.push(sign.edge_edit(edge)) }
   }
 
   steps

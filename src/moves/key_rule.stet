@@ -3,7 +3,7 @@
 import ../changes { KeyChange }
 import ../network { Edge, Graph, Id }
 
-// The steps match, and neither has a second match.
+// The nodes match, and neither has a second match.
 pub spec fn is_changed_key(keys: KeyChange, before: Graph, after: Graph) -> Bool {
   is_match(keys.from, keys.to, before, after) and every other: Text {
     (other == keys.to or not is_match(keys.from, other, before, after))
@@ -11,35 +11,35 @@ pub spec fn is_changed_key(keys: KeyChange, before: Graph, after: Graph) -> Bool
   }
 }
 
-// Each key is only in its own graph, and the steps have the same label and the same edges.
+// Each key is only in its own graph, and the nodes have the same label and the same edges.
 pub spec fn is_match(from: Text, to: Text, before: Graph, after: Graph) -> Bool {
   are_namesakes(:key(from), :key(to), before, after)
     and keeps_edges(:key(from), :key(to), before, after)
     and keeps_edges(:key(to), :key(from), after, before)
 }
 
-pub spec fn keeps_edges(step: Id, heir: Id, before: Graph, after: Graph) -> Bool {
+pub spec fn keeps_edges(node: Id, heir: Id, before: Graph, after: Graph) -> Bool {
   every edge in before.edges {
-    if edge.is_at(step) {
-      any new in after.edges { is_same_edge(edge, new, step, heir, before, after) }
+    if edge.is_at(node) {
+      any new in after.edges { is_same_edge(edge, new, node, heir, before, after) }
     }
   }
 }
 
-// The heir is wherever the step was, which covers the direction and self-loops.
+// The heir is wherever the node was, which covers the direction and self-loops.
 pub spec fn is_same_edge(
   edge: Edge,
   new: Edge,
-  step: Id,
+  node: Id,
   heir: Id,
   before: Graph,
   after: Graph,
 ) -> Bool {
   edge.label == new.label
-    and (edge.from == step) == (new.from == heir)
-    and (edge.to == step) == (new.to == heir)
-    and (edge.from == step or is_same_end(edge.from, new.from, before, after))
-    and (edge.to == step or is_same_end(edge.to, new.to, before, after))
+    and (edge.from == node) == (new.from == heir)
+    and (edge.to == node) == (new.to == heir)
+    and (edge.from == node or is_same_end(edge.from, new.from, before, after))
+    and (edge.to == node or is_same_end(edge.to, new.to, before, after))
 }
 
 spec fn is_same_end(one: Id, other: Id, before: Graph, after: Graph) -> Bool {
