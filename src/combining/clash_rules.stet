@@ -5,7 +5,7 @@ import ../changes { Move }
 import ../edits { Edit }
 import ./fork { Branch, Fork, Side }
 import ../network { Id }
-import ./newcomers { Link, Newcomer, newcomers }
+import ./newcomers { Newcomer, newcomers }
 import ./reasons { Additions, Reason, dispute }
 import ./stand_ins { with_different_stand_ins }
 
@@ -22,8 +22,8 @@ pub fn clash_reasons(fork: Fork) -> List<Reason> {
     + removals_in_use(fork, :ours)
     + removals_in_use(fork, :theirs)
     + different_replacements(fork)
-    + alike_at_neighbors(unshared, is_incoming: true)
-    + alike_at_neighbors(unshared, is_incoming: false)
+    + alike_at_neighbors(unshared, is_outgoing: false)
+    + alike_at_neighbors(unshared, is_outgoing: true)
     + alike_replacements(fork, unshared)
     + different_places(fork)
 }
@@ -147,19 +147,24 @@ fn include(edit added: Additions, new: Unshared) {
   if new.side is :ours { added.ours.push(new.id) } else { added.theirs.push(new.id) }
 }
 
-fn alike_at_neighbors(unshared: [Unshared], is_incoming: Bool) -> List<Reason> {
+fn alike_at_neighbors(unshared: [Unshared], is_outgoing: Bool) -> List<Reason> {
   var groups = Map<(Id, Text), Additions>()
   for new in unshared {
     label = new.node.label
-    links = if is_incoming { new.node.incoming } else { new.node.outgoing }
-    for neighbor in Set.of(links.map(link => link.neighbor)) {
+    neighbors = new.node.links.filter_map(link => if link.is_outgoing == is_outgoing {
+      link.other
+    } else {
+      none
+    })
+
+    for neighbor in Set.of(neighbors) {
       include(edit groups.get_or_insert((neighbor, label), Additions { label }), new)
     }
   }
 
   groups.retain((_, added) => not added.ours.is_empty() and not added.theirs.is_empty())
   groups.map(((neighbor, _), added) => {
-    if is_incoming { :alike_after(neighbor, added) } else { :alike_before(neighbor, added) }
+    if is_outgoing { :alike_before(neighbor, added) } else { :alike_after(neighbor, added) }
   })
 }
 

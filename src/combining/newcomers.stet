@@ -1,25 +1,22 @@
 // Finds the keyless nodes that a side adds to the base, and those that both sides add.
 
+import ../links { Link }
 import ../network { Edge, Graph, Id }
 
 // A new keyless node, apart from its number. The lists are sorted, so that two with the same label
 // and edges are equal.
 pub data Newcomer {
   label: Text,
-  incoming: List<Link> = [],
-  outgoing: List<Link> = [],
-  loops: List<Text> = [],  // The labels of its edges to itself.
+  links: List<Link<Id, Text>> = [],  // Its edges to and from other nodes.
+  loops: List<Text> = [],            // The labels of its edges to itself.
 }
-
-pub data Link { neighbor: Id, label: Text }
 
 // The side's new keyless nodes, in the order of their numbers. The graphs have to use the same id
 // for the same node.
 pub fn newcomers(base: Graph, side: Graph) -> Map<Int, Newcomer> {
   numbers = side.nodes.filter_map((id, _) => new_number(id, base)).sorted()
   var found = Map.of(numbers, number => (number, Newcomer { label: side.nodes[:keyless(number)] }))
-  edges = side.edges.filter(edge => is_new(edge.from, base) or is_new(edge.to, base))
-  for edge in edges.into_list().sorted_by(edge => edge.order()) {
+  for edge in side.edges {
     Edge { from, to, label } = edge
     if new_number(from, base) is some(number) {
       if from == to {
@@ -27,12 +24,17 @@ pub fn newcomers(base: Graph, side: Graph) -> Map<Int, Newcomer> {
         continue
       }
 
-      found[number].outgoing.push(Link { neighbor: to, label })
+      found[number].links.push(Link { is_outgoing: true, other: to, label })
     }
 
     if new_number(to, base) is some(number) {
-      found[number].incoming.push(Link { neighbor: from, label })
+      found[number].links.push(Link { is_outgoing: false, other: from, label })
     }
+  }
+
+  for _, edit newcomer in found {
+    newcomer.links.sort_by(link => (link.is_outgoing, link.other.order(), link.label[..]))
+    newcomer.loops.sort()
   }
 
   found
@@ -61,7 +63,7 @@ pub fn shared_numbers(base: Graph, ours: Graph, theirs: Graph) -> Map<Int, Int> 
 fn candidates(base: Graph, side: Graph) -> Map<Newcomer, List<Int>> {
   var twins = Map<Newcomer, List<Int>>()
   for number, newcomer in newcomers(base, side) {
-    if not (newcomer.incoming + newcomer.outgoing).any(link => is_new(link.neighbor, base)) {
+    if not newcomer.links.any(link => is_new(link.other, base)) {
       twins.get_or_insert(newcomer, []).push(number)
     }
   }

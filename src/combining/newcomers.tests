@@ -16,6 +16,11 @@ test "a shared node's neighbors may be new keyed nodes, or old keyless ones" {
   expect shared("x #0=Log #9", "x #1=Log #9") == [(1, 0)]
 }
 
+test "nodes are shared whatever their numbers, and in whatever order their edges were made" {
+  expect shared("#9 #0=Log a", "#20=Log a, #9 #20") == [(20, 0)]
+  expect shared("#0=Log -x #0 -y #0 -x a, #0 -y a", "#1=Log -y #1 -x #1 -y a, #1 -x a") == [(1, 0)]
+}
+
 test "any difference in the label or the edges keeps them apart" {
   theirs = each("a #0=Note", "a -yes #0=Log", "#0=Log a", "b #0=Log", "a #0=Log b", "a #0=Log #0")
   expect shared("a #0=Log", theirs) == []

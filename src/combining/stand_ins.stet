@@ -2,6 +2,7 @@
 // same directions. Only neighbors that the side kept from the base count, and there has to be one.
 
 import ./fork { Branch, Fork }
+import ../links { Neighbor }
 import ../network { Graph, Id }
 
 // The nodes that both sides remove, for which either has a stand-in, and they have none in common.
@@ -24,7 +25,7 @@ type Groups { added: Map<Id, Int> = Map(), replaced: Map<Id, Int> = Map() }
 
 fn groups(base: Graph, side: Branch) -> Groups {
   around = kept_neighbors(base, side)
-  var found = Groups {}, numbers = Map<Neighbors, Int>()
+  var found = Groups {}, numbers = Map<List<Neighbor<Int>>, Int>()
   for id, neighbors in around {
     if not base.nodes.has(id) {
       found.added[id] = numbers.get_or_insert(neighbors, numbers.size)
@@ -38,23 +39,23 @@ fn groups(base: Graph, side: Branch) -> Groups {
   found
 }
 
-// Each neighbor's position in the base, and whether the edge leads to it. They're sorted.
-type Neighbors = List<(Int, Bool)>
-
-// Those of each node that the side adds or removes, if it has any. All of its edges are edits.
-fn kept_neighbors(base: Graph, side: Branch) -> Map<Id, Neighbors> {
-  var found = Map<Id, Neighbors>()
+// The sorted neighbors of each node that the side adds or removes, if it has any. All of such a
+// node's edges are edits. Each neighbor is given by its position in the base.
+fn kept_neighbors(base: Graph, side: Branch) -> Map<Id, List<Neighbor<Int>>> {
+  var found = Map<Id, List<Neighbor<Int>>>()
   for step in side.edits {
     (from, to) = step.ends()
     match (kept_position(from, base, side), kept_position(to, base, side)) {
-      (none, some(target)) => found.get_or_insert(from, []).push((target, true))
-      (some(source), none) => found.get_or_insert(to, []).push((source, false))
+      (none, some(other)) =>
+        found.get_or_insert(from, []).push(Neighbor { is_outgoing: true, other })
+      (some(other), none) =>
+        found.get_or_insert(to, []).push(Neighbor { is_outgoing: false, other })
       else => {}
     }
   }
 
   for _, edit neighbors in found {
-    neighbors.sort()
+    neighbors.sort_by(neighbor => (neighbor.other, neighbor.is_outgoing))
     neighbors.dedup()
   }
 

@@ -2,6 +2,7 @@
 
 import ../changes { KeyChange }
 import ../edits { Edit, is_difference }
+import ../links { Link }
 import ./ledger { Ledger, Sign }
 import ../network { Edge, Graph, Id, Node }
 import ./key_rule {
@@ -10,11 +11,9 @@ import ./key_rule {
 
 // A keyed node that only one graph has, apart from its key. The links are sorted, so that two nodes
 // match if their outlines are equal.
-data Outline { label: Text, links: List<Link> }
+data Outline { label: Text, links: List<Link<End, Text>> }
 
-// An edge, as one of its ends sees it.
-data Link { is_outgoing: Bool, other: End, label: Text }
-
+// A link's other end, in terms that mean the same in both graphs.
 type End =
   | itself
   | node(Id)
@@ -85,17 +84,17 @@ spec fn are_outlines(found: Map<Text, Outline>, graph: Graph, other: Graph) -> B
 }
 
 spec fn Outline.is_of(self, id: Id, graph: Graph, other: Graph) -> Bool {
-  graph.nodes.get(id) == @label and are_in_order(@links) and every link: Link {
+  graph.nodes.get(id) == @label and are_in_order(@links) and every link: Link<End, Text> {
     @links.has(link)
       == any edge in graph.edges { edge.is_at(id) and link == seen_from(id, edge, graph, other) }
   }
 }
 
-spec fn are_in_order(links: [Link]) -> Bool {
-  links.strictly_sorted((a, b) => a.order() < b.order())
+spec fn are_in_order(links: [Link<End, Text>]) -> Bool {
+  links.strictly_sorted((a, b) => order(a) < order(b))
 }
 
-spec fn seen_from(id: Id, edge: Edge, graph: Graph, other: Graph) -> Link {
+spec fn seen_from(id: Id, edge: Edge, graph: Graph, other: Graph) -> Link<End, Text> {
   end = if edge.from == id { edge.to } else { edge.from }
   Link {
     is_outgoing: edge.from == id,
@@ -135,7 +134,10 @@ fn outlines(
 
     id = Id.key(key)
     prove every edge: Edge { own.has(edge) == (graph.edges.has(edge) and edge.is_at(id)) }
-    prove every edge in own { Link(edge, id, unique) == seen_from(id, edge, graph, other) }
+    prove every edge in own {
+      link_of(edge, id, unique) == seen_from(id, edge, graph, other)
+    }
+
     outline = Outline { label: labels[key], links: sorted_links(id, own, unique) }
     prove outline.is_of(id, graph, other)
     found[key] = outline
@@ -165,13 +167,13 @@ spec fn are_by_key(found: Map<Text, List<Edge>>, edges: [Edge]) -> Bool {
   }
 }
 
-fn sorted_links(id: Id, edges: [Edge], unique: Map<Text, Text>) -> List<Link> {
+fn sorted_links(id: Id, edges: [Edge], unique: Map<Text, Text>) -> List<Link<End, Text>> {
   claim are_in_order(result)
-  claim every link: Link {
-    result.has(link) == any edge in edges { link == Link(edge, id, unique) }
+  claim every link: Link<End, Text> {
+    result.has(link) == any edge in edges { link == link_of(edge, id, unique) }
   }
 
-  Set.of(edges.map(edge => Link(edge, id, unique))).into_list().sorted_by(link => link.order())
+  Set.of(edges.map(edge => link_of(edge, id, unique))).into_list().sorted_by(link => order(link))
 }
 
 // Keeps the keys whose label no other node of the graph has.
@@ -195,7 +197,7 @@ fn unique_labels(labels: Map<Text, Text>, graph: Graph) -> Map<Text, Text> {
 
 // A key that both graphs have mustn't be in `unique`. If such a node passed its label on, an edge
 // that moved with the label would seem unchanged.
-fn Link.new(edge: Edge, id: Id, unique: Map<Text, Text>) -> Link {
+fn link_of(edge: Edge, id: Id, unique: Map<Text, Text>) -> Link<End, Text> {
   other: End = match edge.other_end(id) {
     end if end == id => :itself
     :key(key) if unique.has(key) => :labeled(unique[key])
@@ -206,11 +208,11 @@ fn Link.new(edge: Edge, id: Id, unique: Map<Text, Text>) -> Link {
 }
 
 // A sort key, on which no two links tie.
-fn Link.order(self) -> (Bool, Str, Int, (Bool, Str, Int)) {
-  match @other {
-    :itself => (@is_outgoing, @label, 0, (false, "", 0))
-    :node(id) => (@is_outgoing, @label, 1, id.order())
-    :labeled(label) => (@is_outgoing, @label, 2, (false, label, 0))
+fn order(link: Link<End, Text>) -> (Bool, Str, Int, (Bool, Str, Int)) {
+  match link.other {
+    :itself => (link.is_outgoing, link.label, 0, (false, "", 0))
+    :node(id) => (link.is_outgoing, link.label, 1, id.order())
+    :labeled(label) => (link.is_outgoing, link.label, 2, (false, label, 0))
   }
 }
 
@@ -230,7 +232,7 @@ proof fn equal_outlines_match(
     links_stand_for_edges(:key(from), :key(to), one, other, before, after)
     links_stand_for_edges(:key(to), :key(from), other, one, after, before)
     if is_match(from, to, before, after) {
-      same_members_sorted(one.links, other.links, (a, b) => a.order() < b.order())
+      same_members_sorted(one.links, other.links, (a, b) => order(a) < order(b))
     }
   }
 }

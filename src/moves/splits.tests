@@ -13,23 +13,23 @@ fn jobs(edit rng: random.Rng, prefix: Str, hubs: [Text]) -> Text {
   edges.join(",")
 }
 
-test "a new node's origin is the one node that lost all of its links, as trying every node shows" {
+test "a new node's origin is the one node that lost all of its neighbors, as trying every node shows" {
   var rng = random.new(each(0..500))
   var hubs = List.filled_by(each(5, 150), at => "hub{at}")
   rng.shuffle(edit hubs)
   (first, second) = (jobs(edit rng, "x", hubs[..5]), jobs(edit rng, "y", hubs[..5]))
 
-  // One more job touches nearly every hub, so that many different links can be lost.
+  // One more job touches nearly every hub, so that many different neighbors can be lost.
   rest = hubs[2..]
   before = draw("{hubs.join(",")}, {rest.map(hub => "old {hub}").join(",")}, {first}")
   after = draw("{hubs.join(",")}, {rest.map(hub => "new {hub}").join(",")}, {second}")
   scene = Scene(Ledger(differences(before, after)), :added, before, after)
-  lost = links_by_node(before.edges.difference(after.edges).keys(), (_, _) => true)
-  for _, links in scene.gained {
-    taken = links.keys().filter(link => lost.any((_, its) => its.has(link)))
+  lost = neighbors_by_node(before.edges.difference(after.edges).keys(), (_, _) => true)
+  for _, neighbors in scene.gained {
+    taken = neighbors.keys().filter(neighbor => lost.any((_, its) => its.has(neighbor)))
     wholes = lost.keys().filter(whole => {
-      outside = taken.filter(link => link.other != whole)
-      outside.size > 0 and outside.all(link => lost[whole].has(link))
+      outside = taken.filter(neighbor => neighbor.other != whole)
+      outside.size > 0 and outside.all(neighbor => lost[whole].has(neighbor))
     })
 
     expect scene.origin(taken) == if wholes is [whole] { whole } else { none }

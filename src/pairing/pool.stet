@@ -1,6 +1,7 @@
 // The keyless nodes that still need a partner, indexed so that a node's best partner can be found
 // without trying them all. Nodes are positions in a survey.
 
+import ../links { Link, Neighbor }
 import ./clues { Clue, Likeness, likeness_of }
 import ./survey { Entry, number_for }
 
@@ -32,7 +33,7 @@ pub fn Pool.new(entries: [Entry]) -> Pool {
     index: Map(),
   }
 
-  var seen_profiles = Map<List<(Bool, Int, Int)>, Int>()
+  var seen_profiles = Map<List<Link<Int, Int>>, Int>()
   for node, entry in entries {
     if not entry.is_leftover() { continue }
     pool.file(node, :exists)
@@ -48,16 +49,14 @@ pub fn Pool.new(entries: [Entry]) -> Pool {
 }
 
 // A node's edges, each with the name of its other end, or -1 for the node itself.
-fn Pool.profile(self, node: Int) -> List<(Bool, Int, Int)> {
-  @entries[node].links
-    .map(link => {
-      (
-        link.is_outgoing,
-        link.label,
-        if link.other == node { -1 } else { @entries[link.other].name },
-      )
-    })
-    .sorted()
+fn Pool.profile(self, node: Int) -> List<Link<Int, Int>> {
+  var links = @entries[node].links
+  for edit link in links {
+    link.other = if link.other == node { -1 } else { @entries[link.other].name }
+  }
+
+  links.sort_by(link => (link.is_outgoing, link.label, link.other))
+  links
 }
 
 pub fn Pool.partner(self, node: Int) -> Int? { @partners[node] }
@@ -102,7 +101,7 @@ pub fn Pool.is_convincing(self, first: Int, second: Int, likeness: Likeness) -> 
 // The other nodes that this one leads to, plus those that lead to it.
 fn Pool.neighbor_count(self, node: Int) -> Int {
   links = @entries[node].links.filter(link => link.other != node)
-  Set.of(links.map(link => (link.is_outgoing, link.other))).size
+  Set.of(links.map(link => Neighbor { is_outgoing: link.is_outgoing, other: link.other })).size
 }
 
 fn Pool.anchor(self, node: Int) -> Int? { min(node, try @partners[node]) }

@@ -1,5 +1,6 @@
 // Lists the nodes of both graphs together, with the facts that pairing goes by.
 
+import ../links { Link }
 import ../network { Graph, Id }
 
 // A node of either graph. Others refer to it by its position in the survey. Labels and names are
@@ -9,15 +10,12 @@ pub data Entry {
   is_before: Bool,
   label: Int,
   name: Int,  // What it's known by before anything is paired, which is its key or else its label.
-  links: List<Link> = [],  // Only a keyless node's are listed.
+  links: List<Link<Int, Int>> = [],  // Only a keyless node's are listed.
   partner: Int? = none,  // Set if a key, or a label that's unique in each graph, decides it.
 }
 
 // Whether it takes the node's neighbors to decide on its partner.
 pub fn Entry.is_leftover(self) -> Bool { @id is :keyless(_) and @partner is none }
-
-// An edge, as one of its ends sees it.
-pub data Link { is_outgoing: Bool, other: Int, label: Int }
 
 type Word = key(Text) | label(Text)
 
