@@ -2,7 +2,7 @@
 
 import ../changes { KeyChange }
 import ../edits { Edit, is_difference }
-import ../links { Link }
+import ../links { Link, edges_by_node }
 import ./ledger { Ledger, Sign }
 import ../network { Edge, Graph, Id, Node }
 import ./key_rule {
@@ -123,9 +123,9 @@ fn outlines(
   claim are_outlines(result, graph, other)
 
   unique = unique_labels(labels, graph)
-  by_key = edges_by_key(labels, edges)
+  by_node = edges_by_node(labels.map((key, _) => Id.key(key)), edges)
   var found = Map<Text, Outline>()
-  for key, own in by_key {
+  for key, label in labels {
     invariant every done: Text {
       found.has(done) == (labels.has(done) and not _rest.has(done))
     }
@@ -133,38 +133,18 @@ fn outlines(
     invariant every done, outline in found { outline.is_of(:key(done), graph, other) }
 
     id = Id.key(key)
+    own = by_node[id]
     prove every edge: Edge { own.has(edge) == (graph.edges.has(edge) and edge.is_at(id)) }
     prove every edge in own {
       link_of(edge, id, unique) == seen_from(id, edge, graph, other)
     }
 
-    outline = Outline { label: labels[key], links: sorted_links(id, own, unique) }
+    outline = Outline { label, links: sorted_links(id, own, unique) }
     prove outline.is_of(id, graph, other)
     found[key] = outline
   }
 
   found
-}
-
-fn edges_by_key(labels: Map<Text, Text>, edges: [Edge]) -> Map<Text, List<Edge>> {
-  claim every key: Text { result.has(key) == labels.has(key) }
-  claim are_by_key(result, edges)
-
-  var found = Map.of(labels.keys(), key => (key, List<Edge>()))
-  for at, edge in edges {
-    invariant are_by_key(found, edges[..at])
-
-    if edge.from is :key(key) and edit found.get(key) is some(own) { own.push(edge) }
-    if edge.to is :key(key) and edit found.get(key) is some(own) { own.push(edge) }
-  }
-
-  found
-}
-
-spec fn are_by_key(found: Map<Text, List<Edge>>, edges: [Edge]) -> Bool {
-  every key, own in found {
-    every edge: Edge { own.has(edge) == (edges.has(edge) and edge.is_at(:key(key))) }
-  }
 }
 
 fn sorted_links(id: Id, edges: [Edge], unique: Map<Text, Text>) -> List<Link<End, Text>> {

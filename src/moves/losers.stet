@@ -17,7 +17,7 @@ pub type Losers {
 
 type Loser { at: Int, neighbor_count: Int, fingerprint: u64 }
 
-// A bit for each neighbor. Links can share a bit, so this can only show that one is missing.
+// A bit for each neighbor. Two can share a bit, so this can only show that one is missing.
 fn fingerprint_of(numbers: [Int]) -> u64 {
   var bits = u64(0)
   for number in numbers { bits |= only(number % word_size) }

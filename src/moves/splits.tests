@@ -13,7 +13,7 @@ fn jobs(edit rng: random.Rng, prefix: Str, hubs: [Text]) -> Text {
   edges.join(",")
 }
 
-test "a new node's origin is the one node that lost all of its neighbors, as trying every node shows" {
+test "a new node's origin is the one node that lost all its neighbors, as trying each node shows" {
   var rng = random.new(each(0..500))
   var hubs = List.filled_by(each(5, 150), at => "hub{at}")
   rng.shuffle(edit hubs)

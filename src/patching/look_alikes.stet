@@ -1,6 +1,7 @@
 // Tells a keyless node from its look-alikes, which are the keyless nodes that have its label.
 
 import json { Json }
+import ../links { are_by_node, edges_by_node }
 import ../network { Edge, Graph, Id, Node }
 
 // What a patch remembers of a keyless node of the first graph, to know it again by.
@@ -53,13 +54,7 @@ pub spec fn Surroundings.fit(self, id: Id, graph: Graph) -> Bool {
 // What one pass over a graph finds, so that it isn't searched again for each node.
 pub type Census { pub readonly graph: read Graph, look_alikes: Set<Id>, edges: Map<Id, List<Edge>> }
   claim every id: Id { @look_alikes.has(id) == has_look_alike(@graph, id) }
-  claim are_by_node(@edges, @graph)
-
-spec fn are_by_node(edges: Map<Id, List<Edge>>, graph: Graph) -> Bool {
-  every id, own in edges {
-    every edge: Edge { own.has(edge) == (graph.edges.has(edge) and edge.is_at(id)) }
-  }
-}
+  claim are_by_node(@edges, @graph.edges.keys())
 
 // Whether it can be asked about this node.
 pub spec fn Census.covers(self, id: Id) -> Bool { @edges.has(id) }
@@ -69,8 +64,17 @@ pub fn Census.new(graph: Graph, ids: [Id]) -> Census {
   claim identical(result.graph, graph)
   claim every id in ids { id is :key(_) or result.covers(id) }
 
-  Census { graph, look_alikes: look_alikes(graph), edges: edges_by_node(graph, ids) }
+  // The graph may be large and the nodes few, so only their edges are copied.
+  wanted = Set.of(ids.filter(id => id is :keyless(_)))
+  edges = graph.edges.filter_map(edge => {
+    if is_wanted(edge.from, wanted) or is_wanted(edge.to, wanted) { edge } else { none }
+  })
+
+  Census { graph, look_alikes: look_alikes(graph), edges: edges_by_node(wanted.into_list(), edges) }
 }
+
+// Testing the kind first saves hashing every key in the graph.
+fn is_wanted(id: Id, wanted: Set<Id>) -> Bool { id is :keyless(_) and wanted.has(id) }
 
 fn look_alikes(graph: Graph) -> Set<Id> {
   claim every id: Id { result.has(id) == has_look_alike(graph, id) }
@@ -92,31 +96,6 @@ fn look_alikes(graph: Graph) -> Set<Id> {
   }
 
   found
-}
-
-fn edges_by_node(graph: Graph, ids: [Id]) -> Map<Id, List<Edge>> {
-  claim are_by_node(result, graph)
-  claim every id in ids { id is :key(_) or result.has(id) }
-
-  var edges = Map<Id, List<Edge>>()
-  for id in ids {
-    invariant every listed, own in edges { listed is :keyless(_) and own.is_empty() }
-
-    if id is :keyless(_) { edges[id] = [] }
-  }
-
-  for edge in graph.edges {
-    invariant every id, own in edges {
-      id is :keyless(_) and every done: Edge {
-        own.has(done) == (graph.edges.has(done) and not _rest.has(done) and done.is_at(id))
-      }
-    }
-
-    if edge.from is :keyless(_) and edit edges.get(edge.from) is some(own) { own.push(edge) }
-    if edge.to is :keyless(_) and edit edges.get(edge.to) is some(own) { own.push(edge) }
-  }
-
-  edges
 }
 
 // `before` is of the first graph, and `after` has to use the same id for the same node.
