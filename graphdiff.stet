@@ -13,6 +13,7 @@ import ./src/combining/fork
 import ./src/patching/look_alikes
 import ./src/network
 import ./src/numbering { reversal_undoes }
+import ./src/pairing/alignment { Alignment }
 import ./src/pairing/pairing { pair_keyless }
 import ./src/patching/patch
 import ./src/combining/reasons
@@ -91,27 +92,26 @@ pub fn compare(before: Graph, after: Graph, watching: [Id] = [], watching_after:
     fail :unknown_node(id)
   }
 
-  numbering = Numbering(before, after, pair_keyless(before, after))
-  into_patch = numbering.reversed()
-  aligned = into_patch.apply(after) catch _ { panic("each keyless node has a number") }
-  proof reversal_undoes(numbering, after, aligned)
+  aligned = Alignment(before, after, pair_keyless(before, after))
+  proof reversal_undoes(aligned.numbering, after, aligned.graph)
 
   var watched = Set.of(watching)
   for at, id in watching_after {
     invariant every own: Id {
       watched.has(own)
         == (watching.has(own)
-          or (numbering.translate(own) is some(second) and watching_after[..at].has(second)))
+          or (aligned.numbering.reversed().translate(own) is some(second)
+            and watching_after[..at].has(second)))
     }
 
-    watched.add(into_patch.translate(id) else panic("it has a number"))
+    watched.add(aligned.numbering.translate(id) else panic("it has a number"))
   }
 
-  found = patch.assemble(before, aligned, numbering, watched.keys())
+  found = patch.assemble(before, aligned, watched.keys())
   proof patch.paths_carry_over(
     found,
     before,
-    aligned,
+    aligned.graph,
     after,
     watched.keys(),
     watching,

@@ -1,7 +1,7 @@
-// Translates the numbers of keyless nodes between a patch and the second graph.
+// Translates the numbers of keyless nodes.
 //
-// A patch calls a keyless node by its number in the first graph, and gives a new one a number that
-// the first graph doesn't use. So each id in a patch means one node, in both versions.
+// Two graphs are aligned by giving each paired node of the second its number in the first, and each
+// new one a number that the first doesn't use. So each id then means one node, in both versions.
 
 import ./edits { Conflict, Edit, Rename, is_difference }
 import ./network { Edge, Graph, Id, Node }
@@ -31,27 +31,31 @@ pub Numbering is StandIn {
   }
 }
 
-// Numbers the second graph's keyless nodes for a patch. `partners` maps the number of each that was
-// paired to its number in the first graph. The result leads from the patch to the second graph.
-pub fn Numbering.new(before: Graph, after: Graph, partners: Map<Int, Int>) -> Numbering {
+// Leads from the second graph's own numbers to the aligned ones. It takes each graph's numbers, and
+// `partners` maps each paired one of the second to its partner in the first. A new node keeps its
+// number if that's free, and the others get spare ones, in the order of `second`.
+internal fn Numbering.aligning(
+  first: Set<Int>,
+  second: Set<Int>,
+  partners: Map<Int, Int>,
+) -> Numbering {
   claim every number, partner in partners {
-    if after.nodes.has(:keyless(number)) { result.forward.get(partner) == number }
+    if second.has(number) { result.forward.get(number) == partner }
   }
 
   var numbering = Numbering { forward: Map(), backward: Map() }, spare = 0
-  numbers = keyless_numbers(after)
-  for at, number in numbers {
-    invariant every done in numbers[..at] {
-      if partners.get(done) is some(partner) { numbering.forward.get(partner) == done }
+  for number in second {
+    invariant every done, partner in partners {
+      if second.has(done) and not _rest.has(done) { numbering.forward.get(done) == partner }
     }
 
     if partners.get(number) is some(partner) {
-      numbering.assign(partner, number)
-    } else if not before.nodes.has(:keyless(number)) {
+      numbering.assign(number, partner)
+    } else if not first.has(number) {
       numbering.assign(number, number)
     } else {
-      while before.nodes.has(:keyless(spare)) or after.nodes.has(:keyless(spare)) { spare += 1 }
-      numbering.assign(spare, number)
+      while first.has(spare) or second.has(spare) { spare += 1 }
+      numbering.assign(number, spare)
       spare += 1
     }
   }
@@ -59,10 +63,21 @@ pub fn Numbering.new(before: Graph, after: Graph, partners: Map<Int, Int>) -> Nu
   numbering
 }
 
-internal fn keyless_numbers(graph: Graph) -> List<Int> {
+// The reverse of `aligning`, as a patch holds it. It's only here because it's exported.
+pub fn Numbering.new(before: Graph, after: Graph, partners: Map<Int, Int>) -> Numbering {
+  claim every number, partner in partners {
+    if after.nodes.has(:keyless(number)) { result.forward.get(partner) == number }
+  }
+
+  Numbering.aligning(keyless_numbers(before), keyless_numbers(after), partners).reversed()
+}
+
+// They're listed from the lowest up.
+internal fn keyless_numbers(graph: Graph) -> Set<Int> {
   claim every number: Int { result.has(number) == graph.nodes.has(:keyless(number)) }
 
-  graph.nodes.filter_map((id, _) => if id is :keyless(number) { number } else { none }).sorted()
+  numbers = graph.nodes.filter_map((id, _) => if id is :keyless(number) { number } else { none })
+  Set.of(numbers.sorted())
 }
 
 fn Numbering.assign(edit self, from: Int, to: Int) {
@@ -185,9 +200,9 @@ pub spec fn Numbering.turns(self, graph: Graph, renumbered: Graph) -> Bool {
 }
 
 pub proof fn reversal_undoes(numbering: Numbering, graph: Graph, renumbered: Graph) {
-  require numbering.reversed().turns(graph, renumbered)
+  require numbering.turns(graph, renumbered)
 
-  claim numbering.turns(renumbered, graph)
+  claim numbering.reversed().turns(renumbered, graph)
 }
 
 pub proof fn turns_twice(
@@ -299,16 +314,14 @@ pub fn Numbering.apply(self, graph: Graph) -> Graph fails Conflict {
           and not _rest.has(Edge { from, to, label: new_edge.label }))
     }
 
-    from = @translate(edge.from) else panic("every node has a number")
-    to = @translate(edge.to) else panic("every node has a number")
-    edges.add(Edge { from, to, label: edge.label })
+    edges.add(@new_edge(edge))
   }
 
   Graph.of(nodes, edges) catch _ { panic("each edge was renumbered with its nodes") }
 }
 
 fn Numbering.lowest_unknown(self, graph: Graph) -> Node {
-  number = keyless_numbers(graph).first_where(number => not @forward.has(number))
+  number = keyless_numbers(graph).keys().first_where(number => not @forward.has(number))
     else panic("a node has no number")
   Node { id: :keyless(number), label: graph.nodes[:keyless(number)] }
 }

@@ -7,6 +7,7 @@ import ../edits { Edit, are_differences, collide_at, is_difference }
 import ../network { Graph, Id }
 import ./newcomers { shared_numbers }
 import ../numbering { Numbering, keyless_numbers, renumbering_keeps_differences, turns_twice }
+import ../pairing/alignment { Alignment }
 import ../pairing/pairing { pair_keyless }
 
 pub type Side = ours | theirs
@@ -108,13 +109,12 @@ fn Comparison.new(base: Graph, side: Graph) -> Comparison {
 
   // Pairing would leave ties unpaired even in an untouched side.
   partners = if side == base { own_partners(base) } else { pair_keyless(base, side) }
-  numbering = Numbering(base, side, partners).reversed()
-  graph = numbering.apply(side) catch _ { panic("each keyless node has a number") }
+  Alignment { graph, numbering } = Alignment(base, side, partners)
   Comparison { changes: find_changes(base, graph), graph, numbering }
 }
 
 fn own_partners(graph: Graph) -> Map<Int, Int> {
-  Map.of(keyless_numbers(graph), number => (number, number))
+  Map.of(keyless_numbers(graph).into_list(), number => (number, number))
 }
 
 // Leads from their numbers to the combined graph's. It only changes those of their new nodes that
@@ -122,25 +122,19 @@ fn own_partners(graph: Graph) -> Map<Int, Int> {
 fn joint_numbering(base: Graph, ours: Graph, theirs: Graph) -> Numbering {
   claim result.keeps(base)
 
+  in_base = keyless_numbers(base)
   var partners = shared_numbers(base, ours, theirs)
-  for number in keyless_numbers(base) { partners[number] = number }
+  for number in in_base { partners[number] = number }
   prove every number: Int {
     if base.nodes.has(:keyless(number)) { partners.get(number) == number }
   }
 
-  Numbering(keyless_nodes(base, ours), keyless_nodes(base, theirs), partners).reversed()
-}
-
-// The keyless nodes of both graphs, with no edges.
-fn keyless_nodes(base: Graph, side: Graph) -> Graph {
-  claim every id, _ in base.nodes { id is :key(_) or result.nodes.has(id) }
-
-  var nodes = base.nodes.filter((id, _) => id is :keyless(_))
-  for id, label in side.nodes {
-    if id is :keyless(_) { nodes[id] = label }
-  }
-
-  Graph.of(nodes, Set()) catch _ { panic("there are no edges") }
+  // The base's numbers count for both sides, so that a new node never gets a removed one's.
+  Numbering.aligning(
+    keyless_numbers(ours).union(in_base),
+    keyless_numbers(theirs).union(in_base),
+    partners,
+  )
 }
 
 fn Comparison.renumbered(self, next: Numbering) -> Comparison {

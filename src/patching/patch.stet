@@ -13,6 +13,7 @@ import ../edits {
 import ./look_alikes { Census }
 import ../network { Graph, Id }
 import ../numbering { Numbering, renumbering_keeps_paths }
+import ../pairing/alignment { Alignment }
 import ../paths { has_path }
 import ../moves/key_rule { is_changed_key }
 
@@ -22,21 +23,21 @@ pub type Patch {
   pub readonly areas: List<Area>,
   // Those between watched nodes that the whole patch changes.
   pub readonly connections: Connections,
-  numbering: Numbering,
+  numbering: Numbering,  // This undoes the alignment, so it leads to the second graph's numbers.
 }
 
 pub Patch is Equal, Json
 
-// `aligned` is the second graph in the patch's numbers, and `numbering` leads back from those.
-pub fn assemble(before: Graph, aligned: Graph, take numbering: Numbering, watched: [Id]) -> Patch {
-  claim result.leads(before, aligned) and identical(result.numbering, numbering)
-  claim result.connections.are_between(before, aligned, watched)
-  claim result.has_changed_keys(before, aligned)
+pub fn assemble(before: Graph, aligned: Alignment, watched: [Id]) -> Patch {
+  claim result.leads(before, aligned.graph)
+    and identical(result.numbering, aligned.numbering.reversed())
+  claim result.connections.are_between(before, aligned.graph, watched)
+  claim result.has_changed_keys(before, aligned.graph)
 
   Patch {
-    areas: divide(find_changes(before, aligned), before, aligned),
-    connections: changed_connections(before, aligned, watched),
-    numbering,
+    areas: divide(find_changes(before, aligned.graph), before, aligned.graph),
+    connections: changed_connections(before, aligned.graph, watched),
+    numbering: aligned.numbering.reversed(),
   }
 }
 
