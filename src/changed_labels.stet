@@ -1,33 +1,14 @@
 // Finds where a larger move also changes the labels of edges, which the move alone doesn't say.
 
-import ./changes { Change, listed }
 import ./edits { Edit }
 import ./network { Edge, Id }
+import ./wording { listed }
 
 // The edges that one change removes and adds at a node, in one direction.
 pub type Exchange { removed: List<Edge> = [], added: List<Edge> = [] }
 
-// Those on the way into the move come first.
-pub fn changed_labels(change: Change) -> List<Exchange> {
-  match change.move {
-    :splice(detour) | :bypass(detour) => {
-      sources = Set.of(detour.edges.map(edge => edge.from))
-      changed_at(change.edits, edge => edge.from, id => sources.has(id))
-    }
-    :split(division) | :merge(division) => {
-      inside = Set.of(division.parts + [division.whole])
-      changed_at(change.edits, edge => edge.from, id => not inside.has(id))
-        + changed_at(change.edits, edge => edge.to, id => not inside.has(id))
-    }
-
-    // These replace no edge, or keep its label, or name the new one themselves.
-    :rename(_) | :add_node(_) | :remove_node(_) | :connect(_) | :disconnect(_) => []
-    :redirect(_) | :change_key(_) | :rename_edge(_) => []
-  }
-}
-
 // Groups the edges by one end, and gives the groups whose labels change, in the order of that end.
-fn changed_at(steps: [Edit], end: fn(Edge) -> Id, counts: fn(Id) -> Bool) -> List<Exchange> {
+pub fn changed_at(steps: [Edit], end: fn(Edge) -> Id, counts: fn(Id) -> Bool) -> List<Exchange> {
   var exchanges = Map<Id, Exchange>()
   for step in steps {
     match step {

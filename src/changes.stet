@@ -1,10 +1,10 @@
 // The moves that a patch is told in.
 
-import ./changed_labels { changed_labels }
+import ./changed_labels { Exchange, changed_at }
 import ./edits { Edit, Rename }
 import ./network { Edge, Id }
 import ./numbering { Numbering }
-import ./quoting { quoted }
+import ./wording { listed, quoted }
 
 // A move, and the raw differences that it accounts for.
 pub data Change { move: Move, edits: List<Edit> }
@@ -110,9 +110,28 @@ fn Division.renumbered(self, numbering: Numbering) -> Division {
 // Puts a change in words, with `name` choosing what each node is called.
 pub fn Change.in_words(self, name: fn(Id) -> Text) -> Text {
   var words = @move.in_words(name)
-  for exchange in changed_labels(self) { words += ", {exchange.in_words(name)}" }
+  for exchange in @changed_labels() { words += ", {exchange.in_words(name)}" }
 
   words
+}
+
+// Where the move also changes the labels of edges. Those on the way into it come first.
+fn Change.changed_labels(self) -> List<Exchange> {
+  match @move {
+    :splice(detour) | :bypass(detour) => {
+      sources = Set.of(detour.edges.map(edge => edge.from))
+      changed_at(@edits, edge => edge.from, id => sources.has(id))
+    }
+    :split(division) | :merge(division) => {
+      inside = Set.of(division.parts + [division.whole])
+      changed_at(@edits, edge => edge.from, id => not inside.has(id))
+        + changed_at(@edits, edge => edge.to, id => not inside.has(id))
+    }
+
+    // These replace no edge, or keep its label, or name the new one themselves.
+    :rename(_) | :add_node(_) | :remove_node(_) | :connect(_) | :disconnect(_) => []
+    :redirect(_) | :change_key(_) | :rename_edge(_) => []
+  }
 }
 
 // Just the move's part of those words. Show a reader the change's, since only its edits can tell
@@ -138,10 +157,4 @@ pub fn Move.in_words(self, name: fn(Id) -> Text) -> Text {
 
 fn Detour.edges_in_words(self, name: fn(Id) -> Text) -> Text {
   listed(@edges.map(edge => edge.in_words(name)))
-}
-
-// Joins items as in "a, b and c".
-internal fn listed(items: [Text]) -> Text {
-  if items.size < 2 { return items.join("") }
-  "{items[..items.size - 1].join(", ")} and {items[items.size - 1]}"
 }

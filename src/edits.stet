@@ -2,7 +2,7 @@
 
 import json { Json }
 import ./network { Edge, Graph, GraphError, Id, Node }
-import ./quoting { quoted }
+import ./wording { quoted }
 
 pub type Edit =
   | add_node(Node)

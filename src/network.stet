@@ -1,7 +1,7 @@
 // A directed graph whose nodes and edges have labels.
 
 import json { Json }
-import ./quoting { quoted, quoted_if_odd }
+import ./wording { quoted, quoted_if_odd }
 
 // A key names the same node in every version of a graph. A keyless node's number only tells it
 // from the other keyless nodes of one version, so any will do, such as its position in a file.

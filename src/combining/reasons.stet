@@ -1,9 +1,8 @@
 // Why areas of the two sides clash.
 
-import ../changes { listed }
 import ./fork { Side }
 import ../network { Edge, Id }
-import ../quoting { quoted }
+import ../wording { listed, quoted }
 
 pub type Reason =
   // Both sides add or rename the node, and give it these labels.

@@ -6,7 +6,7 @@ import ../changes { Change, KeyChange, tells_key, times_told }
 import ../edits { Conflict, Edit, all_fit, are_independent, edited, is_outcome }
 import ./look_alikes { Census, Surroundings }
 import ../network { Graph, Id, Node }
-import ../quoting { quoted }
+import ../wording { quoted }
 
 // Changes that are linked by the nodes that they touch. No node is in two areas of a patch.
 //

@@ -1,5 +1,12 @@
-// Writes keys and labels so that they stay on one line, and can't end their own quotes.
+// Helpers for the words that the package prints.
 
+// Joins items as in "a, b and c".
+pub fn listed(items: [Text]) -> Text {
+  if items.size < 2 { return items.join("") }
+  "{items[..items.size - 1].join(", ")} and {items[items.size - 1]}"
+}
+
+// Writes a key or a label so that it stays on one line, and can't end its own quotes.
 pub fn quoted(text: Str) -> Text { "\"{escaped(text)}\"" }
 
 // Ordinary text is left bare. Text that starts with # could pass for a keyless node.
