@@ -16,7 +16,10 @@ pub fn clash_reasons(fork: Fork) -> List<Reason> {
 
   claim if fork.has_equal_sides { result.is_empty() }
 
+  // Equal sides share one branch, so no rule below could find a difference. Returning here saves
+  // that search, and proves that they never clash without a claim on each rule.
   if fork.has_equal_sides { return [] }
+
   unshared = unshared_nodes(fork)
   different_labels(fork)
     + removals_in_use(fork, :ours)
@@ -84,7 +87,18 @@ fn removals_in_use(fork: Fork, remover: Side) -> List<Reason> {
   found
 }
 
+// The sides can differ in two ways on what replaces something that both remove. If it's replaced by
+// one move, that change has the additions. But a node may be removed by one change and its
+// replacement added by another, and then only their neighbors show that one stands in for the
+// other.
 fn different_replacements(fork: Fork) -> List<Reason> {
+  var found = replaced_by_different_moves(fork)
+  for id in with_different_stand_ins(fork) { found.add(:node_replaced(id)) }
+
+  found.into_list()
+}
+
+fn replaced_by_different_moves(fork: Fork) -> Set<Reason> {
   var found = Set<Reason>()
   for side in Side.all {
     for area in fork.branch(side).areas {
@@ -94,9 +108,7 @@ fn different_replacements(fork: Fork) -> List<Reason> {
     }
   }
 
-  for id in with_different_stand_ins(fork) { found.add(:node_replaced(id)) }
-
-  found.into_list()
+  found
 }
 
 // The removals of one change that the other side makes too, in an area that lacks some addition.

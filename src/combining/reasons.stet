@@ -11,6 +11,7 @@ pub type Reason =
   | removed_and_renamed(node: Id, remover: Side)
   | removed_and_connected(node: Id, remover: Side, edge: Edge)
   // Both sides remove it, and a change that does so adds something that the other area doesn't.
+  // A node also clashes if either side has a stand-in for it, and they have none in common.
   | node_replaced(Id)
   | edge_replaced(Edge)
   // Both sides add keyless nodes with one label, which this node leads to, or which lead to it.
