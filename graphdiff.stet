@@ -18,14 +18,6 @@ import ./src/pairing/pairing { pair_keyless }
 import ./src/patching/patch
 import ./src/combining/reasons
 
-pub type ClashNumbers = clashes.ClashNumbers
-
-pub type Numbering = numbering.Numbering
-
-pub type Branch = fork.Branch
-
-pub type Fork = fork.Fork
-
 pub type Graph = network.Graph
 pub type GraphError = network.GraphError
 pub type Id = network.Id
@@ -53,6 +45,13 @@ pub type Clash = clashes.Clash
 pub type Reason = reasons.Reason
 pub type Additions = reasons.Additions
 pub type NotOpen = combination.NotOpen
+
+// These four aren't meant for callers. The terms that the claims use, `Combination.branch` and
+// `Clash.is_in`, lead to them, and Stet needs an alias for each type that a public one exposes.
+pub type ClashNumbers = clashes.ClashNumbers
+pub type Numbering = numbering.Numbering
+pub type Branch = fork.Branch
+pub type Fork = fork.Fork
 
 // Returns the patch that turns `before` into `after`.
 //

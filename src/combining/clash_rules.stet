@@ -87,10 +87,9 @@ fn removals_in_use(fork: Fork, remover: Side) -> List<Reason> {
   found
 }
 
-// The sides can differ in two ways on what replaces something that both remove. If it's replaced by
-// one move, that change has the additions. But a node may be removed by one change and its
-// replacement added by another, and then only their neighbors show that one stands in for the
-// other.
+// The sides can differ in two ways on what replaces something that both remove. If one move
+// replaces it, that change has the additions. But a node may be removed by one change, and its
+// stand-in added by another. Then only their neighbors show that it was replaced.
 fn different_replacements(fork: Fork) -> List<Reason> {
   var found = replaced_by_different_moves(fork)
   for id in with_different_stand_ins(fork) { found.add(:node_replaced(id)) }

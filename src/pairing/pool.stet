@@ -108,35 +108,32 @@ fn Pool.anchor(self, node: Int) -> Int? { min(node, try @partners[node]) }
 
 // Pairs two unpaired nodes, and returns the neighbors that gain a clue from it.
 pub fn Pool.pair(edit self, first: Int, second: Int) -> List<Int> {
-  var informed = List<Int>()
   for (node, partner) in [(first, second), (second, first)] {
     @partners[node] = partner
     for clue in copy @clues[node] { @unfile(node, clue) }
-
-    for link in @entries[node].links {
-      if link.other == node or not @entries[link.other].is_leftover() { continue }
-      for clue in edge_clues(not link.is_outgoing, min(first, second), link.label) {
-        @add_clue(link.other, clue)
-      }
-
-      informed.push(link.other)
-    }
   }
 
-  informed
+  @inform_neighbors(first, second, are_paired: true)
 }
 
 // Undoes `pair`, and returns the neighbors that lose a clue by it.
 pub fn Pool.unpair(edit self, first: Int, second: Int) -> List<Int> {
-  var informed = List<Int>()
   for node in [first, second] {
     @partners[node] = none
     for clue in copy @clues[node] { @file(node, clue) }
+  }
 
+  @inform_neighbors(first, second, are_paired: false)
+}
+
+// Adds or removes the clues that a pair gives its leftover neighbors, and returns those neighbors.
+fn Pool.inform_neighbors(edit self, first: Int, second: Int, are_paired: Bool) -> List<Int> {
+  var informed = List<Int>()
+  for node in [first, second] {
     for link in @entries[node].links {
       if link.other == node or not @entries[link.other].is_leftover() { continue }
       for clue in edge_clues(not link.is_outgoing, min(first, second), link.label) {
-        @remove_clue(link.other, clue)
+        if are_paired { @add_clue(link.other, clue) } else { @remove_clue(link.other, clue) }
       }
 
       informed.push(link.other)

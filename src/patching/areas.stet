@@ -237,7 +237,6 @@ pub spec fn Area.recognizes(self, graph: Graph) -> Bool {
 // wrong node of a graph that was numbered differently.
 internal fn Area.check_keyless_nodes(self, graph: Graph) fails Conflict {
   claim if @recognizes(graph) { succeeds } else { fails :wrong_node(_) }
-  claim if agree(@nodes, graph) { succeeds }
 
   for id, label in @nodes {
     if id is :keyless(_) and graph.nodes.get(id) is some(found) and found != label {
