@@ -3,20 +3,20 @@
 
 pub module
 
-import ./src/patching/areas
 import ./src/changes
 import ./src/combining/clashes
 import ./src/combining/combination
+import ./src/combining/fork
+import ./src/combining/reasons
 import ./src/connections
 import ./src/edits
-import ./src/combining/fork
-import ./src/patching/look_alikes
 import ./src/network
 import ./src/numbering { reversal_undoes }
 import ./src/pairing/alignment { Alignment }
 import ./src/pairing/pairing { pair_keyless }
+import ./src/patching/areas
+import ./src/patching/look_alikes
 import ./src/patching/patch
-import ./src/combining/reasons
 
 pub type Graph = network.Graph
 pub type GraphError = network.GraphError

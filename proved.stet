@@ -3,16 +3,16 @@
 import ./graphdiff {
   Area, Combination, Edge, Edit, Graph, Id, KeyChange, Node, Patch, Side, compare,
 }
-import ./src/patching/areas { agree, first_graph_fits, lists_key, times_listed }
 import ./src/changes { times_told }
 import ./src/edits {
   all_fit, are_differences, are_independent, is_difference, is_outcome, node_edit,
 }
+import ./src/moves/key_rule { is_changed_key }
+import ./src/patching/areas { agree, first_graph_fits, lists_key, times_listed }
 import ./src/patching/look_alikes { has_look_alike }
 import ./src/patching/midway {
   agree_at, area_is_closed, areas_cover, fits_midway, is_midway, stays_midway,
 }
-import ./src/moves/key_rule { is_changed_key }
 
 // The patch fits the first graph, and turns it into exactly the second.
 pub fn patch_gives_the_second_graph(before: Graph, after: Graph) -> Graph {

@@ -3,8 +3,8 @@
 
 import ../changes { Move }
 import ../edits { Edit }
-import ./fork { Branch, Fork, Side }
 import ../network { Id }
+import ./fork { Branch, Fork, Side }
 import ./newcomers { Newcomer, newcomers }
 import ./reasons { Additions, Reason, dispute }
 import ./stand_ins { with_different_stand_ins }

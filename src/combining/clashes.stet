@@ -1,11 +1,11 @@
 // Gathers the areas that clash, directly or through others.
 
 import graph { UnionFind }
-import ../patching/areas { Area, node_name, times_listed }
 import ../edits { Edit }
+import ../network { Id }
+import ../patching/areas { Area, node_name, times_listed }
 import ./fork { Fork, Side }
 import ./reasons { Reason, dispute }
-import ../network { Id }
 
 // Areas that can't all be taken. Their ids are those of the combined graph. Numbers start at 1.
 pub data Clash { number: Int, reasons: List<Reason>, ours: List<Area>, theirs: List<Area> }

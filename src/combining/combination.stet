@@ -1,12 +1,12 @@
 // The result of combining two sides.
 
+import ../connections { Connections, surprises }
+import ../edits { Edit, collide_at, is_difference, same_differences_match }
+import ../network { Graph, Id }
 import ../patching/areas { edits_of }
 import ./clash_rules { clash_reasons }
 import ./clashes { Clash, ClashNumbers, free_edits, gather_clashes, has_number }
-import ../connections { Connections, surprises }
-import ../edits { Edit, collide_at, is_difference, same_differences_match }
 import ./fork { Branch, Fork, Side }
-import ../network { Graph, Id }
 import ./overlay { can_overlay, overlay }
 
 pub type Combination {

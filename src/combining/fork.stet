@@ -1,14 +1,14 @@
 // Compares two sides with their base, and gives each node one id across all three graphs.
 
-import ../patching/areas { Area, divide, times_listed }
 import ../changes { Change, are_renumbered, renumbered_changes, times_told }
-import ../moves/find_changes { find_changes }
 import ../edits { Edit, are_differences, collide_at, is_difference }
+import ../moves/find_changes { find_changes }
 import ../network { Graph, Id }
-import ./newcomers { shared_numbers }
 import ../numbering { Numbering, keyless_numbers, renumbering_keeps_differences, turns_twice }
 import ../pairing/alignment { Alignment }
 import ../pairing/pairing { pair_keyless }
+import ../patching/areas { Area, divide, times_listed }
+import ./newcomers { shared_numbers }
 
 pub type Side = ours | theirs
 

@@ -1,8 +1,8 @@
 // Why areas of the two sides clash.
 
-import ./fork { Side }
 import ../network { Edge, Id }
 import ../wording { listed, quoted }
+import ./fork { Side }
 
 pub type Reason =
   // Both sides add or rename the node, and give it these labels.

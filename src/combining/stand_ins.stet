@@ -1,9 +1,9 @@
 // A side's stand-in for a node that it removes is one that it adds with the same neighbors, in the
 // same directions. Only neighbors that the side kept from the base count, and there has to be one.
 
-import ./fork { Branch, Fork }
 import ../links { Neighbor }
 import ../network { Graph, Id }
+import ./fork { Branch, Fork }
 
 // The nodes that both sides remove, for which either has a stand-in, and they have none in common.
 pub fn with_different_stand_ins(fork: Fork) -> List<Id> {

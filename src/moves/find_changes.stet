@@ -2,11 +2,11 @@
 
 import ../changes { Change, KeyChange, tells_key, times_told }
 import ../edits { differences, is_difference, Edit }
+import ../network { Graph, Id, Node }
+import ./key_rule { is_changed_key }
 import ./keys { changed_keys }
 import ./ledger { Ledger, Sign }
-import ../network { Graph, Id, Node }
 import ./redirects { record_redirects, record_renamed_edges }
-import ./key_rule { is_changed_key }
 import ./splices { record_detours, record_moved_nodes }
 import ./splits { record_divisions }
 

@@ -3,11 +3,11 @@
 import ../changes { KeyChange }
 import ../edits { Edit, is_difference }
 import ../links { Link, edges_by_node }
-import ./ledger { Ledger, Sign }
 import ../network { Edge, Graph, Id, Node }
 import ./key_rule {
   has_unique_label, is_changed_key, is_key_only_in, is_match, is_same_edge, keeps_edges,
 }
+import ./ledger { Ledger, Sign }
 
 // A keyed node that only one graph has, apart from its key. The links are sorted, so that two nodes
 // match if their outlines are equal.

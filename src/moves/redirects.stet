@@ -1,8 +1,8 @@
 // Finds edges that kept two of their source, target and label, and changed the third.
 
 import ../changes { Move, Replacement }
-import ./ledger { Ledger }
 import ../network { Edge, Graph }
+import ./ledger { Ledger }
 
 pub fn record_renamed_edges(edit ledger: Ledger) {
   claim ledger.continues(old ledger)

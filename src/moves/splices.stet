@@ -3,8 +3,8 @@
 
 import graph { reachable }
 import ../changes { Detour }
-import ./ledger { Ledger, Sign }
 import ../network { Edge, Graph, Id, Node }
+import ./ledger { Ledger, Sign }
 
 // The edges that were unexplained when the search began.
 type Roads {

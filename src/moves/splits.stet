@@ -2,10 +2,10 @@
 // read backwards, so `sign` says which graph has the parts. The comments here speak of a split.
 
 import ../changes { Division }
-import ./ledger { Ledger, Sign }
-import ./losers { Losers }
 import ../links { Neighbor }
 import ../network { Edge, Graph, Id, Node }
+import ./ledger { Ledger, Sign }
+import ./losers { Losers }
 
 // The edges that were unexplained when the search began.
 type Scene {

@@ -3,9 +3,9 @@
 // Two nodes pair when each is the other's one best choice. That's decided in rounds, each of which
 // judges all of its nodes before it pairs any, so that no tie is broken by the order of the nodes.
 
+import ../network { Graph }
 import ./clues { Likeness }
 import ./doubts { Doubts }
-import ../network { Graph }
 import ./pool { Choice, Choices, Pair, Pool }
 import ./rivals { Rivals, has_rival, may_part }
 import ./survey { Entry, survey }

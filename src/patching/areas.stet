@@ -4,9 +4,9 @@ import graph { UnionFind }
 import json { Json }
 import ../changes { Change, KeyChange, tells_key, times_told }
 import ../edits { Conflict, Edit, all_fit, are_independent, edited, is_outcome }
-import ./look_alikes { Census, Surroundings }
 import ../network { Graph, Id, Node }
 import ../wording { quoted }
+import ./look_alikes { Census, Surroundings }
 
 // Changes that are linked by the nodes that they touch. No node is in two areas of a patch.
 //

@@ -1,11 +1,11 @@
 // Lemmas about a graph to which only some of a patch's areas have been applied.
 
-import ./areas { Area, agree, are_apart, times_listed }
 import ../changes { times_told }
 import ../edits {
   Edit, all_fit, are_independent, is_difference, is_outcome, node_edit, would_have_node,
 }
 import ../network { Edge, Graph, Id }
+import ./areas { Area, agree, are_apart, times_listed }
 
 // Each node and edge is as it is in one of the two graphs.
 pub spec fn is_midway(graph: Graph, before: Graph, after: Graph) -> Bool {

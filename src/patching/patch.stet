@@ -1,21 +1,21 @@
 // The result of a comparison.
 
 import json { Json }
-import ./areas {
-  Area, agree, are_apart, divide, edits_of, first_graph_fits, lists_key, times_listed,
-}
 import ../changes { KeyChange }
 import ../connections { Connection, Connections, changed_connections }
-import ../moves/find_changes { find_changes }
 import ../edits {
   Conflict, Edit, all_fit, are_independent, edited, is_difference, is_outcome, would_have_node,
 }
-import ./look_alikes { Census }
+import ../moves/find_changes { find_changes }
+import ../moves/key_rule { is_changed_key }
 import ../network { Graph, Id }
 import ../numbering { Numbering, renumbering_keeps_paths }
 import ../pairing/alignment { Alignment }
 import ../paths { has_path }
-import ../moves/key_rule { is_changed_key }
+import ./areas {
+  Area, agree, are_apart, divide, edits_of, first_graph_fits, lists_key, times_listed,
+}
+import ./look_alikes { Census }
 
 // A patch calls a keyless node by its number in the first graph. A new keyless node has a number
 // that the first graph doesn't use, and `id_after` finds any node in the second graph.
