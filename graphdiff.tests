@@ -1,4 +1,4 @@
-import ./tests/drawing { draw, id }
+import ./tests/helpers/drawing { draw, id }
 
 test "equal graphs give an empty patch" {
   graph = draw("a b c a, b -no d")

@@ -1,4 +1,5 @@
-import ../tests/drawing { Versions, draw }
+import ../tests/helpers/drawing { draw }
+import ../tests/helpers/generators { Versions }
 
 test "each kind of raw difference is found" {
   steps = differences(draw("a b c"), draw("a b=B -yes d"))

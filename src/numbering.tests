@@ -1,4 +1,5 @@
-import ../tests/drawing { Versions, draw }
+import ../tests/helpers/drawing { draw }
+import ../tests/helpers/generators { Versions }
 
 test "a paired node takes its old number, and a new one avoids every old number" {
   before = draw("a #0=Log #1=Gone")

@@ -1,4 +1,4 @@
-import ../tests/drawing { Versions }
+import ../tests/helpers/generators { Versions }
 
 test "one pass in the quick order leaves nothing to do" (versions: Versions) {
   source = versions.graphs().0

@@ -1,7 +1,7 @@
 // Examples of combining, which include all of the cases that its ticket gave.
 
 import graphdiff { Additions, Area, Combination, Edge, NotOpen, Side, combine }
-import ./drawing { draw, id }
+import ./helpers/drawing { draw, id }
 
 fn combined(base: Str, ours: Str, theirs: Str, watching: Str = "") -> Combination {
   combine(draw(base), draw(ours), draw(theirs), watching.words().map(id))

@@ -2,7 +2,8 @@
 
 import graphdiff { Area, Clash, Combination, Graph, Id, Side, combine }
 import random
-import ./drawing { Forked, renamed }
+import ./helpers/generators { Forked }
+import ./helpers/rebuilding { built_backwards, with_ids }
 
 fn settled(found: Combination, winner: Side) -> Combination {
   var done = found
@@ -39,7 +40,7 @@ fn expect_same_when_swapped(forked: Forked, seed: u32) {
   expect Set.of(ids.values()).size == ids.size
   var rng = random.new(seed)
   loop {
-    expect renamed(found.graph, id => ids[id]) == swapped.graph
+    expect with_ids(found.graph, id => ids[id]) == swapped.graph
     expect found.surprises() == swapped.surprises() and found.clashes.size == swapped.clashes.size
     clash = found.clashes.first() else break
     twin = swapped.clashes.first_where(other => Side.all.all(side => {
@@ -65,7 +66,7 @@ test "so it does on a long run of graphs" {
 
 test "the order in which the graphs were built doesn't affect a combination" (forked: Forked) {
   (base, ours, theirs) = forked.graphs()
-  rebuilt = [base, ours, theirs].map(graph => renamed(graph, id => id))
+  rebuilt = [base, ours, theirs].map(graph => built_backwards(graph))
   found = combine(base, ours, theirs, base.nodes.keys())
   again = combine(rebuilt[0], rebuilt[1], rebuilt[2], base.nodes.keys())
   expect again == found and "{again}" == "{found}"
@@ -76,7 +77,7 @@ test "if just one side was edited, the combined graph is that side" (forked: For
   (side, found) =
     each((Side.ours, combine(base, own, base)), (Side.theirs, combine(base, base, own)))
   expect found.clashes == []
-  expect found.graph == renamed(own, id => found.id_of(side, id) else panic("it's there"))
+  expect found.graph == with_ids(own, id => found.id_of(side, id) else panic("it's there"))
 }
 
 test "a clash's areas apply to the base, as a patch's do" (forked: Forked) {

@@ -3,7 +3,7 @@
 import graphdiff { Change, Edge, Graph, Id, Patch, combine, compare }
 import json
 import random
-import ./drawing { draw, id }
+import ./helpers/drawing { draw, id }
 
 fn story(before: Str, after: Str) -> Text {
   compare(draw(before), draw(after)).areas.map(area => "{area}").join("\n")

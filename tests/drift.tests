@@ -3,7 +3,9 @@
 
 import graphdiff { Conflict, Edge, Graph, Id, Node, Patch, compare }
 import random
-import ./drawing { Versions, draw, renamed, slot_count, slot_id, swapped }
+import ./helpers/drawing { draw }
+import ./helpers/generators { Versions, slot_count, slot_id }
+import ./helpers/rebuilding { swapped, with_ids }
 
 test "a graph that has drifted is patched or refused, as a plain merge says" (
   versions: Versions,
@@ -92,7 +94,7 @@ fn checked_outcome(versions: Versions, seed: u32) -> Text {
   patch = compare(before, after)
   graph = drifted(before, seed)
   known = before.nodes.keys() + patch.areas.flat_map(area => area.nodes.keys())
-  goal = renamed(
+  goal = with_ids(
     after,
     id => known.first_where(own => patch.id_after(own) == id) else panic("it's known"),
   )
@@ -191,7 +193,7 @@ fn renumbered(merge: Graph?, patch: Patch) -> Graph? {
   var ids = Map<Id, Id>()
   for id, _ in graph.nodes { ids[id] = try patch.id_after(id) }
 
-  renamed(graph, id => ids[id])
+  with_ids(graph, id => ids[id])
 }
 
 // The graph after one or two random edits. Sometimes two keyless nodes have swapped numbers too.

@@ -1,7 +1,9 @@
 // Combining equal sides gives that side, apart from keyless numbers, with no clash.
 
 import graphdiff { Combination, Side, combine }
-import ./drawing { Forked, draw, id, renamed }
+import ./helpers/drawing { draw, id }
+import ./helpers/generators { Forked }
+import ./helpers/rebuilding { built_backwards, with_ids }
 
 fn agreed(base: Str, side: Str) -> Combination {
   found = combine(draw(base), draw(side), draw(side))
@@ -33,8 +35,8 @@ test "sides that differ at all, even in their numbers, don't share such nodes" {
 
 test "any equal sides give that side, in whatever order they were built" (forked: Forked) {
   (base, own, _) = forked.graphs()
-  found = combine(base, own, renamed(own, node => node), base.nodes.keys())
+  found = combine(base, own, built_backwards(own), base.nodes.keys())
   expect found.clashes == [] and "{found}" == ""
   side = each(Side.all)
-  expect found.graph == renamed(own, node => found.id_of(side, node) else panic("it's there"))
+  expect found.graph == with_ids(own, node => found.id_of(side, node) else panic("it's there"))
 }

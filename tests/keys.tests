@@ -2,7 +2,7 @@
 
 import graphdiff { KeyChange, Patch, compare }
 import json
-import ./drawing { draw, id }
+import ./helpers/drawing { draw, id }
 
 // The words of each area's changes.
 fn told(before: Str, after: Str) -> List<List<Text>> {

@@ -3,7 +3,9 @@
 import graphdiff { Area, Edit, Id, Patch, compare }
 import json
 import random
-import ./drawing { Versions, draw, renamed }
+import ./helpers/drawing { draw }
+import ./helpers/generators { Versions }
+import ./helpers/rebuilding { built_backwards, with_ids }
 
 test "the patch turns the first graph into the second" (versions: Versions) {
   (before, after) = versions.graphs()
@@ -32,13 +34,13 @@ test "each area applies alone, and all of them do in any order" (versions: Versi
   }
 
   second_id = Map.of(graph.nodes.keys(), id => (id, patch.id_after(id) else panic("it's kept")))
-  expect renamed(graph, id => second_id[id]) == after
+  expect with_ids(graph, id => second_id[id]) == after
 }
 
 test "the order in which the graphs were built doesn't matter" (versions: Versions) {
   (before, after) = versions.graphs()
   (patch, rebuilt) =
-    (compare(before, after), compare(renamed(before, id => id), renamed(after, id => id)))
+    (compare(before, after), compare(built_backwards(before), built_backwards(after)))
   expect rebuilt == patch and json.encode(rebuilt) == json.encode(patch)
 }
 

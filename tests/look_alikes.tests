@@ -2,7 +2,9 @@
 
 import graphdiff { Graph, Node, Patch, compare }
 import json
-import ./drawing { Versions, draw, swapped }
+import ./helpers/drawing { draw }
+import ./helpers/generators { Versions }
+import ./helpers/rebuilding { swapped }
 
 const two_ends = "a #0=End, b #1=End, c"
 const end_differs = `#0 "End" has a look-alike, and its edges differ from the first graph's`

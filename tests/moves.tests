@@ -2,7 +2,8 @@
 
 import graphdiff { Change, Detour, Division, Edge, Graph, Id, Move, compare }
 import random
-import ./drawing { Versions, draw }
+import ./helpers/drawing { draw }
+import ./helpers/generators { Versions }
 
 test "each move says what its edits do" (versions: Versions) {
   (before, after) = versions.graphs()

@@ -2,7 +2,9 @@
 
 import graphdiff { Graph, Id, compare }
 import random
-import ./drawing { Versions, draw, renamed }
+import ./helpers/drawing { draw }
+import ./helpers/generators { Versions }
+import ./helpers/rebuilding { built_backwards, with_ids }
 import ./plain_pairing { Model, plain_pairs }
 
 test "no paired keyless node has a rival" (versions: Versions) {
@@ -58,7 +60,7 @@ test "every step of a flowchart is found again, if its branch has its own label"
   }
 
   // With an edge to a new log, no node has the same edges as before.
-  var after = renamed(before, negated)
+  var after = with_ids(built_backwards(before), negated)
   if is_logged {
     log = after.add(:key("log"), "Log")
     for id, _ in before.nodes { after.connect(negated(id), log) }
@@ -71,7 +73,7 @@ test "no tie is broken by a node's number, or by which graph came first" (versio
   (before, after) = versions.graphs()
   found = partners(before, after)
   expect partners(after, before) == Map.of_pairs(found.map((first, second) => (second, first)))
-  expect partners(renamed(before, negated), after)
+  expect partners(with_ids(built_backwards(before), negated), after)
     == Map.of_pairs(found.map((first, second) => (negated(first), second)))
 }
 

@@ -1,7 +1,8 @@
 // A step that the sides put in different places mustn't end up in both.
 
 import graphdiff { Clash, Side, combine }
-import ./drawing { draw, renamed }
+import ./helpers/drawing { draw }
+import ./helpers/rebuilding { with_ids }
 
 // The graphs have one clash and give the base, and settled for either side they give that side.
 pub fn whole_clash(base: Str, ours: Str, theirs: Str) -> Clash {
@@ -9,7 +10,7 @@ pub fn whole_clash(base: Str, ours: Str, theirs: Str) -> Clash {
   expect found.clashes.size == 1 and found.graph == draw(base)
   (side, own) = each((Side.ours, draw(ours)), (Side.theirs, draw(theirs)))
   won = found.settle(1, side)
-  expect won.graph == renamed(own, node => won.id_of(side, node) else panic("it's there"))
+  expect won.graph == with_ids(own, node => won.id_of(side, node) else panic("it's there"))
   found.clashes[0]
 }
 

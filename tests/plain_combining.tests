@@ -6,7 +6,8 @@ import graphdiff {
   Side, combine, compare,
 }
 import random
-import ./drawing { Forked, renamed }
+import ./helpers/generators { Forked }
+import ./helpers/rebuilding { with_ids }
 import ./watching { ends_of_paths }
 
 // A side's areas as lists of changes, and the combined id of each node.
@@ -41,7 +42,7 @@ fn version(base: Graph, own: Graph, found: Combination, side: Side) -> Version {
     placed: placed(change).map(id => from_patch[id]),
   }))
 
-  Version { graph: renamed(own, id => ids[id]), areas, ids }
+  Version { graph: with_ids(own, id => ids[id]), areas, ids }
 }
 
 fn placed(change: Change) -> List<Id> {

@@ -2,7 +2,8 @@
 // nodes, and checks the rules that NOTES.md has for them.
 
 import graphdiff { Edge, Graph, Id, Patch, compare }
-import ./drawing { Versions, renamed }
+import ./helpers/generators { Versions }
+import ./helpers/rebuilding { with_ids }
 import ./laws { touched }
 
 // The graphs use the same id for the same node.
@@ -11,7 +12,7 @@ data Model { before: Graph, after: Graph }
 fn Model.new(before: Graph, after: Graph, patch: Patch) -> Model {
   ids = before.nodes.keys() + patch.areas.flat_map(area => area.nodes.keys())
   in_patch = Map.of_pairs(ids.filter_map(id => (try patch.id_after(id), id)))
-  Model { before, after: renamed(after, id => in_patch[id]) }
+  Model { before, after: with_ids(after, id => in_patch[id]) }
 }
 
 fn Model.changed_keys(self) -> Map<Id, Id> {

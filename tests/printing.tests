@@ -1,7 +1,7 @@
 // Whatever the keys and labels hold, what's printed keeps its shape.
 
 import graphdiff { Conflict, Graph, Id, combine, compare }
-import ./drawing { draw }
+import ./helpers/drawing { draw }
 
 test "each change, edit and refusal prints as one line" (start: Text, end: Text) {
   odd = start + each("\n", "\r", "\u{1b}", "\u{85}", "\u{2028}", "\u{202e}") + end

@@ -1,7 +1,7 @@
 // A step that both sides remove mustn't be replaced twice, or by just one side, without a clash.
 
 import graphdiff { combine }
-import ./drawing { draw, id }
+import ./helpers/drawing { draw, id }
 import ./placing { whole_clash }
 
 test "replacing a step clashes with removing it, and with replacing it by another" {

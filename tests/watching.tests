@@ -1,6 +1,8 @@
 import graphdiff { Connection, Edge, Graph, Id, compare }
 import random
-import ./drawing { Versions, draw, id, renamed }
+import ./helpers/drawing { draw, id }
+import ./helpers/generators { Versions }
+import ./helpers/rebuilding { built_backwards, shifted }
 
 fn report(before: Str, after: Str, watching: Str) -> (List<Text>, List<Text>) {
   found = compare(draw(before), draw(after), watching.words().map(id)).connections
@@ -81,8 +83,7 @@ fn of_edges(edges: [Edge]) -> Graph { draw(edges.map(edge => "{edge.from} {edge.
 // Watches some of each graph's nodes. The second is renumbered, so that its numbers can't be mixed
 // up with the first's unnoticed.
 fn expect_plain_connections(before: Graph, second: Graph, seed: u32) {
-  after =
-    renamed(second, node => if node is :keyless(number) { :keyless(number + 1) } else { node })
+  after = shifted(built_backwards(second), 1)
   var rng = random.new(seed)
   watching = some_nodes(edit rng, before, after)
   watching_after = some_nodes(edit rng, after, before)

@@ -1,4 +1,4 @@
-import ../../tests/drawing { draw, id }
+import ../../tests/helpers/drawing { draw, id }
 import ../network { Edge }
 
 fn reasons(base: Str, ours: Str, theirs: Str) -> List<Reason> {

@@ -1,5 +1,6 @@
 import ../../graphdiff { compare }
-import ../../tests/drawing { Versions, draw, id }
+import ../../tests/helpers/drawing { draw, id }
+import ../../tests/helpers/generators { Versions }
 
 test "both sides get the base's numbers, and new nodes get numbers of their own" {
   fork = Fork(draw("a #0=End, b"), draw("a #1=End, b #0=Log"), draw("a #5=End, b #2=Note"))

@@ -1,4 +1,4 @@
-import ../../tests/drawing { draw }
+import ../../tests/helpers/drawing { draw }
 
 // Each side is the base with these paths added.
 fn shared(ours: Str, theirs: Str) -> List<(Int, Int)> {

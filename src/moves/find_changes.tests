@@ -1,4 +1,4 @@
-import ../../tests/drawing { draw }
+import ../../tests/helpers/drawing { draw }
 
 fn story(before: Str, after: Str) -> List<Text> {
   find_changes(draw(before), draw(after)).map(change => change.move.in_words(id => "{id}"))

@@ -1,5 +1,5 @@
 import random
-import ../../tests/drawing { draw }
+import ../../tests/helpers/drawing { draw }
 import ../edits { differences }
 
 // Jobs with edges to and from some hubs, and a few edges among the hubs.

@@ -1,4 +1,5 @@
-import ../../tests/drawing { Versions, draw }
+import ../../tests/helpers/drawing { draw }
+import ../../tests/helpers/generators { Versions }
 
 // The pairs, as (first graph's number, second graph's number).
 fn pairs(before: Str, after: Str) -> List<(Int, Int)> {

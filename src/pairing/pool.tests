@@ -1,4 +1,5 @@
-import ../../tests/drawing { Versions, draw }
+import ../../tests/helpers/drawing { draw }
+import ../../tests/helpers/generators { Versions }
 import ./survey { survey }
 
 test "likeness counts the label, the paired neighbors and the edges' labels" {

@@ -1,4 +1,4 @@
-import ../../tests/drawing { draw }
+import ../../tests/helpers/drawing { draw }
 import ../moves/find_changes { find_changes }
 
 fn areas_between(first: Str, second: Str) -> List<Area> {

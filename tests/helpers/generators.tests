@@ -1,52 +1,9 @@
-// Ways for tests to make graphs.
+// Generates graphs, and versions of them.
 
 import random
-import ../src/network { Edge, Graph, Id }
-
-// Reads paths such as "a b c, b -no d=Stop #1=End". A word is a key or a keyless node's #number,
-// with a label after = if it isn't just the key. A word that starts with - labels the next edge.
-pub fn draw(paths: Str) -> Graph {
-  var nodes = Map<Id, Text>(), edges = Set<Edge>()
-  for path in paths.split(',') {
-    var previous: Id? = none, edge_label = ""
-    for word in path.words() {
-      if word.strip_prefix("-") is some(label) {
-        edge_label = label
-        continue
-      }
-
-      (name, label) = word.cut('=')
-      to = id(name)
-      if label is not none or not nodes.has(to) { nodes[to] = label else name }
-      if previous is some(from) { edges.add(Edge { from, to, label: edge_label }) }
-      previous = to
-      edge_label = ""
-    }
-  }
-
-  Graph.of(nodes, edges)
-}
-
-pub fn id(name: Str) -> Id {
-  number = name.strip_prefix("#") else return :key(name)
-  :keyless(number.to_int() else panic("a number follows #"))
-}
-
-// Builds the graph again, backwards and with new ids.
-pub fn renamed(graph: Graph, new_id: fn(Id) -> Id) -> Graph {
-  var rebuilt = Graph()
-  for old_id in reverse graph.nodes.keys() { rebuilt.add(new_id(old_id), graph.nodes[old_id]) }
-  for edge in reverse graph.edges.keys() {
-    rebuilt.connect(new_id(edge.from), new_id(edge.to), edge.label)
-  }
-
-  rebuilt
-}
-
-// The graph with two nodes' ids exchanged, as when its file is reordered.
-pub fn swapped(graph: Graph, one: Id, other: Id) -> Graph {
-  renamed(graph, id => if id == one { other } else if id == other { one } else { id })
-}
+import ../../src/network { Edge, Graph, Id }
+import ./drawing { id }
+import ./rebuilding { built_backwards, shifted, with_ids }
 
 // Generated graphs draw on a few ids and labels, so that two of them have much in common.
 pub const slot_count = 24
@@ -59,7 +16,7 @@ pub fn slot_id(slot: Slot) -> Id {
   if slot % 3 == 0 { :key("k{slot}") } else { :keyless(slot) }
 }
 
-pub fn sketch(strokes: [Stroke]) -> Graph {
+fn sketch(strokes: [Stroke]) -> Graph {
   var nodes = Map<Id, Text>(), edges = Set<Edge>()
   for stroke in strokes {
     match stroke {
@@ -110,8 +67,8 @@ pub fn Versions.graphs(self) -> (Graph, Graph) {
       slots = 2 + rng.below(9)
       (keyed, labels) = (slots - rng.below(4), 1 + rng.below(2 * slots))
       common = scribble(edit rng, slots, 3 * slots)
-      before = shifted(sketch(common), keyed, 0)
-      after = shifted(sketch(common + scribble(edit rng, slots, 3)), keyed, 0)
+      before = keyed_sketch(common, keyed)
+      after = keyed_sketch(common + scribble(edit rng, slots, 3), keyed)
       var names =
         Map.of(before.nodes.keys() + after.nodes.keys(), id => (id, "step {rng.below(labels)}"))
       first = relabeled(before, names)
@@ -129,10 +86,14 @@ fn relabeled(graph: Graph, labels: Map<Id, Text>) -> Graph {
   Graph.of(labels.filter((id, _) => graph.nodes.has(id)), graph.edges)
 }
 
-// Gives about two keys in three a prefix.
+// Gives about two keys in three a prefix, and changes the build order too.
 fn prefixed(edit rng: random.Rng, graph: Graph) -> Graph {
   chosen = graph.nodes.filter((_, _) => rng.below(3) > 0)
-  renamed(graph, id => if id is :key(key) and chosen.has(id) { :key("new {key}") } else { id })
+  with_ids(built_backwards(graph), id => if id is :key(key) and chosen.has(id) {
+    :key("new {key}")
+  } else {
+    id
+  })
 }
 
 // A base and two sides, which may have made some of the same edits.
@@ -140,7 +101,7 @@ pub type Forked =
   | drawn(base: List<Stroke>, both: List<Stroke>, ours: List<Stroke>, theirs: List<Stroke>)
   | seeded(u32)
   | rekeyed(u32)
-  | reworked(u32)  // Each side moves, replaces, splits, merges or removes a few steps.
+  | reworked(u32)  // Each side moves, replaces, splits, merges or removes a few nodes.
 
 pub fn Forked.graphs(self) -> (Graph, Graph, Graph) {
   match self {
@@ -152,13 +113,9 @@ pub fn Forked.graphs(self) -> (Graph, Graph, Graph) {
       keyed = rng.below(slots)
       base = scribble(edit rng, slots, 2 * slots)
       both = base + scribble(edit rng, slots, 5)
-      ours = sketch(both + scribble(edit rng, slots, slots))
-      theirs = sketch(both + scribble(edit rng, slots, slots))
-      (
-        shifted(sketch(base), keyed, 0),
-        shifted(ours, keyed, rng.below(2)),
-        shifted(theirs, keyed, rng.below(3)),
-      )
+      ours = keyed_sketch(both + scribble(edit rng, slots, slots), keyed)
+      theirs = keyed_sketch(both + scribble(edit rng, slots, slots), keyed)
+      (keyed_sketch(base, keyed), shifted(ours, rng.below(2)), shifted(theirs, rng.below(3)))
     }
     :rekeyed(seed) => {
       var rng = random.new(seed)
@@ -168,7 +125,7 @@ pub fn Forked.graphs(self) -> (Graph, Graph, Graph) {
     :reworked(seed) => {
       var rng = random.new(seed)
       slots = 4 + rng.below(6)
-      base = shifted(sketch(wires(edit rng, slots, slots)), slots - rng.below(3), 0)
+      base = keyed_sketch(wires(edit rng, slots, slots), slots - rng.below(3))
       both = reworked(edit rng, base, rng.below(2))
       ours = reworked(edit rng, both, 1 + rng.below(2))
       (base, ours, reworked(edit rng, both, 1 + rng.below(2)))
@@ -182,15 +139,15 @@ fn reworked(edit rng: random.Rng, graph: Graph, moves: Int) -> Graph {
   for _ in 0..moves {
     if edges.is_empty() { break }
     rng.shuffle(edit spare)
-    (step, chosen) = (nodes.key_at(rng.below(nodes.size)), edges[rng.below(edges.size)])
+    (node, chosen) = (nodes.key_at(rng.below(nodes.size)), edges[rng.below(edges.size)])
     (new, next) = (spare[0], spare[1])
     edges = match rng.below(6) {
-      0 => without(edges, step)
-      1 => spliced(without(edges, step), step, chosen)
+      0 => without(edges, node)
+      1 => spliced(without(edges, node), node, chosen)
       2 => spliced(edges, new, chosen)
-      3 => handed_on(edges, [step], new, new)
+      3 => handed_on(edges, [node], new, new)
       4 => handed_on(edges, [chosen.from, chosen.to], new, new)
-      else => handed_on(edges, [step], new, next) + [Edge { from: new, to: next }]
+      else => handed_on(edges, [node], new, next) + [Edge { from: new, to: next }]
     }
 
     ends = Set.of(edges.map(edge => edge.from) + edges.map(edge => edge.to))
@@ -200,28 +157,27 @@ fn reworked(edit rng: random.Rng, graph: Graph, moves: Int) -> Graph {
   Graph.of(nodes, Set.of(edges))
 }
 
-fn without(edges: [Edge], step: Id) -> List<Edge> {
-  edges.filter(edge => edge.from != step and edge.to != step)
+fn without(edges: [Edge], node: Id) -> List<Edge> {
+  edges.filter(edge => edge.from != node and edge.to != node)
 }
 
-fn spliced(edges: [Edge], step: Id, direct: Edge) -> List<Edge> {
+fn spliced(edges: [Edge], node: Id, direct: Edge) -> List<Edge> {
   edges.filter(edge => edge != direct)
-    + [Edge { ..direct, to: step }, Edge { ..direct, from: step }]
+    + [Edge { ..direct, to: node }, Edge { ..direct, from: node }]
 }
 
-// The edges into the steps go to `first`, and those out of them leave `last`.
-fn handed_on(edges: [Edge], steps: [Id], first: Id, last: Id) -> List<Edge> {
+// The edges into the nodes go to `first`, and those out of them leave `last`.
+fn handed_on(edges: [Edge], nodes: [Id], first: Id, last: Id) -> List<Edge> {
   edges.map(edge => Edge {
-    from: if steps.has(edge.from) { last } else { edge.from },
-    to: if steps.has(edge.to) { first } else { edge.to },
+    from: if nodes.has(edge.from) { last } else { edge.from },
+    to: if nodes.has(edge.to) { first } else { edge.to },
   })
 }
 
-// Gives keys to the nodes with numbers below `keyed`, and adds `shift` to the other numbers.
-fn shifted(graph: Graph, keyed: Int, shift: Int) -> Graph {
-  renamed(graph, id => match id {
-    :keyless(number) => if number < keyed { :key("k{number}") } else { :keyless(number + shift) }
-    :key(_) => id
+// A sketch that lists its latest nodes first, and in which every slot below `keyed` has a key.
+fn keyed_sketch(strokes: [Stroke], keyed: Int) -> Graph {
+  with_ids(built_backwards(sketch(strokes)), id => {
+    if id is :keyless(slot) and slot < keyed { :key("k{slot}") } else { id }
   })
 }
 
