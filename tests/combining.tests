@@ -1,7 +1,8 @@
-// Examples of combining, which include all of the cases that its ticket gave.
+// Examples of combining.
 
 import graphdiff { Additions, Area, Combination, Edge, NotOpen, Side, combine }
 import ./helpers/drawing { draw, id }
+import ./helpers/words { gained_and_lost }
 
 fn combined(base: Str, ours: Str, theirs: Str, watching: Str = "") -> Combination {
   combine(draw(base), draw(ours), draw(theirs), watching.words().map(id))
@@ -153,36 +154,35 @@ test "an edit of both sides is made once if either of its areas is taken" {
   expect found.settle(1, :theirs).graph == draw("a=Two, b=B")
 }
 
-fn surprises(found: Combination) -> (List<Text>, List<Text>) {
-  (found.surprises().gained.map(path => "{path}"), found.surprises().lost.map(path => "{path}"))
-}
-
 test "two harmless edits can make a loop, which is listed once and in watched order" {
   looped = combined("a, b", "a b", "b a", "a b")
-  expect looped.clashes == [] and surprises(looped) == (["a to a", "b to b"], [])
-  expect surprises(combined("a, b", "a b", "b a", "b a b")) == (["b to b", "a to a"], [])
+  expect looped.clashes == [] and gained_and_lost(looped.surprises()) == (["a to a", "b to b"], [])
+  expect gained_and_lost(combined("a, b", "a b", "b a", "b a b").surprises())
+    == (["b to b", "a to a"], [])
 }
 
 test "two harmless edits can cut the last route" {
   cut = combined("s p t, s q t", "s p, s q t", "s p t, s q", "s t")
-  expect cut.clashes == [] and surprises(cut) == ([], ["s to t"])
+  expect cut.clashes == [] and gained_and_lost(cut.surprises()) == ([], ["s to t"])
 }
 
 test "any graph's keys can be watched, and the base's keyless nodes, and nothing else" {
   (base, ours, theirs) = ("a, #0=End, old", "x a, #1=End", "a #2=End y")
-  expect surprises(combined(base, ours, theirs, "x y #0 old")) == (["x to y", "x to #0"], [])
+  expect gained_and_lost(combined(base, ours, theirs, "x y #0 old").surprises())
+    == (["x to y", "x to #0"], [])
   expect combined(base, ours, theirs, "a #1") fails :unknown_node(:keyless(1))
   expect combined("s p t, s q t", "s p, s q t", "s p t, s q", "z") fails :unknown_node(:key("z"))
 }
 
 test "after settling, the surprises are those of the new graph" {
   found = combined("a, b, c", "a=One b, c", "a=Two, b c", "a c")
-  expect surprises(found) == ([], []) and surprises(found.settle(1, :theirs)) == ([], [])
-  expect surprises(found.settle(1, :ours)) == (["a to c"], [])
+  expect gained_and_lost(found.surprises()) == ([], [])
+    and gained_and_lost(found.settle(1, :theirs).surprises()) == ([], [])
+  expect gained_and_lost(found.settle(1, :ours).surprises()) == (["a to c"], [])
 
   held_back = combined("a, b", "a=One b", "a=Two b", "a b")
-  expect surprises(held_back) == ([], ["a to b"])
-  expect surprises(held_back.settle(1, each(Side.all))) == ([], [])
+  expect gained_and_lost(held_back.surprises()) == ([], ["a to b"])
+  expect gained_and_lost(held_back.settle(1, each(Side.all)).surprises()) == ([], [])
 }
 
 test "changing one key in two ways is a clash, and the same way isn't" {

@@ -4,50 +4,51 @@ import graphdiff { Change, Edge, Graph, Id, Patch, combine, compare }
 import json
 import random
 import ./helpers/drawing { draw, id }
-
-fn story(before: Str, after: Str) -> Text {
-  compare(draw(before), draw(after)).areas.map(area => "{area}").join("\n")
-}
+import ./helpers/generators { wired }
+import ./helpers/words { story }
 
 test "a splice or a bypass tells of a changed label on its way in" {
   expect story("a -yes pay", "a -no log pay")
-    == "splice log into a -[yes]-> pay, changing a -[yes]-> pay to a -[no]-> log"
+    == ["splice log into a -[yes]-> pay, changing a -[yes]-> pay to a -[no]-> log"]
   expect story("a -no log pay", "a -yes pay")
-    == "bypass log with a -[yes]-> pay, changing a -[no]-> log to a -[yes]-> pay"
+    == ["bypass log with a -[yes]-> pay, changing a -[no]-> log to a -[yes]-> pay"]
   expect story("a -yes pay", "a log -yes pay")
-    == "splice log into a -[yes]-> pay, changing a -[yes]-> pay to a -> log"
+    == ["splice log into a -[yes]-> pay, changing a -[yes]-> pay to a -> log"]
 }
 
 test "a split or a merger tells of one on its way in or out" {
   expect story("a -yes x -ok b", "a -yes p q -fail b")
-    == "split x into p and q, changing x -[ok]-> b to q -[fail]-> b"
+    == ["split x into p and q, changing x -[ok]-> b to q -[fail]-> b"]
   expect story("a -yes p q -fail b", "a -yes x -ok b")
-    == "merge p and q into x, changing q -[fail]-> b to x -[ok]-> b"
+    == ["merge p and q into x, changing q -[fail]-> b to x -[ok]-> b"]
   expect story("a -yes x -ok b", "a -yes p -ok b, a -no q -ok b")
-    == "split x into p and q, changing a -[yes]-> x to a -[yes]-> p and a -[no]-> q"
+    == ["split x into p and q, changing a -[yes]-> x to a -[yes]-> p and a -[no]-> q"]
 }
 
 test "labels that stay get no clause" {
   expect story("a -yes pay", each("a -yes log pay", "a -yes log -done pay"))
-    == "splice log into a -[yes]-> pay"
+    == ["splice log into a -[yes]-> pay"]
   expect story("a -yes x -ok b", each("a -yes p q -ok b", "a -yes p -ok b, a -yes q -ok b"))
-    == "split x into p and q"
+    == ["split x into p and q"]
 }
 
 test "the ways in come first, and then the clauses go by their nodes" {
   from = each("a", "b", "c")
-  expect story("{from} -yes x -ok b", "{from} -no p q -fail b")
-    == "split x into p and q, changing {from} -[yes]-> x to {from} -[no]-> p"
-      + ", changing x -[ok]-> b to q -[fail]-> b"
-  expect story("b -no c, a -yes c", "b -yes n c, a -no n")
-    == "splice n into a -[yes]-> c and b -[no]-> c, changing a -[yes]-> c to a -[no]-> n"
-      + ", changing b -[no]-> c to b -[yes]-> n"
+  expect story("{from} -yes x -ok b", "{from} -no p q -fail b") == [
+    "split x into p and q, changing {from} -[yes]-> x to {from} -[no]-> p"
+      + ", changing x -[ok]-> b to q -[fail]-> b",
+  ]
+  expect story("b -no c, a -yes c", "b -yes n c, a -no n") == [
+    "splice n into a -[yes]-> c and b -[no]-> c, changing a -[yes]-> c to a -[no]-> n"
+      + ", changing b -[no]-> c to b -[yes]-> n",
+  ]
 }
 
 test "clauses put keys before keyless numbers" {
-  expect story("#0=Ask -yes c, z -yes c", "#0=Ask -no n c, z -no n")
-    == `splice n into z -[yes]-> c and "Ask"#0 -[yes]-> c, changing z -[yes]-> c to z -[no]-> n`
-      + `, changing "Ask"#0 -[yes]-> c to "Ask"#0 -[no]-> n`
+  expect story("#0=Ask -yes c, z -yes c", "#0=Ask -no n c, z -no n") == [
+    `splice n into z -[yes]-> c and "Ask"#0 -[yes]-> c, changing z -[yes]-> c to z -[no]-> n`
+      + `, changing "Ask"#0 -[yes]-> c to "Ask"#0 -[no]-> n`,
+  ]
 }
 
 test "a stored patch and a clash have the clause too" {
@@ -74,22 +75,11 @@ test "a new label on any way into a move shows in the patch's words, whichever g
   ways = each(1..(1 << (pieces.size - 1)))
   var paths: Text = pieces[0]
   for at, piece in pieces[1..] { paths += ["yes", "reversed"][(ways >> at) & 1] + piece }
-  expect story(plain, paths).contains("-[reversed]->")
-  expect story(paths, plain).contains("-[reversed]->")
+  expect story(plain, paths).any(line => line.contains("-[reversed]->"))
+  expect story(paths, plain).any(line => line.contains("-[reversed]->"))
 }
 
 const keys = "a b c p q r x y"
-
-// A graph of these keys, with random edges that have random labels.
-fn branching(edit rng: random.Rng, own_keys: Str) -> Graph {
-  names = own_keys.words().list()
-  edges = List.filled_by(rng.below(2 * names.size), _ => {
-    label = ["", "-yes", "-no"][rng.below(3)]
-    "{names[rng.below(names.size)]} {label} {names[rng.below(names.size)]}"
-  })
-
-  draw("{names.join(",")},{edges.join(",")}")
-}
 
 // README.md's rule, tried at every node.
 fn plain_clauses(change: Change) -> Text {
@@ -135,7 +125,8 @@ test "each change has just the clauses that the plain rule gives, on a long run 
   var kinds = Set<Text>()
   for seed in 0..4000 {
     var rng = random.new(seed)
-    (one, other) = (branching(edit rng, "a b c x y"), branching(edit rng, "a b c p q r"))
+    one = wired(edit rng, "a b c x y", density: 2, labels: ["yes", "no"])
+    other = wired(edit rng, "a b c p q r", density: 2, labels: ["yes", "no"])
     for area in compare(one, other).areas + compare(other, one).areas {
       for change in area.changes {
         (move, clauses) = (change.move.in_words(node => "{node}"), plain_clauses(change))
@@ -150,7 +141,7 @@ test "each change has just the clauses that the plain rule gives, on a long run 
 }
 
 test "a way in that a split only adds has no clause, as README.md warns" {
-  expect story("a -yes x b", "a -yes x, a -no p b") == "split x into x and p"
+  expect story("a -yes x b", "a -yes x, a -no p b") == ["split x into x and p"]
   expect story("a x=X -yes y=Y b", "a x=X -no q=Y, p=X -yes y=Y b")
-    == "split x into x and p\nsplit y into y and q"
+    == ["split x into x and p", "split y into y and q"]
 }

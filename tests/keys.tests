@@ -1,20 +1,12 @@
-// Examples of changed keys, which include all of the cases that their ticket gave.
+// Examples of changed keys.
 
 import graphdiff { KeyChange, Patch, compare }
 import json
 import ./helpers/drawing { draw, id }
-
-// The words of each area's changes.
-fn told(before: Str, after: Str) -> List<List<Text>> {
-  patch = compare(draw(before), draw(after))
-  expect patch.apply(draw(before)) == draw(after)
-  patch.areas.map(area => area.changes.map(change => area.describe(change)))
-}
+import ./helpers/words { story, story_by_area }
 
 fn changed(before: Str, after: Str) -> List<Text> {
-  told(before, after)
-    .flat_map(lines => lines)
-    .filter_map(line => { copy try line.strip_prefix("change key ") })
+  story(before, after).filter_map(line => { copy try line.strip_prefix("change key ") })
 }
 
 test "a changed key is one move, which has both keys" {
@@ -27,39 +19,40 @@ test "a changed key is one move, which has both keys" {
 }
 
 test "edges tell apart steps with one label, and a renamed neighbor is still the same node" {
-  expect told("a f=Filter b, c g=Filter d", "a h=Filter b=B, c i=Filter d")
+  expect story_by_area("a f=Filter b, c g=Filter d", "a h=Filter b=B, c i=Filter d")
     == [["change key f to h", `rename b to "B"`], ["change key g to i"]]
 }
 
 test "the step may have a self-loop, a keyless neighbor or no edges" {
-  expect told("x=Retry x #0=End", "y=Retry y #5=End") == [["change key x to y"]]
-  expect told("x=Note", "y=Note") == [["change key x to y"]]
+  expect story_by_area("x=Retry x #0=End", "y=Retry y #5=End") == [["change key x to y"]]
+  expect story_by_area("x=Note", "y=Note") == [["change key x to y"]]
 }
 
 test "a step that also changed its label or its edges is removed, and another is added" {
   after = each("a y=Wash b", "a y=Clean -ok b", "b y=Clean a", "a y=Clean, b", "a y=Clean y b")
-  expect told("a x=Clean b", after) == [["add y", "remove x"]]
-  expect told(after, "a x=Clean b") == [["add x", "remove y"]]
+  expect story_by_area("a x=Clean b", after) == [["add y", "remove x"]]
+  expect story_by_area(after, "a x=Clean b") == [["add x", "remove y"]]
 }
 
 test "so is one that lost or gained a key" {
-  expect told("a x=Clean b", "a #0=Clean b") == [[`add "Clean"#0`, "remove x"]]
-  expect told("a #0=Clean b", "a x=Clean b") == [["add x", `remove "Clean"#0`]]
+  expect story_by_area("a x=Clean b", "a #0=Clean b") == [[`add "Clean"#0`, "remove x"]]
+  expect story_by_area("a #0=Clean b", "a x=Clean b") == [["add x", `remove "Clean"#0`]]
 }
 
 test "no guess is made if either step has a second match" {
-  expect told("a x=Job b", "a y=Job b, a z=Job b") == [["split x into y and z"]]
-  expect told("a y=Job b, a z=Job b", "a x=Job b") == [["merge y and z into x"]]
+  expect story_by_area("a x=Job b", "a y=Job b, a z=Job b") == [["split x into y and z"]]
+  expect story_by_area("a y=Job b, a z=Job b", "a x=Job b") == [["merge y and z into x"]]
   expect changed("v=Job, w=Job, x=Job", each("y=Job", "y=Job, z=Job")) == []
 }
 
 test "a twin that kept its key is no second match" {
-  expect told("a x=Job b, a z=Job b", "a y=Job b, a z=Job b") == [["change key x to y"]]
+  expect story_by_area("a x=Job b, a z=Job b", "a y=Job b, a z=Job b") == [["change key x to y"]]
 }
 
 test "a changed key comes before any other move" {
-  expect told("a x=Job b", "a y=Job b, a z=Log b") == [["change key x to y", "add z"]]
-  expect told("a x=Job b, a b", "a y=Job b") == [["change key x to y", "disconnect a -> b"]]
+  expect story_by_area("a x=Job b", "a y=Job b, a z=Log b") == [["change key x to y", "add z"]]
+  expect story_by_area("a x=Job b, a b", "a y=Job b")
+    == [["change key x to y", "disconnect a -> b"]]
 }
 
 test "a keyless other end is only the same if it's paired" {
@@ -90,7 +83,8 @@ test "so under a new prefix, the neighbors of steps that share a label aren't re
 }
 
 test "such an end is the same even if its own edges changed" {
-  expect told("a p=Read x=X", "a -ok q=Read y=X") == [["change key x to y", "add q", "remove p"]]
+  expect story_by_area("a p=Read x=X", "a -ok q=Read y=X")
+    == [["change key x to y", "add q", "remove p"]]
 }
 
 test "an edge that moved to or from a node that stays isn't hidden, though a label moved too" {

@@ -3,7 +3,7 @@
 import graphdiff { Change, Detour, Division, Edge, Graph, Id, Move, compare }
 import random
 import ./helpers/drawing { draw }
-import ./helpers/generators { Versions }
+import ./helpers/generators { Versions, wired }
 
 test "each move says what its edits do" (versions: Versions) {
   (before, after) = versions.graphs()
@@ -190,7 +190,8 @@ test "a node that hands any of its edges to a namesake is split, exactly if it k
 test "no splice or bypass is left among the plainer moves" {
   for seed in 0..2000 {
     var rng = random.new(seed)
-    (before, after) = (wired(edit rng, "a b c d e f"), wired(edit rng, "a b c d p q r s t u"))
+    before = wired(edit rng, "a b c d e f", density: 3)
+    after = wired(edit rng, "a b c d p q r s t u", density: 3)
     var added = Set<Id>(), removed = Set<Id>(), plain = Set<Edge>()
     for move in moves(before, after) {
       match move {
@@ -211,16 +212,6 @@ test "no splice or bypass is left among the plainer moves" {
         .keys()
       == []
   }
-}
-
-// A graph of these keys, with random edges.
-fn wired(edit rng: random.Rng, keys: Str) -> Graph {
-  names = keys.words().list()
-  edges = List.filled_by(rng.below(3 * names.size), _ => {
-    "{names[rng.below(names.size)]} {names[rng.below(names.size)]}"
-  })
-
-  draw("{names.join(",")},{edges.join(",")}")
 }
 
 // Whether a path through one or more of the nodes joins the ends of `direct`.

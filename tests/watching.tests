@@ -3,10 +3,10 @@ import random
 import ./helpers/drawing { draw, id }
 import ./helpers/generators { Versions }
 import ./helpers/rebuilding { built_backwards, shifted }
+import ./helpers/words { gained_and_lost }
 
 fn report(before: Str, after: Str, watching: Str) -> (List<Text>, List<Text>) {
-  found = compare(draw(before), draw(after), watching.words().map(id)).connections
-  (found.gained.map(path => "{path}"), found.lost.map(path => "{path}"))
+  gained_and_lost(compare(draw(before), draw(after), watching.words().map(id)).connections)
 }
 
 test "a connection is a path of any length" {

@@ -1,8 +1,5 @@
 import ../../tests/helpers/drawing { draw }
-
-fn story(before: Str, after: Str) -> List<Text> {
-  find_changes(draw(before), draw(after)).map(change => change.move.in_words(id => "{id}"))
-}
+import ../../tests/helpers/words { story }
 
 expect story("a b", "a b") == []
 expect story("a b", "a b=B") == [`rename b to "B"`]
@@ -94,14 +91,21 @@ test "an edge is replaced only once" {
 }
 
 test "of parallel edges, a route replaces those whose label is on its way in or its way out" {
-  (parallel, route) = ("a -yes b, a -no b", each("a -yes n b", "a n -yes b"))
-  expect story(parallel, route) == ["splice n into a -[yes]-> b", "disconnect a -[no]-> b"]
-  expect story(route, parallel) == ["bypass n with a -[yes]-> b", "connect a -[no]-> b"]
+  parallel = "a -yes b, a -no b"
+  (route, splice_clause, bypass_clause) = each(
+    ("a -yes n b", "", ""),
+    ("a n -yes b", ", changing a -[yes]-> b to a -> n", ", changing a -> n to a -[yes]-> b"),
+  )
+  expect story(parallel, route)
+    == ["splice n into a -[yes]-> b{splice_clause}", "disconnect a -[no]-> b"]
+  expect story(route, parallel)
+    == ["bypass n with a -[yes]-> b{bypass_clause}", "connect a -[no]-> b"]
 }
 
 test "it can replace one by each label, and replaces none if it has neither" {
+  both = "a -[no]-> b and a -[yes]-> b"
   expect story("a -yes b, a -no b", "a -yes n -no b")
-    == ["splice n into a -[no]-> b and a -[yes]-> b"]
+    == ["splice n into {both}, changing {both} to a -[yes]-> n"]
 
   expect story("a -yes b, a -no b", "a n b")
     == ["add n", "disconnect a -[no]-> b", "disconnect a -[yes]-> b"]

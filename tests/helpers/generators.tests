@@ -2,7 +2,7 @@
 
 import random
 import ../../src/network { Edge, Graph, Id }
-import ./drawing { id }
+import ./drawing { draw, id }
 import ./rebuilding { built_backwards, shifted, with_ids }
 
 // Generated graphs draw on a few ids and labels, so that two of them have much in common.
@@ -58,9 +58,9 @@ pub fn Versions.graphs(self) -> (Graph, Graph) {
     :alike(seed) => {
       var rng = random.new(seed)
       slots = 5 + rng.below(6)
-      common = wires(edit rng, slots, slots)
-      first = wires(edit rng, slots, 1 + rng.below(slots))
-      (sketch(common + first), sketch(common + wires(edit rng, slots, 1 + rng.below(slots))))
+      common = edge_strokes(edit rng, slots, slots)
+      first = edge_strokes(edit rng, slots, 1 + rng.below(slots))
+      (sketch(common + first), sketch(common + edge_strokes(edit rng, slots, 1 + rng.below(slots))))
     }
     :rekeyed(seed) => {
       var rng = random.new(seed)
@@ -125,7 +125,7 @@ pub fn Forked.graphs(self) -> (Graph, Graph, Graph) {
     :reworked(seed) => {
       var rng = random.new(seed)
       slots = 4 + rng.below(6)
-      base = keyed_sketch(wires(edit rng, slots, slots), slots - rng.below(3))
+      base = keyed_sketch(edge_strokes(edit rng, slots, slots), slots - rng.below(3))
       both = reworked(edit rng, base, rng.below(2))
       ours = reworked(edit rng, both, 1 + rng.below(2))
       (base, ours, reworked(edit rng, both, 1 + rng.below(2)))
@@ -190,6 +190,19 @@ fn scribble(edit rng: random.Rng, slots: Int, most: Int) -> List<Stroke> {
   })
 }
 
-fn wires(edit rng: random.Rng, slots: Int, count: Int) -> List<Stroke> {
+fn edge_strokes(edit rng: random.Rng, slots: Int, count: Int) -> List<Stroke> {
   List.filled_by(count, _ => :edge(rng.below(slots), rng.below(slots), false))
+}
+
+// A graph of these keys, with fewer than `density` times as many random edges. Each edge has one of
+// the labels, or none.
+pub fn wired(edit rng: random.Rng, keys: Str, density: Int, labels: [Str] = []) -> Graph {
+  names = keys.words().list()
+  edges = List.filled_by(rng.below(density * names.size), _ => {
+    choice = if labels.is_empty() { 0 } else { rng.below(labels.size + 1) }
+    label = if choice == 0 { "" } else { "-{labels[choice - 1]}" }
+    "{names[rng.below(names.size)]} {label} {names[rng.below(names.size)]}"
+  })
+
+  draw("{names.join(",")},{edges.join(",")}")
 }
