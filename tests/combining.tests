@@ -1,12 +1,9 @@
 // Examples of combining.
 
 import graphdiff { Additions, Area, Combination, Edge, NotOpen, Side, combine }
+import ./helpers/combinations { combined }
 import ./helpers/drawing { draw, id }
 import ./helpers/words { gained_and_lost }
-
-fn combined(base: Str, ours: Str, theirs: Str, watching: Str = "") -> Combination {
-  combine(draw(base), draw(ours), draw(theirs), watching.words().map(id))
-}
 
 fn words(areas: [Area]) -> List<Text> { areas.map(area => "{area}") }
 

@@ -2,15 +2,9 @@
 
 import graphdiff { Area, Clash, Combination, Graph, Id, Side, combine }
 import random
+import ./helpers/combinations { in_combined_ids, settled }
 import ./helpers/generators { Forked }
 import ./helpers/rebuilding { built_backwards, with_ids }
-
-fn settled(found: Combination, winner: Side) -> Combination {
-  var done = found
-  for clash in found.clashes { done = done.settle(clash.number, winner) }
-
-  done
-}
 
 // Every new node of a side is there once it has won all of its clashes.
 fn swapped_ids(
@@ -77,7 +71,7 @@ test "if just one side was edited, the combined graph is that side" (forked: For
   (side, found) =
     each((Side.ours, combine(base, own, base)), (Side.theirs, combine(base, base, own)))
   expect found.clashes == []
-  expect found.graph == with_ids(own, id => found.id_of(side, id) else panic("it's there"))
+  expect found.graph == in_combined_ids(own, side, found)
 }
 
 test "a clash's areas apply to the base, as a patch's do" (forked: Forked) {

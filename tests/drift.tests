@@ -5,6 +5,7 @@ import graphdiff { Conflict, Edge, Graph, Id, Node, Patch, compare }
 import random
 import ./helpers/drawing { draw }
 import ./helpers/generators { Versions, slot_count, slot_id }
+import ./helpers/patches { known_ids, patch_ids }
 import ./helpers/rebuilding { swapped, with_ids }
 
 test "a graph that has drifted is patched or refused, as a plain merge says" (
@@ -93,12 +94,8 @@ fn checked_outcome(versions: Versions, seed: u32) -> Text {
   (before, after) = versions.graphs()
   patch = compare(before, after)
   graph = drifted(before, seed)
-  known = before.nodes.keys() + patch.areas.flat_map(area => area.nodes.keys())
-  goal = with_ids(
-    after,
-    id => known.first_where(own => patch.id_after(own) == id) else panic("it's known"),
-  )
-
+  (known, in_patch) = (known_ids(patch, before), patch_ids(patch, before))
+  goal = with_ids(after, id => in_patch[id])
   for area in patch.areas {
     expected = merged(before, goal, graph, Set.of(area.nodes.keys()))
     _ = checked(() => area.apply(graph), expected, doubtful(before, goal, graph, area.nodes.keys()))

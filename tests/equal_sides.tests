@@ -1,12 +1,13 @@
 // Combining equal sides gives that side, apart from keyless numbers, with no clash.
 
 import graphdiff { Combination, Side, combine }
+import ./helpers/combinations { combined, in_combined_ids }
 import ./helpers/drawing { draw, id }
 import ./helpers/generators { Forked }
-import ./helpers/rebuilding { built_backwards, with_ids }
+import ./helpers/rebuilding { built_backwards }
 
 fn agreed(base: Str, side: Str) -> Combination {
-  found = combine(draw(base), draw(side), draw(side))
+  found = combined(base, side, side)
   expect found.clashes == []
   found
 }
@@ -38,5 +39,5 @@ test "any equal sides give that side, in whatever order they were built" (forked
   found = combine(base, own, built_backwards(own), base.nodes.keys())
   expect found.clashes == [] and "{found}" == ""
   side = each(Side.all)
-  expect found.graph == with_ids(own, node => found.id_of(side, node) else panic("it's there"))
+  expect found.graph == in_combined_ids(own, side, found)
 }

@@ -5,6 +5,7 @@ import json
 import random
 import ./helpers/drawing { draw }
 import ./helpers/generators { Versions }
+import ./helpers/patches { touched }
 import ./helpers/rebuilding { built_backwards, with_ids }
 
 test "the patch turns the first graph into the second" (versions: Versions) {
@@ -55,14 +56,6 @@ test "a stored patch can't give two nodes one number" {
   stored = json.encode(compare(graph, graph))
   expect stored.contains("[[0,0],[1,1]]")
   expect json.decode<Patch>(stored.replace("[1,1]", "[1,0]")) fails json.Error { .. }
-}
-
-pub fn touched(steps: [Edit]) -> List<Id> {
-  steps.flat_map(step => match step {
-    :add_node(node) | :remove_node(node) => [node.id]
-    :rename_node(rename) => [rename.id]
-    :add_edge(edge) | :remove_edge(edge) => [edge.from, edge.to]
-  })
 }
 
 fn is_connected(area: Area) -> Bool {

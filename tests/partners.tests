@@ -4,8 +4,8 @@ import graphdiff { Graph, Id, compare }
 import random
 import ./helpers/drawing { draw }
 import ./helpers/generators { Versions }
+import ./helpers/plain_pairing { Model, plain_pairs }
 import ./helpers/rebuilding { built_backwards, with_ids }
-import ./plain_pairing { Model, plain_pairs }
 
 test "no paired keyless node has a rival" (versions: Versions) {
   (before, after) = versions.graphs()

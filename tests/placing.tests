@@ -1,18 +1,7 @@
 // A step that the sides put in different places mustn't end up in both.
 
-import graphdiff { Clash, Side, combine }
+import ./helpers/combinations { combined, whole_clash }
 import ./helpers/drawing { draw }
-import ./helpers/rebuilding { with_ids }
-
-// The graphs have one clash and give the base, and settled for either side they give that side.
-pub fn whole_clash(base: Str, ours: Str, theirs: Str) -> Clash {
-  found = combine(draw(base), draw(ours), draw(theirs))
-  expect found.clashes.size == 1 and found.graph == draw(base)
-  (side, own) = each((Side.ours, draw(ours)), (Side.theirs, draw(theirs)))
-  won = found.settle(1, side)
-  expect won.graph == with_ids(own, node => won.id_of(side, node) else panic("it's there"))
-  found.clashes[0]
-}
 
 test "a step that's moved to two places is a clash" {
   clash = whole_clash("a x b, c d, e f", "a b, c x d, e f", "a b, c d, e x f")
@@ -30,7 +19,7 @@ test "edges that don't place a step can come from both sides" {
     ("a, b", "a x, b", "a, b x", "a x, b x"),
     ("a b, c", "a x b, c", "a b, c x", "a x b, c x"),
   )
-  found = combine(draw(base), draw(ours), draw(theirs))
+  found = combined(base, ours, theirs)
   expect found.clashes == [] and found.graph == draw(both)
 }
 

@@ -6,9 +6,10 @@ import graphdiff {
   Side, combine, compare,
 }
 import random
+import ./helpers/combinations { settled }
 import ./helpers/generators { Forked }
+import ./helpers/plain_paths { ends_of_paths }
 import ./helpers/rebuilding { with_ids }
-import ./watching { ends_of_paths }
 
 // A side's areas as lists of changes, and the combined id of each node.
 data Version { graph: Graph, areas: List<List<PlainChange>>, ids: Map<Id, Id> }
@@ -20,8 +21,7 @@ fn version(base: Graph, own: Graph, found: Combination, side: Side) -> Version {
     return Version { graph: base, areas: [], ids: Map.of(base.nodes.keys(), id => (id, id)) }
   }
 
-  var won = found
-  for clash in found.clashes { won = won.settle(clash.number, side) }
+  won = settled(found, side)
   patch = compare(base, own)
   var from_patch = Map.of(base.nodes.keys(), id => (id, id)), ids = Map<Id, Id>()
   for step in patch.edits() {

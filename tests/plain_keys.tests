@@ -3,15 +3,14 @@
 
 import graphdiff { Edge, Graph, Id, Patch, compare }
 import ./helpers/generators { Versions }
+import ./helpers/patches { patch_ids, touched }
 import ./helpers/rebuilding { with_ids }
-import ./laws { touched }
 
 // The graphs use the same id for the same node.
 data Model { before: Graph, after: Graph }
 
 fn Model.new(before: Graph, after: Graph, patch: Patch) -> Model {
-  ids = before.nodes.keys() + patch.areas.flat_map(area => area.nodes.keys())
-  in_patch = Map.of_pairs(ids.filter_map(id => (try patch.id_after(id), id)))
+  in_patch = patch_ids(patch, before)
   Model { before, after: with_ids(after, id => in_patch[id]) }
 }
 

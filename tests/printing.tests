@@ -1,6 +1,7 @@
 // Whatever the keys and labels hold, what's printed keeps its shape.
 
 import graphdiff { Conflict, Graph, Id, combine, compare }
+import ./helpers/combinations { combined }
 import ./helpers/drawing { draw }
 
 test "each change, edit and refusal prints as one line" (start: Text, end: Text) {
@@ -62,7 +63,7 @@ test "each kind of reason has its words" {
     ("#0=X, #1=X", "", "#2=X", `both remove "X"#0 and "X"#1, but theirs adds "X"#2`),
     ("a b, c d", "a x b, c d", "a b, c x d", "both place x, and differ on where"),
   )
-  expect "{combine(draw(base), draw(ours), draw(theirs))}".lines()[1] == "  {words}"
+  expect "{combined(base, ours, theirs)}".lines()[1] == "  {words}"
 }
 
 test "each reason prints as one line" (start: Text, end: Text) {

@@ -1,8 +1,7 @@
 // A step that both sides remove mustn't be replaced twice, or by just one side, without a clash.
 
-import graphdiff { combine }
+import ./helpers/combinations { combined, whole_clash }
 import ./helpers/drawing { draw, id }
-import ./placing { whole_clash }
 
 test "replacing a step clashes with removing it, and with replacing it by another" {
   clash = whole_clash("a x=Clean b", "a y=Wash b", each("a z=Scrub b", "a, b"))
@@ -21,7 +20,7 @@ test "there's no clash if the sides have a stand-in in common" {
     ("a x=Clean b", "a y=Wash b", "a y=Wash b c"),
     ("a x=Clean", "a y=Clean", "a y=Clean, a z"),
   )
-  found = combine(draw(base), draw(ours), draw(theirs))
+  found = combined(base, ours, theirs)
   expect found.clashes == [] and found.graph == draw(theirs)
 }
 
@@ -33,7 +32,7 @@ test "a stand-in needs just the same neighbors, in the same directions, and at l
     ("w x", "y z", ""),
     ("x x", "y y", ""),
   )
-  found = combine(draw(base), draw(ours), draw(theirs))
+  found = combined(base, ours, theirs)
   expect found.clashes == [] and found.graph == draw(ours)
 }
 
@@ -63,7 +62,7 @@ test "however steps are replaced, the result is never a blend of two replacement
   (ours, theirs) = (each(replacements), each(replacements))
   if is_chain and Set.of([ours, theirs]) == Set<Text>.of([cut_out, side_by_side]) {
     // This is a limit of the rule. Neither new step has the neighbors of any one old step.
-    found = combine(draw(base), draw(ours), draw(theirs))
+    found = combined(base, ours, theirs)
     expect found.clashes == [] and found.graph == draw(side_by_side)
   } else if ours != theirs {
     _ = whole_clash(base, ours, theirs)

@@ -2,6 +2,8 @@ import graphdiff { Connection, Edge, Graph, Id, compare }
 import random
 import ./helpers/drawing { draw, id }
 import ./helpers/generators { Versions }
+import ./helpers/patches { patch_ids }
+import ./helpers/plain_paths { ends_of_paths }
 import ./helpers/rebuilding { built_backwards, shifted }
 import ./helpers/words { gained_and_lost }
 
@@ -89,12 +91,8 @@ fn expect_plain_connections(before: Graph, second: Graph, seed: u32) {
   watching_after = some_nodes(edit rng, after, before)
   patch = compare(before, after, watching, watching_after)
 
-  known = before.nodes.keys() + patch.areas.flat_map(area => area.nodes.keys())
-  watched = Set.of(
-    watching + watching_after.map(node => {
-      known.first_where(own => patch.id_after(own) == node) else panic("the patch knows every node")
-    })
-  )
+  in_patch = patch_ids(patch, before)
+  watched = Set.of(watching + watching_after.map(node => in_patch[node]))
 
   var gained = List<Connection>(), lost = List<Connection>()
   for from in watched {
@@ -117,16 +115,4 @@ fn some_nodes(edit rng: random.Rng, graph: Graph, other: Graph) -> List<Id> {
   rng.shuffle(edit nodes)
   nodes.truncate(rng.below(2 * nodes.size + 1))
   nodes
-}
-
-pub fn ends_of_paths(graph: Graph, from: Id?) -> Set<Id> {
-  var reached = Set<Id>()
-  loop {
-    size = reached.size
-    for edge in graph.edges {
-      if edge.from == from or reached.has(edge.from) { reached.add(edge.to) }
-    }
-
-    if reached.size == size { return reached }
-  }
 }
