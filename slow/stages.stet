@@ -3,7 +3,8 @@
 // the whole graph, shows up here. It takes a few minutes, so build it with `stet build`.
 
 import random
-import ../test/shapes { End, most_steps, repeated, scales }
+import ../test/shapes { End, most_steps, repeated }
+import ../test/timing { scales }
 
 fn edges(edit rng: random.Rng, width: Int, count: Int) -> List<(End, End)> {
   List.filled_by(count, _ => {

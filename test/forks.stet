@@ -3,13 +3,13 @@
 
 import graphdiff { Combination, Graph, Id, Side, combine, compare }
 import ./shapes { Edges, build, key, labeled, steps }
+import ./timing { tries }
 
 // The limit is four times the two sides' comparisons together.
 const allowance = 4
 
-// There are three tries, since a busy machine can spoil one.
 fn run(name: Str, base: Graph, ours: Graph, theirs: Graph, clashes: Int, watching: [Id] = []) {
-  for _ in 0..3 {
+  for _ in 0..tries {
     start = Clock.monotonic()
     areas = compare(base, ours, watching).areas.size + compare(base, theirs, watching).areas.size
     compared = Clock.monotonic()

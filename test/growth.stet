@@ -1,7 +1,8 @@
 // Checks that the time to compare and patch these shapes grows about as fast as their size.
 
 import graphdiff { Graph, Id }
-import ./shapes { Edges, End, build, key, labeled, repeated, scales, steps }
+import ./shapes { Edges, End, build, key, labeled, repeated, steps }
+import ./timing { scales }
 
 // A router is spliced into all of a node's edges, and gets a parallel edge for each topic.
 fn routed(size: Int) -> (Graph, Graph) {

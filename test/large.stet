@@ -4,6 +4,7 @@
 import graphdiff { Graph, Id, compare }
 import random
 import ./shapes { Edges, key, labeled, steps }
+import ./timing { Timing, timed }
 
 // Each node follows one of the 25 before it, and one of the 25 before those.
 fn pipeline(size: Int, seed: Int, id: fn(Int) -> Id) -> Edges {
@@ -26,12 +27,8 @@ fn spliced(edges: Edges) -> Edges {
 }
 
 fn run(name: Str, before: Graph, after: Graph, expected: Int? = none, watching: [Id] = []) {
-  start = Clock.monotonic()
-  patch = compare(before, after, watching)
-  took = Clock.monotonic() - start
-  changes = patch.areas.sum(area => area.changes.size)
-  Console.print("{name}: {changes} changes in {took.ms()} ms")
-  if patch.apply(before) != after { panic("the patch doesn't give the second graph") }
+  Timing { comparing, changes, .. } = timed(before, after, watching)
+  Console.print("{name}: {changes} changes in {comparing.ms()} ms")
   if expected is some(count) and changes != count { panic("there should be {count} changes") }
 }
 

@@ -1,6 +1,6 @@
-// Builds and times large graphs, for the scripts.
+// Builds large graphs, for the scripts.
 
-import graphdiff { Edge, Graph, Id, compare }
+import graphdiff { Edge, Graph, Id }
 import random
 
 pub type Edges = List<(Id, Id)>
@@ -53,24 +53,4 @@ fn End.in_stage(self, at: Int) -> Id {
     :next(number) => :keyless((at + 1) * most_steps + number)
     :hub(number) => key("hub", number)
   }
-}
-
-// Whether 16 times the size takes less than 80 times as long, where quadratic time would take 256.
-// There are three tries, since a busy machine can spoil one.
-pub fn scales<E>(size: Int, versions: fn(Int) -> (Graph, Graph) fails E) -> Bool {
-  (small, large) = (versions(size), versions(16 * size))
-  for _ in 0..3 {
-    if timed(large.0, large.1) < timed(small.0, small.1) * 80 { return true }
-  }
-
-  false
-}
-
-fn timed(before: Graph, after: Graph) -> Duration {
-  start = Clock.monotonic()
-  patch = compare(before, after)
-  patched = patch.apply(before)
-  took = Clock.monotonic() - start
-  if patched != after { panic("the patch doesn't give the second graph") }
-  took
 }
