@@ -12,7 +12,7 @@ test "one pass in the quick order leaves nothing to do" (versions: Versions) {
   expect paths.edges_due(words, marks) == []
 }
 
-test "the same paths are found without that order" (versions: Versions) {
+test "the same paths are found without the quick order" (versions: Versions) {
   source = versions.graphs().0
   (paths, ids) = (Paths(source), source.nodes.keys())
   expect Paths { ..paths, order: [] }.between(ids, ids) == paths.between(ids, ids)

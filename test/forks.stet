@@ -2,7 +2,7 @@
 // those takes only a few comparisons' time. An argument sets the graphs' size.
 
 import graphdiff { Combination, Graph, Id, Side, combine, compare }
-import ./shapes { Edges, build, key, labeled, steps }
+import ./shapes { Edges, build, key, labeled, uniform }
 import ./timing { tries }
 
 // The limit is four times the two sides' comparisons together.
@@ -39,25 +39,31 @@ fn spokes(size: Int, end: fn(Int) -> Id) -> Edges {
 }
 
 // The same edges and an unrelated one, since equal sides never reach the rules on clashes.
-fn nearly(edges: Edges) -> Graph { steps(edges + pairs(1, "other", "edge")) }
+fn nearly(edges: Edges) -> Graph { uniform(edges + pairs(1, "other", "edge")) }
 
 fn keyed(size: Int) {
   direct = pairs(size, "a", "b")
   (by_x, by_y) =
     (pairs(size, "a", "x") + pairs(size, "x", "b"), pairs(size, "a", "y") + pairs(size, "y", "b"))
-  run("a clash at every edge", steps(direct), steps(by_x), steps(by_y), size)
+  run("a clash at every edge", uniform(direct), uniform(by_x), uniform(by_y), size)
   watching = List.filled_by(100, at => key("a", at))
-  run("the same, with 100 watched", steps(direct), steps(by_x), steps(by_y), size, watching)
+  run("the same, with 100 watched", uniform(direct), uniform(by_x), uniform(by_y), size, watching)
   run(
     "no clash, with 100 watched",
-    steps(direct),
-    steps(by_x),
-    steps(direct + pairs(size, "b", "y")),
+    uniform(direct),
+    uniform(by_x),
+    uniform(direct + pairs(size, "b", "y")),
     0,
     watching,
   )
 
-  run("one small clash", steps(direct), steps(direct[1..]), steps(direct + pairs(1, "a", "x")), 1)
+  run(
+    "one small clash",
+    uniform(direct),
+    uniform(direct[1..]),
+    uniform(direct + pairs(1, "a", "x")),
+    1,
+  )
 
   // Each area clashes with two of the other side's.
   staggered = List.filled_by(size, at => (key("b", at), key("a", (at + 1) % size)))
@@ -65,43 +71,55 @@ fn keyed(size: Int) {
     labeled(direct + pairs(size, "b", "a"), _ => "Ours"),
     labeled(direct + staggered, _ => "Theirs"),
   )
-  run("a ring of areas", steps(direct), ours, theirs, 1)
+  run("a ring of areas", uniform(direct), ours, theirs, 1)
 
   // One change removes every spoke, and adds as many edges.
   fan = spokes(size, at => key("n", at))
   routed = fan.map(edge => (key("router", 0), edge.1)) + [(key("hub", 0), key("router", 0))]
-  run("the same router", steps(fan), steps(routed), nearly(routed), 0)
+  run("the same router", uniform(fan), uniform(routed), nearly(routed), 0)
   more = spokes(2 * size, at => key("n", at))
-  run("a removed hub that gains spokes", steps(fan), Graph(), steps(more), 1)
+  run("a removed hub that gains spokes", uniform(fan), Graph(), uniform(more), 1)
 
   // One change places a whole chain.
   chain = List.filled_by(size, at => (key("n", at), key("n", at + 1)))
   routes = [0, 1].map(
     at => chain + [(key("a", at), key("n", 0)), (key("n", size), key("b", at)), direct[1 - at]]
   )
-  run("a chain in two places", steps(pairs(2, "a", "b")), steps(routes[0]), steps(routes[1]), 1)
+  run(
+    "a chain in two places",
+    uniform(pairs(2, "a", "b")),
+    uniform(routes[0]),
+    uniform(routes[1]),
+    1,
+  )
 
   versions = [1, 2, 3].map(version => build(version, size, _ => 10))
   run("jobs replaced in two ways", versions[0], versions[1], versions[2], 1)
 
   // Each new spoke stands in for every old one, and the sides have just one in common.
   (lower, upper) = (spokes(size, at => key("m", at)), spokes(size, at => key("m", size - 1 + at)))
-  run("a crowd of stand-ins", steps(fan), steps(lower), steps(upper), 0)
+  run("a crowd of stand-ins", uniform(fan), uniform(lower), uniform(upper), 0)
 }
 
 fn keyless(size: Int) {
   direct = pairs(size, "a", "b")
   logs = List.filled_by(size, at => (key("a", at), Id.keyless(at)))
-  run("a shared node at every edge", steps(direct), steps(direct + logs), nearly(direct + logs), 0)
+  run(
+    "a shared node at every edge",
+    uniform(direct),
+    uniform(direct + logs),
+    nearly(direct + logs),
+    0,
+  )
   twins = spokes(size, at => :keyless(at))
-  run("new twins", Graph(), steps(twins), nearly(twins), 1)
-  run("equal sides", Graph(), steps(twins), steps(twins), 0)
+  run("new twins", Graph(), uniform(twins), nearly(twins), 1)
+  run("equal sides", Graph(), uniform(twins), uniform(twins), 0)
   ties = logs + List.filled_by(size, at => (key("a", at), Id.keyless(size + at)))
   run(
     "a tie in every area",
-    steps(ties),
-    steps(ties + pairs(1, "x", "y")),
-    steps(ties + pairs(1, "y", "x")),
+    uniform(ties),
+    uniform(ties + pairs(1, "x", "y")),
+    uniform(ties + pairs(1, "y", "x")),
     1,
   )
 }

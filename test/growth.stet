@@ -1,7 +1,7 @@
 // Checks that the time to compare and patch these shapes grows about as fast as their size.
 
 import graphdiff { Graph, Id }
-import ./shapes { Edges, End, build, key, labeled, repeated, steps }
+import ./shapes { Edges, End, build, key, labeled, repeated, uniform }
 import ./timing { scales }
 
 // A router is spliced into all of a node's edges, and gets a parallel edge for each topic.
@@ -19,7 +19,7 @@ fn routed(size: Int) -> (Graph, Graph) {
   (before, after)
 }
 
-// Each step of a chain has its own error exit, the first has two, and they're all merged.
+// Each node of a chain has its own error exit, the first has two, and they're all merged.
 fn exits_merged(size: Int) -> (Graph, Graph) {
   var chain: Edges = [(key("start", 0), :keyless(0))]
   chain.append(List.filled_by(size, at => (Id.keyless(at), Id.keyless(at + 1))))
@@ -32,44 +32,44 @@ fn step_or_error(id: Id) -> Text {
   if id is :keyless(number) and number < 0 { "Error" } else { "Step" }
 }
 
-// Each job has a keyless step that reports to a hub, and half of those move to another.
+// Each job has a keyless node that reports to a hub, and half of those move to another.
 fn half_moved(size: Int) -> (Graph, Graph) {
   jobs = List.filled_by(size, at => (key("job", at), Id.keyless(at)))
   to_one = List.filled_by(size, at => (Id.keyless(at), key("hub", 0)))
   to_two = List.filled_by(size, at => (Id.keyless(at), key("hub", at % 2)))
-  (steps(jobs + to_one), steps(jobs + to_two))
+  (uniform(jobs + to_one), uniform(jobs + to_two))
 }
 
 // Each stage can only be paired once a pair in the one before it has been withdrawn.
 fn withdrawn_in_turn(size: Int) -> (Graph, Graph) {
   common: List<(End, End)> = [
-    (:step(0), :next(2)),
-    (:step(1), :next(1)),
-    (:step(1), :next(2)),
-    (:step(2), :step(0)),
-    (:step(2), :next(1)),
+    (:node(0), :next(2)),
+    (:node(1), :next(1)),
+    (:node(1), :next(2)),
+    (:node(2), :node(0)),
+    (:node(2), :next(1)),
   ]
-  (repeated(common + [(:step(2), :step(1))], size), repeated(common + [(:step(0), :step(2))], size))
+  (repeated(common + [(:node(2), :node(1))], size), repeated(common + [(:node(0), :node(2))], size))
 }
 
 // A crowd of nodes has the same tie, and the tied candidates are paired one at a time.
 fn tied_in_turn(size: Int) -> (Graph, Graph) {
-  common: List<(End, End)> = [(:step(1), :step(1)), (:step(1), :next(0)), (:step(0), :next(1))]
-  (repeated(common + [(:step(0), :next(0))], size), repeated(common + [(:step(1), :next(1))], size))
+  common: List<(End, End)> = [(:node(1), :node(1)), (:node(1), :next(0)), (:node(0), :next(1))]
+  (repeated(common + [(:node(0), :next(0))], size), repeated(common + [(:node(1), :next(1))], size))
 }
 
-// Each job's keyless step gets an edge back, so each look-alike is checked by an area of its own.
+// Each job's keyless node gets an edge back, so each look-alike is checked by an area of its own.
 fn retried(size: Int) -> (Graph, Graph) {
   jobs = List.filled_by(size, at => (key("job", at), Id.keyless(at)))
-  (steps(jobs), steps(jobs + jobs.map(((job, step)) => (step, job))))
+  (uniform(jobs), uniform(jobs + jobs.map(((job, node)) => (node, job))))
 }
 
-// A hub's key changes, and so does that of each job's step. They all have the same label.
+// A hub's key changes, and so does that of each job's node. They all have the same label.
 fn rekeyed(size: Int) -> (Graph, Graph) { (jobs_between("old", size), jobs_between("new", size)) }
 
 fn jobs_between(prefix: Str, size: Int) -> Graph {
   spokes = List.filled_by(size, at => (key(prefix, -1), key("job", at)))
-  steps(spokes + List.filled_by(size, at => (key("job", at), key(prefix, at))))
+  uniform(spokes + List.filled_by(size, at => (key("job", at), key(prefix, at))))
 }
 
 // Each job of a build is replaced, by one that drops some of its libraries.

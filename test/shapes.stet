@@ -17,7 +17,7 @@ pub fn labeled(edges: Edges, label: fn(Id) -> Text) -> Graph {
 }
 
 // Giving every node the same label makes pairing as hard as it can be.
-pub fn steps(edges: Edges) -> Graph { labeled(edges, _ => "Step") }
+pub fn uniform(edges: Edges) -> Graph { labeled(edges, _ => "Step") }
 
 // A version of a build, in which each job has edges to the first few of its own shuffle of 30
 // libraries. The jobs' keys and labels have the version in them.
@@ -32,25 +32,25 @@ pub fn build(version: Int, jobs: Int, libraries_of: fn(Int) -> Int) -> Graph {
   labeled(edges, id => "{id}")
 }
 
-// An end of an edge, as one stage of a pipeline sees it. The steps are keyless.
-pub type End = step(Int) | next(Int) | hub(Int)
+// An end of an edge, as one stage of a pipeline sees it. The nodes are keyless.
+pub type End = node(Int) | next(Int) | hub(Int)
 
-// A pipeline whose stages all have the same edges. Only the first stage's steps have keys.
+// A pipeline whose stages all have the same edges. Only the first stage's nodes have keys.
 pub fn repeated(stage: [(End, End)], count: Int) -> Graph {
   var edges: Edges = []
   for at in 0..count {
     for (from, to) in stage { edges.push((from.in_stage(at), to.in_stage(at))) }
   }
 
-  steps(edges)
+  uniform(edges)
 }
 
-pub const most_steps = 4
+pub const most_nodes = 4
 
 fn End.in_stage(self, at: Int) -> Id {
   match self {
-    :step(number) => if at == 0 { key("start", number) } else { :keyless(at * most_steps + number) }
-    :next(number) => :keyless((at + 1) * most_steps + number)
+    :node(number) => if at == 0 { key("start", number) } else { :keyless(at * most_nodes + number) }
+    :next(number) => :keyless((at + 1) * most_nodes + number)
     :hub(number) => key("hub", number)
   }
 }

@@ -129,7 +129,7 @@ test "only an open clash can be settled" {
   expect "{NotOpen { number: 2 }}" == "there is no open clash 2"
 }
 
-test "other clashes stay open, and keep their numbers" {
+test "settling one clash leaves the others open, with their numbers" {
   found = combined("a, b c, d", "a=One, b, d", "a=Two, b c, d c")
   half = found.settle(1, :theirs)
   expect half.graph == draw("a=Two, b c, d") and half.clashes == [found.clashes[1]]
@@ -192,7 +192,7 @@ test "changing one key in two ways is a clash, and the same way isn't" {
   expect agreed.clashes == [] and agreed.graph == draw("a y=Clean b c")
 }
 
-test "a changed key clashes with removing, renaming or connecting that step" {
+test "a changed key clashes with removing, renaming or connecting that node" {
   theirs = each("a, b", "a x=Wash b", "a x=Clean b, x c")
   found = combined("a x=Clean b", "a y=Clean b", theirs)
   expect found.clashes.size == 1 and found.graph == draw("a x=Clean b")

@@ -53,7 +53,7 @@ test "swapping the sides gives the same graph, clashes and surprises" (forked: F
   expect_same_when_swapped(forked, seed)
 }
 
-test "so it does on a long run of graphs" {
+test "swapping the sides gives the same combination, on a long run of graphs" {
   seed = u32(each(1000..1500))
   expect_same_when_swapped(each(Forked.seeded(seed), Forked.reworked(seed)), seed)
 }

@@ -16,7 +16,7 @@ test "a splice or a bypass tells of a changed label on its way in" {
     == ["splice log into a -[yes]-> pay, changing a -[yes]-> pay to a -> log"]
 }
 
-test "a split or a merger tells of one on its way in or out" {
+test "a split or a merger tells of a changed label on its way in or out" {
   expect story("a -yes x -ok b", "a -yes p q -fail b")
     == ["split x into p and q, changing x -[ok]-> b to q -[fail]-> b"]
   expect story("a -yes p q -fail b", "a -yes x -ok b")
@@ -32,7 +32,7 @@ test "labels that stay get no clause" {
     == ["split x into p and q"]
 }
 
-test "the ways in come first, and then the clauses go by their nodes" {
+test "clauses for the ways in come first, and each kind goes by its node" {
   from = each("a", "b", "c")
   expect story("{from} -yes x -ok b", "{from} -no p q -fail b") == [
     "split x into p and q, changing {from} -[yes]-> x to {from} -[no]-> p"
@@ -51,7 +51,7 @@ test "clauses put keys before keyless numbers" {
   ]
 }
 
-test "a stored patch and a clash have the clause too" {
+test "a stored patch and a clash tell of a changed label" {
   (before, after) = (draw("a -yes pay"), draw("a -no #0=Log pay"))
   line = `splice "Log"#0 into a -[yes]-> pay, changing a -[yes]-> pay to a -[no]-> "Log"#0`
   expect "{json.decode<Patch>(json.encode(compare(before, after)))}" == "area 1\n  {line}"

@@ -15,7 +15,7 @@ test "a graph that has drifted is patched or refused, as a plain merge says" (
   _ = checked_outcome(versions, seed)
 }
 
-test "that holds over a long run of graphs, which has every outcome" {
+test "drifted graphs are patched or refused as a plain merge says, on a run with every outcome" {
   var outcomes = Set<Text>()
   for seed in 0..1000 {
     outcomes.add(checked_outcome(:seeded(u32(seed)), u32(seed + 1)))

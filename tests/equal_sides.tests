@@ -18,17 +18,17 @@ test "equal sides share new keyless nodes that are next to each other" {
   expect found.id_of(each(Side.all), id("#0")) == id("#0")
 }
 
-test "and they don't clash over them" {
+test "equal sides don't clash over a chain of new keyless nodes" {
   expect agreed("a b", "a b #0=Log #1=End").graph == draw("a b #0=Log #1=End")
 }
 
-test "nor over a tie" {
+test "equal sides don't clash over a tie" {
   found = agreed("s #0=Job, s #1=Job, a", "s #0=Job, s #1=Job, a=A")
   expect found.graph == draw("s #2=Job, s #3=Job, a=A")
   expect found.id_of(each(Side.all), id("#0")) == id("#2")
 }
 
-test "sides that differ at all, even in their numbers, don't share such nodes" {
+test "sides that differ at all, even in their numbers, don't share a chain of new keyless nodes" {
   (base, ours) = (draw("a b"), draw("a b, #0=P #1=Q"))
   expect combine(base, ours, draw("a b, #2=P #3=Q")).graph == draw("a b, #0=P #1=Q, #2=P #3=Q")
   expect combine(base, ours, draw("a b c, #0=P #1=Q")).graph == draw("a b c, #0=P #1=Q, #2=P #3=Q")

@@ -18,28 +18,28 @@ test "a changed key is one move, which has both keys" {
   expect patch.apply(before) == after
 }
 
-test "edges tell apart steps with one label, and a renamed neighbor is still the same node" {
+test "edges tell apart nodes with one label, and a renamed neighbor is still the same node" {
   expect story_by_area("a f=Filter b, c g=Filter d", "a h=Filter b=B, c i=Filter d")
     == [["change key f to h", `rename b to "B"`], ["change key g to i"]]
 }
 
-test "the step may have a self-loop, a keyless neighbor or no edges" {
+test "a node whose key changed may have a self-loop, a keyless neighbor or no edges" {
   expect story_by_area("x=Retry x #0=End", "y=Retry y #5=End") == [["change key x to y"]]
   expect story_by_area("x=Note", "y=Note") == [["change key x to y"]]
 }
 
-test "a step that also changed its label or its edges is removed, and another is added" {
+test "a node that also changed its label or its edges is removed, and another is added" {
   after = each("a y=Wash b", "a y=Clean -ok b", "b y=Clean a", "a y=Clean, b", "a y=Clean y b")
   expect story_by_area("a x=Clean b", after) == [["add y", "remove x"]]
   expect story_by_area(after, "a x=Clean b") == [["add x", "remove y"]]
 }
 
-test "so is one that lost or gained a key" {
+test "a node that lost or gained a key is removed, and another is added" {
   expect story_by_area("a x=Clean b", "a #0=Clean b") == [[`add "Clean"#0`, "remove x"]]
   expect story_by_area("a #0=Clean b", "a x=Clean b") == [["add x", `remove "Clean"#0`]]
 }
 
-test "no guess is made if either step has a second match" {
+test "no changed key is guessed if either node has a second match" {
   expect story_by_area("a x=Job b", "a y=Job b, a z=Job b") == [["split x into y and z"]]
   expect story_by_area("a y=Job b, a z=Job b", "a x=Job b") == [["merge y and z into x"]]
   expect changed("v=Job, w=Job, x=Job", each("y=Job", "y=Job, z=Job")) == []
@@ -78,11 +78,11 @@ test "other ends with different keys need one label, which no other node of eith
   expect not changed(one, other).has("x to y") and not changed(other, one).has("y to x")
 }
 
-test "so under a new prefix, the neighbors of steps that share a label aren't recognized" {
+test "under a new prefix, the neighbors of nodes that share a label aren't recognized" {
   expect changed("a=Read b=Job c=Check d=Job", "p=Read q=Job r=Check s=Job") == ["b to q", "d to s"]
 }
 
-test "such an end is the same even if its own edges changed" {
+test "an other end with a new key and a unique label is the same, even if its own edges changed" {
   expect story_by_area("a p=Read x=X", "a -ok q=Read y=X")
     == [["change key x to y", "add q", "remove p"]]
 }

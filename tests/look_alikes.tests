@@ -17,13 +17,13 @@ test "a look-alike is refused if it has other edges" {
   expect refusal(() => patch.areas[0].apply(graph)) == end_differs
 }
 
-test "it's accepted if the graph changed elsewhere" {
+test "a look-alike is accepted if the graph changed elsewhere" {
   patch = connecting_c(two_ends)
   (graph, patched) = (draw("{two_ends}, b z"), draw("{two_ends}, b z, c #0"))
   expect patch.apply(graph) == patched and patch.areas[0].apply(graph) == patched
 }
 
-test "it's refused if a keyless neighbor has another label, by a stored patch too" {
+test "a look-alike is refused if a keyless neighbor has another label, by a stored patch too" {
   fresh = connecting_c("#2=Pay #0=End, #3=Refund #1=End, c")
   patch = each(fresh, json.decode<Patch>(json.encode(fresh)))
   expect refusal(() => patch.apply(draw("#3=Pay #1=End, #2=Refund #0=End, c"))) == end_differs
@@ -54,7 +54,7 @@ test "look-alikes that were renumbered along with look-alike neighbors can still
     == draw("{reordered} #0")
 }
 
-test "so can one whose neighbor is being renamed to another's label, but only by an area" {
+test "only an area can mistake a look-alike whose neighbor is being renamed to another's label" {
   patch = compare(
     draw("a #2=Pay #0=End, b #3=Refund #1=End, c"),
     draw("a #2=Refund #0=End, b #3=Refund #1=End, c #0"),

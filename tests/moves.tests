@@ -12,7 +12,7 @@ test "each move says what its edits do" (versions: Versions) {
   }
 }
 
-test "that holds over a long run of graphs, which has every kind of move" {
+test "each move says what its edits do, on a long run of graphs with every kind of move" {
   var kinds = Set<Text>()
   for seed in 0..1500 {
     (before, after) = Versions.seeded(u32(seed)).graphs()
@@ -112,7 +112,7 @@ fn expect_division(division: Division, parts: Piece, whole: Piece) {
   }
 }
 
-// A random pipeline, in which each step follows one or two earlier ones. One in three is keyless.
+// A random pipeline, in which each node follows one or two earlier ones. One in three is keyless.
 fn pipeline(edit rng: random.Rng, size: Int) -> Graph {
   var graph = Graph()
   for at in 0..size {
@@ -139,7 +139,7 @@ test "a splice anywhere in a pipeline is found as one change" (seed: u32, is_key
   expect moves(before, after) == [:splice(detour)] and moves(after, before) == [:bypass(detour)]
 }
 
-test "so is a split of a node's inputs from its outputs" (seed: u32) {
+test "a split of a node's inputs from its outputs is found as one change" (seed: u32) {
   var rng = random.new(seed)
   before = pipeline(edit rng, 20)
   whole =

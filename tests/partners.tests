@@ -12,7 +12,7 @@ test "no paired keyless node has a rival" (versions: Versions) {
   expect_no_rivals(before, after)
 }
 
-test "nor does one in any of a long run of graphs" {
+test "no paired keyless node has a rival, on a long run of graphs" {
   for seed in 0..1500 {
     (before, after) = Versions.seeded(u32(seed)).graphs()
     expect_no_rivals(before, after)
@@ -24,13 +24,13 @@ test "the pairs are exactly those that a plain model makes" (versions: Versions)
   expect partners(before, after) == plain_pairs(before, after)
 }
 
-test "so are those among look-alike nodes, where many pairs are withdrawn" {
+test "the pairs are the plain model's among look-alikes, where many are withdrawn" {
   (before, after) = Versions.alike(u32(each(0..600))).graphs()
   expect partners(before, after) == plain_pairs(before, after)
   expect_no_rivals(before, after)
 }
 
-test "so are those where some nodes are hubs" {
+test "the pairs are the plain model's where some nodes are hubs" {
   seed = each(0..150)
   var rng = random.new(seed)
   (first, second) = Versions.alike(u32(seed)).graphs()
@@ -46,7 +46,7 @@ fn with_hubs(edit rng: random.Rng, take graph: Graph) -> Graph {
   graph
 }
 
-test "every step of a flowchart is found again, if its branch has its own label" (
+test "every node of a flowchart is found again, if its branch has its own label" (
   seed: u32,
   is_logged: Bool,
 ) {
@@ -54,9 +54,9 @@ test "every step of a flowchart is found again, if its branch has its own label"
   for number in 1..=30 {
     earlier = before.nodes.keys()
     parent = earlier[rng.below(number)]
-    step = before.add(:keyless(number), "Step")
-    before.connect(parent, step, "case {before.edges.count(edge => edge.from == parent)}")
-    if rng.below(3) == 0 { before.connect(step, earlier[rng.below(number)]) }
+    node = before.add(:keyless(number), "Step")
+    before.connect(parent, node, "case {before.edges.count(edge => edge.from == parent)}")
+    if rng.below(3) == 0 { before.connect(node, earlier[rng.below(number)]) }
   }
 
   // With an edge to a new log, no node has the same edges as before.

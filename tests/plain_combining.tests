@@ -344,12 +344,12 @@ test "combining and settling give what the plain model does" (forked: Forked, se
   expect_plain_combination(forked, seed)
 }
 
-test "so they do on a long run of graphs" {
+test "combining and settling match the plain model, on a long run of graphs" {
   seed = u32(each(0..1000))
   expect_plain_combination(:seeded(seed), seed)
 }
 
-test "and on a long run of graphs with larger moves" {
+test "combining and settling match the plain model, on a long run of graphs with larger moves" {
   seed = u32(each(0..1000))
   expect_plain_combination(:reworked(seed), seed)
 }

@@ -112,7 +112,7 @@ test "changed keys are the plain model's, hide nothing, and reverse" (versions: 
   expect_plain_keys(versions)
 }
 
-test "that holds over a long run of graphs, in which many keys change" {
+test "changed keys are the plain model's, on a long run of graphs in which many change" {
   var count = 0
   for seed in 0..2000 { count += expect_plain_keys(:rekeyed(u32(seed))) }
   expect count > 1000

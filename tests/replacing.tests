@@ -1,14 +1,14 @@
-// A step that both sides remove mustn't be replaced twice, or by just one side, without a clash.
+// A node that both sides remove mustn't be replaced twice, or by just one side, without a clash.
 
 import ./helpers/combinations { combined, whole_clash }
 import ./helpers/drawing { draw, id }
 
-test "replacing a step clashes with removing it, and with replacing it by another" {
+test "replacing a node clashes with removing it, and with replacing it by another" {
   clash = whole_clash("a x=Clean b", "a y=Wash b", each("a z=Scrub b", "a, b"))
   expect clash.reasons == [:node_replaced(id("x"))]
 }
 
-test "so does replacing a chain of steps" {
+test "replacing a chain of nodes clashes with removing it, and with replacing it by another" {
   expect whole_clash("s a=Job b=Job t", "s pa=Job pb=Job t", "s, t").reasons
     == [:node_replaced(id("a")), :node_replaced(id("b"))]
   expect whole_clash("a #0=P #1=Q b", "a #0=P1 #1=Q1 b", "a #0=P2 #1=Q2 b").reasons
@@ -39,7 +39,7 @@ test "a stand-in needs just the same neighbors, in the same directions, and at l
 const cut_out = "a, b"
 const side_by_side = "a s b, a t b"
 
-// What a side may leave between a and b, in place of the steps that were there.
+// What a side may leave between a and b, in place of the nodes that were there.
 const replacements: List<Text> = [
   cut_out,
   "a y=Wash b",
@@ -52,7 +52,7 @@ const replacements: List<Text> = [
   "a #5=Rinse #6=Dry b",
 ]
 
-test "however steps are replaced, the result is never a blend of two replacements" {
+test "however nodes are replaced, the result is never a blend of two replacements" {
   (base, is_chain) = each(
     ("a x=Clean b", false),
     ("a -yes x=Clean -ok b, x x", false),
@@ -61,7 +61,7 @@ test "however steps are replaced, the result is never a blend of two replacement
   )
   (ours, theirs) = (each(replacements), each(replacements))
   if is_chain and Set.of([ours, theirs]) == Set<Text>.of([cut_out, side_by_side]) {
-    // This is a limit of the rule. Neither new step has the neighbors of any one old step.
+    // This is a limit of the rule. Neither new node has the neighbors of any one old node.
     found = combined(base, ours, theirs)
     expect found.clashes == [] and found.graph == draw(side_by_side)
   } else if ours != theirs {

@@ -64,13 +64,13 @@ test "the connections are those that a plain search finds" (versions: Versions, 
   expect_plain_connections(before, after, seed)
 }
 
-test "so are those of a long run of graphs" {
+test "the connections are a plain search's, on a long run of graphs" {
   seed = u32(each(0..300))
   (before, after) = Versions.seeded(seed).graphs()
   expect_plain_connections(before, after, seed)
 }
 
-test "so are those of graphs that have cycles, and take several passes" {
+test "the connections are a plain search's, in graphs that have cycles and take several passes" {
   seed = u32(each(0..6))
   var rng = random.new(seed)
   edges = List.filled_by(230, _ => {

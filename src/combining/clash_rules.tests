@@ -31,14 +31,14 @@ test "what both sides remove can't be replaced in different ways" {
     == [:node_replaced(id("x")), :edge_replaced(edge("a", "x")), :edge_replaced(edge("x", "b"))]
 }
 
-test "only the change that removes it counts, and the whole of the other area" {
+test "replacements are compared by the change that removes, and by the whole of the other area" {
   expect reasons("a b, c", "a x b c", "a x b, c") == []
 
   // Ours is a redirect. Theirs has two edges that could be, so it's told as three changes.
   expect reasons("a b, c, d", "a c, b, d", "a c, a d, b") == []
 }
 
-test "an addition in another of the other side's areas doesn't count" {
+test "replacements differ even if the other side makes the addition in another area" {
   expect reasons("a b", "a x b", "a, b, x") == [:edge_replaced(edge("a", "b"))]
 }
 

@@ -21,12 +21,12 @@ test "nodes are shared whatever their numbers, and in whatever order their edges
   expect shared("#0=Log -x #0 -y #0 -x a, #0 -y a", "#1=Log -y #1 -x #1 -y a, #1 -x a") == [(1, 0)]
 }
 
-test "any difference in the label or the edges keeps them apart" {
+test "new keyless nodes aren't shared if their labels or their edges differ at all" {
   theirs = each("a #0=Note", "a -yes #0=Log", "#0=Log a", "b #0=Log", "a #0=Log b", "a #0=Log #0")
   expect shared("a #0=Log", theirs) == []
 }
 
-test "so does a new keyless neighbor, or a second match" {
+test "a node isn't shared if it has a new keyless neighbor, or a second match" {
   expect shared("a #0=Log #1=End", "a #0=Log #1=End") == []
   expect shared("a #0=Log, a #1=Log", "a #0=Log") == []
   expect shared("a #0=Log", "a #0=Log, a #1=Log") == []

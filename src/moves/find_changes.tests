@@ -102,7 +102,7 @@ test "of parallel edges, a route replaces those whose label is on its way in or 
     == ["bypass n with a -[yes]-> b{bypass_clause}", "connect a -[no]-> b"]
 }
 
-test "it can replace one by each label, and replaces none if it has neither" {
+test "a route replaces a parallel edge for each label that it has, and none if it has neither" {
   both = "a -[no]-> b and a -[yes]-> b"
   expect story("a -yes b, a -no b", "a -yes n -no b")
     == ["splice n into {both}, changing {both} to a -[yes]-> n"]
@@ -115,7 +115,7 @@ test "a route beside an edge that stays isn't a splice" {
   expect story("a b", "a b, a n b") == ["add n"]
 }
 
-test "a step that moved is spliced in one place and bypassed in another" {
+test "a node that moved is spliced in one place and bypassed in another" {
   expect story("a x b c d", "a b c x d") == ["splice x into c -> d", "bypass x with a -> b"]
 }
 
@@ -141,7 +141,7 @@ test "the node that's split can be one of the parts" {
   expect story(divided, whole) == ["merge x and p into x"]
 }
 
-test "the edges that it keeps may run beside those that it hands on" {
+test "the edges that a split node keeps may run beside those that it hands on" {
   whole = "a -text x -text b, a -image x -image b"
   divided = "a -text x -text b, a -image p -image b"
   expect story(whole, divided) == ["split x into x and p"]

@@ -27,11 +27,13 @@ test "nodes with the same label are told apart by their neighbors" {
   expect pairs("a #0=Log, #1=Log a", "#0=Log a, a #1=Log") == [(0, 1), (1, 0)]
 }
 
-test "or by the labels of their edges" {
+test "nodes with the same label are told apart by the labels of their edges" {
   expect pairs("a -yes #0=End, a -no #1=End", "a -no #0=End, a -yes #1=End b") == [(0, 1), (1, 0)]
 }
 
-test "one neighbor each is a tie" { expect pairs("a #0=Log b", "a #0=Log, #1=Log b") == [] }
+test "two candidates that each share one of a node's neighbors are a tie" {
+  expect pairs("a #0=Log b", "a #0=Log, #1=Log b") == []
+}
 
 test "each pair helps with the next, along a chain" {
   expect pairs("a #0=S #1=S #2=S", "a #3=S #2=S #1=S #0=S") == [(0, 3), (1, 2), (2, 1)]
@@ -46,13 +48,13 @@ test "a candidate that has a better partner is no longer a rival" {
   expect pairs("a #0=S, a #1=S b", "a #0=S c, a #1=S b") == [(0, 0), (1, 1)]
 }
 
-test "one that could only find a worse partner is still a rival" {
+test "a candidate that could only find a worse partner is still a rival" {
   before = "a #0=S #1=S b, #1 #9={each("Note", "S")}"
   after = "a #10=S #11=S #12=S b"
   expect pairs(before, after) == [(0, 10)] and pairs(after, before) == [(10, 0)]
 }
 
-test "and so is one whose own partner is just as good" {
+test "a candidate whose own partner is just as good is still a rival" {
   common = "a #0=S, b #1=S, c #2=Step, d #3=Step"
   expect pairs("{common}, #2 #0, #3 #1", "{common}, #2 #1 z, #3 #0 z") == [(2, 2), (3, 3)]
 }
@@ -70,7 +72,7 @@ test "a tie counts even if it only shows once other nodes are paired" {
   expect pairs(before, "a #0=Log, b #1=Step #3=Log, c #2=Step") == [(1, 1), (2, 2)]
 }
 
-test "that goes for a node with a new label too, whatever its rival's label is" {
+test "a tie that shows late unpairs a node with a new label, whatever its rival's label is" {
   steps = "b #1=Step, c #2=Step"
   (before, after) = each(
     ("a #0=Check z, #1 #0", "a #0=Verify z, #1 #3=Test z"),
