@@ -40,7 +40,7 @@ README.md explains the terms.
 - An edge that didn't change doesn't join two areas.
 - `Area.apply` leaves keyless nodes with the patch's numbers, so that other areas can follow.
 - A look-alike's edges are only given as the reason for a refusal if there's no other. Of several such nodes, it names the first that the patch touches, in the order of its edits.
-- A node that's watched twice counts once, and one that comes to lie on a cycle gains a connection to itself.
+- A node that's watched twice counts once.
 
 ### Combining
 - Our new keyless nodes have the numbers that `compare(base, ours)` gives them. One of theirs has the number from its own comparison, unless it's shared or one of ours has that number.
