@@ -317,7 +317,7 @@ pub fn Numbering.apply(self, graph: Graph) -> Graph fails Conflict {
     edges.add(@new_edge(edge))
   }
 
-  Graph.of(nodes, edges) catch _ { panic("each edge was renumbered with its nodes") }
+  Graph.of_parts(nodes, edges)
 }
 
 fn Numbering.lowest_unknown(self, graph: Graph) -> Node {
