@@ -93,6 +93,7 @@ proof fn end_stays(edge: Edge, id: Id, graph: Graph, steps: Set<Edit>, base: Gra
     not (is_difference(made, base, graph) and collide_at(id, :add_edge(edge), made))
   }
 
+  // Areas are taken whole, so a node is never removed without its edges.
   prove if steps.has(own) and is_difference(:remove_edge(edge), base, side) {
     steps.has(:remove_edge(edge))
   }
